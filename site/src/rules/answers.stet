@@ -1,0 +1,52 @@
+// The questions about a bag, and what the passenger has said to each.
+import ./looks { Bulk, Color, Marker, Pattern, Shape, Wheels }
+
+pub table Question | topic: Str   | prompt: Str {
+  tag              | "tag number" | "What's the number on your bag receipt?"
+  flights          | "route"      | "Which flights did you take?"
+  shape            | "shape"      | "What kind of bag is it?"
+  color            | "color"      | "What color is it, mostly?"
+  bulk             | "size"       | "How big is it?"
+  wheels           | "wheels"     | "Does it have wheels?"
+  pattern          | "pattern"    | "Does it have a pattern?"
+  marker           | "markings"   | "Did you add anything to know it by?"
+  contents         | "contents"   | "What did you pack?"
+}
+
+// A question in `unsure` is a guess if it has an answer, and otherwise means "I don't know".
+pub data Answers {
+  tag: Text = "",
+  flights: List<Text> = [],
+  shape: Shape? = none,
+  color: Color? = none,
+  bulk: Bulk? = none,
+  wheels: Wheels? = none,
+  pattern: Pattern? = none,
+  marker: Marker? = none,
+  contents: List<Text> = [],
+  unsure: List<Question> = [],
+}
+
+pub fn Answers.is_blank(self, question: Question) -> Bool {
+  match question {
+    :tag => @tag.is_blank()
+    :flights => @flights.is_empty()
+    :shape => @shape is none
+    :color => @color is none
+    :bulk => @bulk is none
+    :wheels => @wheels is none
+    :pattern => @pattern is none
+    :marker => @marker is none
+    :contents => @contents.is_empty()
+  }
+}
+
+pub fn Answers.set_unsure(edit self, question: Question, is_unsure: Bool) {
+  claim @unsure.has(question) == is_unsure
+  claim every other: Question {
+    other == question or @unsure.has(other) == old @unsure.has(other)
+  }
+
+  @unsure.retain(other => other != question)
+  if is_unsure { @unsure.push(question) }
+}

@@ -1,0 +1,90 @@
+// Which unclaimed bags could still be hers. Nothing here knows what's in a bag, so she can't learn
+// that by changing her answers and watching the candidates.
+import ./answers { Answers, Question }
+import ./flights { Airport, Route }
+import ./looks { Likeness, Look }
+import ./tags { Tag }
+
+// All that's known of an unclaimed bag without opening it. Many have lost their tags.
+pub data Outside { key id: Int, held_at: Airport, tag: Tag?, look: Look }
+
+pub fn Outside.reference(self) -> Text { "{@held_at.code} {@id.zero_pad(2)}" }
+
+pub fn compare(answers: Answers, question: Question, bag: Outside) -> Likeness {
+  claim if answers.is_blank(question) { result == :unknown }
+
+  if answers.is_blank(question) { return :unknown }
+  look = bag.look
+  found: Likeness? = match question {
+    :tag => compare_tags(answers.tag, bag)
+    :flights => Route.of(answers.flights).against(bag.held_at)
+    :shape => answers.shape?.against(look.shape)
+    :color => answers.color?.against(look.color)
+    :bulk => answers.bulk?.against(look.bulk)
+    :wheels => answers.wheels?.against(look.wheels)
+    :pattern => answers.pattern?.against(look.pattern)
+    :marker => answers.marker?.against(look.marker)
+    :contents => none
+  }
+
+  found else :unknown
+}
+
+fn compare_tags(typed: Str, bag: Outside) -> Likeness? {
+  (try Tag.read(typed)).against(try bag.tag)
+}
+
+pub fn has_exact_tag(answers: Answers, bag: Outside) -> Bool {
+  bag.tag is not none and Tag.read(answers.tag) == bag.tag
+}
+
+pub fn counts_against(answers: Answers, question: Question, bag: Outside) -> Bool {
+  not answers.unsure.has(question) and compare(answers, question, bag) == :different
+}
+
+pub fn is_candidate(answers: Answers, bag: Outside) -> Bool {
+  // A bag is only ruled out by an answer that she gave, that she's sure of, and that doesn't fit.
+  claim result or any question: Question {
+    not answers.is_blank(question)
+      and not answers.unsure.has(question)
+      and compare(answers, question, bag) == :different
+  }
+
+  // Such an answer does rule it out, unless the bag carries her tag.
+  claim if has_exact_tag(answers, bag) {
+    result
+  } else {
+    every question: Question { not (result and counts_against(answers, question, bag)) }
+  }
+
+  has_exact_tag(answers, bag)
+    or not Question.all.any(question => counts_against(answers, question, bag))
+}
+
+pub fn candidates(answers: Answers, bags: [Outside]) -> List<Outside> {
+  claim every bag in bags { result.has(bag) == is_candidate(answers, bag) }
+
+  bags.filter(bag => is_candidate(answers, bag))
+}
+
+// The harm would be to lose her own bag. However much she skips or guesses wrong, it stays as long
+// as what she's sure of is true.
+pub proof fn her_own_bag_stays(answers: Answers, bag: Outside) {
+  spec unsure = answers.unsure
+
+  require unsure.has(:tag)
+    or answers.tag.is_blank()
+    or bag.tag is none
+    or Tag.read(answers.tag) == bag.tag
+  require unsure.has(:flights)
+    or answers.flights.is_empty()
+    or Route.of(answers.flights).stops.has(bag.held_at)
+  require unsure.has(:shape) or answers.shape is none or answers.shape == bag.look.shape
+  require unsure.has(:color) or answers.color is none or answers.color == bag.look.color
+  require unsure.has(:bulk) or answers.bulk is none or answers.bulk == bag.look.bulk
+  require unsure.has(:wheels) or answers.wheels is none or answers.wheels == bag.look.wheels
+  require unsure.has(:pattern) or answers.pattern is none or answers.pattern == bag.look.pattern
+  require unsure.has(:marker) or answers.marker is none or answers.marker == bag.look.marker
+
+  claim is_candidate(answers, bag)
+}
