@@ -1,0 +1,57 @@
+// Which question to ask next. Like matching, this only ever sees the outside of a bag.
+import ./answers { Answers, Question }
+import ./matching { Outside }
+
+// Whether the answer would set `other` aside, if `hers` turned out to be her bag.
+fn tells_apart(question: Question, hers: Outside, other: Outside) -> Bool {
+  match question {
+    :tag => hers.tag != other.tag
+    // Every route ends in Amsterdam, so none rules out a bag that's already here.
+    :flights => other.held_at != hers.held_at and other.held_at != :amsterdam
+    :shape => hers.look.shape.against(other.look.shape) == :different
+    :color => hers.look.color.against(other.look.color) == :different
+    :bulk => hers.look.bulk.against(other.look.bulk) == :different
+    :wheels => hers.look.wheels.against(other.look.wheels) == :different
+    :pattern => hers.look.pattern.against(other.look.pattern) == :different
+    :marker => hers.look.marker.against(other.look.marker) == :different
+    :contents => false
+  }
+}
+
+// Any candidate could be hers, so the more pairs a question tells apart, the fewer bags it can be
+// expected to leave.
+fn pairs_told_apart(question: Question, candidates: [Outside]) -> Int {
+  candidates.sum(hers => candidates.count(other => tells_apart(question, hers, other)))
+}
+
+// She isn't asked again about something that she has said she doesn't know.
+fn is_open(answers: Answers, question: Question) -> Bool {
+  answers.is_blank(question) and not answers.unsure.has(question)
+}
+
+pub fn best_question(answers: Answers, candidates: [Outside]) -> Question? {
+  claim if result is some(best) { answers.is_blank(best) and not answers.unsure.has(best) }
+
+  // No other open question would separate the candidates better.
+  claim if result is some(best) {
+    every other: Question {
+      not is_open(answers, other)
+        or pairs_told_apart(other, candidates) <= max(0, pairs_told_apart(best, candidates))
+    }
+  }
+
+  // The form only stops asking once her tag is found, or no open question would separate any.
+  claim if result is none and not candidates.any(bag => matching.has_exact_tag(answers, bag)) {
+    every other: Question {
+      not is_open(answers, other) or pairs_told_apart(other, candidates) <= 0
+    }
+  }
+
+  if candidates.any(bag => matching.has_exact_tag(answers, bag)) { return none }
+  open = Question.all.filter(question => is_open(answers, question))
+  best = try open.max_by(question => pairs_told_apart(question, candidates))
+  if pairs_told_apart(best, candidates) > 0 { return best }
+
+  // When the outside has nothing more to tell, an agent will have to go by what's inside.
+  if is_open(answers, :contents) { :contents } else { none }
+}
