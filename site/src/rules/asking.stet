@@ -36,14 +36,14 @@ pub fn best_question(answers: Answers, candidates: [Outside]) -> Question? {
   claim if result is some(best) {
     every other: Question {
       not is_open(answers, other)
-        or pairs_told_apart(other, candidates) <= max(0, pairs_told_apart(best, candidates))
+        or pairs_told_apart(other, candidates) <= pairs_told_apart(best, candidates)
     }
   }
 
   // The form only stops asking once her tag is found, or no open question would separate any.
   claim if result is none and not candidates.any(bag => matching.has_exact_tag(answers, bag)) {
     every other: Question {
-      not is_open(answers, other) or pairs_told_apart(other, candidates) <= 0
+      not is_open(answers, other) or pairs_told_apart(other, candidates) == 0
     }
   }
 

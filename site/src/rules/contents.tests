@@ -1,0 +1,13 @@
+test "the same noun is the same thing, whatever its case, number or adjectives" {
+  expect is_same_thing("My red scarf!", "wool scarves")
+  expect is_same_thing("Dresses", "silk dress")
+  expect is_same_thing("teddy", "teddy bear")
+  expect is_same_thing("camera with two lenses", "film camera")
+  expect is_same_thing("creme", "crème")
+}
+
+test "an adjective in common isn't enough, and nor is nothing at all" {
+  expect not is_same_thing("red scarf", "red dress")
+  expect not is_same_thing("charger for laptop", "laptop")
+  expect not is_same_thing(each("", " ", "?"), each("", "laptop"))
+}

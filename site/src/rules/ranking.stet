@@ -1,0 +1,91 @@
+// Ranks the unclaimed bags for an agent. This is the only file that can read a bag's contents.
+import ./answers { Answers, Question }
+import ./contents { is_same_thing }
+import ./looks { Likeness }
+import ./matching { Outside, has_exact_tag, is_candidate }
+
+const points_per_item = 6
+
+pub type Bag { pub readonly outside: Outside, contents: List<Text> }
+
+pub fn Bag.new(take outside: Outside, take contents: List<Text>) -> Bag {
+  Bag { outside, contents }
+}
+
+// `items_found` has her own words for the things that are in the bag, and never the agent's.
+pub data Match {
+  bag: Outside,
+  has_exact_tag: Bool,
+  is_candidate: Bool,
+  points: Int,
+  items_found: List<Text>,
+}
+
+// An answer is worth more the fewer bags it would fit by chance.
+table points_for(question: Question, likeness: Likeness) -> Int {
+  _                  | :unknown   => 0
+  _                  | :different => -8
+  :tag               | :same      => 40
+  :tag               | :close     => 20
+  :flights or :color | :same      => 8
+  :shape or :marker  | :same      => 6
+  _                  | :same      => 4
+  _                  | :close     => 2
+}
+
+// A guess earns half as much as a sure answer, and a wrong guess costs nothing.
+fn answer_points(answers: Answers, question: Question, bag: Outside) -> Int {
+  claim if answers.is_blank(question) or answers.unsure.has(question) { result >= 0 }
+
+  points = points_for(question, matching.compare(answers, question, bag))
+  if answers.unsure.has(question) { max(0, points / 2) } else { points }
+}
+
+fn assess(answers: Answers, bag: Bag) -> Match {
+  outside = bag.outside
+  listed = answers.contents
+
+  // It's the bag's things that are counted, so listing one of them in two ways earns no more.
+  things_named = bag.contents.count(logged => listed.any(item => is_same_thing(item, logged)))
+  outside_points = Question.all.sum(question => answer_points(answers, question, outside))
+  Match {
+    bag: outside,
+    has_exact_tag: has_exact_tag(answers, outside),
+    is_candidate: is_candidate(answers, outside),
+    points: outside_points + things_named * points_per_item,
+    items_found: listed.filter(item => bag.contents.any(logged => is_same_thing(item, logged))),
+  }
+}
+
+// Bags that were ruled out come last and aren't dropped, since she may be sure and still be wrong.
+pub fn rank(answers: Answers, bags: [Bag]) -> List<Match> {
+  claim result.size == bags.size
+  claim every bag in bags {
+    any found in result { found.bag == bag.outside }
+  }
+
+  // An exact tag number ranks first, whatever else she has said.
+  claim every bag in bags {
+    if has_exact_tag(answers, bag.outside) { result[0].bag.tag == bag.outside.tag }
+  }
+
+  // After that, candidates come before the rest, and among them more points come first.
+  claim every later in 0..result.size {
+    every earlier in 0..later {
+      if is_candidate(answers, result[later].bag) {
+        has_exact_tag(answers, result[earlier].bag)
+          or (is_candidate(answers, result[earlier].bag)
+            and result[earlier].points >= result[later].points)
+      }
+    }
+  }
+
+  // A match names nothing that she didn't list herself.
+  claim every found in result {
+    every item in found.items_found { answers.contents.has(item) }
+  }
+
+  bags
+    .map(bag => assess(answers, bag))
+    .sorted_by(found => (not found.has_exact_tag, not found.is_candidate, -found.points))
+}
