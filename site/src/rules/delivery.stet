@@ -1,0 +1,69 @@
+// Where and when a bag can catch up with its owner. Couriers come in the evening, so a bag only
+// goes where she sleeps that night, and never to a place that she checked out of that morning.
+import ./trip { Day, Trip }
+
+const longest_courier_days = 5
+
+// `stop` is a position among the trip's stays, and one past the last is home.
+pub data Delivery { day: Day, stop: Size }
+
+// The stop at which a bag that reached the airport on `arrival` could be handed over on `day`.
+fn reachable_stop(trip: Trip, arrival: Day, day: Day) -> Size? {
+  stop = try trip.stop_on(day)
+  place = trip.place(stop)
+  area = try place.area
+  if place.is_complete() and arrival + area.courier_days <= day { stop } else { none }
+}
+
+// Returns none if the bag would miss her everywhere, so that it has to wait at the airport.
+pub fn earliest_delivery(trip: Trip, arrival: Day) -> Delivery? {
+  // She has got there, and hasn't left yet.
+  claim if result is some(delivery) {
+    delivery.stop <= trip.stays.size
+      and trip.day_after(delivery.stop) <= delivery.day
+      and (delivery.stop == trip.stays.size or delivery.day < trip.day_after(delivery.stop + 1))
+  }
+
+  // The courier has an address, and the time to get there.
+  claim if result is some(delivery) {
+    not trip.place(delivery.stop).address.is_blank()
+      and trip.place(delivery.stop).area is some(area)
+      and arrival + area.courier_days <= delivery.day
+  }
+
+  // If any day would do, there's a delivery, and no later than that.
+  claim every day: Day {
+    if reachable_stop(trip, arrival, day) is not none {
+      result is some(delivery) and delivery.day <= day
+    }
+  }
+
+  // Once she's home and the slowest courier has had time, waiting longer changes nothing.
+  last_day = max(trip.day_after(trip.stays.size), arrival + longest_courier_days)
+  for day in arrival..=last_day {
+    if reachable_stop(trip, arrival, day) is some(stop) { return Delivery { day, stop } }
+  }
+
+  none
+}
+
+// After this many days, the Montreal Convention counts a delayed bag as lost.
+pub const days_of_search = 21
+
+pub data Outcome { key arrival: Day, delivery: Delivery? }
+
+// What happens for each day on which the bag could still turn up, from `soonest` on.
+pub fn schedule(trip: Trip, soonest: Day) -> List<Outcome> {
+  claim result.size == max(0, trip.first_night + days_of_search + 1 - soonest)
+  claim every at in 0..result.size {
+    result[at].arrival == soonest + at
+      and result[at].delivery == earliest_delivery(trip, result[at].arrival)
+  }
+
+  var outcomes = List<Outcome>()
+  for arrival in soonest..=trip.first_night + days_of_search {
+    outcomes.push(Outcome { arrival, delivery: earliest_delivery(trip, arrival) })
+  }
+
+  outcomes
+}

@@ -1,0 +1,56 @@
+// Where the passenger sleeps each night.
+import time
+
+// Days are counted from 1970. A night goes by the day on which it begins.
+pub type Day = Int
+
+pub const max_nights = 365
+
+pub type Nights = Int where 1 <= it <= max_nights
+
+// `courier_days` runs from the day that a bag reaches the airport to the evening that it can be at
+// the door.
+pub table Area | label: Str                | courier_days: Int {
+  amsterdam    | "Amsterdam area"          | 0
+  netherlands  | "Rest of the Netherlands" | 1
+  islands      | "Wadden Islands"          | 2
+  neighbors    | "Belgium or Germany"      | 2
+  europe       | "Rest of Europe"          | 3
+  world        | "Outside Europe"          | 5
+}
+
+pub data Place { address: Text = "", area: Area? = none }
+
+pub fn Place.is_complete(self) -> Bool { not @address.is_blank() and @area is not none }
+
+pub data Stay { key id: Int, place: Place = Place {}, nights: Nights = 1 }
+
+// Each stay begins on the morning that the one before it ends, so no two can overlap. After the
+// last one she's at `home` for good.
+pub data Trip { first_night: time.DayNumber, stays: List<Stay> = [], home: Place = Place {} }
+
+// The day on which she has left her first `count` stays behind, and moves to the next place.
+pub fn Trip.day_after(self, count: Size) -> Day {
+  require count <= @stays.size
+
+  @first_night + @stays[..count].sum(stay => Int(stay.nights))
+}
+
+// Her stops are her stays, in order, and then home.
+pub fn Trip.place(self, stop: Size) -> Place { @stays.get(stop)?.place else @home }
+
+pub fn Trip.stop_on(self, night: Day) -> Size? {
+  claim (result is none) == (night < @first_night)
+  claim if result is some(stop) {
+    stop <= @stays.size
+      and @day_after(stop) <= night
+      and (stop == @stays.size or night < @day_after(stop + 1))
+  }
+
+  if night < @first_night { return none }
+  for stop in 0..@stays.size {
+    if night < @day_after(stop + 1) { return stop }
+  }
+
+  @stays.size
+}
