@@ -1,0 +1,37 @@
+// The unclaimed bags, on one belt for each airport. Those that can't be hers fade.
+import ../rules/answers { Answers, Question }
+import ../rules/flights { Airport }
+import ../rules/matching { Outside }
+import ../rules/unclaimed
+import ./drawing { BagDrawing }
+
+pub view Belts(answers: Answers) {
+  <div class="belts">
+    for airport in Airport.all {
+      <div class="belt">
+        <span class="code" data-tip={airport.city}>{airport.code}</span>
+        <ul aria-label="Held in {airport.city}">
+          for bag in unclaimed.outsides if bag.held_at == airport {
+            words = caption(answers, bag)
+            <li
+              class.candidate={matching.is_candidate(answers, bag)}
+              class.hers={matching.has_exact_tag(answers, bag)}
+              aria-label={words}
+              data-tip={words}
+            >
+              <BagDrawing look={bag.look}/>
+            </li>
+          }
+        </ul>
+      </div>
+    }
+  </div>
+}
+
+fn caption(answers: Answers, bag: Outside) -> Text {
+  title = bag.look.title()
+  if matching.has_exact_tag(answers, bag) { return "{title}: has your tag" }
+  against = Question.all.filter(question => matching.counts_against(answers, question, bag))
+  if against.is_empty() { return "{title}: could be yours" }
+  "{title}: different {against.map(question => question.topic).join(", ")}"
+}
