@@ -38,6 +38,46 @@
 
 .pictogram svg { width: 1.8rem; height: 1.8rem; }
 
+/* The form is on the left, and the search on the right. */
+.hall { display: grid; align-items: start; gap: 1.75rem; max-width: 76rem; margin: auto; padding: 1.25rem 1rem 3rem; }
+.hall > *, .step > *, .sheet > * { min-width: 0; }
+.step { display: grid; gap: 1.4rem; }
+
+@media (width > 60rem) {
+  .hall { grid-template-columns: 1fr 28rem; }
+}
+
+.sheet {
+  display: grid;
+  gap: 0.9rem;
+  padding: clamp(0.9rem, 3vw, 1.25rem);
+  border: 1px solid var(--border);
+  border-radius: 0.9rem;
+  background: var(--card);
+}
+
+.sheet h2 { margin: 0; font-size: 1.2rem; line-height: 1.25; }
+.hint { margin: 0; color: var(--muted-foreground); font-size: 0.92rem; }
+
+/* A choice with a picture. A guess gets a dashed edge. */
+.tile {
+  display: grid;
+  justify-items: center;
+  align-content: start;
+  gap: 0.15rem;
+  padding: 0.4rem 0.2rem;
+  border: 2px solid transparent;
+  border-radius: 0.6rem;
+  background: var(--stage);
+  font-size: 0.88rem;
+  line-height: 1.2;
+  text-align: center;
+}
+
+.tile:hover { border-color: var(--muted-foreground); }
+.tile[aria-pressed="true"] { border-color: var(--ink); background: #fff3bf; color: var(--ink); font-weight: 700; }
+.unsure .tile[aria-pressed="true"] { border-style: dashed; background: #fffbe8; }
+
 @media (prefers-reduced-motion: reduce) {
   * { transition: none !important; }
 }

@@ -1,5 +1,5 @@
 // The questions about a bag, and what the passenger has said to each.
-import ./looks { Bulk, Color, Marker, Pattern, Shape, Wheels }
+import ./looks { Bulk, Color, Look, Marker, Pattern, Shape, Wheels }
 
 pub table Question | topic: Str   | prompt: Str {
   tag              | "tag number" | "What's the number on your bag receipt?"
@@ -49,4 +49,17 @@ pub fn Answers.set_unsure(edit self, question: Question, is_unsure: Bool) {
 
   @unsure.retain(other => other != question)
   if is_unsure { @unsure.push(question) }
+}
+
+// Her bag as she has described it so far. An ordinary suitcase fills the gaps, so this is only for
+// drawing.
+pub fn Answers.sketch(self) -> Look {
+  Look {
+    shape: @shape else :hard_case,
+    color: @color else :silver,
+    bulk: @bulk else :large,
+    wheels: @wheels else :zero,
+    pattern: @pattern else :plain,
+    marker: @marker else :nothing,
+  }
 }

@@ -1,0 +1,22 @@
+// The report that the passenger is filling in. It's saved in the browser at every change.
+import json { Json }
+import storage
+import ./rules/answers { Answers, Question }
+import ./rules/matching
+import ./rules/unclaimed
+
+data Report { answers: Answers = Answers {} }
+Report is Json
+
+live saved = storage.slot("missing-bag-report", Report {})
+
+pub live answers = @saved.value.answers
+pub live candidates = matching.candidates(@answers, unclaimed.outsides)
+
+pub fn change_answers(change: pure fn(edit Answers)) {
+  @saved.change(report => change(edit report.answers))
+}
+
+pub fn set_unsure(question: Question, is_unsure: Bool) {
+  change_answers(it => it.set_unsure(question, is_unsure))
+}

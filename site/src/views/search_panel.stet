@@ -1,0 +1,24 @@
+// The search as it stands, beside the form.
+import ../report
+import ../rules/unclaimed
+import ./belts { Belts }
+import ./drawing { BagDrawing }
+
+pub view SearchPanel() {
+  <aside aria-label="Unclaimed bags">
+    <div class="stage">
+      <header>
+        <p class="tally" role="status">
+          <strong>"{report.candidates.size} "</strong>
+          <span>"of {unclaimed.outsides.size} unclaimed bags could be yours"</span>
+        </p>
+        <figure class="portrait">
+          <BagDrawing look={report.answers.sketch()} is_painted={report.answers.color is not none}/>
+          <figcaption>"Yours"</figcaption>
+        </figure>
+      </header>
+      <Belts answers={report.answers}/>
+    </div>
+    <p class="hint">"A demonstration. The bags and flights are made up, and nothing is sent."</p>
+  </aside>
+}
