@@ -2,6 +2,7 @@
 import json { Json }
 import storage
 import ./rules/answers { Answers, Question }
+import ./rules/flights
 import ./rules/matching
 import ./rules/unclaimed
 
@@ -12,6 +13,7 @@ live saved = storage.slot("missing-bag-report", Report {})
 
 pub live answers = @saved.value.answers
 pub live candidates = matching.candidates(@answers, unclaimed.outsides)
+pub live tagged_bag = @candidates.first_where(bag => matching.has_exact_tag(@answers, bag))
 
 pub fn change_answers(change: pure fn(edit Answers)) {
   @saved.change(report => change(edit report.answers))
@@ -19,4 +21,15 @@ pub fn change_answers(change: pure fn(edit Answers)) {
 
 pub fn set_unsure(question: Question, is_unsure: Bool) {
   change_answers(it => it.set_unsure(question, is_unsure))
+}
+
+// Each flight is kept once, and as the timetable spells it.
+pub fn set_flights(typed: [Text]) {
+  var numbers = List<Text>()
+  for entry in typed {
+    number = flights.find_flight(entry)?.number else entry
+    if not numbers.has(number) { numbers.push(number) }
+  }
+
+  change_answers(it => it.flights = copy numbers)
 }

@@ -6,3 +6,9 @@ pub fn bags_left(tab: BrowserTab) -> Int {
   expect tab.texts(css(".tally strong")) == ["{lit}"]
   lit
 }
+
+// Types something into a field of chips, and presses Enter.
+pub fn add_chip(tab: BrowserTab, field: Str, text: Str) {
+  tab.type(field, text)
+  tab.press("enter")
+}

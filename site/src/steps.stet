@@ -1,0 +1,16 @@
+// The steps of the form. The one that's showing is kept in the address, so that Back works.
+import router
+
+pub table Step | label: Str {
+  flights      | "Flights"
+  bag          | "Bag"
+}
+
+pub live current = Step.from_name(router.query("step") else "") else :flights
+
+pub fn go_to(step: Step) {
+  router.push("?step={step.name}")
+  Window.focus("step")
+}
+
+pub fn Step.next(self) -> Step? { Step.all.get(Int(self) + 1) }

@@ -1,0 +1,110 @@
+// The two things that she has on paper: her flights and her bag receipt.
+import icons { Icon }
+import text_search
+import widgets/combobox { Option }
+import ../report
+import ../rules/flights { Route }
+import ../rules/tags { Tag }
+import ./question_card { QuestionCard }
+
+// One of the unclaimed bags has this tag, so that a visitor can see what an exact match does.
+const sample_tag = "KL 482913"
+
+pub view FlightsStep() {
+  <QuestionCard
+    question={:flights}
+    hint="Search by city or flight number, and add every leg of your trip."
+  >
+    <FlightPicker/>
+    <RouteLine/>
+  </QuestionCard>
+  <QuestionCard
+    question={:tag}
+    hint="It's on the sticker you got at check-in, often on your boarding pass."
+  >
+    <TagField/>
+  </QuestionCard>
+}
+
+view FlightPicker() {
+  var search = ""
+
+  <combobox.MultiSelect
+    aria-label="Your flights"
+    placeholder="Lisbon, Paris, KL 1406…"
+    allows_custom={true}
+    no_options="Not in our timetable. Press Enter to add it anyway."
+    chosen={report.answers.flights.map(number => option_for(number))}
+    options={options_matching(@search)}
+    on.search={@search = value}
+    on.change={report.set_flights(value.map(option => option.value))}
+  />
+}
+
+fn option_for(number: Str) -> Option {
+  flight = flights.find_flight(number) else return Option { value: number, label: number }
+  Option { value: number, label: "{number} · {flight.from.city} to {flight.to.city}" }
+}
+
+fn options_matching(search: Str) -> List<Option> {
+  if flights.find_flight(search) is some(flight) { return [option_for(flight.number)] }
+  flights.timetable
+    .map(flight => option_for(flight.number))
+    .filter(option => text_search.contains(option.label.replace(" ", ""), search.replace(" ", "")))
+}
+
+view RouteLine() {
+  numbers = report.answers.flights
+  route = Route.of(numbers)
+  unknown = numbers.filter(number => flights.find_flight(number) is none)
+
+  if not route.stops.is_empty() {
+    <ol class="route" aria-label="Your route">
+      for position, stop in route.stops key position {
+        <li><strong>"{stop.code} "</strong><small>{stop.city}</small></li>
+      }
+    </ol>
+  }
+  if not unknown.is_empty() {
+    <p class="hint">
+      "We don't know {unknown.join(" or ")}, so we'll keep looking at every airport."
+    </p>
+  } else if not numbers.is_empty() and not route.is_whole {
+    <p class="hint">
+      "Until your flights join up to Amsterdam, we'll keep looking at every airport."
+    </p>
+  }
+}
+
+view TagField() {
+  <div class="tag-field">
+    <div class="stack">
+      <input
+        aria-label="Tag number"
+        aria-describedby="tag-note"
+        autocomplete="off"
+        autocapitalize="characters"
+        spellcheck="false"
+        value={report.answers.tag}
+        on.input={report.change_answers(it => it.tag = copy value)}
+      />
+      <p id="tag-note" class="hint">
+        if report.tagged_bag is some(bag) {
+          <Icon name={icons.circle_check}/>
+          " A bag with this tag is in {bag.held_at.city}."
+        } else if Tag.read(report.answers.tag) is not none {
+          "No bag has just this tag yet. Tags do get torn off, so carry on."
+        } else if report.answers.tag.is_blank() {
+          "Two letters and six digits, or ten digits."
+        } else {
+          "That isn't a whole number yet. It has two letters and six digits, or ten digits."
+        }
+      </p>
+    </div>
+    <div class="receipt" role="img" aria-label="A sample receipt, with the number {sample_tag}">
+      <small>"SAMPLE · TO AMS"</small>
+      <span class="barcode"></span>
+      <mark>{sample_tag}</mark>
+    </div>
+  </div>
+}

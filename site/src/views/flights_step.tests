@@ -1,0 +1,48 @@
+import test_tabs { css, open_tab, role }
+import ./helpers { add_chip, bags_left }
+
+with test_tabs
+
+const still_looking =
+  "Until your flights join up to Amsterdam, we'll keep looking at every airport."
+
+test "her flights narrow the search once they reach Amsterdam" {
+  tab = open_tab("/")
+  tab.type("Your flights", "lisb")
+  expect tab.texts(role(:option)) == ["TP 674 · Lisbon to Amsterdam", "AF 1025 · Lisbon to Paris"]
+  tab.click(role(:option, "AF 1025 · Lisbon to Paris"))
+  expect tab.is_visible(still_looking) and bags_left(tab) == 48
+
+  add_chip(tab, "Your flights", "kl1406")
+  add_chip(tab, "Your flights", "KL 01406")  // The same flight again changes nothing.
+  expect tab.texts(css(".route li")) == ["LIS Lisbon", "CDG Paris", "AMS Amsterdam"]
+  expect not tab.is_visible(still_looking) and bags_left(tab) == 6 + 7 + 8
+}
+
+test "a flight that isn't in the timetable is kept, and rules nothing out" {
+  tab = open_tab("/")
+  add_chip(tab, "Your flights", "KL 1406")
+  expect bags_left(tab) == 15
+  add_chip(tab, "Your flights", "XY 12")
+  expect tab.is_visible("We don't know XY 12, so we'll keep looking at every airport.")
+  expect bags_left(tab) == 48
+}
+
+test "a tag counts only when it's whole, and an exact one points at her bag" {
+  tab = open_tab("/")
+  tab.type("Tag number", "kl 4829")
+  expect bags_left(tab) == 48 and tab.has_text(css("#tag-note"), "isn't a whole number")
+  tab.type("Tag number", "kl 000000")
+  expect bags_left(tab) == 48 - 14 and tab.count(css(".hers")) == 0
+  tab.type("Tag number", "kl 482913")
+  expect tab.texts(css("#tag-note")) == ["A bag with this tag is in Paris."]
+  expect tab.attribute(css(".hers"), "aria-label") == "Medium yellow hard case: has your tag"
+}
+
+test "Next and Back move between the steps" {
+  tab = open_tab("/?step=nonsense")
+  tab.click("Next: Bag")
+  expect tab.is_visible("What kind of bag is it?")
+  tab.back()
+  expect tab.is_visible("Which flights did you take?")
+}

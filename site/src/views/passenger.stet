@@ -1,0 +1,43 @@
+// Everything that the passenger sees: the form, a step at a time, and the search beside it.
+import icons { Icon }
+import router
+import widgets/tabs
+import ../steps { Step }
+import ./bag_step { BagStep }
+import ./flights_step { FlightsStep }
+import ./search_panel { SearchPanel }
+
+pub view Passenger() {
+  <div class="hall">
+    <main>
+      <tabs.Tabs
+        id="steps"
+        class="steps"
+        aria-label="Steps"
+        items={Step.all}
+        selected={steps.current}
+        on.select={router.step("?step={value.name}")}
+      >
+        view label(step) {
+          <span class="step-number" aria-hidden="true">"{Int(step) + 1}"</span>
+          {step.label}
+        }
+      </tabs.Tabs>
+      <tabs.Panel id="steps">
+        <div id="step" class="step" tabindex="-1">
+          match steps.current {
+            :flights => <FlightsStep/>
+            :bag => <BagStep/>
+          }
+          if steps.current.next() is some(next) {
+            <button class="primary onward" on.click={steps.go_to(next)}>
+              "Next: {next.label}"
+              <Icon name={icons.arrow_right}/>
+            </button>
+          }
+        </div>
+      </tabs.Panel>
+    </main>
+    <SearchPanel/>
+  </div>
+}
