@@ -1,6 +1,7 @@
 // The report that the passenger is filling in. It's saved in the browser at every change.
 import json { Json }
 import storage
+import text_search { equals_no_case }
 import ./rules/answers { Answers, Question }
 import ./rules/flights
 import ./rules/matching
@@ -32,4 +33,16 @@ pub fn set_flights(typed: [Text]) {
   }
 
   change_answers(it => it.flights = copy numbers)
+}
+
+pub fn set_contents(items: List<Text>) { change_answers(it => it.contents = copy items) }
+
+pub fn has_packed(item: Str) -> Bool { @answers.contents.any(other => equals_no_case(other, item)) }
+
+pub fn toggle_packed(item: Str) {
+  if has_packed(item) {
+    change_answers(it => it.contents.retain(other => not equals_no_case(other, item)))
+  } else {
+    change_answers(it => it.contents.push(item))
+  }
 }

@@ -4,6 +4,7 @@ import router
 pub table Step | label: Str {
   flights      | "Flights"
   bag          | "Bag"
+  contents     | "Contents"
 }
 
 pub live current = Step.from_name(router.query("step") else "") else :flights

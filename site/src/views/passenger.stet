@@ -4,6 +4,7 @@ import router
 import widgets/tabs
 import ../steps { Step }
 import ./bag_step { BagStep }
+import ./contents_step { ContentsStep }
 import ./flights_step { FlightsStep }
 import ./search_panel { SearchPanel }
 
@@ -28,6 +29,7 @@ pub view Passenger() {
           match steps.current {
             :flights => <FlightsStep/>
             :bag => <BagStep/>
+            :contents => <ContentsStep/>
           }
           if steps.current.next() is some(next) {
             <button class="primary onward" on.click={steps.go_to(next)}>
