@@ -59,6 +59,8 @@
 .sheet h2 { margin: 0; font-size: 1.2rem; line-height: 1.25; }
 .hint { margin: 0; color: var(--muted-foreground); font-size: 0.92rem; }
 
+/* Fields are tall enough for a tired thumb. */
+.sheet :is(label > input, select, .multi-select) { min-height: 2.7rem; }
 .onward { justify-self: end; min-height: 2.9rem; padding-inline: 1.4rem; font-size: 1rem; }
 
 /* A choice with a picture. A guess gets a dashed edge. */

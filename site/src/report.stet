@@ -3,6 +3,7 @@ import json { Json }
 import storage
 import text_search { equals_no_case }
 import ./rules/answers { Answers, Question }
+import ./rules/asking
 import ./rules/flights
 import ./rules/matching
 import ./rules/unclaimed
@@ -14,6 +15,7 @@ live saved = storage.slot("missing-bag-report", Report {})
 
 pub live answers = @saved.value.answers
 pub live candidates = matching.candidates(@answers, unclaimed.outsides)
+pub live best_question = asking.best_question(@answers, @candidates)
 pub live tagged_bag = @candidates.first_where(bag => matching.has_exact_tag(@answers, bag))
 
 pub fn change_answers(change: pure fn(edit Answers)) {

@@ -2,8 +2,8 @@
 import ./looks { Bulk, Color, Look, Marker, Pattern, Shape, Wheels }
 
 pub table Question | topic: Str   | prompt: Str {
-  tag              | "tag number" | "What's the number on your bag receipt?"
   flights          | "route"      | "Which flights did you take?"
+  tag              | "tag number" | "What's the number on your bag receipt?"
   shape            | "shape"      | "What kind of bag is it?"
   color            | "color"      | "What color is it, mostly?"
   bulk             | "size"       | "How big is it?"

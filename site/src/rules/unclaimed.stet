@@ -46,9 +46,8 @@ test "there are 48 bags, and the 14 that kept their tags all have different ones
   expect Set.of(outsides.filter_map(bag => bag.tag?.number)).size == 14
 }
 
-test "each tag puts its own bag first, whatever the other answers" (answers: Answers) {
-  for bag in outsides {
-    tag = bag.tag else continue
-    expect rank_for_agent(Answers { ..answers, tag: tag.number })[0].bag == bag
-  }
+test "a tag puts its own bag first, whatever the other answers" (answers: Answers, pick: u8) {
+  tags = outsides.filter_map(bag => bag.tag)
+  tag = tags[Int(pick) % tags.size]
+  expect rank_for_agent(Answers { ..answers, tag: tag.number })[0].bag.tag == tag
 }

@@ -2,10 +2,7 @@ amsterdam large  black  hard_case   four plain   nothing  -        | gray suit, 
 amsterdam medium red    soft_case   two  plain   ribbon   KL730265 | knitting needles, wool sweater, reading glasses
 amsterdam large  navy   hard_case   four plain   nothing  -        | jeans, running shoes, laptop, phone charger
 amsterdam medium green  backpack    zero plain   strap    -        | tent, hiking boots, camping stove, rain jacket
-amsterdam small  pink   hard_case   four dots    stickers -        | teddy bear, crayons, pajamas, swimsuit
-amsterdam large  brown  box         zero plain   stickers -        | bicycle helmet, bicycle pump, cycling shoes
 amsterdam medium black  soft_case   two  plain   nothing  -        | shirts, toiletries, umbrella, novel
-amsterdam large  black  guitar_case zero plain   stickers BA118204 | acoustic guitar, sheet music, harmonica
 london    large  black  soft_case   two  plain   strap    BA560371 | tweed jacket, tea, books, slippers
 london    medium silver hard_case   four plain   nothing  -        | laptop, blue suit, headphones, toiletries
 london    large  green  golf_bag    two  checks  nothing  -        | golf clubs, golf shoes, rain jacket
@@ -31,16 +28,19 @@ lisbon    small  brown  soft_case   two  checks  nothing  -        | prayer book
 lisbon    large  orange duffel      zero plain   strap    -        | wetsuit, surf wax, hoodie
 lisbon    medium brown  guitar_case zero plain   ribbon   -        | Portuguese guitar, spare strings, black shawl
 lisbon    large  white  golf_bag    zero plain   nothing  TP293754 | golf clubs, sun hat, polo shirts
+istanbul  small  pink   hard_case   four dots    stickers -        | teddy bear, crayons, pajamas, swimsuit
 istanbul  large  red    hard_case   four plain   strap    -        | small carpet, copper coffee pot, baklava
 istanbul  large  black  soft_case   two  plain   ribbon   TK158609 | wedding suit, gifts, leather shoes
 istanbul  medium white  box         zero plain   strap    -        | olive soap, dried figs, tea glasses
 istanbul  medium pink   soft_case   four dots    nothing  -        | silk scarves, jewelry, makeup, dress
 istanbul  small  black  backpack    zero plain   stickers -        | tablet, headphones, notebooks
+new_york  large  black  guitar_case zero plain   stickers BA118204 | acoustic guitar, sheet music, harmonica
 new_york  large  black  hard_case   four plain   stickers DL402786 | sneakers, vinyl records, baseball cap
 new_york  large  green  duffel      zero plain   nothing  -        | sleeping bag, boots, fleece jacket
 new_york  medium gray   hard_case   four plain   nothing  -        | laptop, running shoes, vitamins, shirts
 new_york  large  red    golf_bag    two  stripes nothing  DL775031 | golf clubs, gloves, cigars
 new_york  small  yellow backpack    zero dots    ribbon   -        | toy dinosaur, comics, raincoat
+singapore large  brown  box         zero plain   stickers -        | bicycle helmet, bicycle pump, cycling shoes
 singapore large  silver hard_case   four plain   strap    SQ624890 | camera, tripod, linen trousers, tea
 singapore medium green  soft_case   four checks  nothing  -        | batik shirts, spices, gifts
 singapore large  blue   backpack    zero plain   stickers -        | snorkel, hammock, travel journal, sandals

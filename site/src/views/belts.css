@@ -5,7 +5,7 @@
 ul {
   position: relative;
   display: grid;
-  grid-template-columns: repeat(8, 1fr);
+  grid-template-columns: repeat(7, 1fr);
   margin: 0;
   padding: 0 0.2rem 6px;
   list-style: none;
@@ -33,3 +33,8 @@ li {
 li:hover { opacity: 0.6; filter: none; }
 li.candidate { opacity: 1; filter: none; scale: 1; }
 li.hers { border-radius: 0.5rem 0.5rem 0 0; background: var(--yellow); }
+
+/* Beside the form, all eight belts have to fit in the window. */
+@media (width > 60rem) {
+  li :global(.bag) { max-height: max(1.8rem, (100vh - 24rem) / 8); }
+}

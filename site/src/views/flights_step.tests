@@ -16,13 +16,13 @@ test "her flights narrow the search once they reach Amsterdam" {
   add_chip(tab, "Your flights", "kl1406")
   add_chip(tab, "Your flights", "KL 01406")  // The same flight again changes nothing.
   expect tab.texts(css(".route li")) == ["LIS Lisbon", "CDG Paris", "AMS Amsterdam"]
-  expect not tab.is_visible(still_looking) and bags_left(tab) == 6 + 7 + 8
+  expect not tab.is_visible(still_looking) and bags_left(tab) == 6 + 7 + 5
 }
 
 test "a flight that isn't in the timetable is kept, and rules nothing out" {
   tab = open_tab("/")
   add_chip(tab, "Your flights", "KL 1406")
-  expect bags_left(tab) == 15
+  expect bags_left(tab) == 7 + 5
   add_chip(tab, "Your flights", "XY 12")
   expect tab.is_visible("We don't know XY 12, so we'll keep looking at every airport.")
   expect bags_left(tab) == 48

@@ -18,7 +18,11 @@
 .steps :global([role="tab"][aria-selected="true"]) { background: white; color: var(--ink); font-weight: 700; }
 
 .step-number { display: grid; place-items: center; width: 1.45rem; height: 1.45rem; border: 1.5px solid; border-radius: 50%; font-size: 0.8rem; line-height: 1; }
-.step { margin-top: 0.5rem; outline: none; }
+
+/* This marks the step that has the most useful question. */
+.beacon { position: absolute; top: 0.35rem; right: 0.35rem; width: 0.7rem; height: 0.7rem; border: 1.5px solid var(--ink); border-radius: 50%; background: var(--yellow); }
+
+.step { margin-top: 1.7rem; outline: none; }
 
 @media (width <= 36rem) {
   .steps :global([role="tab"]) { flex-direction: column; font-size: 0.8rem; }

@@ -2,6 +2,7 @@
 import icons { Icon }
 import router
 import widgets/tabs
+import ../report
 import ../steps { Step }
 import ./bag_step { BagStep }
 import ./contents_step { ContentsStep }
@@ -22,6 +23,9 @@ pub view Passenger() {
         view label(step) {
           <span class="step-number" aria-hidden="true">"{Int(step) + 1}"</span>
           {step.label}
+          if report.best_question is some(question) and steps.step_of(question) == step {
+            <span class="beacon"></span>
+          }
         }
       </tabs.Tabs>
       <tabs.Panel id="steps">

@@ -1,18 +1,23 @@
-// The frame round each question, with its "Not sure" switch.
+// The frame round each question, with its "Not sure" switch. The most useful one is highlighted.
 import icons { Icon }
 import ../report
 import ../rules/answers { Question }
 
 pub view QuestionCard(question: Question, hint: Str, children: view()) {
   live is_unsure = report.answers.unsure.has(question)
+  live is_best = report.best_question == question
 
   <section
     id="ask-{question.name}"
     class="sheet question"
+    class.best={@is_best}
     class.unsure={@is_unsure}
     aria-labelledby="prompt-{question.name}"
     tabindex="-1"
   >
+    if @is_best {
+      <span class="flag"><Icon name={icons.arrow_down}/>"Most useful now"</span>
+    }
     <header>
       <h2 id="prompt-{question.name}">{question.prompt}</h2>
       <button

@@ -3,9 +3,11 @@ import ../report
 import ../rules/unclaimed
 import ./belts { Belts }
 import ./drawing { BagDrawing }
+import ./signpost { Signpost }
 
 pub view SearchPanel() {
   <aside aria-label="Unclaimed bags">
+    <Signpost/>
     <div class="stage">
       <header>
         <p class="tally" role="status">
@@ -17,6 +19,11 @@ pub view SearchPanel() {
           <figcaption>"Yours"</figcaption>
         </figure>
       </header>
+      if report.candidates.is_empty() {
+        <p class="none-left">
+          "None fits yet, but more come in every day, so do finish your report. If one of your answers was a guess, mark it “Not sure”."
+        </p>
+      }
       <Belts answers={report.answers}/>
     </div>
     <p class="hint">"A demonstration. The bags and flights are made up, and nothing is sent."</p>

@@ -1,0 +1,34 @@
+import test_tabs { BrowserTab, css, open_tab }
+import ./helpers { add_chip, bags_left }
+
+with test_tabs
+
+fn signposted(tab: BrowserTab) -> List<Text> { tab.texts(css(".signpost strong")) }
+
+// The best questions here were worked out from unclaimed.txt, apart from this program.
+test "the highlight moves to the question that best separates the bags that are left" {
+  tab = open_tab("/")
+  expect tab.texts(css(".best h2")) == ["Which flights did you take?"]
+  add_chip(tab, "Your flights", "KL 1406")
+  expect signposted(tab) == ["What color is it, mostly?"] and tab.count(css(".best")) == 0
+
+  tab.click(css(".signpost"))
+  expect tab.is_focused(css("#ask-color.best"))
+  tab.click("Black")
+  expect tab.texts(css(".best h2")) == ["Does it have wheels?"]
+}
+
+test "she isn't asked again what she doesn't know" {
+  tab = open_tab("/")
+  tab.click("Not sure of the route")
+  expect tab.is_visible("That's fine. Skip it, or make a guess.")
+  expect signposted(tab) == ["What color is it, mostly?"]
+}
+
+test "when no bag fits, she's told to carry on" {
+  tab = open_tab("/?step=bag")
+  tab.click("Guitar case")
+  tab.click("Pink")
+  expect bags_left(tab) == 0 and tab.has_text(css("aside"), "do finish your report")
+  expect signposted(tab) == ["What did you pack?"]
+}
