@@ -82,6 +82,27 @@
 .tile[aria-pressed="true"] { border-color: var(--ink); background: #fff3bf; color: var(--ink); font-weight: 700; }
 .unsure .tile[aria-pressed="true"] { border-style: dashed; background: #fffbe8; }
 
+.stop-0 { --stop: #1f66c1; }
+.stop-1 { --stop: #c2500f; }
+.stop-2 { --stop: #1c7d4d; }
+.stop-3 { --stop: #8a45c6; }
+.stop-4 { --stop: #c22f68; }
+.stop-5 { --stop: #0d7785; }
+
+.stop-badge {
+  display: inline-grid;
+  flex: none;
+  place-items: center;
+  width: 1.6rem;
+  height: 1.6rem;
+  border-radius: 0.35rem;
+  background: var(--stop, #6b6f78);
+  color: white;
+  font-size: 0.9rem;
+  font-weight: 700;
+  print-color-adjust: exact;
+}
+
 @media (prefers-reduced-motion: reduce) {
   * { transition: none !important; }
 }

@@ -1,5 +1,6 @@
 // A form for reporting a bag that never arrived.
 import icons { Icon }
+import widgets/toasts
 import widgets/tooltips
 import ./views/drawing { Fabrics }
 import ./views/passenger { Passenger }
@@ -11,5 +12,6 @@ view Page() {
   </header>
   <Passenger/>
   <Fabrics/>
+  <toasts.ToastList/>
   <tooltips.Tooltips/>
 }

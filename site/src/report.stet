@@ -2,13 +2,17 @@
 import json { Json }
 import storage
 import text_search { equals_no_case }
+import widgets/toasts
+import ./airport_clock
 import ./rules/answers { Answers, Question }
 import ./rules/asking
 import ./rules/flights
 import ./rules/matching
+import ./rules/trip { Place, Stay, Trip, max_nights }
 import ./rules/unclaimed
 
-data Report { answers: Answers = Answers {} }
+// The trip is none until she first changes it, which is when its dates are fixed.
+data Report { answers: Answers = Answers {}, trip: Trip? = none }
 Report is Json
 
 live saved = storage.slot("missing-bag-report", Report {})
@@ -17,6 +21,9 @@ pub live answers = @saved.value.answers
 pub live candidates = matching.candidates(@answers, unclaimed.outsides)
 pub live best_question = asking.best_question(@answers, @candidates)
 pub live tagged_bag = @candidates.first_where(bag => matching.has_exact_tag(@answers, bag))
+
+pub live trip = @saved.value.trip
+  else Trip { first_night: airport_clock.tonight, stays: [Stay { id: 1 }] }
 
 pub fn change_answers(change: pure fn(edit Answers)) {
   @saved.change(report => change(edit report.answers))
@@ -46,5 +53,35 @@ pub fn toggle_packed(item: Str) {
     change_answers(it => it.contents.retain(other => not equals_no_case(other, item)))
   } else {
     change_answers(it => it.contents.push(item))
+  }
+}
+
+pub fn change_trip(change: pure fn(edit Trip)) {
+  shown = copy @trip
+  @saved.change(report => {
+    var changed = report.trip else shown
+    change(edit changed)
+    report.trip = changed
+  })
+}
+
+fn change_stay(id: Int, change: pure fn(edit Stay)) {
+  change_trip(it => if it.position_of(id) is some(position) { change(edit it.stays[position]) })
+}
+
+pub fn set_place(id: Int, place: Place) { change_stay(id, stay => stay.place = copy place) }
+
+pub fn add_nights(id: Int, more: Int) {
+  change_stay(id, stay => stay.nights = (stay.nights + more).clamp(1, max_nights))
+}
+
+pub action remove_stay(id: Int) {
+  restart if running
+
+  position = @trip.position_of(id) else return
+  stay = copy @trip.stays[position]
+  change_trip(it => it.stays.retain(other => other.id != id))
+  if await toasts.show_with_button("Stay removed. The later dates have moved up.", "Undo") {
+    change_trip(it => it.insert_stay(position, stay.place, stay.nights))
   }
 }

@@ -6,6 +6,7 @@ pub table Step | label: Str {
   flights      | "Flights"
   bag          | "Bag"
   contents     | "Contents"
+  stays        | "Delivery"
 }
 
 pub live current = Step.from_name(router.query("step") else "") else :flights

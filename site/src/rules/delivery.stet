@@ -1,6 +1,7 @@
 // Where and when a bag can catch up with its owner. Couriers come in the evening, so a bag only
 // goes where she sleeps that night, and never to a place that she checked out of that morning.
-import ./trip { Day, Trip }
+import ./days { Day }
+import ./trip { Trip }
 
 const longest_courier_days = 5
 

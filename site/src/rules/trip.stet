@@ -1,8 +1,6 @@
 // Where the passenger sleeps each night.
 import time
-
-// Days are counted from 1970. A night goes by the day on which it begins.
-pub type Day = Int
+import ./days { Day }
 
 pub const max_nights = 365
 
@@ -53,4 +51,11 @@ pub fn Trip.stop_on(self, night: Day) -> Size? {
   }
 
   @stays.size
+}
+
+pub fn Trip.position_of(self, id: Int) -> Size? { @stays.find_where(stay => stay.id == id) }
+
+pub fn Trip.insert_stay(edit self, position: Size, place: Place = Place {}, nights: Nights = 1) {
+  id = (@stays.map(stay => stay.id).max() else 0) + 1
+  @stays.insert(min(position, @stays.size), Stay { id, place, nights })
 }

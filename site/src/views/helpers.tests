@@ -12,3 +12,18 @@ pub fn add_chip(tab: BrowserTab, field: Str, text: Str) {
   tab.type(field, text)
   tab.press("enter")
 }
+
+// Tests begin at ten in the morning on Monday 1 March, Dutch time. She has two nights in Amsterdam
+// and three on Texel, and is home in Lisbon from Saturday.
+pub fn enter_holiday(tab: BrowserTab) {
+  tab.type("Address of stay 1", "Hotel Tulp")
+  tab.type("Region of stay 1", "Amsterdam area")
+  tab.click("One night more at stay 1")
+  tab.click("Add a stay")
+  tab.type("Address of stay 2", "Duinweg 4")
+  tab.type("Region of stay 2", "Wadden Islands")
+  tab.click("One night more at stay 2")
+  tab.click("One night more at stay 2")
+  tab.type("Address of home", "Rua Nova 9")
+  tab.type("Region of home", "Rest of Europe")
+}

@@ -8,6 +8,7 @@ import ./bag_step { BagStep }
 import ./contents_step { ContentsStep }
 import ./flights_step { FlightsStep }
 import ./search_panel { SearchPanel }
+import ./stays_step { StaysStep }
 
 pub view Passenger() {
   <div class="hall">
@@ -34,6 +35,7 @@ pub view Passenger() {
             :flights => <FlightsStep/>
             :bag => <BagStep/>
             :contents => <ContentsStep/>
+            :stays => <StaysStep/>
           }
           if steps.current.next() is some(next) {
             <button class="primary onward" on.click={steps.go_to(next)}>

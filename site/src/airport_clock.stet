@@ -1,0 +1,28 @@
+// The time in Amsterdam, wherever her phone thinks it is. It keeps running, so that a page that's
+// left open doesn't go on offering yesterday's deliveries.
+import locale
+import ./rules/days
+
+var now = Clock.now()
+
+live wall_clock = @now
+  + (locale.utc_offset(@now, zone: "Europe/Amsterdam")
+    else panic("the browser doesn't know Dutch time"))
+
+pub live tonight = days.night_at(@wall_clock)
+pub live soonest_arrival = days.arrival_day_at(@wall_clock)
+
+task tick {
+  loop {
+    await sleep(1m)
+    @now = Clock.now()
+  }
+}
+
+// A phone in a pocket runs no timers.
+task catch_up {
+  loop {
+    await Window.wait_for(["visibilitychange", "focus"])
+    @now = Clock.now()
+  }
+}

@@ -1,0 +1,43 @@
+// Days as a traveler and a courier count them.
+import time
+
+// Days are counted from 1970. A night goes by the day on which it begins.
+pub type Day = Int
+
+pub const last_van_hour = 18
+
+// Someone who lands at one in the morning sleeps, and checks out, on that same date. So until this
+// hour, "tonight" is still the night that began yesterday.
+const morning_hour = 5
+
+const weekday_names = ["Mon", "Tue", "Wed", "Thu", "Fri", "Sat", "Sun"]
+
+// `wall_clock` is a moment that reads, in UTC, as the airport's clocks do.
+pub fn night_at(wall_clock: Moment) -> time.DayNumber {
+  time.date(wall_clock - 1h * morning_hour).day_number()
+}
+
+// A bag that lands after the last van has gone counts as the next day's.
+pub fn arrival_day_at(wall_clock: Moment) -> Day {
+  time.date(wall_clock + 1h * (24 - last_van_hour)).day_number()
+}
+
+pub fn weekday(day: Day) -> Text { weekday_names[date_of(day).weekday() - 1] }
+
+pub fn day_of_month(day: Day) -> Int { date_of(day).day }
+
+// Such as "Mon 1 Mar".
+pub fn day_name(day: Day) -> Text {
+  month = time.month_names[date_of(day).month - 1]
+  "{weekday(day)} {day_of_month(day)} {month.first_bytes(3)}"
+}
+
+fn date_of(day: Day) -> time.Date { time.Date.from_day_number(day) }
+
+test "the night turns at five, and the day of arrival at six in the evening" {
+  midnight = time.Date { year: 2027, month: 3, day: 1 }.start_of_day()
+  expect day_name(night_at(midnight + 5h - 1s)) == "Sun 28 Feb"
+  expect day_name(night_at(midnight + 5h)) == "Mon 1 Mar"
+  expect day_name(arrival_day_at(midnight + 18h - 1s)) == "Mon 1 Mar"
+  expect day_name(arrival_day_at(midnight + 18h)) == "Tue 2 Mar"
+}

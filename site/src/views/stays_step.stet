@@ -1,0 +1,118 @@
+// Where she'll sleep each night.
+import icons { Icon }
+import extra/sortable { Sortable }
+import ../report
+import ../rules/days { day_name }
+import ../rules/trip { Area, Place, Stay, max_nights }
+import ./stop_badge { StopBadge }
+
+pub view StaysStep() {
+  <section class="sheet">
+    <header>
+      <h2>"Where will you sleep each night?"</h2>
+      <p class="hint">
+        "If you don't know yet where you'll be on some nights, leave that stay blank."
+      </p>
+    </header>
+    <Sortable
+      class="stays"
+      items={report.trip.stays}
+      id={stay => stay.id}
+      name={stay => if stay.place.address.is_blank() { "Blank stay" } else { stay.place.address }}
+      label="Your stays"
+      by_handle_only={true}
+      on.move={report.change_trip(trip => value.apply(edit trip.stays, stay => stay.id))}
+    >
+      view row(stay) { <StayRow stay={stay}/> }
+    </Sortable>
+    <button class="add" on.click={report.change_trip(trip => trip.insert_stay(trip.stays.size))}>
+      <Icon name={icons.plus}/>
+      "Add a stay"
+    </button>
+    <HomeRow/>
+  </section>
+}
+
+view StayRow(stay: Stay) {
+  trip = report.trip
+  stop = trip.position_of(stay.id) else return
+  name = "stay {stop + 1}"
+
+  <div class="stay">
+    <header>
+      <StopBadge stop={stop}/>
+      <h3>"{day_name(trip.day_after(stop))} to {day_name(trip.day_after(stop + 1))}"</h3>
+      <div class="nights">
+        <button
+          class="icon"
+          aria-label="One night fewer at {name}"
+          disabled={stay.nights == 1}
+          on.click={report.add_nights(stay.id, -1)}
+        >
+          <Icon name={icons.minus}/>
+        </button>
+        <output>{stay.nights.with_noun("night", "nights")}</output>
+        <button
+          class="icon"
+          aria-label="One night more at {name}"
+          disabled={stay.nights == max_nights}
+          on.click={report.add_nights(stay.id, 1)}
+        >
+          <Icon name={icons.plus}/>
+        </button>
+        <button
+          class="icon ghost"
+          aria-label="Remove {name}"
+          on.click={report.remove_stay(stay.id)}
+        >
+          <Icon name={icons.x}/>
+        </button>
+      </div>
+    </header>
+    <PlaceFields name={name} place={stay.place} on.change={report.set_place(stay.id, value)}/>
+  </div>
+}
+
+view HomeRow() {
+  stop = report.trip.stays.size
+
+  <div class="stay home">
+    <header>
+      <StopBadge stop={stop}/>
+      <h3>"Home, from {day_name(report.trip.day_after(stop))}"</h3>
+    </header>
+    <PlaceFields
+      name="home"
+      place={report.trip.home}
+      on.change={report.change_trip(trip => trip.home = copy value)}
+    />
+  </div>
+}
+
+view PlaceFields(name: Str, place: Place, on.change: Place) {
+  <div class="place">
+    <label>
+      "Address"
+      <input
+        aria-label="Address of {name}"
+        placeholder="Name or street, and town"
+        value={place.address}
+        on.input={on.change(Place { ..place, address: value })}
+      />
+    </label>
+    <label>
+      "Region"
+      <select
+        aria-label="Region of {name}"
+        value={place.area}
+        on.change={on.change(Place { ..place, area: value })}
+      >
+        <option value="">"Choose…"</option>
+        for area in Area.all { <option value={area.name}>{area.label}</option> }
+      </select>
+    </label>
+  </div>
+  if place != Place {} and not place.is_complete() {
+    <p class="hint">"We can only deliver here once we have both the address and the region."</p>
+  }
+}

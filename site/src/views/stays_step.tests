@@ -1,0 +1,43 @@
+import test_tabs { BrowserTab, css, open_blank_tab, open_tab, wait }
+import ./helpers { enter_holiday }
+
+with test_tabs
+
+fn dates(tab: BrowserTab) -> List<Text> { tab.texts(css(".stay h3")) }
+
+test "each stay begins as the one before ends, and a removal can be undone" {
+  tab = open_tab("/?step=stays")
+  enter_holiday(tab)
+  planned = dates(tab)
+  expect planned == ["Mon 1 Mar to Wed 3 Mar", "Wed 3 Mar to Sat 6 Mar", "Home, from Sat 6 Mar"]
+  tab.click("Remove stay 1")
+  expect dates(tab) == ["Mon 1 Mar to Thu 4 Mar", "Home, from Thu 4 Mar"]
+  expect tab.value("Address of stay 1") == "Duinweg 4"
+  tab.click("Undo")
+  expect dates(tab) == planned and tab.value("Address of stay 1") == "Hotel Tulp"
+}
+
+test "stays can be put in another order" {
+  tab = open_tab("/?step=stays")
+  enter_holiday(tab)
+  tab.press_in(css(".stays > li:first-child > button"), "space")
+  tab.press("down")
+  tab.press("space")
+  expect dates(tab) == ["Mon 1 Mar to Thu 4 Mar", "Thu 4 Mar to Sat 6 Mar", "Home, from Sat 6 Mar"]
+}
+
+test "her dates stay put when she comes back another day" {
+  tab = open_tab("/?step=stays")
+  tab.type("Address of stay 1", "Hotel Tulp")
+  wait(48h)
+  tab.reload()
+  expect dates(tab) == ["Mon 1 Mar to Tue 2 Mar", "Home, from Tue 2 Mar"]
+}
+
+test "at one in the morning her first night has begun, even if her phone is on Singapore time" {
+  tab = open_blank_tab()
+  wait(15h)
+  tab.set_time_zone("Asia/Singapore")
+  tab.visit("/?step=stays")
+  expect dates(tab)[0] == "Mon 1 Mar to Tue 2 Mar"
+}
