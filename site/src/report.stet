@@ -6,6 +6,7 @@ import widgets/toasts
 import ./airport_clock
 import ./rules/answers { Answers, Question }
 import ./rules/asking
+import ./rules/delivery
 import ./rules/flights
 import ./rules/matching
 import ./rules/trip { Place, Stay, Trip, max_nights }
@@ -24,6 +25,8 @@ pub live tagged_bag = @candidates.first_where(bag => matching.has_exact_tag(@ans
 
 pub live trip = @saved.value.trip
   else Trip { first_night: airport_clock.tonight, stays: [Stay { id: 1 }] }
+
+pub live outcomes = delivery.schedule(@trip, airport_clock.soonest_arrival)
 
 pub fn change_answers(change: pure fn(edit Answers)) {
   @saved.change(report => change(edit report.answers))

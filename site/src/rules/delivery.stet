@@ -3,7 +3,7 @@
 import ./days { Day }
 import ./trip { Trip }
 
-const longest_courier_days = 5
+pub const longest_courier_days = 5
 
 // `stop` is a position among the trip's stays, and one past the last is home.
 pub data Delivery { day: Day, stop: Size }

@@ -16,14 +16,14 @@ pub fn add_chip(tab: BrowserTab, field: Str, text: Str) {
 // Tests begin at ten in the morning on Monday 1 March, Dutch time. She has two nights in Amsterdam
 // and three on Texel, and is home in Lisbon from Saturday.
 pub fn enter_holiday(tab: BrowserTab) {
-  tab.type("Address of stay 1", "Hotel Tulp")
-  tab.type("Region of stay 1", "Amsterdam area")
-  tab.click("One night more at stay 1")
+  tab.type("Address of stay A", "Hotel Tulp")
+  tab.type("Region of stay A", "Amsterdam area")
+  tab.click("One night more at stay A")
   tab.click("Add a stay")
-  tab.type("Address of stay 2", "Duinweg 4")
-  tab.type("Region of stay 2", "Wadden Islands")
-  tab.click("One night more at stay 2")
-  tab.click("One night more at stay 2")
+  tab.type("Address of stay B", "Duinweg 4")
+  tab.type("Region of stay B", "Wadden Islands")
+  tab.click("One night more at stay B")
+  tab.click("One night more at stay B")
   tab.type("Address of home", "Rua Nova 9")
   tab.type("Region of home", "Rest of Europe")
 }

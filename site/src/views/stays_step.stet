@@ -4,14 +4,15 @@ import extra/sortable { Sortable }
 import ../report
 import ../rules/days { day_name }
 import ../rules/trip { Area, Place, Stay, max_nights }
-import ./stop_badge { StopBadge }
+import ./chase_chart { ChaseChart }
+import ./stop_badge { StopBadge, stop_letter }
 
 pub view StaysStep() {
   <section class="sheet">
     <header>
       <h2>"Where will you sleep each night?"</h2>
       <p class="hint">
-        "If you don't know yet where you'll be on some nights, leave that stay blank."
+        "Leave a stay blank if you don't know yet, or remove it if you're going straight home."
       </p>
     </header>
     <Sortable
@@ -31,12 +32,13 @@ pub view StaysStep() {
     </button>
     <HomeRow/>
   </section>
+  <ChaseChart/>
 }
 
 view StayRow(stay: Stay) {
   trip = report.trip
   stop = trip.position_of(stay.id) else return
-  name = "stay {stop + 1}"
+  name = "stay {stop_letter(stop)}"
 
   <div class="stay">
     <header>

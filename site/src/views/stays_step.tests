@@ -10,11 +10,11 @@ test "each stay begins as the one before ends, and a removal can be undone" {
   enter_holiday(tab)
   planned = dates(tab)
   expect planned == ["Mon 1 Mar to Wed 3 Mar", "Wed 3 Mar to Sat 6 Mar", "Home, from Sat 6 Mar"]
-  tab.click("Remove stay 1")
+  tab.click("Remove stay A")
   expect dates(tab) == ["Mon 1 Mar to Thu 4 Mar", "Home, from Thu 4 Mar"]
-  expect tab.value("Address of stay 1") == "Duinweg 4"
+  expect tab.value("Address of stay A") == "Duinweg 4"
   tab.click("Undo")
-  expect dates(tab) == planned and tab.value("Address of stay 1") == "Hotel Tulp"
+  expect dates(tab) == planned and tab.value("Address of stay A") == "Hotel Tulp"
 }
 
 test "stays can be put in another order" {
@@ -28,7 +28,7 @@ test "stays can be put in another order" {
 
 test "her dates stay put when she comes back another day" {
   tab = open_tab("/?step=stays")
-  tab.type("Address of stay 1", "Hotel Tulp")
+  tab.type("Address of stay A", "Hotel Tulp")
   wait(48h)
   tab.reload()
   expect dates(tab) == ["Mon 1 Mar to Tue 2 Mar", "Home, from Tue 2 Mar"]
