@@ -50,6 +50,7 @@
 .sheet {
   display: grid;
   gap: 0.9rem;
+  max-width: none;
   padding: clamp(0.9rem, 3vw, 1.25rem);
   border: 1px solid var(--border);
   border-radius: 0.9rem;
@@ -58,6 +59,8 @@
 
 .sheet h2 { margin: 0; font-size: 1.2rem; line-height: 1.25; }
 .hint { margin: 0; color: var(--muted-foreground); font-size: 0.92rem; }
+
+.problem { margin: 0; color: light-dark(#b3261e, #ff9d94); font-size: 0.92rem; }
 
 /* Fields are tall enough for a tired thumb. */
 .sheet :is(label > input, select, .multi-select) { min-height: 2.7rem; }
@@ -101,6 +104,13 @@
   font-size: 0.9rem;
   font-weight: 700;
   print-color-adjust: exact;
+}
+
+.destination { display: flex; align-items: start; gap: 0.55rem; overflow-wrap: anywhere; }
+
+@media print {
+  .screen-only, .steps, .onward, aside, .signboard :is(a, button) { display: none !important; }
+  .hall { display: block; }
 }
 
 @media (prefers-reduced-motion: reduce) {

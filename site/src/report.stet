@@ -6,14 +6,22 @@ import widgets/toasts
 import ./airport_clock
 import ./rules/answers { Answers, Question }
 import ./rules/asking
+import ./rules/contact { Contact }
 import ./rules/delivery
 import ./rules/flights
 import ./rules/matching
 import ./rules/trip { Place, Stay, Trip, max_nights }
 import ./rules/unclaimed
 
-// The trip is none until she first changes it, which is when its dates are fixed.
-data Report { answers: Answers = Answers {}, trip: Trip? = none }
+// The trip is none until she changes it or finishes, which is when its dates are fixed.
+data Report {
+  answers: Answers = Answers {},
+  trip: Trip? = none,
+  contact: Contact = Contact {},
+  reference: Text = "",
+  is_finished: Bool = false,
+}
+
 Report is Json
 
 live saved = storage.slot("missing-bag-report", Report {})
@@ -27,6 +35,10 @@ pub live trip = @saved.value.trip
   else Trip { first_night: airport_clock.tonight, stays: [Stay { id: 1 }] }
 
 pub live outcomes = delivery.schedule(@trip, airport_clock.soonest_arrival)
+
+pub live contact = @saved.value.contact
+pub live reference = @saved.value.reference
+pub live is_finished = @saved.value.is_finished
 
 pub fn change_answers(change: pure fn(edit Answers)) {
   @saved.change(report => change(edit report.answers))
@@ -88,3 +100,20 @@ pub action remove_stay(id: Int) {
     change_trip(it => it.insert_stay(position, stay.place, stay.nights))
   }
 }
+
+pub fn change_contact(change: pure fn(edit Contact)) {
+  @saved.change(report => change(edit report.contact))
+}
+
+// This does nothing until she can be reached. A report that's finished again keeps its reference.
+pub fn finish() {
+  if not @contact.is_complete() { return }
+  (serial, shown) = (Random.below(100_000), copy @trip)
+  @saved.change(report => {
+    if report.reference.is_empty() { report.reference = "AMS-{serial.zero_pad(5)}" }
+    report.trip = report.trip else shown
+    report.is_finished = true
+  })
+}
+
+pub fn reopen() { @saved.change(report => report.is_finished = false) }

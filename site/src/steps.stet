@@ -7,6 +7,7 @@ pub table Step | label: Str {
   bag          | "Bag"
   contents     | "Contents"
   stays        | "Delivery"
+  finish       | "Finish"
 }
 
 pub live current = Step.from_name(router.query("step") else "") else :flights

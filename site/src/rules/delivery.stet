@@ -68,3 +68,20 @@ pub fn schedule(trip: Trip, soonest: Day) -> List<Outcome> {
 
   outcomes
 }
+
+// A run of arrival days on which the bag goes to the same stop, or to none.
+pub data Span { key first: Day, last: Day, stop: Size? }
+
+pub fn spans(outcomes: [Outcome]) -> List<Span> {
+  var found = List<Span>()
+  for outcome in outcomes {
+    stop = outcome.delivery?.stop
+    if not found.is_empty() and found[found.size - 1].stop == stop {
+      found[found.size - 1].last = outcome.arrival
+    } else {
+      found.push(Span { first: outcome.arrival, last: outcome.arrival, stop })
+    }
+  }
+
+  found
+}

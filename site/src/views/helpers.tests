@@ -27,3 +27,10 @@ pub fn enter_holiday(tab: BrowserTab) {
   tab.type("Address of home", "Rua Nova 9")
   tab.type("Region of home", "Rest of Europe")
 }
+
+pub fn finish_report(tab: BrowserTab) {
+  tab.click("Finish")
+  tab.type("Your name", "Inês")
+  tab.type("Phone or email", "ines@example.com")
+  tab.click("Finish report")
+}

@@ -6,6 +6,7 @@ import ../report
 import ../steps { Step }
 import ./bag_step { BagStep }
 import ./contents_step { ContentsStep }
+import ./finish_step { FinishStep }
 import ./flights_step { FlightsStep }
 import ./search_panel { SearchPanel }
 import ./stays_step { StaysStep }
@@ -36,6 +37,7 @@ pub view Passenger() {
             :bag => <BagStep/>
             :contents => <ContentsStep/>
             :stays => <StaysStep/>
+            :finish => <FinishStep/>
           }
           if steps.current.next() is some(next) {
             <button class="primary onward" on.click={steps.go_to(next)}>

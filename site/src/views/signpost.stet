@@ -4,8 +4,20 @@ import ../report
 import ../steps
 
 pub view Signpost() {
+  live news = if report.tagged_bag is some(bag) {
+    "We've found your tag in {bag.held_at.city}"
+  } else {
+    "That's enough about the bag"
+  }
+
   if report.best_question is some(question) {
     <Sign lead="Most useful now" on.click={steps.ask(question)}>{question.prompt}</Sign>
+  } else if report.is_finished {
+    <Sign lead="All done" on.click={steps.go_to(:finish)}>"See your report"</Sign>
+  } else if report.outcomes.all(outcome => outcome.delivery is none) {
+    <Sign lead={@news} on.click={steps.go_to(:stays)}>"Where can we bring it?"</Sign>
+  } else {
+    <Sign lead={@news} on.click={steps.go_to(:finish)}>"Finish your report"</Sign>
   }
 }
 

@@ -1,5 +1,5 @@
 import test_tabs { BrowserTab, css, open_tab }
-import ./helpers { add_chip, bags_left }
+import ./helpers { add_chip, bags_left, enter_holiday, finish_report }
 
 with test_tabs
 
@@ -31,4 +31,15 @@ test "when no bag fits, she's told to carry on" {
   tab.click("Pink")
   expect bags_left(tab) == 0 and tab.has_text(css("aside"), "do finish your report")
   expect signposted(tab) == ["What did you pack?"]
+}
+
+test "once her tag is found, the sign leads her to the end of the form" {
+  tab = open_tab("/")
+  tab.type("Tag number", "0074482913")
+  expect signposted(tab) == ["Where can we bring it?"]
+  tab.click(css(".signpost"))
+  enter_holiday(tab)
+  expect signposted(tab) == ["Finish your report"]
+  finish_report(tab)
+  expect signposted(tab) == ["See your report"]
 }

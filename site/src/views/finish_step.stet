@@ -1,0 +1,50 @@
+// The last step, where she says who she is and gets her copy of the report.
+import ../report
+import ./answer_list { AnswerList }
+import ./receipt { Receipt, WhereItGoes }
+
+pub view FinishStep() {
+  if report.is_finished { <Receipt/> } else { <ContactForm/> }
+  <section class="sheet"><h2>"Your bag"</h2><AnswerList/></section>
+  <WhereItGoes/>
+}
+
+view ContactForm() {
+  var has_tried = false
+  live lacks_name = @has_tried and report.contact.name.is_blank()
+  live is_unreachable = @has_tried and not report.contact.is_reachable()
+
+  fn finish() {
+    @has_tried = true
+    report.finish()
+  }
+
+  <form class="sheet" on.submit={finish()}>
+    <header>
+      <h2>"How can we reach you?"</h2>
+      <p class="hint">"These are the only two answers that you have to give."</p>
+    </header>
+    <label>
+      "Your name"
+      <input
+        autocomplete="name"
+        aria-invalid={@lacks_name}
+        value={report.contact.name}
+        on.input={report.change_contact(it => it.name = copy value)}
+      />
+    </label>
+    if @lacks_name { <p class="problem" role="alert">"Please give your name."</p> }
+    <label>
+      "Phone or email"
+      <input
+        aria-invalid={@is_unreachable}
+        value={report.contact.phone_or_email}
+        on.input={report.change_contact(it => it.phone_or_email = copy value)}
+      />
+    </label>
+    if @is_unreachable {
+      <p class="problem" role="alert">"Please give a whole phone number or email address."</p>
+    }
+    <button class="primary onward">"Finish report"</button>
+  </form>
+}

@@ -1,0 +1,45 @@
+// The passenger's copy of the finished report.
+import icons { Icon }
+import ../report
+import ../rules/days { day_name }
+import ../rules/delivery
+import ./chase_chart { SearchIsOver }
+import ./stop_badge { Destination }
+
+pub view Receipt() {
+  <section class="ticket" tabindex="-1" autofocus>
+    <div>
+      <h2>"That's it, {report.contact.name.trim()}. Go and get some rest."</h2>
+      <p>"Your reference is"</p>
+      <p class="reference">{report.reference}</p>
+      <p>
+        "We have you at {report.contact.phone_or_email.trim()}. If your plans change, update them here."
+      </p>
+    </div>
+  </section>
+  <div class="row screen-only">
+    <button on.click={Window.print()}><Icon name={icons.printer}/>"Print"</button>
+    <button on.click={report.reopen()}>"Change contact details"</button>
+  </div>
+}
+
+pub view WhereItGoes() {
+  <section class="sheet">
+    <h2>"Where we'll bring it"</h2>
+    if report.outcomes.is_empty() { <SearchIsOver/> }
+    <ul class="spans">
+      for span in delivery.spans(report.outcomes) {
+        <li>
+          <span class="when">
+            if span.first == span.last {
+              "If it lands on {day_name(span.first)}"
+            } else {
+              "If it lands {day_name(span.first)} to {day_name(span.last)}"
+            }
+          </span>
+          <Destination stop={span.stop}/>
+        </li>
+      }
+    </ul>
+  </section>
+}
