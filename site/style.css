@@ -25,6 +25,29 @@
 .signboard h1 { flex: 1; margin: 0; font-size: 1.45rem; font-weight: 700; line-height: 1.1; }
 .signboard h1 span { display: block; font-size: 0.95rem; font-weight: 400; font-style: italic; }
 
+.signboard :is(a, button) {
+  display: flex;
+  align-items: center;
+  gap: 0.1rem 0.4rem;
+  padding: 0.5rem 0.7rem;
+  border-radius: 0.5rem;
+  outline-color: var(--ink);
+  color: inherit;
+  font-size: 0.95rem;
+  font-weight: 700;
+  text-decoration: none;
+  white-space: nowrap;
+}
+
+.signboard :is(a, button):hover { background: #0000001a; }
+
+@media (width <= 36rem) {
+  .signboard { gap: 0.5rem; }
+  .signboard h1 { font-size: 1.2rem; }
+  .signboard :is(a, button) { flex-direction: column; padding: 0.2rem; font-size: 0.7rem; }
+  .signboard :is(a, button) svg { width: 1.25rem; height: 1.25rem; }
+}
+
 .pictogram {
   display: grid;
   flex: none;

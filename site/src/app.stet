@@ -2,6 +2,9 @@
 import icons { Icon }
 import widgets/toasts
 import widgets/tooltips
+import ./desk/desk { Desk }
+import ./report
+import ./steps
 import ./views/drawing { Fabrics }
 import ./views/passenger { Passenger }
 
@@ -9,8 +12,13 @@ view Page() {
   <header class="signboard">
     <span class="pictogram"><Icon name={icons.luggage}/></span>
     <h1>"Missing bag " <span lang="nl">"Vermiste bagage"</span></h1>
+    if steps.is_at_desk {
+      <a href="?step=finish"><Icon name={icons.arrow_left}/><span>"Passenger's form"</span></a>
+    } else {
+      <a href="?step=desk"><Icon name={icons.id_card}/><span>"Agent's desk"</span></a>
+    }
   </header>
-  <Passenger/>
+  if steps.is_at_desk { <Desk key={report.reference}/> } else { <Passenger/> }
   <Fabrics/>
   <toasts.ToastList/>
   <tooltips.Tooltips/>

@@ -11,6 +11,7 @@ pub table Step | label: Str {
 }
 
 pub live current = Step.from_name(router.query("step") else "") else :flights
+pub live is_at_desk = router.query("step") == "desk"
 
 pub fn go_to(step: Step) {
   router.push("?step={step.name}")

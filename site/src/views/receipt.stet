@@ -20,6 +20,9 @@ pub view Receipt() {
   <div class="row screen-only">
     <button on.click={Window.print()}><Icon name={icons.printer}/>"Print"</button>
     <button on.click={report.reopen()}>"Change contact details"</button>
+    <a class="button primary end" href="?step=desk">
+      "Hand over to an agent"<Icon name={icons.arrow_right}/>
+    </a>
   </div>
 }
 

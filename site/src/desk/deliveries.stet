@@ -1,0 +1,48 @@
+// The delivery address for each day on which the bag could still arrive.
+import fields
+import extra/data_table
+import ../report
+import ../rules/days { Day, day_name, last_van_hour }
+import ../views/chase_chart { SearchIsOver }
+import ../views/stop_badge { Destination }
+
+data Row { arrival: Day, stop: Size?, evening: Day? }
+pub Row is fields.Fields
+
+const columns = [
+  data_table.column("lands", "Bag lands", has_data: false),
+  data_table.column("address", "Deliver to", cell_class: "wrap", has_data: false),
+  data_table.column("when", "On the evening of", has_data: false),
+]
+
+pub view Deliveries() {
+  live rows = report.outcomes.map(it => Row {
+    arrival: it.arrival,
+    stop: it.delivery?.stop,
+    evening: it.delivery?.day,
+  })
+
+  live table = data_table.table(@rows, row => "{row.arrival}", columns)
+
+  <section id="deliveries" class="sheet">
+    <header>
+      <h2>"Where to deliver, by day of arrival"</h2>
+      <p class="hint">"For a bag that lands after {last_van_hour}:00, use the next day's row."</p>
+    </header>
+    if @rows.is_empty() {
+      <SearchIsOver/>
+    } else {
+      <data_table.Table table={@table} label="Deliveries">
+        view cell(row, field) {
+          match field {
+            "lands" => <b class="lands">{day_name(row.arrival)}</b>
+            "address" => <Destination stop={row.stop}/>
+            else => <span class="evening">
+              {row.evening.map(day => day_name(day)) else "Contact the passenger"}
+            </span>
+          }
+        }
+      </data_table.Table>
+    }
+  </section>
+}

@@ -1,0 +1,82 @@
+// The agent's side of a finished report. Its matches depend on what's in other people's bags, so
+// it's locked whenever it's opened afresh, and locks itself again after a while.
+import icons { Icon }
+import ../report
+import ../steps
+import ../views/answer_list { AnswerList }
+import ./deliveries { Deliveries }
+import ./matches { Matches }
+
+const staff_code = "2580"
+const minutes_unlocked = 10
+
+pub view Desk() {
+  var is_unlocked = false
+
+  task lock_again {
+    run while @is_unlocked
+
+    await sleep(1m * minutes_unlocked)
+    @is_unlocked = false
+  }
+
+  <main class="desk">
+    if not report.is_finished {
+      <NoReport/>
+    } else if @is_unlocked {
+      <CaseFile on.lock={@is_unlocked = false}/>
+    } else {
+      <Lock on.unlock={@is_unlocked = true}/>
+    }
+  </main>
+}
+
+view NoReport() {
+  <section class="sheet gate">
+    <h2>"No finished report yet"</h2>
+    <p class="hint">
+      "Once the passenger has finished, this desk shows the ranked matches and where to deliver."
+    </p>
+    <button class="primary" on.click={steps.go_to(:finish)}>"Go and finish it"</button>
+  </section>
+}
+
+view Lock(on.unlock) {
+  var code = ""
+  var was_wrong = false
+
+  <form
+    class="sheet gate"
+    on.submit={if @code.trim() == staff_code { on.unlock() } else { @was_wrong = true }}
+  >
+    <span class="pictogram"><Icon name={icons.lock}/></span>
+    <h2>"Staff only " <small lang="nl">"Alleen personeel"</small></h2>
+    <p class="hint">
+      "This is a demonstration, so you can play the agent. The code is {staff_code}."
+    </p>
+    <label>
+      "Staff code"
+      <input type="password" inputmode="numeric" autocomplete="off" autofocus value={edit @code}/>
+    </label>
+    if @was_wrong { <p class="problem" role="alert">"That isn't the code."</p> }
+    <button class="primary">"Unlock"</button>
+  </form>
+}
+
+view CaseFile(on.lock) {
+  <header tabindex="-1" autofocus>
+    <hgroup>
+      <h2>"Report {report.reference}"</h2>
+      <p>"{report.contact.name} · {report.contact.phone_or_email}"</p>
+    </hgroup>
+    <div class="row screen-only">
+      <button on.click={Window.print()}><Icon name={icons.printer}/>"Print"</button>
+      <button class="primary" on.click={on.lock()}><Icon name={icons.lock}/>"Lock"</button>
+    </div>
+  </header>
+  <Matches/>
+  <div class="pair">
+    <Deliveries/>
+    <section class="sheet"><h2>"The passenger's description"</h2><AnswerList/></section>
+  </div>
+}

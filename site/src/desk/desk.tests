@@ -1,0 +1,93 @@
+import test_tabs { BrowserTab, css, open_tab, wait }
+import ../views/helpers { add_chip, enter_holiday, finish_report }
+
+with test_tabs
+
+fn unlock(tab: BrowserTab, code: Str = "2580") {
+  tab.type("Staff code", code)
+  tab.click("Unlock")
+}
+
+fn hand_over(tab: BrowserTab) {
+  finish_report(tab)
+  tab.click("Hand over to an agent")
+  unlock(tab)
+}
+
+fn is_open(tab: BrowserTab) -> Bool { tab.count(css("#matches")) == 1 }
+
+fn evidence(tab: BrowserTab, rank: Int) -> List<Text> {
+  tab.texts(css("#matches tbody tr:nth-child({rank}) .badge"))
+}
+
+test "the desk needs a finished report and the code" {
+  tab = open_tab("/?step=desk")
+  tab.click("Go and finish it")
+  finish_report(tab)
+  tab.click("Agent's desk")
+  unlock(tab, code: "1234")
+  expect tab.is_visible("That isn't the code.") and not is_open(tab)
+  unlock(tab)
+  expect is_open(tab)
+}
+
+test "the desk locks again when it's left, reloaded or forgotten" {
+  tab = open_tab("/")
+  hand_over(tab)
+  expect is_open(tab)
+  match each("leave", "reload", "forget", "lock") {
+    "leave" => {
+      tab.click("Passenger's form")
+      tab.back()
+    }
+    "reload" => tab.reload()
+    "forget" => wait(10m)
+    else => tab.click("Lock")
+  }
+
+  expect tab.is_visible("Staff code") and not is_open(tab)
+}
+
+test "what she packed decides between bags that look alike" {
+  tab = open_tab("/?step=bag")
+  tab.click("Golf bag")
+  tab.click("Contents")
+  add_chip(tab, "Things you packed", "my clubs")
+  add_chip(tab, "Things you packed", "Cuban cigar")
+  tab.click("Delivery")
+  enter_holiday(tab)
+  hand_over(tab)
+  expect tab.texts(css(".bag-cell strong"))
+    == ["Large red golf bag", "Large green golf bag", "Large white golf bag"]
+  expect tab.texts(css(".points")) == ["18", "12", "12"]
+  expect evidence(tab, 1) == ["Same shape", "Inside: my clubs", "Inside: Cuban cigar"]
+
+  // The red one is two days away in New York, and by then she has left her hotel.
+  expect tab.texts(css(".soonest .address")) == ["Duinweg 4", "Hotel Tulp", "Hotel Tulp"]
+  expect tab.texts(css(".soonest small"))[0] == "Lands Wed 3 Mar, delivered Fri 5 Mar"
+}
+
+test "an exact tag is first even though she describes another bag" {
+  tab = open_tab("/")
+  tab.type("Tag number", "KL482913")
+  tab.click("Bag")
+  for label in ["Golf bag", "Green", "Two wheels", "Checks"] { tab.click(label) }
+  hand_over(tab)
+  expect tab.texts(css(".bag-cell strong")) == ["Medium yellow hard case", "Large green golf bag"]
+  expect tab.texts(css(".points")) == ["8", "22"]
+  expect evidence(tab, 1)[..2] == ["Exact tag", "Other shape"]
+  tab.click("Include bags that were ruled out")
+  expect tab.count(css(".rank")) == 10 and evidence(tab, 3)[0] == "Ruled out"
+}
+
+test "there's an address for each day of arrival" {
+  tab = open_tab("/?step=stays")
+  enter_holiday(tab)
+  hand_over(tab)
+  (lands, evenings) = (tab.texts(css(".lands")), tab.texts(css(".evening")))
+  expect lands.size == 22 and lands[0] == "Mon 1 Mar" and lands[21] == "Mon 22 Mar"
+  expect evenings[..5] == ["Mon 1 Mar", "Tue 2 Mar", "Fri 5 Mar", "Sun 7 Mar", "Mon 8 Mar"]
+  addresses = tab.texts(css("#deliveries .address"))
+  expect addresses[..3] == ["Hotel Tulp", "Hotel Tulp", "Duinweg 4"]
+  expect addresses[3..] == List.filled(19, "Rua Nova 9")
+}

@@ -1,0 +1,104 @@
+// The ranked matches, each with the evidence for it.
+import fields
+import extra/data_table { Query }
+import ../airport_clock
+import ../report
+import ../rules/answers { Question }
+import ../rules/days { day_name }
+import ../rules/delivery { earliest_delivery }
+import ../rules/matching { Outside }
+import ../rules/ranking { Match }
+import ../rules/unclaimed
+import ../views/drawing { BagDrawing }
+import ../views/stop_badge { Destination }
+
+const rows_per_page = 10
+
+data Row { rank: Int }
+pub Row is fields.Fields
+
+const columns = [
+  data_table.column("rank", "Rank", sortable: false),
+  data_table.column("bag", "Bag", cell_class: "wrap", has_data: false),
+  data_table.column("evidence", "Evidence", cell_class: "wrap", has_data: false),
+  data_table.column("points", "Points", numeric: true, has_data: false),
+  data_table.column("delivery", "If it's sent on now", cell_class: "wrap", has_data: false),
+]
+
+pub view Matches() {
+  var shows_all = false
+  var query = Query { page_size: rows_per_page }
+  live ranked =
+    unclaimed.rank_for_agent(report.answers).filter(found => found.is_candidate or @shows_all)
+  live rows = List.filled_by(@ranked.size, position => Row { rank: position + 1 })
+  live table =
+    data_table.table(@rows, row => "{row.rank}", columns, @query, on.query: @query = value)
+
+  <section id="matches" class="sheet">
+    <header>
+      <h2>"Ranked matches"</h2>
+      <label class="screen-only">
+        <input type="checkbox" role="switch" checked={edit @shows_all}/>
+        "Include bags that were ruled out"
+      </label>
+    </header>
+    <data_table.Table table={@table} label="Ranked matches" empty="No unclaimed bag fits yet.">
+      view cell(row, field) {
+        found = @ranked.get(row.rank - 1) else return
+        match field {
+          "rank" => <span class="rank" class.first={row.rank == 1}>"{row.rank}"</span>
+          "bag" => <BagCell bag={found.bag}/>
+          "evidence" => <Evidence found={found}/>
+          "points" => <b class="points">"{found.points}"</b>
+          else => <SoonestDelivery bag={found.bag}/>
+        }
+      }
+    </data_table.Table>
+    if @rows.size > rows_per_page { <data_table.Footer table={@table}/> }
+  </section>
+}
+
+view BagCell(bag: Outside) {
+  <div class="bag-cell">
+    <figure><BagDrawing look={bag.look}/></figure>
+    <div>
+      <strong>{bag.look.title()}</strong>
+      <small class="where">"{bag.reference()} · in {bag.held_at.city}"</small>
+      <small>
+        if bag.tag is some(tag) { "Tag {tag.number}" } else { "No tag" }
+      </small>
+    </div>
+  </div>
+}
+
+view Evidence(found: Match) {
+  <div class="evidence">
+    if found.has_exact_tag { <span class="badge exact">"Exact tag"</span> }
+    if not found.is_candidate { <span class="badge">"Ruled out"</span> }
+    for question in Question.all if question != :tag or not found.has_exact_tag {
+      topic = question.topic + if report.answers.unsure.has(question) { " (a guess)" } else { "" }
+      match matching.compare(report.answers, question, found.bag) {
+        :same => <span class="badge success">"Same {topic}"</span>
+        :close => <span class="badge warning">"Close {topic}"</span>
+        :different => <span class="badge danger">"Other {topic}"</span>
+        :unknown => {}
+      }
+    }
+    for position, item in found.items_found key position {
+      <span class="badge inside">"Inside: {item}"</span>
+    }
+  </div>
+}
+
+view SoonestDelivery(bag: Outside) {
+  arrival = airport_clock.soonest_arrival + bag.held_at.days_away
+  delivery = earliest_delivery(report.trip, arrival)
+
+  <div class="soonest">
+    <Destination stop={delivery?.stop}/>
+    <small>
+      "Lands {day_name(arrival)}"
+      if delivery is some(planned) { ", delivered {day_name(planned.day)}" }
+    </small>
+  </div>
+}
