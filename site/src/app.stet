@@ -1,5 +1,6 @@
 // A form for reporting a bag that never arrived.
 import icons { Icon }
+import widgets/dialog
 import widgets/toasts
 import widgets/tooltips
 import ./desk/desk { Desk }
@@ -15,11 +16,27 @@ view Page() {
     if steps.is_at_desk {
       <a href="?step=finish"><Icon name={icons.arrow_left}/><span>"Passenger's form"</span></a>
     } else {
+      if not report.is_untouched {
+        <button class="plain" on.click={start_over()}>
+          <Icon name={icons.rotate_ccw}/><span>"Start over"</span>
+        </button>
+      }
       <a href="?step=desk"><Icon name={icons.id_card}/><span>"Agent's desk"</span></a>
     }
   </header>
   if steps.is_at_desk { <Desk key={report.reference}/> } else { <Passenger/> }
   <Fabrics/>
+  <dialog.ConfirmDialog/>
   <toasts.ToastList/>
   <tooltips.Tooltips/>
+}
+
+action start_over() {
+  skip if running
+
+  detail = "Your answers and addresses will be erased from this device."
+  if await dialog.confirm("Start a new report?", detail, accept: "Erase", is_destructive: true) {
+    report.erase()
+    steps.go_to(:flights)
+  }
 }

@@ -8,6 +8,7 @@ import ./rules/answers { Answers, Question }
 import ./rules/asking
 import ./rules/contact { Contact }
 import ./rules/delivery
+import ./rules/example
 import ./rules/flights
 import ./rules/matching
 import ./rules/trip { Place, Stay, Trip, max_nights }
@@ -39,6 +40,7 @@ pub live outcomes = delivery.schedule(@trip, airport_clock.soonest_arrival)
 pub live contact = @saved.value.contact
 pub live reference = @saved.value.reference
 pub live is_finished = @saved.value.is_finished
+pub live is_untouched = @saved.value == Report {}
 
 pub fn change_answers(change: pure fn(edit Answers)) {
   @saved.change(report => change(edit report.answers))
@@ -117,3 +119,17 @@ pub fn finish() {
 }
 
 pub fn reopen() { @saved.change(report => report.is_finished = false) }
+
+pub fn fill_in_example() {
+  @saved.set(Report {
+    answers: example.description,
+    trip: example.trip_from(airport_clock.tonight),
+    contact: example.passenger,
+  })
+}
+
+pub fn erase() {
+  // Otherwise Undo could put one of her addresses into the next person's report.
+  remove_stay.stop()
+  @saved.set(Report {})
+}

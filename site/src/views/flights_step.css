@@ -1,3 +1,6 @@
+.welcome { margin: -0.3rem 0 0.3rem; }
+.welcome strong { display: block; margin-bottom: 0.2rem; font-size: 1.5rem; line-height: 1.2; letter-spacing: -0.01em; }
+
 .route { display: flex; margin: 0.3rem 0 0; padding: 0; list-style: none; }
 .route li { position: relative; display: grid; flex: 1; margin: 0; padding-top: 1.3rem; line-height: 1.2; text-align: center; }
 .route strong { font: 700 1.15rem var(--font-code); }

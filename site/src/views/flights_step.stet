@@ -11,6 +11,10 @@ import ./question_card { QuestionCard }
 const sample_tag = "KL 482913"
 
 pub view FlightsStep() {
+  <p class="welcome">
+    <strong>"We're sorry your bag didn't arrive. Let's find it. "</strong>
+    "Answer what you can, in any order. A blank or a “Not sure” never rules out a bag."
+  </p>
   <QuestionCard
     question={:flights}
     hint="Search by city or flight number, and add every leg of your trip."

@@ -39,15 +39,24 @@ pub view Passenger() {
             :stays => <StaysStep/>
             :finish => <FinishStep/>
           }
-          if steps.current.next() is some(next) {
-            <button class="primary onward" on.click={steps.go_to(next)}>
-              "Next: {next.label}"
-              <Icon name={icons.arrow_right}/>
-            </button>
-          }
+          if steps.current.next() is some(next) { <Onward next={next}/> }
         </div>
       </tabs.Panel>
     </main>
     <SearchPanel/>
+  </div>
+}
+
+view Onward(next: Step) {
+  <div class="row">
+    if report.is_untouched {
+      <button class="link" on.click={report.fill_in_example()}>
+        "Just looking? Fill in an example"
+      </button>
+    }
+    <button class="primary onward end" on.click={steps.go_to(next)}>
+      "Next: {next.label}"
+      <Icon name={icons.arrow_right}/>
+    </button>
   </div>
 }

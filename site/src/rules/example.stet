@@ -1,0 +1,23 @@
+// A passenger who is partway through her report, for a visitor who has lost nothing.
+import time
+import ./answers { Answers }
+import ./contact { Contact }
+import ./trip { Place, Trip }
+
+pub const description = Answers {
+  flights: ["AF 1025", "KL 1406"],
+  shape: :hard_case,
+  color: :navy,
+  contents: ["Camera", "sardines", "green dress"],
+  unsure: [:tag],
+}
+
+pub const passenger = Contact { name: "Inês Duarte", phone_or_email: "ines@example.com" }
+
+pub fn trip_from(first_night: time.DayNumber) -> Trip {
+  var planned = Trip { first_night, home: Place { address: "Rua Nova 9, Lisbon", area: :europe } }
+  planned.insert_stay(0, Place { address: "Hotel Tulp, Amsterdam", area: :amsterdam }, 2)
+  planned.insert_stay(1, Place { address: "Oudegracht 12, Utrecht", area: :netherlands }, 2)
+  planned.insert_stay(2, Place { address: "Duinweg 4, Texel", area: :islands }, 3)
+  planned
+}
