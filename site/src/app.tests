@@ -28,11 +28,11 @@ test "no screen lists what's in a bag, and only the desk says which of her thing
   tab = open_example()
   for label in step_labels {
     tab.click(label)
-    expect not shows_notes(tab) and not tab.is_visible("Inside: sardines")
+    expect not shows_notes(tab) and not tab.is_visible("Similar item: sardines")
   }
 
   open_desk(tab)
-  expect tab.is_visible("Inside: sardines") and not shows_notes(tab)
+  expect tab.is_visible("Similar item: sardines") and not shows_notes(tab)
   expect tab.texts(css(".where"))[0] == "CDG 12 · in Paris"
 }
 

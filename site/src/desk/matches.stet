@@ -85,7 +85,7 @@ view Evidence(found: Match) {
       }
     }
     for position, item in found.items_found key position {
-      <span class="badge inside">"Inside: {item}"</span>
+      <span class="badge inside">"Similar item: {item}"</span>
     }
   </div>
 }

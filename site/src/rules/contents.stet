@@ -1,16 +1,15 @@
 // Compares what a passenger says she packed with what an agent wrote down on opening a bag.
 import text_search
 
-// Whether the two could be the same thing. They seldom use the same words, so it's enough that one
-// mentions the other's noun: "my red scarf" is "wool scarves", but isn't "red dress".
+// Whether the two could be the same thing. They seldom use the same words, so it's enough that they
+// end in the same noun, or that one is the other with words left out, as "teddy" is "teddy bear".
 pub fn is_same_thing(listed: Str, logged: Str) -> Bool {
   (hers, theirs) = (key_words(listed), key_words(logged))
-  mentions_noun(hers, theirs) or mentions_noun(theirs, hers)
+  if hers.is_empty() or theirs.is_empty() { return false }
+  hers.last() == theirs.last() or is_within(hers, theirs) or is_within(theirs, hers)
 }
 
-fn mentions_noun(words: [Text], other: [Text]) -> Bool {
-  other.last() is some(noun) and words.has(noun)
-}
+fn is_within(words: [Text], others: [Text]) -> Bool { words.all(word => others.has(word)) }
 
 // The words up to the noun, which in "camera with two lenses" is just the first.
 fn key_words(item: Str) -> List<Text> {

@@ -8,6 +8,7 @@ test "the same noun is the same thing, whatever its case, number or adjectives" 
 
 test "an adjective in common isn't enough, and nor is nothing at all" {
   expect not is_same_thing("red scarf", "red dress")
+  expect not is_same_thing("green dress", "dress shoes")
   expect not is_same_thing("charger for laptop", "laptop")
   expect not is_same_thing(each("", " ", "?"), each("", "laptop"))
 }

@@ -47,12 +47,13 @@ fn assess(answers: Answers, bag: Bag) -> Match {
 
   // It's the bag's things that are counted, so listing one of them in two ways earns no more.
   things_named = bag.contents.count(logged => listed.any(item => is_same_thing(item, logged)))
+  points_each = if answers.unsure.has(:contents) { points_per_item / 2 } else { points_per_item }
   outside_points = Question.all.sum(question => answer_points(answers, question, outside))
   Match {
     bag: outside,
     has_exact_tag: has_exact_tag(answers, outside),
     is_candidate: is_candidate(answers, outside),
-    points: outside_points + things_named * points_per_item,
+    points: outside_points + things_named * points_each,
     items_found: listed.filter(item => bag.contents.any(logged => is_same_thing(item, logged))),
   }
 }

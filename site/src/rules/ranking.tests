@@ -27,4 +27,5 @@ test "a match has her words for what was found, and one thing only counts once" 
   found = rank(Answers { contents: ["Scarf", "kite", "red scarf"] }, bags)[0]
   expect found.items_found == ["Scarf", "red scarf"]
   expect found.points == 6
+  expect standings(Answers { contents: ["scarf"], unsure: [:contents] }, bags) == [(1, 3)]
 }
