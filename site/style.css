@@ -6,7 +6,7 @@
 :root {
   --yellow: #ffcc00;
   --ink: #1b1d22;
-  --stage: light-dark(#efece4, #565b66);
+  --stage: light-dark(#efece4, #656a75);
   --font-sans: Frutiger, "Segoe UI", "Helvetica Neue", Arial, sans-serif;
   --font-code: ui-monospace, "Liberation Mono", monospace;
   --font-size: 1rem;
@@ -70,6 +70,13 @@
   .hall { grid-template-columns: 1fr 28rem; }
 }
 
+/* On a phone, the yellow sign lies along the bottom of the window. */
+@media (width <= 60rem) {
+  :root { scroll-padding-bottom: 5rem; }
+  .hall { padding-bottom: 6rem; }
+  .toasts { --toasts-inset: auto 1rem 5rem auto; }
+}
+
 .sheet {
   display: grid;
   gap: 0.9rem;
@@ -80,13 +87,14 @@
   background: var(--card);
 }
 
+.sheet tr:not(:hover) { --row-background: var(--card); }
 .sheet h2 { margin: 0; font-size: 1.2rem; line-height: 1.25; }
 .hint { margin: 0; color: var(--muted-foreground); font-size: 0.92rem; }
 
 .problem { margin: 0; color: light-dark(#b3261e, #ff9d94); font-size: 0.92rem; }
 
 /* Fields are tall enough for a tired thumb. */
-.sheet :is(label > input, select, .multi-select) { min-height: 2.7rem; }
+.sheet :is(label > input:not([type="checkbox"]), select, .multi-select) { min-height: 2.7rem; }
 .onward { justify-self: end; min-height: 2.9rem; padding-inline: 1.4rem; font-size: 1rem; }
 
 /* A choice with a picture. A guess gets a dashed edge. */
@@ -129,7 +137,7 @@
   print-color-adjust: exact;
 }
 
-.destination { display: flex; align-items: start; gap: 0.55rem; overflow-wrap: anywhere; }
+.destination { display: flex; align-items: center; gap: 0.55rem; overflow-wrap: anywhere; }
 
 @media print {
   .screen-only, .steps, .onward, aside, .signboard :is(a, button) { display: none !important; }

@@ -12,7 +12,7 @@ pub Row is fields.Fields
 const columns = [
   data_table.column("lands", "Bag lands", has_data: false),
   data_table.column("address", "Deliver to", cell_class: "wrap", has_data: false),
-  data_table.column("when", "On the evening of", has_data: false),
+  data_table.column("when", "Evening of", has_data: false),
 ]
 
 pub view Deliveries() {
@@ -32,13 +32,13 @@ pub view Deliveries() {
     if @rows.is_empty() {
       <SearchIsOver/>
     } else {
-      <data_table.Table table={@table} label="Deliveries">
+      <data_table.Table table={@table} label="Deliveries" cards={false}>
         view cell(row, field) {
           match field {
             "lands" => <b class="lands">{day_name(row.arrival)}</b>
             "address" => <Destination stop={row.stop}/>
             else => <span class="evening">
-              {row.evening.map(day => day_name(day)) else "Contact the passenger"}
+              {row.evening.map(day => day_name(day)) else "To arrange"}
             </span>
           }
         }

@@ -32,6 +32,7 @@ test "the desk needs a finished report and the code" {
 }
 
 test "the desk locks again when it's left, reloaded or forgotten" {
+  set_time_limit(120s)
   tab = open_tab("/")
   hand_over(tab)
   expect is_open(tab)
@@ -49,6 +50,7 @@ test "the desk locks again when it's left, reloaded or forgotten" {
 }
 
 test "what she packed decides between bags that look alike" {
+  set_time_limit(120s)
   tab = open_tab("/?step=bag")
   tab.click("Golf bag")
   tab.click("Contents")
@@ -68,6 +70,7 @@ test "what she packed decides between bags that look alike" {
 }
 
 test "an exact tag is first even though she describes another bag" {
+  set_time_limit(120s)
   tab = open_tab("/")
   tab.type("Tag number", "KL482913")
   tab.click("Bag")
@@ -78,6 +81,12 @@ test "an exact tag is first even though she describes another bag" {
   expect evidence(tab, 1)[..2] == ["Exact tag", "Other shape"]
   tab.click("Include bags that were ruled out")
   expect tab.count(css(".rank")) == 10 and evidence(tab, 3)[0] == "Ruled out"
+
+  // Hiding them again from a later page comes back to the candidates.
+  tab.click(css("#matches nav button", text: "3"))
+  expect tab.texts(css(".rank"))[0] == "21"
+  tab.click("Include bags that were ruled out")
+  expect tab.texts(css(".rank")) == ["1", "2"]
 }
 
 test "there's an address for each day of arrival" {

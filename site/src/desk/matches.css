@@ -9,8 +9,8 @@ small { display: block; color: var(--muted-foreground); }
 
 .evidence { display: flex; flex-wrap: wrap; gap: 0.3rem; padding-block: 0.3rem; }
 .inside { background: light-dark(#dceafb, #1d3a5f); color: light-dark(#164a8c, #cfe3fb); white-space: normal; }
-.soonest { display: grid; gap: 0.2rem; }
+.soonest { display: grid; gap: 0.2rem; min-width: 8rem; }
 
 @media (width > 60rem) {
-  .bag-cell, .soonest { min-width: 17rem; }
+  .bag-cell, .soonest { min-width: 18rem; }
 }

@@ -18,7 +18,7 @@ data Row { rank: Int }
 pub Row is fields.Fields
 
 const columns = [
-  data_table.column("rank", "Rank", sortable: false),
+  data_table.column("rank", "Rank", sortable: false, width: 64),
   data_table.column("bag", "Bag", cell_class: "wrap", has_data: false),
   data_table.column("evidence", "Evidence", cell_class: "wrap", has_data: false),
   data_table.column("points", "Points", numeric: true, has_data: false),

@@ -36,5 +36,5 @@ li.hers { border-radius: 0.5rem 0.5rem 0 0; background: var(--yellow); }
 
 /* Beside the form, all eight belts have to fit in the window. */
 @media (width > 60rem) {
-  li :global(.bag) { max-height: max(1.8rem, (100vh - 24rem) / 8); }
+  li :global(.bag) { max-height: max(1.8rem, (100vh - 25.5rem) / 8); }
 }

@@ -28,6 +28,17 @@ test "a flight that isn't in the timetable is kept, and rules nothing out" {
   expect bags_left(tab) == 48
 }
 
+test "a flight outlasts a click on its chip, and Backspace takes it off" {
+  tab = open_tab("/")
+  add_chip(tab, "Your flights", "KL 1406")
+  tab.click(css(".chip"))
+  tab.click("Tag number")
+  expect bags_left(tab) == 12
+  tab.press_in("Your flights", "backspace")
+  tab.click("Tag number")
+  expect bags_left(tab) == 48 and tab.count(css(".chip")) == 0
+}
+
 test "a tag counts only when it's whole, and an exact one points at her bag" {
   tab = open_tab("/")
   tab.type("Tag number", "kl 4829")
@@ -36,6 +47,7 @@ test "a tag counts only when it's whole, and an exact one points at her bag" {
   expect bags_left(tab) == 48 - 14 and tab.count(css(".hers")) == 0
   tab.type("Tag number", "kl 482913")
   expect tab.texts(css("#tag-note")) == ["A bag with this tag is in Paris."]
+  expect tab.is_visible("The one on yellow, in Paris, has your tag.")
   expect tab.attribute(css(".hers"), "aria-label") == "Medium yellow hard case: has your tag"
 }
 

@@ -1,4 +1,4 @@
-.question { position: relative; scroll-margin-block: 1.5rem 7rem; outline: none; }
+.question { position: relative; scroll-margin-block: 1.5rem; outline: none; }
 header { display: grid; grid-template-columns: 1fr auto; align-items: center; gap: 0 0.75rem; }
 header .hint { grid-column: 1 / -1; }
 

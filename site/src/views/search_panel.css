@@ -8,7 +8,7 @@ aside > .hint { font-size: 0.8rem; text-align: center; }
 .tally strong { font-size: 3.2rem; font-weight: 700; line-height: 1; letter-spacing: -0.04em; }
 .tally span { max-width: 10.5rem; }
 
-.none-left { margin: 0 0 0.5rem; font-size: 0.9rem; }
+.news { margin: 0 0 0.5rem; font-size: 0.9rem; }
 
 .portrait { flex: none; width: 4.4rem; margin: 0; padding: 0.2rem 0.4rem; border: 1px dashed; border-radius: 0.6rem; }
 .portrait figcaption { color: inherit; font-size: 0.75rem; margin: 0; text-align: center; }

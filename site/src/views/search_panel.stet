@@ -19,8 +19,12 @@ pub view SearchPanel() {
           <figcaption>"Yours"</figcaption>
         </figure>
       </header>
-      if report.candidates.is_empty() {
-        <p class="none-left">
+      if report.tagged_bag is some(bag) {
+        <p class="news">
+          <strong>"The one on yellow, in {bag.held_at.city}, has your tag."</strong>
+        </p>
+      } else if report.candidates.is_empty() {
+        <p class="news">
           "None fits yet, but more come in every day, so do finish your report. If one of your answers was a guess, mark it “Not sure”."
         </p>
       }
