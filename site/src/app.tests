@@ -52,6 +52,16 @@ test "starting over asks first, and then leaves nothing of hers behind" {
   expect not ["Duarte", "Texel", "sardines"].any(word => saved.contains(word))
 }
 
+test "a stay can't be put back into a report that another tab has erased" {
+  (tab, other) = (open_example(), open_tab("/"))
+  tab.click("Delivery")
+  tab.click("Remove stay A")
+  expect tab.is_visible("Undo")
+  other.click("Start over")
+  other.click("Erase")
+  expect not tab.is_visible("Undo") and tab.value("Address of stay A") == ""
+}
+
 test "a saved report that can't be read gives a blank form that works" {
   tab = open_tab("/")
   tab.store(:local, "missing-bag-report", `{"answers": {"color": "plaid"}}`)

@@ -25,7 +25,8 @@ data Report {
 
 Report is Json
 
-live saved = storage.slot("missing-bag-report", Report {})
+// Another tab may have erased the report, so its changes end the offer to undo a removal.
+live saved = storage.slot("missing-bag-report", Report {}, on.outside_change: remove_stay.stop())
 
 pub live answers = @saved.value.answers
 pub live candidates = matching.candidates(@answers, unclaimed.outsides)
