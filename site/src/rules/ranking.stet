@@ -3,6 +3,7 @@ import ./answers { Answers, Question }
 import ./contents { is_same_thing }
 import ./looks { Likeness }
 import ./matching { Outside, has_exact_tag, is_candidate }
+import ./tags { Tag }
 
 const points_per_item = 6
 
@@ -67,7 +68,7 @@ pub fn rank(answers: Answers, bags: [Bag]) -> List<Match> {
 
   // An exact tag number ranks first, whatever else she has said.
   claim every bag in bags {
-    if has_exact_tag(answers, bag.outside) { result[0].bag.tag == bag.outside.tag }
+    if Tag.read(answers.tag) is some(hers) and bag.outside.tag == hers { result[0].bag.tag == hers }
   }
 
   // After that, candidates come before the rest, and among them more points come first.

@@ -34,6 +34,14 @@ pub fn Trip.day_after(self, count: Size) -> Day {
   @first_night + @stays[..count].sum(stay => Int(stay.nights))
 }
 
+// The claims about deliveries rest on `day_after`, so this says what it has to be.
+pub proof fn stays_last_their_nights(trip: Trip, stop: Size) {
+  claim trip.day_after(0) == trip.first_night
+  claim if stop < trip.stays.size {
+    trip.day_after(stop + 1) == trip.day_after(stop) + trip.stays[stop].nights
+  }
+}
+
 // Her stops are her stays, in order, and then home.
 pub fn Trip.place(self, stop: Size) -> Place { @stays.get(stop)?.place else @home }
 
