@@ -100,3 +100,18 @@ test "there's an address for each day of arrival" {
   expect addresses[..3] == ["Hotel Tulp", "Hotel Tulp", "Duinweg 4"]
   expect addresses[3..] == List.filled(19, "Rua Nova 9")
 }
+
+test "on her last evening at the hotel, a bag in Amsterdam has missed the van to it" {
+  set_time_limit(120s)
+  tab = open_tab("/")
+  tab.type("Tag number", "KL730265")
+  tab.click("Delivery")
+  enter_holiday(tab)
+  tab.close()
+  wait(34h)
+  later = open_tab("/")
+  hand_over(later)
+  expect later.texts(css(".where"))[0] == "AMS 02 · in Amsterdam"
+  expect later.texts(css(".soonest .address"))[0] == "Duinweg 4"
+  expect not later.texts(css(".address")).has("Hotel Tulp")
+}

@@ -10,4 +10,5 @@ test "each unclaimed bag is drawn as it was logged, on its airport's belt" {
   expect tab.attribute(css("{bag} .bulk-medium .body"), "fill") == "#cf3a36"
   expect tab.count(css("{bag} .wheel")) == 2
   expect tab.count(css("{bag} .ribbon")) == 1
+  expect tab.count(css(`[aria-label^="Large green golf bag"] .pattern-checks`)) == 1
 }

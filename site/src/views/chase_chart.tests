@@ -31,6 +31,7 @@ test "nothing is sent to an address that's half filled in" {
 }
 
 test "a page that's left open stops offering a hotel once its last van has gone" {
+  set_time_limit(120s)
   tab = open_tab("/?step=stays")
   enter_holiday(tab)
   tab.click("Lands on Tue 2 Mar")

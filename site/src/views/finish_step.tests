@@ -1,4 +1,4 @@
-import test_tabs { css, open_tab }
+import test_tabs { css, open_tab, wait }
 import ./helpers { enter_holiday, finish_report }
 
 with test_tabs
@@ -50,4 +50,13 @@ test "a report that's finished twice keeps its reference" {
   tab.click("Finish report")
   tab.reload()
   expect tab.texts(css(".reference")) == [reference]
+}
+
+test "finishing fixes the last day of the search, even with no address" {
+  tab = open_tab("/")
+  finish_report(tab)
+  tab.close()
+  wait(48h)
+  later = open_tab("/?step=finish")
+  expect later.texts(css(".spans .when")) == ["If it lands Wed 3 Mar to Mon 22 Mar"]
 }

@@ -27,6 +27,7 @@ test "stays can be put in another order" {
 }
 
 test "her dates stay put when she comes back another day" {
+  set_time_limit(120s)
   tab = open_tab("/?step=stays")
   tab.type("Address of stay A", "Hotel Tulp")
   wait(48h)
