@@ -62,7 +62,15 @@
 .pictogram svg { width: 1.8rem; height: 1.8rem; }
 
 /* The form is on the left, and the search on the right. */
-.hall { display: grid; align-items: start; gap: 1.75rem; max-width: 76rem; margin: auto; padding: 1.25rem 1rem 3rem; }
+.hall {
+  display: grid;
+  align-items: start;
+  gap: 1.75rem;
+  max-width: 76rem;
+  margin: auto;
+  padding: 1.25rem 1rem 3rem;
+}
+
 .hall > *, .step > *, .sheet > * { min-width: 0; }
 .step { display: grid; gap: 1.4rem; }
 
@@ -113,7 +121,14 @@
 }
 
 .tile:hover { border-color: var(--muted-foreground); }
-.tile[aria-pressed="true"] { border-color: var(--ink); background: #fff3bf; color: var(--ink); font-weight: 700; }
+
+.tile[aria-pressed="true"] {
+  border-color: var(--ink);
+  background: #fff3bf;
+  color: var(--ink);
+  font-weight: 700;
+}
+
 .unsure .tile[aria-pressed="true"] { border-style: dashed; background: #fffbe8; }
 
 .stop-0 { --stop: #1f66c1; }

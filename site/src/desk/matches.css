@@ -1,14 +1,50 @@
-header { display: flex; flex-wrap: wrap; align-items: center; justify-content: space-between; gap: 0.5rem; }
+header {
+  display: flex;
+  flex-wrap: wrap;
+  align-items: center;
+  justify-content: space-between;
+  gap: 0.5rem;
+}
+
 small { display: block; color: var(--muted-foreground); }
 
-.rank { display: inline-grid; place-items: center; width: 2.1rem; height: 2.1rem; border-radius: 50%; background: var(--muted); font-weight: 700; }
+.rank {
+  display: inline-grid;
+  place-items: center;
+  width: 2.1rem;
+  height: 2.1rem;
+  border-radius: 50%;
+  background: var(--muted);
+  font-weight: 700;
+}
+
 .rank.first, .exact { background: var(--yellow); color: var(--ink); }
 
-.bag-cell { display: flex; align-items: center; gap: 0.8rem; padding-block: 0.3rem; line-height: 1.3; }
-.bag-cell figure { flex: none; width: 4.2rem; margin: 0; padding: 0.2rem; border-radius: 0.5rem; background: var(--stage); }
+.bag-cell {
+  display: flex;
+  align-items: center;
+  gap: 0.8rem;
+  padding-block: 0.3rem;
+  line-height: 1.3;
+}
+
+.bag-cell figure {
+  flex: none;
+  width: 4.2rem;
+  margin: 0;
+  padding: 0.2rem;
+  border-radius: 0.5rem;
+  background: var(--stage);
+}
 
 .evidence { display: flex; flex-wrap: wrap; gap: 0.3rem; padding-block: 0.3rem; }
-.inside { background: light-dark(#dceafb, #1d3a5f); color: light-dark(#164a8c, #cfe3fb); white-space: normal; }
+
+.inside {
+  background: light-dark(#dceafb, #1d3a5f);
+  color: light-dark(#164a8c, #cfe3fb);
+  white-space: normal;
+}
+
 .soonest { display: grid; gap: 0.2rem; min-width: 8rem; }
 
 @media (width > 60rem) {

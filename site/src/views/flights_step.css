@@ -1,8 +1,25 @@
 .welcome { margin: -0.3rem 0 0.3rem; }
-.welcome strong { display: block; margin-bottom: 0.2rem; font-size: 1.5rem; line-height: 1.2; letter-spacing: -0.01em; }
+
+.welcome strong {
+  display: block;
+  margin-bottom: 0.2rem;
+  font-size: 1.5rem;
+  line-height: 1.2;
+  letter-spacing: -0.01em;
+}
 
 .route { display: flex; margin: 0.3rem 0 0; padding: 0; list-style: none; }
-.route li { position: relative; display: grid; flex: 1; margin: 0; padding-top: 1.3rem; line-height: 1.2; text-align: center; }
+
+.route li {
+  position: relative;
+  display: grid;
+  flex: 1;
+  margin: 0;
+  padding-top: 1.3rem;
+  line-height: 1.2;
+  text-align: center;
+}
+
 .route strong { font: 700 1.15rem var(--font-code); }
 
 /* Each stop is a dot, with a dashed line back to the one before. */
@@ -20,11 +37,32 @@
   background: var(--yellow);
 }
 
-.route li + li::before { content: ""; position: absolute; top: calc(0.5rem - 1px); right: 50%; width: 100%; border-top: 2px dashed; }
+.route li + li::before {
+  content: "";
+  position: absolute;
+  top: calc(0.5rem - 1px);
+  right: 50%;
+  width: 100%;
+  border-top: 2px dashed;
+}
 
-.tag-field { display: flex; flex-wrap: wrap; align-items: start; justify-content: center; gap: 0.8rem 1.5rem; }
+.tag-field {
+  display: flex;
+  flex-wrap: wrap;
+  align-items: start;
+  justify-content: center;
+  gap: 0.8rem 1.5rem;
+}
+
 .tag-field .stack { flex: 1 1 14rem; --gap: 0.5rem; }
-.tag-field input { width: 100%; height: 3rem; font: 700 1.3rem var(--font-code); letter-spacing: 0.08em; text-transform: uppercase; }
+
+.tag-field input {
+  width: 100%;
+  height: 3rem;
+  font: 700 1.3rem var(--font-code);
+  letter-spacing: 0.08em;
+  text-transform: uppercase;
+}
 
 .receipt {
   display: grid;

@@ -11,7 +11,11 @@
 
 .ticket h2 { margin: 0 0 0.8rem; font-size: 1.3rem; }
 .ticket p { margin: 0; }
-.ticket .reference { margin-bottom: 0.5rem; font: 700 clamp(1.8rem, 7vw, 2.8rem) / 1.1 var(--font-code); }
+
+.ticket .reference {
+  margin-bottom: 0.5rem;
+  font: 700 clamp(1.8rem, 7vw, 2.8rem) / 1.1 var(--font-code);
+}
 
 .spans { display: grid; gap: 0.7rem; margin: 0; padding: 0; list-style: none; }
 .spans li { display: grid; gap: 0.2rem 1rem; margin: 0; }

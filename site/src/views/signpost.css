@@ -16,8 +16,23 @@
 .count { display: none; }
 
 @media (width <= 60rem) {
-  .signpost { position: fixed; z-index: 5; inset: auto 0 0; border-radius: 0; box-shadow: 0 -2px 12px #0003; }
-  .count { display: grid; padding-right: 0.8rem; border-right: 1px solid; font-size: 0.75rem; line-height: 1; text-align: center; }
+  .signpost {
+    position: fixed;
+    z-index: 5;
+    inset: auto 0 0;
+    border-radius: 0;
+    box-shadow: 0 -2px 12px #0003;
+  }
+
+  .count {
+    display: grid;
+    padding-right: 0.8rem;
+    border-right: 1px solid;
+    font-size: 0.75rem;
+    line-height: 1;
+    text-align: center;
+  }
+
   .count b { font-size: 1.7rem; }
   .words strong { font-size: 0.95rem; }
 }
