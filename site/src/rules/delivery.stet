@@ -10,6 +10,11 @@ pub data Delivery { day: Day, stop: Size }
 
 // The stop at which a bag that reached the airport on `arrival` could be handed over on `day`.
 fn reachable_stop(trip: Trip, arrival: Day, day: Day) -> Size? {
+  // A whole address that the courier has time to reach is never passed over.
+  claim if trip.stop_on(day) is some(at) and trip.place(at).area is some(region) {
+    trip.place(at).address.is_blank() or day - arrival < region.courier_days or result == at
+  }
+
   stop = try trip.stop_on(day)
   place = trip.place(stop)
   area = try place.area
