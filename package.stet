@@ -4,8 +4,11 @@ stet 56 sha384:658c0ceddce032c2ec93ad0d6c2df790ca35b82e3f3ce2910de0543e517042ed5
 limits site
   may connect to self
 
-  // A ranking depends on what's in the unclaimed bags, so the passenger's screens can't ask for one.
-  only site/src/desk/matches may use site/src/rules/unclaimed.rank_for_agent
+  // Two files can read what's in the unclaimed bags, and the only way to them is through the desk.
+  // Each line names a whole file or folder, so that it covers a function that's added later.
+  only site/src/rules/unclaimed may use site/src/rules/ranking.stet
+  only site/src/desk/matches may use site/src/rules/unclaimed.stet
   only site/src/desk/desk may use site/src/desk/matches.stet
+  only site/src/app, site/src/desk/ may use site/src/desk/
 
 ui site/

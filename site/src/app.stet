@@ -5,9 +5,14 @@ import widgets/toasts
 import widgets/tooltips
 import ./desk/desk { Desk }
 import ./report
+import ./rules/ranking
 import ./steps
 import ./views/drawing { Fabrics }
 import ./views/passenger { Passenger }
+
+// A ranking depends on what's in other people's bags. However many calls lie between, nothing but
+// the unlocked desk leads to one.
+claim never uses ranking.rank except [desk.CaseFile]
 
 view Page() {
   <header class="signboard">

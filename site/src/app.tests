@@ -1,5 +1,6 @@
+import json
 import test_tabs { BrowserTab, css, open_tab }
-import ./views/helpers { add_chip, bags_left }
+import ./views/helpers { add_chip, bags_left, captions, finish_report }
 
 with test_tabs
 
@@ -34,6 +35,74 @@ test "no screen lists what's in a bag, and only the desk says which of her thing
   open_desk(tab)
   expect tab.is_visible("Similar item: sardines") and not shows_notes(tab)
   expect tab.texts(css(".where"))[0] == "CDG 12 · in Paris"
+}
+
+// The compiler follows calls, but not a constant or a second `embed`. The next two tests look for
+// a leak by those routes, so they read the agents' notes for themselves.
+const inventory: Str = embed "rules/unclaimed.txt"
+
+fn logged_things() -> List<Text> {
+  var things = List<Text>()
+  for line in inventory.lines() {
+    (_, some(packed)) = line.cut('|') else panic("a bag has no contents")
+    for thing in packed.split(',') {
+      if not things.has(thing.trim()) { things.push(thing.trim()) }
+    }
+  }
+
+  things
+}
+
+// All that she's shown, from the first step to the locked desk. `answers` has fields in JSON.
+fn all_she_sees(answers: Str, packed: List<Text>, browser: Str) -> Text {
+  tab = open_tab("/?step=desk", browser)
+  saved = "\{\"answers\": \{{answers}, \"contents\": {json.encode(packed)}}}"
+  tab.store(:local, "missing-bag-report", saved)
+  var seen = tab.screen()
+  tab.click("Passenger's form")
+  for label in step_labels {
+    tab.click(label)
+    seen += tab.screen()
+  }
+
+  finish_report(tab)
+  seen += tab.screen().replace(tab.texts(css(".reference"))[0], "") + captions(tab).join("\n")
+  tab.click("Agent's desk")
+  seen + tab.screen()
+}
+
+// These leave every bag, a few that look alike, and one that has her tag.
+const descriptions = [`"tag": ""`, `"shape": "golf_bag"`, `"tag": "KL482913"`]
+
+test "she's shown the same whether or not the things that she lists are in any bag" {
+  set_time_limit(120s)
+  answers = descriptions[each(0..descriptions.size)]
+  packed: List<Text> = ["tinned sardines", "golf clubs", "cigars", "watercolors", "jeans"]
+  garbled = packed.map(thing => "{thing[..1]}qzq{thing[1..]}qzq")
+  (with_hits, without) =
+    (all_she_sees(answers, packed, "one"), all_she_sees(answers, garbled, "other"))
+  expect with_hits.contains("cigars") and without.contains("cqzqigarsqzq")
+  expect with_hits == without.replace("qzq", "")
+}
+
+// With a space on each side of every word, "port" isn't found in "airport".
+fn spaced(text: Str) -> Text {
+  var plain = " "
+  for byte in text.lower_ascii().bytes {
+    if byte is 'a'..='z' { plain.push(byte) } else { plain.push(' ') }
+  }
+
+  plain + " "
+}
+
+test "nothing that's logged in any bag is named on her screens" {
+  set_time_limit(120s)
+  shown = all_she_sees(descriptions[each(0..descriptions.size)], [], "one")
+  seen = spaced(shown.replace("Two letters and six digits", ""))  // One bag holds letters.
+
+  // The form suggests these to everyone.
+  expect logged_things().filter(thing => seen.contains(spaced(thing))).sorted()
+    == ["books", "camera", "gifts", "jewelry", "laptop", "medicine", "shirts", "toiletries"]
 }
 
 test "starting over asks first, and then leaves nothing of hers behind" {

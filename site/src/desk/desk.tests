@@ -49,6 +49,17 @@ test "the desk locks again when it's left, reloaded or forgotten" {
   expect tab.is_visible("Staff code") and not is_open(tab)
 }
 
+test "a desk that was left open is locked for the next passenger's report" {
+  set_time_limit(120s)
+  (desk, form) = (open_tab("/"), open_tab("/"))
+  hand_over(desk)
+  expect is_open(desk)
+  form.click("Start over")
+  form.click("Erase")
+  finish_report(form)
+  expect desk.is_visible("Staff code") and not is_open(desk)
+}
+
 test "what she packed decides between bags that look alike" {
   set_time_limit(120s)
   tab = open_tab("/?step=bag")

@@ -7,6 +7,19 @@ pub fn bags_left(tab: BrowserTab) -> Int {
   lit
 }
 
+// What each bag on the belts says of itself, in order. `screen` leaves these out.
+pub fn captions(tab: BrowserTab) -> List<Text> {
+  var found = List<Text>()
+  for belt in 1..=tab.count(css(".belt")) {
+    bags = ".belt:nth-child({belt}) li"
+    for bag in 1..=tab.count(css(bags)) {
+      found.push(tab.attribute(css("{bags}:nth-child({bag})"), "data-tip") else panic("no caption"))
+    }
+  }
+
+  found
+}
+
 // Types something into a field of chips, and presses Enter.
 pub fn add_chip(tab: BrowserTab, field: Str, text: Str) {
   tab.type(field, text)
