@@ -1,5 +1,5 @@
 import test_tabs { BrowserTab, css, open_tab, wait }
-import ../views/helpers { add_chip, enter_holiday, finish_report }
+import ../views/helpers { add_chip, bags_left, enter_holiday, finish_report }
 
 with test_tabs
 
@@ -98,6 +98,40 @@ test "an exact tag is first even though she describes another bag" {
   expect tab.texts(css(".rank"))[0] == "21"
   tab.click("Include bags that were ruled out")
   expect tab.texts(css(".rank")) == ["1", "2"]
+}
+
+test "the desk lists every bag that's lit on her belts, over as many pages as it takes" {
+  set_time_limit(120s)
+  tab = open_tab("/")
+  add_chip(tab, "Your flights", "KL 1406")
+  expect bags_left(tab) == 12
+  hand_over(tab)
+  var listed = tab.texts(css(".where"))
+  tab.click(css("#matches nav button", text: "2"))
+  listed += tab.texts(css(".where"))
+  expect listed.map(place => "{place[..6]}") == [
+    "AMS 01", "AMS 02", "AMS 03", "AMS 04", "AMS 05", "CDG 12", "CDG 13", "CDG 14", "CDG 15",
+    "CDG 16", "CDG 17", "CDG 18",
+  ]
+}
+
+test "an exact tag stays on top with points below zero, whichever heading is pressed" {
+  set_time_limit(120s)
+  tab = open_tab("/")
+  tab.type("Tag number", "KL482913")
+  tab.click("Not sure of the tag number")
+  tab.click("Bag")
+  for label in ["Golf bag", "Green", "Two wheels", "Checks"] { tab.click(label) }
+  hand_over(tab)
+  if each(false, true) { tab.click("Include bags that were ruled out") }
+  for heading in ["Rank", "Rank", "Bag", "Points", "Points"] {
+    tab.click(css("#matches th", text: heading))
+    expect tab.texts(css(".where"))[0] == "CDG 17 · in Paris"
+  }
+
+  expect tab.texts(css(".points"))[0] == "-12"
+  expect evidence(tab, 1)
+    == ["Exact tag", "Other shape", "Other color", "Other wheels", "Other pattern"]
 }
 
 test "there's an address for each day of arrival" {

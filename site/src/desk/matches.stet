@@ -28,8 +28,7 @@ const columns = [
 pub view Matches() {
   var shows_all = false
   var query = Query { page_size: rows_per_page }
-  live ranked =
-    unclaimed.rank_for_agent(report.answers).filter(found => found.is_candidate or @shows_all)
+  live ranked = unclaimed.rank_for_agent(report.answers, @shows_all)
   live rows = List.filled_by(@ranked.size, position => Row { rank: position + 1 })
   live table =
     data_table.table(@rows, row => "{row.rank}", columns, @query, on.query: @query = value)

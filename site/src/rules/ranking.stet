@@ -59,16 +59,24 @@ fn assess(answers: Answers, bag: Bag) -> Match {
   }
 }
 
-// Bags that were ruled out come last and aren't dropped, since she may be sure and still be wrong.
-pub fn rank(answers: Answers, bags: [Bag]) -> List<Match> {
-  claim result.size == bags.size
+// The list that an agent is shown. It can end with the bags that were ruled out, since she may be
+// sure and still be wrong.
+pub fn rank(answers: Answers, bags: [Bag], shows_all: Bool = true) -> List<Match> {
+  // It has all the bags, or else just the candidates.
+  claim result.size == bags.count(bag => shows_all or is_candidate(answers, bag.outside))
   claim every bag in bags {
-    any found in result { found.bag == bag.outside }
+    if shows_all or is_candidate(answers, bag.outside) {
+      any found in result { found.bag == bag.outside }
+    }
   }
+
+  claim every found in result { shows_all or is_candidate(answers, found.bag) }
 
   // An exact tag number ranks first, whatever else she has said.
   claim every bag in bags {
-    if Tag.read(answers.tag) is some(hers) and bag.outside.tag == hers { result[0].bag.tag == hers }
+    if Tag.read(answers.tag) is some(hers) and bag.outside.tag == hers {
+      not result.is_empty() and result[0].bag.tag == hers
+    }
   }
 
   // After that, candidates come before the rest, and among them more points come first.
@@ -82,12 +90,19 @@ pub fn rank(answers: Answers, bags: [Bag]) -> List<Match> {
     }
   }
 
+  // The desk's "Ruled out" and "Exact tag" badges go by these two fields.
+  claim every found in result {
+    found.is_candidate == is_candidate(answers, found.bag)
+      and found.has_exact_tag == (Tag.read(answers.tag) is some(hers) and found.bag.tag == hers)
+  }
+
   // A match names nothing that she didn't list herself.
   claim every found in result {
     every item in found.items_found { answers.contents.has(item) }
   }
 
   bags
+    .filter(bag => shows_all or is_candidate(answers, bag.outside))
     .map(bag => assess(answers, bag))
     .sorted_by(found => (not found.has_exact_tag, not found.is_candidate, -found.points))
 }

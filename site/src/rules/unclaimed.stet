@@ -13,7 +13,26 @@ const bags: List<Bag> = read_inventory()
 
 pub const outsides: List<Outside> = bags.map(bag => bag.outside)
 
-pub fn rank_for_agent(answers: Answers) -> List<Match> { ranking.rank(answers, bags) }
+// The desk draws this list as it is, and neither filters nor sorts it.
+pub fn rank_for_agent(answers: Answers, shows_all: Bool) -> List<Match> {
+  claim result == ranking.rank(answers, bags, shows_all)
+
+  // No bag that's lit on her belts is kept from the agent, and one with her tag is at the top.
+  claim every bag in outsides {
+    if matching.is_candidate(answers, bag) {
+      any found in result { found.bag == bag }
+    }
+  }
+
+  claim every bag in outsides {
+    if Tag.read(answers.tag) is some(hers) and bag.tag == hers {
+      not result.is_empty() and result[0].bag.tag == hers
+    }
+  }
+
+  prove outsides == bags.map(bag => bag.outside)
+  ranking.rank(answers, bags, shows_all)
+}
 
 // This runs as the page is built, so a mistake in the file stops the build.
 fn read_inventory() -> List<Bag> {
@@ -47,8 +66,12 @@ test "there are 48 bags, and the 14 that kept their tags all have different ones
   expect Set.of(outsides.filter_map(bag => bag.tag?.number)).size == 14
 }
 
-test "a tag puts its own bag first, whatever the other answers" (answers: Answers, pick: u8) {
+test "a tag puts its own bag first, whatever the other answers" (
+  answers: Answers,
+  pick: u8,
+  shows_all: Bool,
+) {
   tags = outsides.filter_map(bag => bag.tag)
   tag = tags[Int(pick) % tags.size]
-  expect rank_for_agent(Answers { ..answers, tag: tag.number })[0].bag.tag == tag
+  expect rank_for_agent(Answers { ..answers, tag: tag.number }, shows_all)[0].bag.tag == tag
 }
