@@ -5,6 +5,7 @@ import ./matching { Outside }
 // Whether the answer would set `other` aside, if `hers` turned out to be her bag.
 fn tells_apart(question: Question, hers: Outside, other: Outside) -> Bool {
   match question {
+    // Finding her tag settles the search, even against the bags that it can't rule out.
     :tag => hers.tag != other.tag
     // Every route ends in Amsterdam, so none rules out a bag that's already here.
     :flights => other.held_at != hers.held_at and other.held_at != :amsterdam

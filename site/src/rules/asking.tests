@@ -1,4 +1,5 @@
-import ./helpers { outside }
+import ./flights { Airport, Route }
+import ./helpers { outside, whole_routes }
 
 test "a question that splits the bags evenly beats one that picks off a single bag" {
   bags = [outside(1, color: :red, wheels: :two), outside(2, wheels: :two), outside(3), outside(4)]
@@ -54,5 +55,26 @@ test "a look tells two bags apart just when the true answer would rule the other
 
   for (question, answers) in truths {
     expect tells_apart(question, hers, other) != matching.is_candidate(answers, other)
+  }
+}
+
+test "the tag tells two bags apart just when her receipt would find hers or rule out the other" {
+  // Her own tag may have been torn off. The other's is gone, one slip from hers, or quite unlike.
+  hers = outside(1, tag: each("KL111111", ""))
+  other = outside(2, tag: each("", "KL111112", "AF111111", "KL222222"))
+  answers = Answers { tag: hers.tag?.number else "KL999999" }
+  expect tells_apart(:tag, hers, other)
+    == (matching.has_exact_tag(answers, hers) or not matching.is_candidate(answers, other))
+  expect not tells_apart(:tag, hers, hers)
+}
+
+test "the flights tell two bags apart just when a route that passes hers would rule the other out" {
+  for held_at in Airport.all {
+    possible = whole_routes.filter(numbers => Route.of(numbers).stops.has(held_at))
+    for elsewhere in Airport.all {
+      other = outside(2, held_at: elsewhere)
+      expect tells_apart(:flights, outside(1, held_at: held_at), other)
+        == possible.any(numbers => not matching.is_candidate(Answers { flights: numbers }, other))
+    }
   }
 }

@@ -1,3 +1,5 @@
+import ./helpers { whole_routes }
+
 test "a flight is found however its number is written" {
   expect find_flight(each("BA 430", "ba430", " BA0430"))?.from == :london
   expect find_flight(each("", "BA", "BA 43", "BA 4300")) is none
@@ -22,5 +24,25 @@ test "every flight in the timetable has its own number, and a way on to Amsterda
     expect find_flight(flight.number) == flight
     expect flight.to == :amsterdam
       or timetable.any(next => Route.of([flight.number, next.number]).is_whole)
+  }
+}
+
+fn expect_route_is_right(numbers: List<Text>) {
+  route = Route.of(numbers)
+  flown = whole_routes.first_where(known => known.sorted() == numbers.sorted())
+  expect route.is_whole == (flown is not none)
+  if flown is some(in_order) {
+    expect route.stops == in_order.filter_map(number => find_flight(number)?.from) + [:amsterdam]
+  }
+}
+
+test "of all lists of up to three flights, just the ways to Amsterdam are whole" {
+  numbers = timetable.map(flight => flight.number)
+  for first in numbers {
+    expect_route_is_right([first])
+    for second in numbers {
+      expect_route_is_right([first, second])
+      for third in numbers { expect_route_is_right([first, second, third]) }
+    }
   }
 }
