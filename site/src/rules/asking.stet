@@ -1,14 +1,15 @@
 // Which question to ask next. Like matching, this only ever sees the outside of a bag.
 import ./answers { Answers, Question }
+import ./flights { Airport }
 import ./matching { Outside }
 
-// Whether the answer would set `other` aside, if `hers` turned out to be her bag.
+// Whether a true answer could set `other` aside, if `hers` turned out to be her bag.
 fn tells_apart(question: Question, hers: Outside, other: Outside) -> Bool {
   match question {
     // Finding her tag settles the search, even against the bags that it can't rule out.
     :tag => hers.tag != other.tag
     // Every route ends in Amsterdam, so none rules out a bag that's already here.
-    :flights => other.held_at != hers.held_at and other.held_at != :amsterdam
+    :flights => is_off_direct_route(hers.held_at, other)
     :shape => hers.look.shape.against(other.look.shape) == :different
     :color => hers.look.color.against(other.look.color) == :different
     :bulk => hers.look.bulk.against(other.look.bulk) == :different
@@ -19,10 +20,30 @@ fn tells_apart(question: Question, hers: Outside, other: Outside) -> Bool {
   }
 }
 
+// The most candidates that one true answer would set aside, if `hers` turned out to be her bag.
+fn most_set_aside(question: Question, hers: Outside, candidates: [Outside]) -> Size {
+  if question != :flights or hers.held_at != :amsterdam {
+    return candidates.count(other => tells_apart(question, hers, other))
+  }
+
+  // Her flights could rule out any other airport, but not all of them, since she came from one.
+  var most: Size = 0
+  for origin in Airport.all {
+    if origin == :amsterdam { continue }
+    most = max(most, candidates.count(other => is_off_direct_route(origin, other)))
+  }
+
+  most
+}
+
+fn is_off_direct_route(origin: Airport, bag: Outside) -> Bool {
+  bag.held_at != origin and bag.held_at != :amsterdam
+}
+
 // Any candidate could be hers, so the more pairs a question tells apart, the fewer bags it can be
 // expected to leave.
 fn pairs_told_apart(question: Question, candidates: [Outside]) -> Int {
-  candidates.sum(hers => candidates.count(other => tells_apart(question, hers, other)))
+  candidates.sum(hers => Int(most_set_aside(question, hers, candidates)))
 }
 
 // She isn't asked again about something that she has said she doesn't know.

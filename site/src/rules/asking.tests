@@ -1,5 +1,6 @@
 import ./flights { Airport, Route }
 import ./helpers { outside, whole_routes }
+import ./unclaimed
 
 test "a question that splits the bags evenly beats one that picks off a single bag" {
   bags = [outside(1, color: :red, wheels: :two), outside(2, wheels: :two), outside(3), outside(4)]
@@ -77,4 +78,52 @@ test "the flights tell two bags apart just when a route that passes hers would r
         == possible.any(numbers => not matching.is_candidate(Answers { flights: numbers }, other))
     }
   }
+}
+
+test "she flew from somewhere, so no answer leaves just the bags in Amsterdam" {
+  bags = Airport.all.map(airport => outside(Int(airport), held_at: airport))
+  expect pairs_told_apart(:flights, bags) == 8 * 6
+}
+
+// What the owner of `hers` could truly answer.
+fn true_answers(question: Question, hers: Outside) -> List<Answers> {
+  match question {
+    :flights => whole_routes
+      .filter(numbers => Route.of(numbers).stops.has(hers.held_at))
+      .map(numbers => Answers { flights: numbers })
+    :tag => [Answers { tag: hers.tag?.number else "KL000000" }]
+    :shape => [Answers { shape: hers.look.shape }]
+    :color => [Answers { color: hers.look.color }]
+    :bulk => [Answers { bulk: hers.look.bulk }]
+    :wheels => [Answers { wheels: hers.look.wheels }]
+    :pattern => [Answers { pattern: hers.look.pattern }]
+    :marker => [Answers { marker: hers.look.marker }]
+    :contents => [Answers { contents: ["shirts"] }]
+  }
+}
+
+fn bags_in_doubt(answers: Answers, bags: [Outside]) -> Int {
+  left = matching.candidates(answers, bags)
+  if left.any(bag => matching.has_exact_tag(answers, bag)) { 1 } else { left.size }
+}
+
+// A slow model, in which each bag's owner fills in the form, and the bags that go are counted.
+fn expect_counts_are_real(bags: [Outside]) {
+  for question in Question.all {
+    var total = 0
+    for hers in bags {
+      left = true_answers(question, hers).map(answers => bags_in_doubt(answers, bags))
+      total += bags.size - (left.min() else panic("no answer is true of this bag"))
+    }
+
+    expect (question, pairs_told_apart(question, bags)) == (question, total)
+  }
+}
+
+test "on a blank form, each question is credited with what its answers really set aside" {
+  expect_counts_are_real(unclaimed.outsides)
+}
+
+test "whichever bags are left, each question is credited with no more or less" (picks: List<u8>) {
+  expect_counts_are_real(unclaimed.outsides.filter(bag => picks.any(it => it % 48 + 1 == bag.id)))
 }

@@ -8,7 +8,7 @@ fn signposted(tab: BrowserTab) -> List<Text> { tab.texts(css(".signpost strong")
 // The best questions here were worked out from unclaimed.txt, apart from this program.
 test "the highlight moves to the question that best separates the bags that are left" {
   tab = open_tab("/")
-  expect tab.texts(css(".best h2")) == ["Which flights did you take?"]
+  expect signposted(tab) == ["What color is it, mostly?"]  // It has 1776 pairs, and flights 1769.
   add_chip(tab, "Your flights", "KL 1406")
   expect signposted(tab) == ["What color is it, mostly?"] and tab.count(css(".best")) == 0
 
@@ -19,10 +19,13 @@ test "the highlight moves to the question that best separates the bags that are 
 }
 
 test "she isn't asked again what she doesn't know" {
-  tab = open_tab("/")
+  tab = open_tab("/?step=bag")
+  tab.click("Not sure of the color")
+  tab.click("Flights")
+  expect tab.texts(css(".best h2")) == ["Which flights did you take?"]
   tab.click("Not sure of the route")
   expect tab.is_visible("That's fine. Skip it, or make a guess.")
-  expect signposted(tab) == ["What color is it, mostly?"]
+  expect signposted(tab) == ["What kind of bag is it?"]
 }
 
 test "when no bag fits, she's told to carry on" {
