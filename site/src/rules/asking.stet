@@ -1,7 +1,7 @@
 // Which question to ask next. Like matching, this only ever sees the outside of a bag.
 import ./answers { Answers, Question }
 import ./flights { Airport }
-import ./matching { Outside }
+import ./matching { Outside, compare, counts_against }
 
 // Whether a true answer could set `other` aside, if `hers` turned out to be her bag.
 fn tells_apart(question: Question, hers: Outside, other: Outside) -> Bool {
@@ -22,6 +22,29 @@ fn tells_apart(question: Question, hers: Outside, other: Outside) -> Bool {
 
 // The most candidates that one true answer would set aside, if `hers` turned out to be her bag.
 fn most_set_aside(question: Question, hers: Outside, candidates: [Outside]) -> Size {
+  // No answer that's true of her bag rules out more.
+  claim every answers: Answers {
+    if compare(answers, question, hers) == :same or (question == :tag and hers.tag is none) {
+      candidates.count(other => counts_against(answers, question, other)) <= result
+    }
+  }
+
+  // For a look, the true answer rules out just so many.
+  claim every answers: Answers {
+    if question is not :flights | :tag
+        and compare(answers, question, hers) == :same
+        and not answers.unsure.has(question) {
+      candidates.count(other => counts_against(answers, question, other)) == result
+    }
+  }
+
+  // Her exact tag sets aside every bag that doesn't carry it.
+  claim every answers: Answers {
+    if question == :tag and matching.has_exact_tag(answers, hers) {
+      candidates.count(other => not matching.has_exact_tag(answers, other)) == result
+    }
+  }
+
   if question != :flights or hers.held_at != :amsterdam {
     return candidates.count(other => tells_apart(question, hers, other))
   }
@@ -57,7 +80,8 @@ pub fn best_question(answers: Answers, candidates: [Outside]) -> Question? {
   // No other open question would separate the candidates better.
   claim if result is some(best) {
     every other: Question {
-      not is_open(answers, other)
+      not answers.is_blank(other)
+        or answers.unsure.has(other)
         or pairs_told_apart(other, candidates) <= pairs_told_apart(best, candidates)
     }
   }
@@ -65,8 +89,16 @@ pub fn best_question(answers: Answers, candidates: [Outside]) -> Question? {
   // The form only stops asking once her tag is found, or no open question would separate any.
   claim if result is none and not candidates.any(bag => matching.has_exact_tag(answers, bag)) {
     every other: Question {
-      not is_open(answers, other) or pairs_told_apart(other, candidates) == 0
+      not answers.is_blank(other)
+        or answers.unsure.has(other)
+        or pairs_told_apart(other, candidates) == 0
     }
+  }
+
+  // She's tired, so she's never pointed to a useless look, or to anything once her tag is found.
+  claim if result is some(best) {
+    (best == :contents or pairs_told_apart(best, candidates) > 0)
+      and not candidates.any(bag => matching.has_exact_tag(answers, bag))
   }
 
   if candidates.any(bag => matching.has_exact_tag(answers, bag)) { return none }

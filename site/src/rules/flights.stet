@@ -54,6 +54,9 @@ pub data Route { stops: List<Airport>, is_whole: Bool }
 
 pub fn Route.of(numbers: [Text]) -> Route {
   claim if numbers.is_empty() { not result.is_whole }
+  claim if result.is_whole {
+    result.stops.last() == :amsterdam and result.stops.any(stop => stop != :amsterdam)
+  }
 
   var legs = numbers.filter_map(number => find_flight(number))
   var is_whole = legs.size == numbers.size and not numbers.is_empty()
