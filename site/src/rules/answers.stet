@@ -41,11 +41,26 @@ pub fn Answers.is_blank(self, question: Question) -> Bool {
   }
 }
 
+// The claims about blank answers rest on `is_blank`, so this says what it has to be.
+pub proof fn blank_means_unanswered(answers: Answers) {
+  claim answers.is_blank(:flights) == (answers.flights.size == 0)
+  claim answers.is_blank(:tag) == answers.tag.is_blank()
+  claim answers.is_blank(:shape) == (answers.shape is none)
+  claim answers.is_blank(:color) == (answers.color is none)
+  claim answers.is_blank(:bulk) == (answers.bulk is none)
+  claim answers.is_blank(:wheels) == (answers.wheels is none)
+  claim answers.is_blank(:pattern) == (answers.pattern is none)
+  claim answers.is_blank(:marker) == (answers.marker is none)
+  claim answers.is_blank(:contents) == (answers.contents.size == 0)
+}
+
 pub fn Answers.set_unsure(edit self, question: Question, is_unsure: Bool) {
   claim @unsure.has(question) == is_unsure
   claim every other: Question {
     other == question or @unsure.has(other) == old @unsure.has(other)
   }
+
+  claim identical(self, Answers { ..old self, unsure: @unsure })
 
   @unsure.retain(other => other != question)
   if is_unsure { @unsure.push(question) }

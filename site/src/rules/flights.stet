@@ -54,6 +54,7 @@ pub data Route { stops: List<Airport>, is_whole: Bool }
 
 pub fn Route.of(numbers: [Text]) -> Route {
   claim if numbers.is_empty() { not result.is_whole }
+  claim every number in numbers { find_flight(number) is not none or not result.is_whole }
   claim if result.is_whole {
     result.stops.last() == :amsterdam and result.stops.any(stop => stop != :amsterdam)
   }
@@ -62,6 +63,10 @@ pub fn Route.of(numbers: [Text]) -> Route {
   var is_whole = legs.size == numbers.size and not numbers.is_empty()
   var stops = List<Airport>()
   while first_leg(legs) is some(position) {
+    invariant if is_whole {
+      every number in numbers { find_flight(number) is not none }
+    }
+
     leg = legs.remove(position)
     if stops.last() != leg.from {
       if not stops.is_empty() { is_whole = false }

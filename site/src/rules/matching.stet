@@ -35,10 +35,18 @@ fn compare_tags(typed: Str, bag: Outside) -> Likeness? {
 }
 
 pub fn has_exact_tag(answers: Answers, bag: Outside) -> Bool {
+  // A blank answer isn't the same as a tag that's been torn off.
+  claim result == (Tag.read(answers.tag) is some(hers) and bag.tag == hers)
+
   bag.tag is not none and Tag.read(answers.tag) == bag.tag
 }
 
 pub fn counts_against(answers: Answers, question: Question, bag: Outside) -> Bool {
+  // The belts give these as the reasons why a bag has faded.
+  claim if result {
+    not answers.is_blank(question) and not answers.unsure.has(question)
+  }
+
   not answers.unsure.has(question) and compare(answers, question, bag) == :different
 }
 
@@ -63,21 +71,24 @@ pub fn is_candidate(answers: Answers, bag: Outside) -> Bool {
 
 pub fn candidates(answers: Answers, bags: [Outside]) -> List<Outside> {
   claim every bag in bags { result.has(bag) == is_candidate(answers, bag) }
+  claim result.size == bags.count(bag => is_candidate(answers, bag))
 
   bags.filter(bag => is_candidate(answers, bag))
 }
 
 // The harm would be to lose her own bag. However much she skips or guesses wrong, it stays as long
-// as what she's sure of is true.
+// as what she's sure of is true. Half a tag number, or half a route, counts as skipped.
 pub proof fn her_own_bag_stays(answers: Answers, bag: Outside) {
   spec unsure = answers.unsure
 
   require unsure.has(:tag)
     or answers.tag.is_blank()
+    or Tag.read(answers.tag) is none
     or bag.tag is none
     or Tag.read(answers.tag) == bag.tag
   require unsure.has(:flights)
     or answers.flights.is_empty()
+    or not Route.of(answers.flights).is_whole
     or Route.of(answers.flights).stops.has(bag.held_at)
   require unsure.has(:shape) or answers.shape is none or answers.shape == bag.look.shape
   require unsure.has(:color) or answers.color is none or answers.color == bag.look.color
@@ -87,4 +98,16 @@ pub proof fn her_own_bag_stays(answers: Answers, bag: Outside) {
   require unsure.has(:marker) or answers.marker is none or answers.marker == bag.look.marker
 
   claim is_candidate(answers, bag)
+}
+
+// Owning up to more doubts never costs her a bag that she had.
+pub proof fn doubt_loses_no_bag(answers: Answers, unsure: List<Question>, bag: Outside) {
+  require every question in answers.unsure { unsure.has(question) }
+
+  claim if is_candidate(answers, bag) { is_candidate(Answers { ..answers, unsure }, bag) }
+}
+
+// She can't probe a bag by changing her list and watching whether it fades.
+pub proof fn her_list_moves_no_bag(answers: Answers, contents: List<Text>, bag: Outside) {
+  claim is_candidate(Answers { ..answers, contents }, bag) == is_candidate(answers, bag)
 }
