@@ -160,3 +160,15 @@ test "on her last evening at the hotel, a bag in Amsterdam has missed the van to
   expect later.texts(css(".soonest .address"))[0] == "Duinweg 4"
   expect not later.texts(css(".address")).has("Hotel Tulp")
 }
+
+test "an open desk stops offering a hotel when she cuts her stay short in another tab" {
+  set_time_limit(120s)
+  (desk, form) = (open_tab("/"), open_tab("/?step=stays"))
+  desk.type("Tag number", "KL482913")  // It's in Paris, so it would land tomorrow.
+  enter_holiday(form)
+  hand_over(desk)
+  expect desk.texts(css(".soonest .address"))[0] == "Hotel Tulp"
+  form.click("One night fewer at stay A")
+  expect desk.texts(css(".soonest .address"))[0] == "Duinweg 4"
+  expect desk.texts(css("#deliveries .address"))[..3] == ["Hotel Tulp", "Duinweg 4", "Rua Nova 9"]
+}

@@ -12,13 +12,25 @@ const morning_hour = 5
 
 const weekday_names = ["Mon", "Tue", "Wed", "Thu", "Fri", "Sat", "Sun"]
 
+spec fn ms_at(day: Int, hour: Int) -> Int { (day * 24 + hour) * 3_600_000 }
+
+// Stet's dates stop at the year 9999. This runs from 1970 to past 9900.
+spec fn is_on_calendar(wall_clock: Moment) -> Bool { 0 <= wall_clock.ms() < ms_at(2_900_000, 0) }
+
 // `wall_clock` is a moment that reads, in UTC, as the airport's clocks do.
 pub fn night_at(wall_clock: Moment) -> time.DayNumber {
+  claim if is_on_calendar(wall_clock) { ms_at(result, 5) <= wall_clock.ms() < ms_at(result + 1, 5) }
+
   time.date(wall_clock - 1h * morning_hour).day_number()
 }
 
 // A bag that lands after the last van has gone counts as the next day's.
 pub fn arrival_day_at(wall_clock: Moment) -> Day {
+  // It's the first day whose van hasn't left.
+  claim if is_on_calendar(wall_clock) {
+    ms_at(result - 1, 18) <= wall_clock.ms() < ms_at(result, 18)
+  }
+
   time.date(wall_clock + 1h * (24 - last_van_hour)).day_number()
 }
 

@@ -66,6 +66,17 @@ pub fn schedule(trip: Trip, soonest: Day) -> List<Outcome> {
       and result[at].delivery == earliest_delivery(trip, result[at].arrival)
   }
 
+  // The harm would be a van at a door that she has left. This counts her nights from the form
+  // itself, with none of the code's helpers.
+  claim every outcome in result {
+    if outcome.delivery is some(delivery) {
+      soonest <= outcome.arrival <= delivery.day
+        and (delivery.stop == trip.stays.size
+          or delivery.day - trip.first_night
+            < trip.stays[..delivery.stop + 1].sum(stay => Int(stay.nights)))
+    }
+  }
+
   var outcomes = List<Outcome>()
   for arrival in soonest..=trip.first_night + days_of_search {
     outcomes.push(Outcome { arrival, delivery: earliest_delivery(trip, arrival) })
@@ -78,8 +89,47 @@ pub fn schedule(trip: Trip, soonest: Day) -> List<Outcome> {
 pub data Span { key first: Day, last: Day, stop: Size? }
 
 pub fn spans(outcomes: [Outcome]) -> List<Span> {
+  spec are_in_a_row = every at in 0..outcomes.size {
+    outcomes[at].arrival == outcomes[0].arrival + at
+  }
+
+  // Her copy has every day of a schedule, and never gives one another stop than the agent's.
+  claim if are_in_a_row {
+    every outcome in outcomes {
+      (any span in result { span.first <= outcome.arrival <= span.last }) and every span in result {
+        if span.first <= outcome.arrival <= span.last { span.stop == outcome.delivery?.stop }
+      }
+    }
+  }
+
+  // It has no other days.
+  claim if are_in_a_row {
+    every span in result {
+      outcomes[0].arrival <= span.first <= span.last < outcomes[0].arrival + outcomes.size
+    }
+  }
+
   var found = List<Span>()
-  for outcome in outcomes {
+  for done, outcome in outcomes {
+    invariant found.is_empty() == (done == 0)
+    invariant if done > 0 { found[found.size - 1].last == outcomes[done - 1].arrival }
+    invariant if are_in_a_row {
+      every span in found {
+        outcomes[0].arrival <= span.first <= span.last < outcomes[0].arrival + done
+          and every at in 0..done {
+            if span.first <= outcomes[at].arrival <= span.last {
+              span.stop == outcomes[at].delivery?.stop
+            }
+          }
+      }
+    }
+
+    invariant if are_in_a_row {
+      every at in 0..done {
+        any span in found { span.first <= outcomes[at].arrival <= span.last }
+      }
+    }
+
     stop = outcome.delivery?.stop
     if not found.is_empty() and found[found.size - 1].stop == stop {
       found[found.size - 1].last = outcome.arrival

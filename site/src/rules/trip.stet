@@ -43,7 +43,11 @@ pub proof fn stays_last_their_nights(trip: Trip, stop: Size) {
 }
 
 // Her stops are her stays, in order, and then home.
-pub fn Trip.place(self, stop: Size) -> Place { @stays.get(stop)?.place else @home }
+pub fn Trip.place(self, stop: Size) -> Place {
+  claim result == if stop < @stays.size { @stays[stop].place } else { @home }
+
+  @stays.get(stop)?.place else @home
+}
 
 pub fn Trip.stop_on(self, night: Day) -> Size? {
   claim (result is none) == (night < @first_night)
@@ -64,6 +68,14 @@ pub fn Trip.stop_on(self, night: Day) -> Size? {
 pub fn Trip.position_of(self, id: Int) -> Size? { @stays.find_where(stay => stay.id == id) }
 
 pub fn Trip.insert_stay(edit self, position: Size, place: Place = Place {}, nights: Nights = 1) {
+  spec at = min(position, old @stays.size)
+  claim @stays.size == old @stays.size + 1 and @stays.without(at) == old @stays
+  claim @stays[at].place == place and @stays[at].nights == nights
+  claim @first_night == old @first_night and @home == old @home
+
+  // With an id that's in use, an address that she typed would go to another stay.
+  claim every other in old @stays { other.id != @stays[at].id }
+
   id = (@stays.map(stay => stay.id).max() else 0) + 1
   @stays.insert(min(position, @stays.size), Stay { id, place, nights })
 }

@@ -1,4 +1,4 @@
-import test_tabs { BrowserTab, css, open_tab, wait }
+import test_tabs { BrowserTab, css, open_blank_tab, open_tab, wait }
 import ./helpers { enter_holiday }
 
 with test_tabs
@@ -39,6 +39,29 @@ test "a page that's left open stops offering a hotel once its last van has gone"
   expect forecast_in(tab).ends_with("at Hotel Tulp.")
   wait(10m)
   expect forecast_in(tab) == "If it lands on Wed 3 Mar, you'll have it on Fri 5 Mar at Duinweg 4."
+}
+
+test "in summer the last van still goes at six by Dutch clocks" {
+  tab = open_blank_tab()
+  wait(24h * 30 + 6h + 55m)  // It's 15:55 UTC on 31 March, after the clocks have gone forward.
+  tab.visit("/?step=stays")
+  tab.type("Address of stay A", "Hotel Tulp")
+  tab.type("Region of stay A", "Amsterdam area")
+  expect forecast_in(tab)
+    == "If it lands on Wed 31 Mar, you'll have it on Wed 31 Mar at Hotel Tulp."
+  wait(10m)
+  expect forecast_in(tab).starts_with("If it lands on Thu 1 Apr, we have no address")
+}
+
+test "a page that she comes back to doesn't wait for its timer to see that the van has gone" {
+  tab = open_blank_tab()
+  wait(7h + 59m + 30s)
+  tab.visit("/?step=stays")
+  expect forecast_in(tab).starts_with("If it lands on Mon 1 Mar")
+  tab.hide()
+  wait(40s)
+  tab.show()
+  expect forecast_in(tab).starts_with("If it lands on Tue 2 Mar")
 }
 
 test "after three weeks there's nothing left to plan" {
