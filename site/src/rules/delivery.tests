@@ -24,6 +24,14 @@ test "a bag that would come on the day she checks out goes to the next place" {
   expect day_and_stop(holiday(), 3) == (6, 2)
 }
 
+// A time that's too short would send the van after she has left, with every claim still true.
+test "a courier takes from none to five days, by region" {
+  days = Area.all.map(
+    area => day_and_stop(Trip { first_night: 0, stays: [stay(9, area)] }, 0)?.0 else -1
+  )
+  expect days == [0, 1, 2, 2, 3, 5]
+}
+
 test "a bag isn't sent ahead to a place that she hasn't reached" {
   trip = Trip { first_night: 0, stays: [stay(9, none), stay(1, :amsterdam)] }
   expect day_and_stop(trip, 0) == (9, 1)

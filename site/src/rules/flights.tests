@@ -27,6 +27,10 @@ test "every flight in the timetable has its own number, and a way on to Amsterda
   }
 }
 
+test "a bag that's held abroad takes from one to three days to come" {
+  expect Airport.all.map(airport => airport.days_away) == [0, 1, 1, 1, 1, 2, 2, 3]
+}
+
 fn expect_route_is_right(numbers: List<Text>) {
   route = Route.of(numbers)
   flown = whole_routes.first_where(known => known.sorted() == numbers.sorted())

@@ -24,3 +24,24 @@ test "a ribbon can come off, but can't appear" {
   expect Marker.nothing.against(:ribbon) == :different
   expect Marker.stickers.against(:nothing) == :different
 }
+
+test "these are all the shades and shapes that pass for each other" {
+  var pairs = List<Text>()
+  for one in Color.all {
+    for other in Color.all[Int(one)..] {
+      if one.against(other) == :close { pairs.push("{one.name} {other.name}") }
+    }
+  }
+
+  for one in Shape.all {
+    for other in Shape.all[Int(one)..] {
+      expect one.against(other) == other.against(one)
+      if one.against(other) == :close { pairs.push("{one.name} {other.name}") }
+    }
+  }
+
+  expect pairs == [
+    "black gray", "black navy", "gray silver", "silver white", "navy blue", "yellow orange",
+    "orange red", "red pink", "hard_case trunk", "duffel backpack",
+  ]
+}

@@ -29,3 +29,27 @@ test "a match has her words for what was found, and one thing only counts once" 
   expect found.points == 6
   expect standings(Answers { contents: ["scarf"], unsure: [:contents] }, bags) == [(1, 3)]
 }
+
+test "each kind of answer earns its own points" {
+  bags = [Bag(outside(1, tag: "KL111111"), [])]
+  earnings = [
+    (Answers { tag: "KL111112" }, 20),
+    (Answers { flights: ["KL 1406"] }, 8),
+    (Answers { marker: :nothing }, 6),
+    (Answers { bulk: :large }, 4),
+    (Answers { wheels: :four }, 4),
+    (Answers { pattern: :plain }, 4),
+    (Answers { tag: "KL11", flights: ["BA 178"] }, 0),
+    (Answers { flights: ["BA 430"] }, -8),
+  ]
+
+  for (answers, points) in earnings { expect standings(answers, bags) == [(1, points)] }
+}
+
+test "two bags with her tag both come before the rest, and no bags give no matches" {
+  twins = [outside(2, tag: "KL111111", color: :red), outside(3, tag: "KL111111")]
+  bags = [Bag(outside(1), ["kite"]), Bag(twins[0], []), Bag(twins[1], [])]
+  answers = Answers { tag: "KL111111", color: :black, contents: ["kite"], unsure: [:tag] }
+  expect standings(answers, bags) == [(3, 28), (2, 12), (1, 14)]
+  expect rank(answers, [], shows_all: each(true, false)).is_empty()
+}

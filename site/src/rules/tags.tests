@@ -5,6 +5,22 @@ test "both printed forms are the same tag, however they're spaced" {
   expect tag(typed).number == "0074482913"
 }
 
+type Serial = Int where 0 <= it <= 999_999
+
+// The claims about an exact tag begin once it's been read, so they'd miss a slip here.
+test "any serial of any known airline is read the same in both forms" (serial: Serial) {
+  codes = [
+    ("KL", 74), ("AF", 57), ("BA", 125), ("DL", 6), ("LH", 220), ("SQ", 618), ("TK", 235),
+    ("TP", 47),
+  ]
+  digits = serial.zero_pad(6)
+  for (letters, code) in codes {
+    long = "{code.zero_pad(4)}{digits}"
+    expect tag(long).number == long
+    expect tag("{letters.lower_ascii()} {digits[..3]}-{digits[3..]}").number == long
+  }
+}
+
 test "an airline that the airport doesn't know keeps its letters" {
   expect tag("u2 123456").number == "U2123456"
 }

@@ -48,6 +48,7 @@ fn read_bag(id: Int, line: Str) -> Bag? {
   (described, some(packed)) = line.cut('|') else return none
   words = described.words().list()
   [airport, bulk, color, shape, wheels, pattern, marker, tag] = words else return none
+  if tag != "-" and Tag.read(tag) is none { return none }
   look = Look {
     shape: try Shape.from_name(shape),
     color: try Color.from_name(color),
@@ -64,6 +65,12 @@ fn read_bag(id: Int, line: Str) -> Bag? {
 test "there are 48 bags, and the 14 that kept their tags all have different ones" {
   expect outsides.size == 48
   expect Set.of(outsides.filter_map(bag => bag.tag?.number)).size == 14
+}
+
+test "a tag that's mistyped in the inventory isn't taken for one that was torn off" {
+  described = "paris large navy trunk zero plain nothing"
+  expect read_bag(1, "{described} KL12345 | kite") is none
+  expect read_bag(1, "{described} {each("-", "KL123456")} | kite") is not none
 }
 
 test "a tag puts its own bag first, whatever the other answers" (
