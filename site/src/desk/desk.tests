@@ -115,6 +115,16 @@ test "the desk lists every bag that's lit on her belts, over as many pages as it
   ]
 }
 
+test "a wrong guess is shown to the agent as a guess, and hides no bag" {
+  set_time_limit(120s)
+  tab = open_tab("/?step=bag")
+  for label in ["Golf bag", "Red", "Not sure of the color"] { tab.click(label) }
+  hand_over(tab)
+  expect tab.texts(css(".points")) == ["10", "6", "6"]
+  expect evidence(tab, 1) == ["Same shape", "Same color (a guess)"]
+  expect evidence(tab, 3) == ["Same shape", "Other color (a guess)"]
+}
+
 test "an exact tag stays on top with points below zero, whichever heading is pressed" {
   set_time_limit(120s)
   tab = open_tab("/")

@@ -1,4 +1,7 @@
 import test_tabs { css, open_tab }
+import ../rules/answers { Question }
+import ../steps
+import ./helpers { add_chip, bags_left, captions }
 
 with test_tabs
 
@@ -11,4 +14,35 @@ test "each unclaimed bag is drawn as it was logged, on its airport's belt" {
   expect tab.count(css("{bag} .wheel")) == 2
   expect tab.count(css("{bag} .ribbon")) == 1
   expect tab.count(css(`[aria-label^="Large green golf bag"] .pattern-checks`)) == 1
+}
+
+test "an answer to any question fades bags only while she's sure of it" {
+  set_time_limit(120s)
+  (question, answer, left) = each(
+    (Question.flights, "KL 1406", 12),
+    (Question.tag, "KL000000", 34),
+    (Question.shape, "Golf bag", 3),
+    (Question.color, "Green", 4),
+    (Question.bulk, "Small", 26),
+    (Question.wheels, "Two wheels", 13),
+    (Question.pattern, "Dots", 3),
+    (Question.marker, "Stickers", 9),
+  )
+
+  tab = open_tab("/?step={steps.step_of(question).name}")
+  not_sure = "Not sure of the {question.topic}"
+  tab.click(not_sure)
+  match question {
+    :flights => add_chip(tab, "Your flights", answer)
+    :tag => tab.type("Tag number", answer)
+    else => tab.click(answer)
+  }
+
+  tab.reload()
+  expect bags_left(tab) == 48
+  expect captions(tab).count(words => words.ends_with("could be yours")) == 48
+  tab.click(not_sure)
+  expect bags_left(tab) == left
+  tab.click(not_sure)
+  expect bags_left(tab) == 48
 }
