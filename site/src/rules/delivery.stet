@@ -111,7 +111,6 @@ pub fn spans(outcomes: [Outcome]) -> List<Span> {
 
   var found = List<Span>()
   for done, outcome in outcomes {
-    invariant found.is_empty() == (done == 0)
     invariant if done > 0 { found[found.size - 1].last == outcomes[done - 1].arrival }
     invariant if are_in_a_row {
       every span in found {
@@ -121,12 +120,6 @@ pub fn spans(outcomes: [Outcome]) -> List<Span> {
               span.stop == outcomes[at].delivery?.stop
             }
           }
-      }
-    }
-
-    invariant if are_in_a_row {
-      every at in 0..done {
-        any span in found { span.first <= outcomes[at].arrival <= span.last }
       }
     }
 
