@@ -18,34 +18,53 @@ in Stet, whose pages are experimental, and has only been tried in Chromium.
 
 ## The rules, and how they're kept
 
-The proofs cover the functions in site/src/rules, for calls that return. What the screens show,
-saving and the clock are only tested.
+The proofs cover the functions in site/src/rules, for calls that return. What the screens pass to
+those functions and draw from them is only tested, and so are saving and reading Dutch time. No rule
+rests on a check at run time, though some indexes, sums and dates keep a guard.
 
-**A blank or unsure answer never rules out a bag.** It's proved that a bag is only ruled out by an
-answer that she gave, is sure of, and that doesn't fit. It's also proved that her own bag stays as
-long as her sure answers are true of it. Which looks pass for each other, and turning flights into a
-route, are only tested.
+**A blank or unsure answer never rules out a bag.**
+- Proved: a bag is only ruled out by an answer that she gave, is sure of, and that doesn't fit. Marking
+  more answers "Not sure" never loses a bag. Her own bag stays as long as her sure answers are true of
+  it, and a tag that can't be read, an unknown flight or a route that stops short counts as no answer.
+- Only tested: that a wrong answer is seen not to fit, which looks pass for each other, and finding
+  her flights and joining them up, which is tried on every list of up to three.
 
-**An exact tag number always ranks first.** This is proved, whatever her other answers, and even if
-she's unsure of the number. So is that the ranking drops no bag, and that candidates come next, by
-their points. Reading a typed number and adding up the points are only tested.
+**An exact tag number always ranks first.**
+- Proved, of the list that the desk is given, with the ruled-out bags shown or hidden: a bag with her
+  tag is at the top, whatever her other answers, and even if she's unsure of the number. Candidates
+  come next, by their points. The list has just the candidates, or else every bag, and each is
+  rightly marked as having her tag or as ruled out.
+- Only tested: reading a typed number and the inventory, adding up the points, and that the desk's
+  table keeps the list's order over all its pages.
 
-**The passenger is never shown another bag's contents.** The compiler keeps this one. Contents are
-private to the ranking, and package.stet lets only the agent's desk ask for a ranking. So the count,
-the belts and the highlighted question can't depend on them, and she can't probe a bag by changing her
-list. Even the desk doesn't list a bag's contents, and only says which of her own things resemble
-something inside. It's proved that a match names only things that she listed. The desk's lock is only
-tested, and is a stage prop: its code is printed on it, and the made-up contents are in the page's
-script. A real airport would need a server for both.
+**The passenger is never shown another bag's contents.**
+- Checked by the compiler: the contents are private to unclaimed.stet and ranking.stet, and
+  package.stet lets no screen but the desk's matches call any function in them, even one that's added
+  later. By a claim in app.stet, no chain of calls leads to a ranking except through the desk's case
+  file.
+- Proved: changing her list never changes which bags are candidates. A match's findings are only things
+  that she listed, so even the desk is given no bag's contents.
+- Only tested: the compiler wouldn't stop a new public constant in those files, or another file that
+  embeds unclaimed.txt. So tests go through her screens, and expect that they name nothing that's
+  logged in a bag, and read the same whether or not her things are in one. Those read text, and would
+  miss a leak by color alone.
+- The desk's lock is only tested, and is a stage prop: its code is printed on it, and the made-up
+  contents are in the page's script. A real airport would need a server for both.
 
-**No delivery is proposed to an address she will already have left.** It's proved that a delivery
-falls on a night that she sleeps at that address, that the courier has time to get there, and that no
-earlier day would do. Leaving out days that have passed, and grouping the days on her copy, are only
-tested.
+**No delivery is proposed to an address she will already have left.**
+- Proved: a delivery falls on a night that she sleeps at that address, the courier has time to get
+  there, and no earlier day would do. Given the Dutch time, in any year from 1970 to 9900, the soonest
+  day of arrival is the first whose van hasn't left. Grouping the days for her copy drops none, adds
+  none, and gives each the same stop as the agent's schedule.
+- Only tested: the made-up travel times, summer time, and keeping an open page up to date.
 
-**The highlighted question is the most useful one.** It's proved that it's blank, that she hasn't
-marked it "Not sure", and that no other such question tells more pairs of candidates apart. Counting
-those pairs is only tested.
+**The highlighted question is the most useful one.** Each candidate in turn is supposed to be hers, and
+a question is credited with the most bags that one true answer would then set aside.
+- Proved: it's blank, she hasn't marked it "Not sure", and no other such question has more credit. No
+  true answer rules out more bags than it's credited with. For a look the credit is exact, and a tag
+  that's found is credited with all the bags that don't carry it.
+- Only tested, against a model that fills in the form: adding up the credit, and that the flights, or
+  the number of a tag that was torn off, really can rule out as many as they're credited with.
 
 ## What the brief left open
 
@@ -53,6 +72,9 @@ those pairs is only tested.
   guess earns half the points, and a wrong guess costs none.
 - Flights rule out bags that are held off her route, but only once they're all in the made-up
   timetable and join up to Amsterdam. Bags do get misrouted, so an agent can list the ruled-out ones.
+- Finding her tag ends the questions, so it counts as setting aside every other bag, though those that
+  have lost their tags stay lit. The flights are judged as if she flew direct, since nothing says how
+  many people change planes. With a connection they rule out fewer bags.
 - She's pointed to the contents when no question about the outside would help any more.
 - Couriers come in the evening, and take from none to five days, by region. So nothing goes to a place
   on the day that she checks out. If no address can be reached, the bag is kept at the airport.

@@ -15,6 +15,7 @@ pub const outsides: List<Outside> = bags.map(bag => bag.outside)
 
 // The desk draws this list as it is, and neither filters nor sorts it.
 pub fn rank_for_agent(answers: Answers, shows_all: Bool) -> List<Match> {
+  // This carries all of rank's claims through to the desk.
   claim result == ranking.rank(answers, bags, shows_all)
 
   // No bag that's lit on her belts is kept from the agent, and one with her tag is at the top.
