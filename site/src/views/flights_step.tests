@@ -28,6 +28,15 @@ test "a flight that isn't in the timetable is kept, and rules nothing out" {
   expect bags_left(tab) == 48
 }
 
+test "Enter doesn't turn KL 100 into KL 1008, or a blank field into a flight" {
+  tab = open_tab("/")
+  tab.click("Your flights")
+  tab.press("enter")
+  expect tab.texts(css(".chip")) == [] and bags_left(tab) == 48
+  add_chip(tab, "Your flights", "KL 100")
+  expect tab.texts(css(".chip")) == ["KL 100 ×"] and bags_left(tab) == 48
+}
+
 test "a flight outlasts a click on its chip, and Backspace takes it off" {
   tab = open_tab("/")
   add_chip(tab, "Your flights", "KL 1406")
