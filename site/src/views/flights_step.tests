@@ -37,6 +37,21 @@ test "Enter doesn't turn KL 100 into KL 1008, or a blank field into a flight" {
   expect tab.texts(css(".chip")) == ["KL 100 ×"] and bags_left(tab) == 48
 }
 
+test "whatever part of a flight's name she enters, her report has just what she typed" {
+  set_time_limit(120s)
+  name = each("KL 1406", "DL 46", "BA 430", "AF 1025", "Lisbon", " to Ams")
+  tab = open_tab("/")
+  var expected = List<Text>()
+  for size in 1..=name.size {
+    typed = name[..size]
+    for _ in 0..2 { add_chip(tab, "Your flights", typed) }  // A repeat changes nothing.
+    if not typed.is_blank() and not expected.has(typed.trim()) { expected.push(typed.trim()) }
+  }
+
+  tab.click("Finish")
+  expect tab.texts(css(".answers dd"))[0] == expected.join(", ")
+}
+
 test "a flight outlasts a click on its chip, and Backspace takes it off" {
   tab = open_tab("/")
   add_chip(tab, "Your flights", "KL 1406")
