@@ -55,8 +55,8 @@ pub fn set_unsure(question: Question, is_unsure: Bool) {
 pub fn set_flights(typed: [Text]) {
   var numbers = List<Text>()
   for entry in typed {
-    number = flights.find_flight(entry)?.number else entry
-    if not numbers.has(number) { numbers.push(number) }
+    number = flights.find_flight(entry)?.number else entry.trim()
+    if not number.is_blank() and not numbers.has(number) { numbers.push(number) }
   }
 
   change_answers(it => it.flights = copy numbers)

@@ -52,9 +52,15 @@ fn option_for(number: Str) -> Option {
 
 fn options_matching(search: Str) -> List<Option> {
   if flights.find_flight(search) is some(flight) { return [option_for(flight.number)] }
-  flights.timetable
+  suggested = flights.timetable
     .map(flight => option_for(flight.number))
     .filter(option => text_search.contains(option.label.replace(" ", ""), search.replace(" ", "")))
+  if suggested.is_empty() { return [] }
+
+  // Enter takes the first option, so that has to be her own words and not a guess at her flight.
+  // The space keeps it in the list, which leaves out any value that's already chosen.
+  label = if search.is_blank() { "None of these" } else { "“{search.trim()}”, as typed" }
+  [Option { value: "{search} ", label }] + suggested
 }
 
 view RouteLine() {

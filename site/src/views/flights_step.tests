@@ -9,7 +9,8 @@ const still_looking =
 test "her flights narrow the search once they reach Amsterdam" {
   tab = open_tab("/")
   tab.type("Your flights", "lisb")
-  expect tab.texts(role(:option)) == ["TP 674 · Lisbon to Amsterdam", "AF 1025 · Lisbon to Paris"]
+  expect tab.texts(role(:option))
+    == ["“lisb”, as typed", "TP 674 · Lisbon to Amsterdam", "AF 1025 · Lisbon to Paris"]
   tab.click(role(:option, "AF 1025 · Lisbon to Paris"))
   expect tab.is_visible(still_looking) and bags_left(tab) == 48
 
