@@ -46,3 +46,10 @@ test "once her tag is found, the sign leads her to the end of the form" {
   finish_report(tab)
   expect signposted(tab) == ["See your report"]
 }
+
+test "a guess at the tag doesn't end the questions, even if some bag has that number" {
+  tab = open_tab("/")
+  tab.click("Not sure of the tag number")
+  tab.type("Tag number", "KL482913")
+  expect bags_left(tab) == 48 and signposted(tab) == ["What color is it, mostly?"]
+}
