@@ -75,6 +75,10 @@ fn is_open(answers: Answers, question: Question) -> Bool {
 }
 
 pub fn best_question(answers: Answers, candidates: [Outside]) -> Question? {
+  // A guessed number may be a stranger's, so only one that she's sure of tells which bag is hers.
+  spec is_known = not answers.unsure.has(:tag)
+    and any bag in candidates { matching.has_exact_tag(answers, bag) }
+
   claim if result is some(best) { answers.is_blank(best) and not answers.unsure.has(best) }
 
   // No other open question would separate the candidates better.
@@ -86,8 +90,8 @@ pub fn best_question(answers: Answers, candidates: [Outside]) -> Question? {
     }
   }
 
-  // The form only stops asking once her tag is found, or no open question would separate any.
-  claim if result is none and not candidates.any(bag => matching.has_exact_tag(answers, bag)) {
+  // The form only stops asking once her bag is known, or no open question would separate any.
+  claim if result is none and not is_known {
     every other: Question {
       not answers.is_blank(other)
         or answers.unsure.has(other)
