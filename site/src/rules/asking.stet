@@ -99,13 +99,13 @@ pub fn best_question(answers: Answers, candidates: [Outside]) -> Question? {
     }
   }
 
-  // She's tired, so she's never pointed to a useless look, or to anything once her tag is found.
+  // She's tired, so she's never pointed to a useless look, or to anything once her bag is known.
   claim if result is some(best) {
-    (best == :contents or pairs_told_apart(best, candidates) > 0)
-      and not candidates.any(bag => matching.has_exact_tag(answers, bag))
+    (best == :contents or pairs_told_apart(best, candidates) > 0) and not is_known
   }
 
-  if candidates.any(bag => matching.has_exact_tag(answers, bag)) { return none }
+  is_tag_found = candidates.any(bag => matching.has_exact_tag(answers, bag))
+  if is_tag_found and not answers.unsure.has(:tag) { return none }
   open = Question.all.filter(question => is_open(answers, question))
   best = try open.max_by(question => pairs_told_apart(question, candidates))
   if pairs_told_apart(best, candidates) > 0 { return best }

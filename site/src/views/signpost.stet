@@ -4,7 +4,7 @@ import ../report
 import ../steps
 
 pub view Signpost() {
-  live news = if report.tagged_bag is some(bag) {
+  live news = if report.tagged_bag is some(bag) and not report.answers.unsure.has(:tag) {
     "We've found your tag in {bag.held_at.city}"
   } else {
     "That's enough about the bag"

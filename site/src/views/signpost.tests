@@ -53,3 +53,11 @@ test "a guess at the tag doesn't end the questions, even if some bag has that nu
   tab.type("Tag number", "KL482913")
   expect bags_left(tab) == 48 and signposted(tab) == ["What color is it, mostly?"]
 }
+
+test "when the questions run out, the sign doesn't call a guessed tag hers" {
+  tab = open_tab("/")
+  tab.click("Not sure of the tag number")
+  tab.type("Tag number", "KL482913")
+  for label in ["Bag", "Guitar case", "Pink", "Contents", "Gifts"] { tab.click(label) }
+  expect tab.texts(css(".signpost")) == ["That's enough about the bag Where can we bring it?"]
+}
