@@ -26,6 +26,25 @@ test "stays can be put in another order" {
   expect dates(tab) == ["Mon 1 Mar to Thu 4 Mar", "Thu 4 Mar to Sat 6 Mar", "Home, from Sat 6 Mar"]
 }
 
+test "tidying away a hotel that she has left doesn't send her bag there, or anywhere else" {
+  set_time_limit(120s)
+  tab = open_tab("/?step=stays")
+  enter_holiday(tab)
+  tab.close()
+  wait(48h)
+  later = open_tab("/?step=stays")
+  if each("move", "remove") == "move" {
+    later.press_in(css(".stays > li:first-child > button"), "space")
+    later.press("down")
+    later.press("space")
+  } else {
+    later.click("Remove stay A")
+  }
+
+  later.click("Finish")
+  expect later.texts(css(".spans .address")) == ["Duinweg 4", "Rua Nova 9"]
+}
+
 test "her dates stay put when she comes back another day" {
   set_time_limit(120s)
   tab = open_tab("/?step=stays")
