@@ -74,12 +74,16 @@ pub fn toggle_packed(item: Str) {
   }
 }
 
-pub fn change_trip(change: pure fn(edit Trip)) {
-  shown = copy @trip
+// Returns false if the change is refused.
+pub fn change_trip(change: pure fn(edit Trip)) -> ignorable Bool {
+  (shown, tonight) = (copy @trip, airport_clock.tonight)
   @saved.change(report => {
-    var changed = report.trip else shown
-    change(edit changed)
-    report.trip = changed
+    var current = report.trip else shown
+    var plans = copy current
+    change(edit plans)
+    is_taken = current.revise(plans, tonight)
+    report.trip = current
+    is_taken
   })
 }
 

@@ -79,3 +79,29 @@ pub fn Trip.insert_stay(edit self, position: Size, place: Place = Place {}, nigh
   id = (@stays.map(stay => stay.id).max() else 0) + 1
   @stays.insert(min(position, @stays.size), Stay { id, place, nights })
 }
+
+// Takes on her new plans, or returns false if they'd disturb a stay that's over. Each date follows
+// from the stays before it, so such a stay would be put back among the nights to come.
+pub fn Trip.revise(edit self, plans: Trip, tonight: Day) -> Bool {
+  spec was = old self
+  claim identical(self, if result { plans } else { was })
+
+  // A place that she has left stays left, unless she adds nights to that very stay.
+  claim every stop in 0..was.stays.size {
+    if was.day_after(stop + 1) <= tonight {
+      stop < @stays.size
+        and @stays[stop].id == was.stays[stop].id
+        and (@day_after(stop + 1) <= tonight or @stays[stop].nights > was.stays[stop].nights)
+    }
+  }
+
+  // She can do as she likes from the stay where she sleeps tonight onward.
+  claim every here in 0..=min(was.stays.size, plans.stays.size) {
+    if was.stop_on(tonight) == here and plans.first_night == was.first_night {
+      result or plans.stays[..here] != was.stays[..here]
+    }
+  }
+
+  self = plans
+  true
+}
