@@ -77,7 +77,7 @@ pub fn toggle_packed(item: Str) {
 // Returns false if the change is refused.
 pub fn change_trip(change: pure fn(edit Trip)) -> ignorable Bool {
   (shown, tonight) = (copy @trip, airport_clock.tonight)
-  @saved.change(report => {
+  was_taken = @saved.change(report => {
     var current = report.trip else shown
     var plans = copy current
     change(edit plans)
@@ -85,6 +85,9 @@ pub fn change_trip(change: pure fn(edit Trip)) -> ignorable Bool {
     report.trip = current
     is_taken
   })
+
+  if not was_taken { toasts.show("A stay that's over keeps its dates. Change a later one, or add one.") }
+  was_taken
 }
 
 fn change_stay(id: Int, change: pure fn(edit Stay)) {
@@ -102,7 +105,7 @@ pub action remove_stay(id: Int) {
 
   position = @trip.position_of(id) else return
   stay = copy @trip.stays[position]
-  change_trip(it => it.stays.retain(other => other.id != id))
+  if not change_trip(it => it.stays.retain(other => other.id != id)) { return }
   if await toasts.show_with_button("Stay removed. The later dates have moved up.", "Undo") {
     change_trip(it => it.insert_stay(position, stay.place, stay.nights))
   }

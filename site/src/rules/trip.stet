@@ -102,6 +102,12 @@ pub fn Trip.revise(edit self, plans: Trip, tonight: Day) -> Bool {
     }
   }
 
+  for stop in 0..@stays.size {
+    if @day_after(stop + 1) > tonight { continue }
+    if plans.stays.get(stop)?.id != @stays[stop].id { return false }
+    if plans.day_after(stop) != @day_after(stop) { return false }
+  }
+
   self = plans
   true
 }

@@ -26,23 +26,38 @@ test "stays can be put in another order" {
   expect dates(tab) == ["Mon 1 Mar to Thu 4 Mar", "Thu 4 Mar to Sat 6 Mar", "Home, from Sat 6 Mar"]
 }
 
-test "tidying away a hotel that she has left doesn't send her bag there, or anywhere else" {
-  set_time_limit(120s)
+// She has just checked out of stay A.
+fn holiday_on_wednesday() -> BrowserTab {
   tab = open_tab("/?step=stays")
   enter_holiday(tab)
   tab.close()
   wait(48h)
-  later = open_tab("/?step=stays")
+  open_tab("/?step=stays")
+}
+
+test "tidying away a hotel that she has left doesn't send her bag there, or anywhere else" {
+  set_time_limit(120s)
+  tab = holiday_on_wednesday()
   if each("move", "remove") == "move" {
-    later.press_in(css(".stays > li:first-child > button"), "space")
-    later.press("down")
-    later.press("space")
+    tab.press_in(css(".stays > li:first-child > button"), "space")
+    tab.press("down")
+    tab.press("space")
   } else {
-    later.click("Remove stay A")
+    tab.click("Remove stay A")
   }
 
-  later.click("Finish")
-  expect later.texts(css(".spans .address")) == ["Duinweg 4", "Rua Nova 9"]
+  tab.click("Finish")
+  expect tab.texts(css(".spans .address")) == ["Duinweg 4", "Rua Nova 9"]
+}
+
+test "she's told why a stay that's over can't go, and can still stay on there or drop the next" {
+  set_time_limit(120s)
+  tab = holiday_on_wednesday()
+  tab.click("Remove stay A")
+  expect tab.has_text(css(".toasts"), "A stay that's over keeps") and not tab.is_visible("Undo")
+  tab.click("One night more at stay A")
+  tab.click("Remove stay B")
+  expect dates(tab) == ["Mon 1 Mar to Thu 4 Mar", "Home, from Thu 4 Mar"]
 }
 
 test "her dates stay put when she comes back another day" {
