@@ -17,6 +17,13 @@ test "each stay begins as the one before ends, and a removal can be undone" {
   expect dates(tab) == planned and tab.value("Address of stay A") == "Hotel Tulp"
 }
 
+test "removing a second stay doesn't lose the first for good" {
+  tab = open_tab("/?step=stays")
+  enter_holiday(tab)
+  for label in ["Remove stay A", "Remove stay A", "Undo"] { tab.click(label) }
+  expect tab.value("Address of stay A") == "Hotel Tulp"
+}
+
 test "stays can be put in another order" {
   tab = open_tab("/?step=stays")
   enter_holiday(tab)
