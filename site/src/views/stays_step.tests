@@ -5,6 +5,17 @@ with test_tabs
 
 fn dates(tab: BrowserTab) -> List<Text> { tab.texts(css(".stay h3")) }
 
+const letters = ["A", "B", "C"]
+
+fn itinerary(tab: BrowserTab) -> List<Text> {
+  var stays = dates(tab)
+  for stop in 0..stays.size - 1 {
+    stays[stop] += ": " + tab.value("Address of stay {letters[stop]}")
+  }
+
+  stays
+}
+
 test "each stay begins as the one before ends, and a removal can be undone" {
   tab = open_tab("/?step=stays")
   enter_holiday(tab)
@@ -22,6 +33,17 @@ test "removing a second stay doesn't lose the first for good" {
   enter_holiday(tab)
   for label in ["Remove stay A", "Remove stay A", "Undo"] { tab.click(label) }
   expect tab.value("Address of stay A") == "Hotel Tulp"
+}
+
+test "whichever stays she removes, in any order, Undo brings back the trip that she had" {
+  set_time_limit(120s)
+  tab = open_tab("/?step=stays")
+  tab.click("Just looking? Fill in an example")
+  planned = itinerary(tab)
+  for removed in 0..each(1..=3) { tab.click("Remove stay {letters[each(0..3 - removed)]}") }
+  expect itinerary(tab) != planned
+  tab.click("Undo")
+  expect itinerary(tab) == planned
 }
 
 test "stays can be put in another order" {
