@@ -26,7 +26,10 @@ data Report {
 Report is Json
 
 // Another tab may have erased the report, so its changes end the offer to undo a removal.
-live saved = storage.slot("missing-bag-report", Report {}, on.outside_change: remove_stay.stop())
+live saved = storage.slot("missing-bag-report", Report {}, on.outside_change: offer_undo.stop())
+
+// The stays that Undo would put back, each with the position that it had, oldest first.
+var removed_stays = List<(Size, Stay)>()
 
 pub live answers = @saved.value.answers
 pub live candidates = matching.candidates(@answers, unclaimed.outsides)
@@ -100,14 +103,24 @@ pub fn add_nights(id: Int, more: Int) {
   change_stay(id, stay => stay.nights = (stay.nights + more).clamp(1, max_nights))
 }
 
-pub action remove_stay(id: Int) {
-  restart if running
-
+pub fn remove_stay(id: Int) {
   position = @trip.position_of(id) else return
   stay = copy @trip.stays[position]
   if not change_trip(it => it.stays.retain(other => other.id != id)) { return }
-  if await toasts.show_with_button("Stay removed. The later dates have moved up.", "Undo") {
-    change_trip(it => it.insert_stay(position, stay.place, stay.nights))
+  if not offer_undo.running { @removed_stays.clear() }
+  @removed_stays.push((position, stay))
+  offer_undo()
+}
+
+action offer_undo() {
+  restart if running
+
+  removed = copy @removed_stays
+  notice = "{removed.size.with_noun("stay", "stays")} removed. The later dates have moved up."
+  if await toasts.show_with_button(notice, "Undo") {
+    change_trip(it => {
+      for (position, stay) in reverse removed { it.insert_stay(position, stay.place, stay.nights) }
+    })
   }
 }
 
@@ -138,6 +151,6 @@ pub fn fill_in_example() {
 
 pub fn erase() {
   // Otherwise Undo could put one of her addresses into the next person's report.
-  remove_stay.stop()
+  offer_undo.stop()
   @saved.set(Report {})
 }

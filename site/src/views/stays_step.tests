@@ -46,6 +46,21 @@ test "whichever stays she removes, in any order, Undo brings back the trip that 
   expect itinerary(tab) == planned
 }
 
+test "Undo doesn't bring back a stay whose offer has run out, or that was in an erased report" {
+  tab = open_tab("/?step=stays")
+  tab.click("Just looking? Fill in an example")
+  tab.click("Remove stay A")
+  if each("wait", "erase") == "wait" {
+    wait(1m)
+  } else {
+    for label in ["Start over", "Erase", "Delivery"] { tab.click(label) }
+  }
+
+  planned = itinerary(tab)
+  for label in ["Remove stay A", "Undo"] { tab.click(label) }
+  expect itinerary(tab) == planned
+}
+
 test "stays can be put in another order" {
   tab = open_tab("/?step=stays")
   enter_holiday(tab)
