@@ -121,6 +121,14 @@ test "starting over asks first, and then leaves nothing of hers behind" {
   expect not ["Duarte", "Texel", "sardines"].any(word => saved.contains(word))
 }
 
+test "starting over erases a report that couldn't be read, too" {
+  tab = open_tab("/")
+  tab.store(:local, "missing-bag-report", `{"contact": {"name": "Duarte"}, "trip": 1}`)
+  tab.type("Tag number", "KL")
+  for label in ["Start over", "Erase"] { tab.click(label) }
+  expect tab.stored(:local, "missing-bag-report.unread") is none
+}
+
 test "a stay can't be put back into a report that another tab has erased" {
   (tab, other) = (open_example(), open_tab("/"))
   tab.click("Delivery")
