@@ -129,6 +129,19 @@ test "starting over erases a report that couldn't be read, too" {
   expect tab.stored(:local, "missing-bag-report.unread") is none
 }
 
+test "whatever was saved, and even if nothing more can be, starting over leaves nothing stored" {
+  set_time_limit(120s)
+  tab = open_tab("/")
+  tab.store(:local, "another-page", "kept")
+  rest = each("}", `, "from_a_later_version": 1}`, `, "trip": 1}`, ", cut short")
+  tab.store(:local, "missing-bag-report", `{"contact": {"name": "Duarte"}` + rest)
+  tab.type("Tag number", "KL")
+  tab.set_storage_full(each(false, true))
+  for label in ["Start over", "Erase"] { tab.click(label) }
+  expect tab.stored_keys(:local) == ["another-page"] and tab.stored_keys(:session) == []
+  expect tab.value("Tag number") == "" and not tab.is_visible("Start over")
+}
+
 test "a stay can't be put back into a report that another tab has erased" {
   (tab, other) = (open_example(), open_tab("/"))
   tab.click("Delivery")
