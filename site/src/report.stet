@@ -25,8 +25,10 @@ data Report {
 
 Report is Json
 
+const storage_key = "missing-bag-report"
+
 // Another tab may have erased the report, so its changes end the offer to undo a removal.
-live saved = storage.slot("missing-bag-report", Report {}, on.outside_change: offer_undo.stop())
+live saved = storage.slot(storage_key, Report {}, on.outside_change: offer_undo.stop())
 
 // The stays that Undo would put back, each with the position that it had, oldest first.
 var removed_stays = List<(Size, Stay)>()
@@ -153,4 +155,9 @@ pub fn erase() {
   // Otherwise Undo could put one of her addresses into the next person's report.
   offer_undo.stop()
   @saved.set(Report {})
+
+  // That save can fail, and the slot keeps copies of what it couldn't read, under longer keys.
+  for key in Storage.keys(:local) {
+    if key.starts_with(storage_key) { _ = Storage.set(:local, key, none) }
+  }
 }
