@@ -31,6 +31,13 @@ test "the desk needs a finished report and the code" {
   expect is_open(tab)
 }
 
+test "the lock doesn't tell the passenger its code" {
+  tab = open_tab("/")
+  finish_report(tab)
+  tab.click("Hand over to an agent")
+  expect tab.is_visible("Staff code") and not tab.screen().contains("2580")
+}
+
 test "the desk locks again when it's left, reloaded or forgotten" {
   set_time_limit(120s)
   tab = open_tab("/")
