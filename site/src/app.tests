@@ -1,5 +1,6 @@
 import json
 import test_tabs { BrowserTab, css, open_tab }
+import unicode
 import ./views/helpers { add_chip, bags_left, captions, finish_report }
 
 with test_tabs
@@ -103,6 +104,23 @@ test "nothing that's logged in any bag is named on her screens" {
   // The form suggests these to everyone.
   expect logged_things().filter(thing => seen.contains(spaced(thing))).sorted()
     == ["books", "camera", "gifts", "jewelry", "laptop", "medicine", "shirts", "toiletries"]
+}
+
+test "no word or number that she's shown opens the desk" {
+  set_time_limit(120s)
+  shown = all_she_sees(descriptions[0], [], "one")
+  words = Set.of(unicode.split_where(shown, c => not unicode.is_word_char(c)).map(word => "{word}"))
+  expect words.has("Unlock") and words.has("482913")
+  tab = open_tab("/?step=desk", "one")
+  for word in words {
+    tab.type("Staff code", word)
+    tab.press("enter")
+    expect (word, tab.count(css("#matches"))) == (word, 0)
+  }
+
+  tab.type("Staff code", "2580")
+  tab.press("enter")
+  expect tab.count(css("#matches")) == 1
 }
 
 test "starting over asks first, and then leaves nothing of hers behind" {
