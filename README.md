@@ -48,8 +48,8 @@ rests on a check at run time, though some indexes, sums and dates keep a guard.
   embeds unclaimed.txt. So tests go through her screens, and expect that they name nothing that's
   logged in a bag, and read the same whether or not her things are in one. Those read text, and would
   miss a leak by color alone.
-- The desk's lock is only tested, and is a stage prop: its code is printed on it, and the made-up
-  contents are in the page's script. A real airport would need a server for both.
+- The desk's lock is only tested. Its code is on none of her screens, but it and the made-up contents
+  are in the page's script, and guesses aren't limited. A real airport would need a server for both.
 
 **No delivery is proposed to an address she will already have left.**
 - Proved: a delivery falls on a night that she sleeps at that address, the courier has time to get

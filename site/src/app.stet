@@ -11,7 +11,7 @@ import ./views/drawing { Fabrics }
 import ./views/passenger { Passenger }
 
 // A ranking depends on what's in other people's bags. However many calls lie between, nothing but
-// the unlocked desk leads to one.
+// the desk's case file leads to one. That the case file is behind the lock is only tested.
 claim never uses ranking.rank except [desk.CaseFile]
 
 view Page() {

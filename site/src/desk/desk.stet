@@ -51,9 +51,7 @@ view Lock(on.unlock) {
   >
     <span class="pictogram"><Icon name={icons.lock}/></span>
     <h2>"Staff only " <small lang="nl">"Alleen personeel"</small></h2>
-    <p class="hint">
-      "This is a demonstration, so you can play the agent. The code is {staff_code}."
-    </p>
+    <p class="hint">"Please hand this device to an agent, who will enter the code."</p>
     <label>
       "Staff code"
       <input type="password" inputmode="numeric" autocomplete="off" autofocus value={edit @code}/>
