@@ -41,6 +41,13 @@ test "her copy repeats her answers, and says where the bag goes" {
   expect tab.texts(css(".spans .address")) == ["Hotel Tulp", "Duinweg 4", "Rua Nova 9"]
 }
 
+test "her copy doesn't promise her last night's hotel for a bag that lands after the van" {
+  tab = open_tab("/?step=stays")
+  enter_holiday(tab)
+  finish_report(tab)
+  expect tab.is_visible("A bag that lands after 18:00 counts as the next day's.")
+}
+
 test "a report that's finished twice keeps its reference" {
   tab = open_tab("/")
   finish_report(tab)
