@@ -123,6 +123,23 @@ test "no word or number that she's shown opens the desk" {
   expect tab.count(css("#matches")) == 1
 }
 
+test "every screen that goes by the day a bag lands says when that day ends, on paper too" {
+  set_time_limit(120s)
+  tab = open_example()
+  var with_days = List<Text>()
+  for label in step_labels[..] + ["Desk"] {
+    if label == "Desk" { open_desk(tab) } else { tab.click(label) }
+    tab.set_printing(true)
+    shown = tab.screen()
+    tab.set_printing(false)
+    if not shown.contains(" lands ") { continue }
+    with_days.push(label)
+    expect (label, shown.contains("18:00")) == (label, true)
+  }
+
+  expect with_days == ["Delivery", "Finish", "Desk"]
+}
+
 test "starting over asks first, and then leaves nothing of hers behind" {
   tab = open_example()
   tab.click("Start over")
