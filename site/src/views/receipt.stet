@@ -1,7 +1,7 @@
 // The passenger's copy of the finished report.
 import icons { Icon }
 import ../report
-import ../rules/days { day_name }
+import ../rules/days { day_name, last_van_hour }
 import ../rules/delivery
 import ./chase_chart { SearchIsOver }
 import ./stop_badge { Destination }
@@ -28,7 +28,10 @@ pub view Receipt() {
 
 pub view WhereItGoes() {
   <section class="sheet">
-    <h2>"Where we'll bring it"</h2>
+    <header>
+      <h2>"Where we'll bring it"</h2>
+      <p class="hint">"A bag that lands after {last_van_hour}:00 counts as the next day's."</p>
+    </header>
     if report.outcomes.is_empty() { <SearchIsOver/> }
     <ul class="spans">
       for span in delivery.spans(report.outcomes) {
