@@ -1,4 +1,4 @@
-import test_tabs { css, open_tab }
+import test_tabs { css, open_tab, role, wait }
 import ../rules/answers { Question }
 import ../steps
 import ./helpers { add_chip, bags_left, captions }
@@ -45,4 +45,16 @@ test "an answer to any question fades bags only while she's sure of it" {
   expect bags_left(tab) == left
   tab.click(not_sure)
   expect bags_left(tab) == 48
+}
+
+test "she can find out why a bag has faded without a mouse" {
+  set_time_limit(120s)
+  tab = open_tab("/?step=bag")
+  tab.click("Red")
+  tab.focus(css(".signpost"))
+  for expected in ["Amsterdam", "Large black hard case: different color"] {
+    tab.press("tab")
+    wait(1s)
+    expect tab.texts(role(:tooltip)) == [expected]
+  }
 }
