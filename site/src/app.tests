@@ -195,6 +195,17 @@ test "a saved report that can't be read gives a blank form that works" {
   expect bags_left(tab) == 12
 }
 
+test "on every screen, whatever has a tooltip can be reached by Tab" {
+  set_time_limit(120s)
+  tab = open_example()
+  expect tab.count(css("[data-tip]")) >= 48
+  out_of_reach = `:not(button, a[href], input, select, [tabindex="0"])`
+  for label in step_labels[..] + ["Desk"] {
+    if label == "Desk" { open_desk(tab) } else { tab.click(label) }
+    expect tab.count(css("[data-tip]{out_of_reach}, [title]{out_of_reach}")) == 0
+  }
+}
+
 test "every screen fits a small phone" {
   set_time_limit(120s)
   tab = open_example()
