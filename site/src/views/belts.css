@@ -30,7 +30,7 @@ li {
   transition: opacity 0.5s, filter 0.5s, scale 0.5s;
 }
 
-li:hover { opacity: 0.6; filter: none; }
+li:is(:hover, :focus-visible) { opacity: 0.6; filter: none; }
 li.candidate { opacity: 1; filter: none; scale: 1; }
 li.hers { border-radius: 0.5rem 0.5rem 0 0; background: var(--yellow); }
 

@@ -9,13 +9,14 @@ pub view Belts(answers: Answers) {
   <div class="belts">
     for airport in Airport.all {
       <div class="belt">
-        <span class="code" data-tip={airport.city}>{airport.code}</span>
+        <span class="code" tabindex="0" data-tip={airport.city}>{airport.code}</span>
         <ul aria-label="Held in {airport.city}">
           for bag in unclaimed.outsides if bag.held_at == airport {
             words = caption(answers, bag)
             <li
               class.candidate={matching.is_candidate(answers, bag)}
               class.hers={matching.has_exact_tag(answers, bag)}
+              tabindex="0"
               aria-label={words}
               data-tip={words}
             >
