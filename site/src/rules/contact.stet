@@ -17,3 +17,8 @@ test "a phone number or an email address will do, but not half of one" {
   expect Contact { phone_or_email: each("+31 6 1234 5678", " ines@example.com ") }.is_reachable()
   expect not Contact { phone_or_email: each("", "06 12", "ines", "1234567@") }.is_reachable()
 }
+
+test "she can be reached whatever her keyboard's digits and spaces" {
+  entry = each("０６１２３４５６７８", "٠٦١٢٣٤٥٦٧٨", "ines@example.com\u{a0}", "ines＠example.com")
+  expect Contact { phone_or_email: entry }.is_reachable()
+}

@@ -5,6 +5,10 @@ test "a flight is found however its number is written" {
   expect find_flight(each("", "BA", "BA 43", "BA 4300")) is none
 }
 
+test "a flight is found whatever her keyboard's digits and spaces" {
+  expect find_flight(each("ＢＡ４３０", "BA ٠٤٣٠", "BA\u{a0}430"))?.number == "BA 430"
+}
+
 test "flights are joined up in any order" {
   route = Route.of(["LH 992", "TK 55", "LH 1299"])
   expect route == Route { stops: [:singapore, :istanbul, :frankfurt, :amsterdam], is_whole: true }

@@ -36,3 +36,7 @@ test "one slip is close, and two are different" {
   expect tag(each("KL482918", "KL428913", "AF482913")).against(printed) == :close
   expect tag(each("KL482988", "KL382914")).against(printed) == :different
 }
+
+test "a tag is the same tag from a Japanese, Arabic or Persian keyboard" {
+  expect Tag.read(each("ＫＬ４８２９１３", "KL ٤٨٢٩١٣", "۰۰۷۴۴۸۲۹۱۳")) == tag("KL482913")
+}
