@@ -1,13 +1,14 @@
 // Who the passenger is, and how an agent can reach her.
 import email { Email }
+import ./typing
 
 const least_phone_digits = 7
 
 pub data Contact { name: Text = "", phone_or_email: Text = "" }
 
 pub fn Contact.is_reachable(self) -> Bool {
-  entry = @phone_or_email.trim()
-  if entry.contains("@") { return Email.read(entry) is not none }
+  entry = typing.plain(@phone_or_email)
+  if entry.contains("@") { return Email.read(entry.trim()) is not none }
   entry.bytes.count(byte => byte.is_digit()) >= least_phone_digits
 }
 

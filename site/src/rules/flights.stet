@@ -1,5 +1,6 @@
 // A made-up timetable, and what a passenger's flights say about where her bag could have stopped.
 import ./looks { Likeness }
+import ./typing
 
 // `days_away` is how long a bag that's held there takes to reach Amsterdam.
 pub table Airport | code: Str | city: Str   | days_away: Int {
@@ -40,7 +41,7 @@ pub fn find_flight(typed: Str) -> Flight? {
 // A boarding pass may print BA 430 as BA0430.
 fn flight_key(typed: Str) -> List<u8> {
   var key = List<u8>()
-  for byte in typed.upper_ascii().bytes {
+  for byte in typing.plain(typed).upper_ascii().bytes {
     is_padding = byte.is_space() or (byte == '0' and key.size == 2)
     if not is_padding { key.push(byte) }
   }

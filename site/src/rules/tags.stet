@@ -1,5 +1,6 @@
 // Tag numbers. A receipt prints the same number in two ways, as KL 482913 and as 0074 482913.
 import ./looks { Likeness }
+import ./typing
 
 const serial_digits = 6
 const long_form_digits = 10
@@ -22,7 +23,7 @@ table airline_digits(letters: Str) -> Str? {
 // Returns none for anything but a whole number, so one that's half typed counts as no answer.
 pub fn Tag.read(typed: Str) -> Tag? {
   var bare = ""
-  for byte in typed.upper_ascii().bytes {
+  for byte in typing.plain(typed).upper_ascii().bytes {
     if byte is 'A'..='Z' | '0'..='9' { bare.push(byte) }
   }
 
