@@ -91,7 +91,10 @@ pub fn change_trip(change: pure fn(edit Trip)) -> ignorable Bool {
     is_taken
   })
 
-  if not was_taken { toasts.show("A stay that's over keeps its dates. Change a later one, or add one.") }
+  if not was_taken {
+    toasts.show("A stay that's over keeps its dates. Change a later one, or add one.")
+  }
+
   was_taken
 }
 

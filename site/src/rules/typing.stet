@@ -5,7 +5,11 @@ import unicode
 pub fn plain(typed: Str) -> Text {
   var text = ""
   for char in unicode.nfkc(typed).chars {
-    if unicode.digit_value(char) is some(digit) { text.add("{digit}") } else { text.push_char(char) }
+    if unicode.digit_value(char) is some(digit) {
+      text.add("{digit}")
+    } else {
+      text.push_char(char)
+    }
   }
 
   text
