@@ -99,6 +99,11 @@ pub fn best_question(answers: Answers, candidates: [Outside]) -> Question? {
     }
   }
 
+  // Until her bag is known, she isn't sent away without being asked what she packed.
+  claim if result is none and not is_known {
+    not answers.is_blank(:contents) or answers.unsure.has(:contents)
+  }
+
   // She's tired, so she's never pointed to a useless look, or to anything once her bag is known.
   claim if result is some(best) {
     (best == :contents or pairs_told_apart(best, candidates) > 0) and not is_known

@@ -77,7 +77,8 @@ pub fn candidates(answers: Answers, bags: [Outside]) -> List<Outside> {
 }
 
 // The harm would be to lose her own bag. However much she skips or guesses wrong, it stays as long
-// as what she's sure of is true. Half a tag number, or half a route, counts as skipped.
+// as what she's sure of is true. Half a tag number, or a route that stops short of Amsterdam,
+// counts as skipped. One that lacks its first leg doesn't, since it looks whole.
 pub proof fn her_own_bag_stays(answers: Answers, bag: Outside) {
   spec unsure = answers.unsure
 

@@ -79,6 +79,13 @@ pub fn rank(answers: Answers, bags: [Bag], shows_all: Bool = true) -> List<Match
     }
   }
 
+  // Tag numbers get reused, so if two bags have hers, no other bag comes between them.
+  claim every later in 0..result.size {
+    every earlier in 0..later {
+      if has_exact_tag(answers, result[later].bag) { has_exact_tag(answers, result[earlier].bag) }
+    }
+  }
+
   // After that, candidates come before the rest, and among them more points come first.
   claim every later in 0..result.size {
     every earlier in 0..later {
