@@ -1,7 +1,7 @@
 import json
 import test_tabs { BrowserTab, css, open_tab }
 import unicode
-import ./views/helpers { add_chip, bags_left, captions, finish_report }
+import ./views/helpers { add_chip, bag_attributes, bags_left, captions, finish_report }
 
 with test_tabs
 
@@ -68,6 +68,10 @@ fn all_she_sees(answers: Str, packed: List<Text>, browser: Str) -> Text {
 
   finish_report(tab)
   seen += tab.screen().replace(tab.texts(css(".reference"))[0], "") + captions(tab).join("\n")
+  for name in ["class", "style"] {
+    seen += bag_attributes(tab, name).map(it => it else "").join("\n")
+  }
+
   tab.click("Agent's desk")
   seen + tab.screen()
 }

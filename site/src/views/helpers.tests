@@ -9,11 +9,15 @@ pub fn bags_left(tab: BrowserTab) -> Int {
 
 // What each bag on the belts says of itself, in order. `screen` leaves these out.
 pub fn captions(tab: BrowserTab) -> List<Text> {
-  var found = List<Text>()
+  bag_attributes(tab, "data-tip").map(caption => caption else panic("no caption"))
+}
+
+pub fn bag_attributes(tab: BrowserTab, name: Str) -> List<Text?> {
+  var found = List<Text?>()
   for belt in 1..=tab.count(css(".belt")) {
     bags = ".belt:nth-child({belt}) li"
     for bag in 1..=tab.count(css(bags)) {
-      found.push(tab.attribute(css("{bags}:nth-child({bag})"), "data-tip") else panic("no caption"))
+      found.push(tab.attribute(css("{bags}:nth-child({bag})"), name))
     }
   }
 
