@@ -16,6 +16,24 @@ open the **Agent's desk** with the code 2580. To see an exact match, type the ta
 There's no server: the report stays in the browser until **Start over** erases it. The page is written
 in Stet, whose pages are experimental, and has only been tried in Chromium.
 
+## Questions for the owner
+
+The first three can break a rule for a real passenger, so settle them before a release.
+
+1. **Should one more night at a hotel move her later bookings?** It does, and the new dates are shown.
+   If the next booking really still ends on its old day, and she doesn't shorten it, a bag can go there
+   after she has left. The alternative is to ask for each checkout date, and for her first night too.
+2. **Should she confirm where her trip began?** If she gives only Paris to Amsterdam, the route looks
+   whole, and her bag in Lisbon is ruled out. The alternative is one more press before flights count.
+3. **Whose device is it?** A report, with her list of contents, stays until someone erases it, so at a
+   kiosk the next passenger would see it. On her own phone she could read the page's script or guess the
+   staff code. A kiosk needs reports that expire, and a phone needs a server.
+4. **How many passengers change planes?** The flights are judged as if she flew direct, which flatters
+   them. If all the timetable's routes were equally likely, another question would be highlighted after
+   15 of the 34 possible first answers about the bag's looks.
+5. **Should a found tag fade the bags that have none?** One that she's sure of ends the questions, and
+   is credited with setting aside every other bag, yet the count can still say that 35 could be hers.
+
 ## The rules, and how they're kept
 
 The proofs cover the functions in site/src/rules, for calls that return. What the screens pass to
@@ -27,10 +45,11 @@ rests on a check at run time, though some indexes, sums and dates keep a guard.
   more answers "Not sure" never loses a bag. Her own bag stays as long as her sure answers are true of
   it, and a tag that can't be read, an unknown flight or a route that stops short counts as no answer.
 - Only tested: that a wrong answer is seen not to fit, which looks pass for each other, and finding
-  her flights and joining them up, which is tried on every list of up to three.
+  her flights and joining them up, which is tried on every list of up to three. So is that the form
+  stores no flight but those that she typed or picked.
 
 **An exact tag number always ranks first.**
-- Proved, of the list that the desk is given, with the ruled-out bags shown or hidden: a bag with her
+- Proved, of the list that the desk is given, with the ruled-out bags shown or hidden: every bag with her
   tag is at the top, whatever her other answers, and even if she's unsure of the number. Candidates
   come next, by their points. The list has just the candidates, or else every bag, and each is
   rightly marked as having her tag or as ruled out.
@@ -43,11 +62,11 @@ rests on a check at run time, though some indexes, sums and dates keep a guard.
   later. By a claim in app.stet, no chain of calls leads to a ranking except through the desk's case
   file.
 - Proved: changing her list never changes which bags are candidates. A match's findings are only things
-  that she listed, so even the desk is given no bag's contents.
+  that she listed. They do tell the desk which bags hold such things.
 - Only tested: the compiler wouldn't stop a new public constant in those files, or another file that
   embeds unclaimed.txt. So tests go through her screens, and expect that they name nothing that's
-  logged in a bag, and read the same whether or not her things are in one. Those read text, and would
-  miss a leak by color alone.
+  logged in a bag, and read the same whether or not her things are in one. Those read text, and the
+  classes and style of each bag on the belts. They'd miss a leak by color anywhere else.
 - The desk's lock is only tested. Its code is on none of her screens, but it and the made-up contents
   are in the page's script, and guesses aren't limited. A real airport would need a server for both.
 
@@ -56,13 +75,17 @@ rests on a check at run time, though some indexes, sums and dates keep a guard.
   there, and no earlier day would do. Given the Dutch time, in any year from 1970 to 9900, the soonest
   day of arrival is the first whose van hasn't left. Grouping the days for her copy drops none, adds
   none, and gives each the same stop as the agent's schedule.
-- Only tested: the made-up travel times, summer time, and keeping an open page up to date.
+- Proved: no edit removes a stay that she has checked out of, or puts it among the nights to come,
+  unless she adds nights to that very stay. An edit from tonight's stay onward is never refused.
+- Only tested: the made-up travel times, summer time, and keeping an open page up to date, to within
+  a minute.
 
 **The highlighted question is the most useful one.** Each candidate in turn is supposed to be hers, and
 a question is credited with the most bags that one true answer would then set aside.
 - Proved: it's blank, she hasn't marked it "Not sure", and no other such question has more credit. No
   true answer rules out more bags than it's credited with. For a look the credit is exact, and a tag
-  that's found is credited with all the bags that don't carry it.
+  that's found is credited with all the bags that don't carry it. Only finding a tag that she's sure of
+  ends the questions while one of them has credit, or before she has been asked what she packed.
 - Only tested, against a model that fills in the form: adding up the credit, and that the flights, or
   the number of a tag that was torn off, really can rule out as many as they're credited with.
 
@@ -72,15 +95,16 @@ a question is credited with the most bags that one true answer would then set as
   guess earns half the points, and a wrong guess costs none.
 - Flights rule out bags that are held off her route, but only once they're all in the made-up
   timetable and join up to Amsterdam. Bags do get misrouted, so an agent can list the ruled-out ones.
-- Finding her tag ends the questions, so it counts as setting aside every other bag, though those that
-  have lost their tags stay lit. The flights are judged as if she flew direct, since nothing says how
-  many people change planes. With a connection they rule out fewer bags.
+- Enter keeps a flight as she typed it, and a suggestion takes a click or an arrow key. Numbers may be
+  in any script's digits. A flight or a packed thing is saved when she enters it or leaves its field.
 - She's pointed to the contents when no question about the outside would help any more.
 - Couriers come in the evening, and take from none to five days, by region. So nothing goes to a place
   on the day that she checks out. If no address can be reached, the bag is kept at the airport.
 - Days go by Dutch time. After 18:00 an arrival counts as the next day's, and before 05:00 "tonight"
   is the night that has already begun. The search ends 21 days after her first night.
 - Each stay begins when the one before it ends, so changing one moves the dates of those after it.
+  A stay that's over keeps its place and its first night. Undo puts back all the stays that were
+  removed while it was on offer.
 - Only a name and a phone number or email address are required. She can go on changing a finished
   report, and the desk shows the latest.
 
