@@ -104,6 +104,20 @@ test "she's told why a stay that's over can't go, and can still stay on there or
   expect dates(tab) == ["Mon 1 Mar to Thu 4 Mar", "Home, from Thu 4 Mar"]
 }
 
+test "a stay that she's halfway through can be cut short, but isn't lost by one press" {
+  set_time_limit(120s)
+  tab = holiday_on_wednesday()
+  for label in ["One night more at stay A", "One night fewer at stay B"] { tab.click(label) }
+  planned = itinerary(tab)
+  tab.click("Remove stay A")
+  if tab.is_visible("Undo") { tab.click("Undo") }
+  expect itinerary(tab) == planned
+
+  // She can leave today, but not yesterday.
+  for _ in 0..2 { tab.click("One night fewer at stay A") }
+  expect dates(tab) == ["Mon 1 Mar to Wed 3 Mar", "Wed 3 Mar to Fri 5 Mar", "Home, from Fri 5 Mar"]
+}
+
 test "her dates stay put when she comes back another day" {
   set_time_limit(120s)
   tab = open_tab("/?step=stays")
