@@ -95,6 +95,13 @@ pub fn Trip.revise(edit self, plans: Trip, tonight: Day) -> Bool {
     }
   }
 
+  // No stay is slid back onto nights that have gone, where no van could reach it.
+  claim every stop in 0..min(was.stays.size, @stays.size) {
+    if @day_after(stop) < tonight {
+      @stays[stop].id == was.stays[stop].id and @day_after(stop) >= was.day_after(stop)
+    }
+  }
+
   // She can do as she likes from the stay where she sleeps tonight onward.
   claim every here in 0..=min(was.stays.size, plans.stays.size) {
     if was.stop_on(tonight) == here and plans.first_night == was.first_night {
