@@ -76,7 +76,9 @@ rests on a check at run time, though some indexes, sums and dates keep a guard.
   day of arrival is the first whose van hasn't left. Grouping the days for her copy drops none, adds
   none, and gives each the same stop as the agent's schedule.
 - Proved: no edit removes a stay that she has checked out of, or puts it among the nights to come,
-  unless she adds nights to that very stay. An edit from tonight's stay onward is never refused.
+  unless she adds nights to that very stay. None slides a stay back onto nights that have gone, and
+  one that changes only the nights to come is never refused. That the form's edits all pass through
+  this rule is only tested.
 - Only tested: the made-up travel times, summer time, and keeping an open page up to date, to within
   a minute.
 
@@ -103,8 +105,8 @@ a question is credited with the most bags that one true answer would then set as
 - Days go by Dutch time. After 18:00 an arrival counts as the next day's, and before 05:00 "tonight"
   is the night that has already begun. The search ends 21 days after her first night.
 - Each stay begins when the one before it ends, so changing one moves the dates of those after it.
-  A stay that's over keeps its place and its first night. Undo puts back all the stays that were
-  removed while it was on offer.
+  Once she has slept at a stay it can't be moved or removed, though it can be cut short. Undo puts
+  back all the stays that were removed while it was on offer.
 - Only a name and a phone number or email address are required. She can go on changing a finished
   report, and the desk shows the latest.
 

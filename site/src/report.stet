@@ -92,7 +92,7 @@ pub fn change_trip(change: pure fn(edit Trip)) -> ignorable Bool {
   })
 
   if not was_taken {
-    toasts.show("A stay that's over keeps its dates. Change a later one, or add one.")
+    toasts.show("That would move nights that have passed. Change tonight's stay, or add one.")
   }
 
   was_taken

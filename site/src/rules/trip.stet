@@ -80,8 +80,8 @@ pub fn Trip.insert_stay(edit self, position: Size, place: Place = Place {}, nigh
   @stays.insert(min(position, @stays.size), Stay { id, place, nights })
 }
 
-// Takes on her new plans, or returns false if they'd disturb a stay that's over. Each date follows
-// from the stays before it, so such a stay would be put back among the nights to come.
+// Takes on her new plans, or returns false if they'd disturb the past. Each date follows from the
+// stays before it, so an edit could slide an old stay into the future, or a new one into the past.
 pub fn Trip.revise(edit self, plans: Trip, tonight: Day) -> Bool {
   spec was = old self
   claim identical(self, if result { plans } else { was })
@@ -102,17 +102,26 @@ pub fn Trip.revise(edit self, plans: Trip, tonight: Day) -> Bool {
     }
   }
 
-  // She can do as she likes from the stay where she sleeps tonight onward.
+  // She can do as she likes with the nights to come. If she has already slept where she is, that
+  // stay only has to keep those nights.
   claim every here in 0..=min(was.stays.size, plans.stays.size) {
-    if was.stop_on(tonight) == here and plans.first_night == was.first_night {
-      result or plans.stays[..here] != was.stays[..here]
+    if was.stop_on(tonight) == here
+        and plans.first_night == was.first_night
+        and plans.stays[..here] == was.stays[..here]
+        and (here == was.stays.size
+          or was.day_after(here) == tonight
+          or (plans.stays.get(here)?.id == was.stays[here].id
+            and plans.day_after(here + 1) >= tonight)) {
+      result
     }
   }
 
-  for stop in 0..@stays.size {
-    if @day_after(stop + 1) > tonight { continue }
-    if plans.stays.get(stop)?.id != @stays[stop].id { return false }
-    if plans.day_after(stop) != @day_after(stop) { return false }
+  for stop, stay in @stays {
+    (begins, ends) = (@day_after(stop), @day_after(stop + 1))
+    if begins < tonight and plans.stays.get(stop)?.id != stay.id { return false }
+    if stop >= plans.stays.size { continue }
+    if plans.day_after(stop) < min(begins, tonight) { return false }
+    if ends <= tonight and plans.day_after(stop) != begins { return false }
   }
 
   self = plans

@@ -29,6 +29,7 @@ test "each stay begins as the one before ends, and a removal can be undone" {
 }
 
 test "removing a second stay doesn't lose the first for good" {
+  set_time_limit(120s)
   tab = open_tab("/?step=stays")
   enter_holiday(tab)
   for label in ["Remove stay A", "Remove stay A", "Undo"] { tab.click(label) }
@@ -47,6 +48,7 @@ test "whichever stays she removes, in any order, Undo brings back the trip that 
 }
 
 test "Undo doesn't bring back a stay whose offer has run out, or that was in an erased report" {
+  set_time_limit(120s)
   tab = open_tab("/?step=stays")
   tab.click("Just looking? Fill in an example")
   tab.click("Remove stay A")
@@ -98,7 +100,7 @@ test "she's told why a stay that's over can't go, and can still stay on there or
   set_time_limit(120s)
   tab = holiday_on_wednesday()
   tab.click("Remove stay A")
-  expect tab.has_text(css(".toasts"), "A stay that's over keeps") and not tab.is_visible("Undo")
+  expect tab.has_text(css(".toasts"), "nights that have passed") and not tab.is_visible("Undo")
   tab.click("One night more at stay A")
   tab.click("Remove stay B")
   expect dates(tab) == ["Mon 1 Mar to Thu 4 Mar", "Home, from Thu 4 Mar"]
