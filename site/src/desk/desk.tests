@@ -107,6 +107,24 @@ test "an exact tag is first even though she describes another bag" {
   expect tab.texts(css(".rank")) == ["1", "2"]
 }
 
+test "her tag is exact with another first digit, and only close with another airline's digits" {
+  set_time_limit(120s)
+  (desk, form) = (open_tab("/?step=bag"), open_tab("/"))
+  form.type("Tag number", "4074482913")
+  desk.click("Black")
+  hand_over(desk)
+  expect desk.texts(css(".where"))[0] == "CDG 17 · in Paris"
+  expect evidence(desk, 1) == ["Exact tag", "Other color"]
+
+  form.type("Tag number", "4057482913")
+  expect form.count(css(`[aria-label="Medium yellow hard case: different color"]`)) == 1
+  expect bags_left(form) == 12
+  desk.click("Include bags that were ruled out")
+  desk.click(css("#matches nav button", text: "2"))
+  expect desk.texts(css(".where"))[2] == "CDG 17 · in Paris"
+  expect evidence(desk, 3) == ["Ruled out", "Close tag number", "Other color"]
+}
+
 test "the desk lists every bag that's lit on her belts, over as many pages as it takes" {
   set_time_limit(120s)
   tab = open_tab("/")
