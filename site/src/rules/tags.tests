@@ -21,6 +21,20 @@ test "any serial of any known airline is read the same in both forms" (serial: S
   }
 }
 
+type Digit = Int where 0 <= it <= 9
+type LongForm = Int where 0 <= it <= 9_999_999_999
+
+test "of a receipt's ten digits, each but the first tells one tag from another" (
+  number: LongForm,
+  digit: Digit,
+) {
+  printed = number.zero_pad(10)
+  for at in 0..10 {
+    changed = "{printed[..at]}{digit}{printed[at + 1..]}"
+    expect (tag(changed) == tag(printed)) == (at == 0 or changed == printed)
+  }
+}
+
 test "an airline that the airport doesn't know keeps its letters" {
   expect tag("u2 123456").number == "U2123456"
 }
