@@ -48,7 +48,7 @@ rests on a check at run time, though some indexes, sums and dates keep a guard.
   her flights and joining them up, which is tried on every list of up to three. So is that the form
   stores no flight but those that she typed or picked.
 
-**An exact tag number always ranks first.**
+**An exact tag number always ranks first.** The first of a receipt's ten digits is ignored.
 - Proved, of the list that the desk is given, with the ruled-out bags shown or hidden: every bag with her
   tag is at the top, whatever her other answers, and even if she's unsure of the number. Candidates
   come next, by their points. The list has just the candidates, or else every bag, and each is

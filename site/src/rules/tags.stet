@@ -27,7 +27,8 @@ pub fn Tag.read(typed: Str) -> Tag? {
     if byte is 'A'..='Z' | '0'..='9' { bare.push(byte) }
   }
 
-  if bare.size == long_form_digits and is_digits(bare) { return Tag { number: bare } }
+  // Receipts for the same bag vary in their first digit, so it's always read as 0.
+  if bare.size == long_form_digits and is_digits(bare) { return Tag { number: "0{bare[1..]}" } }
   if bare.size != 2 + serial_digits { return none }
   (airline, serial) = (bare[..2], bare[2..])
   if is_digits(airline) or not is_digits(serial) { return none }
