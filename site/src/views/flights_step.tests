@@ -20,6 +20,12 @@ test "her flights narrow the search once they reach Amsterdam" {
   expect not tab.is_visible(still_looking) and bags_left(tab) == 6 + 7 + 5
 }
 
+test "her last flight alone doesn't rule out her bag where she checked it in" {
+  tab = open_tab("/")
+  add_chip(tab, "Your flights", "KL 1406")
+  expect tab.count(css(`[aria-label="Held in Lisbon"] .candidate`)) == 6
+}
+
 test "a flight that isn't in the timetable is kept, and rules nothing out" {
   tab = open_tab("/")
   add_chip(tab, "Your flights", "KL 1406")
