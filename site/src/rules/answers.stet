@@ -17,6 +17,8 @@ pub table Question | topic: Str   | prompt: Str {
 pub data Answers {
   tag: Text = "",
   flights: List<Text> = [],
+  // Whether she checked her bag in where those flights begin. It's none until she says.
+  is_origin_right: Bool? = none,
   shape: Shape? = none,
   color: Color? = none,
   bulk: Bulk? = none,

@@ -13,6 +13,9 @@ pub fn Outside.reference(self) -> Text { "{@held_at.code} {@id.zero_pad(2)}" }
 pub fn compare(answers: Answers, question: Question, bag: Outside) -> Likeness {
   claim if answers.is_blank(question) { result == :unknown }
 
+  // Her bag could be at the start of a flight that she hasn't given, and that could be anywhere.
+  claim if question == :flights and result == :different { answers.is_origin_right == true }
+
   if answers.is_blank(question) { return :unknown }
   look = bag.look
   found: Likeness? = match question {
@@ -77,8 +80,8 @@ pub fn candidates(answers: Answers, bags: [Outside]) -> List<Outside> {
 }
 
 // The harm would be to lose her own bag. However much she skips or guesses wrong, it stays as long
-// as what she's sure of is true. Half a tag number, or a route that stops short of Amsterdam,
-// counts as skipped. One that lacks its first leg doesn't, since it looks whole.
+// as what she's sure of is true. Half a tag number counts as skipped, and so does a route that
+// stops short of Amsterdam, or whose beginning she hasn't confirmed.
 pub proof fn her_own_bag_stays(answers: Answers, bag: Outside) {
   spec unsure = answers.unsure
 
@@ -89,6 +92,7 @@ pub proof fn her_own_bag_stays(answers: Answers, bag: Outside) {
     or Tag.read(answers.tag) == bag.tag
   require unsure.has(:flights)
     or answers.flights.is_empty()
+    or answers.is_origin_right != true
     or not Route.of(answers.flights).is_whole
     or Route.of(answers.flights).stops.has(bag.held_at)
   require unsure.has(:shape) or answers.shape is none or answers.shape == bag.look.shape
