@@ -23,8 +23,6 @@ The first three can break a rule for a real passenger, so settle them before a r
 1. **Should one more night at a hotel move her later bookings?** It does, and the new dates are shown.
    If the next booking really still ends on its old day, and she doesn't shorten it, a bag can go there
    after she has left. The alternative is to ask for each checkout date, and for her first night too.
-2. **Should she confirm where her trip began?** If she gives only Paris to Amsterdam, the route looks
-   whole, and her bag in Lisbon is ruled out. The alternative is one more press before flights count.
 3. **Whose device is it?** A report, with her list of contents, stays until someone erases it, so at a
    kiosk the next passenger would see it. On her own phone she could read the page's script or guess the
    staff code. A kiosk needs reports that expire, and a phone needs a server.
@@ -44,9 +42,10 @@ rests on a check at run time, though some indexes, sums and dates keep a guard.
 - Proved: a bag is only ruled out by an answer that she gave, is sure of, and that doesn't fit. Marking
   more answers "Not sure" never loses a bag. Her own bag stays as long as her sure answers are true of
   it, and a tag that can't be read, an unknown flight or a route that stops short counts as no answer.
+  Flights count against no bag until she has said Yes to where they begin, and new flights clear that.
 - Only tested: that a wrong answer is seen not to fit, which looks pass for each other, and finding
   her flights and joining them up, which is tried on every list of up to three. So is that the form
-  stores no flight but those that she typed or picked.
+  stores no flight but those that she typed or picked, and asks about the right city.
 
 **An exact tag number always ranks first.** The first of a receipt's ten digits is ignored.
 - Proved, of the list that the desk is given, with the ruled-out bags shown or hidden: every bag with her
@@ -96,7 +95,9 @@ a question is credited with the most bags that one true answer would then set as
 - Near answers keep a bag: navy for black, a tag with one slip, a ribbon that may have come off. A
   guess earns half the points, and a wrong guess costs none.
 - Flights rule out bags that are held off her route, but only once they're all in the made-up
-  timetable and join up to Amsterdam. Bags do get misrouted, so an agent can list the ruled-out ones.
+  timetable, join up to Amsterdam, and she says that she checked her bag in where they begin. Until
+  she answers that, the sign counts them as blank. No asks for her earlier flight. Bags do get
+  misrouted, so an agent can list the ruled-out ones.
 - Enter keeps a flight as she typed it, and a suggestion takes a click or an arrow key. Numbers may be
   in any script's digits. A flight or a packed thing is saved when she enters it or leaves its field.
 - She's pointed to the contents when no question about the outside would help any more.

@@ -1,7 +1,7 @@
 import json
 import test_tabs { BrowserTab, css, open_tab }
 import unicode
-import ./views/helpers { add_chip, bag_attributes, bags_left, captions, finish_report }
+import ./views/helpers { bag_attributes, bags_left, captions, enter_direct_flight, finish_report }
 
 with test_tabs
 
@@ -195,7 +195,7 @@ test "a saved report that can't be read gives a blank form that works" {
   tab = open_tab("/")
   tab.store(:local, "missing-bag-report", `{"answers": {"color": "plaid"}}`)
   tab.reload()
-  add_chip(tab, "Your flights", "KL 1406")
+  enter_direct_flight(tab, "KL 1406")
   expect bags_left(tab) == 12
 }
 

@@ -64,7 +64,13 @@ pub fn set_flights(typed: [Text]) {
     if not number.is_blank() and not numbers.has(number) { numbers.push(number) }
   }
 
-  change_answers(it => it.flights = copy numbers)
+  change_answers(it => it.set_flights(numbers))
+}
+
+pub fn answer_origin(is_right: Bool) {
+  // Another tab may have just changed the flights that she was asked about.
+  shown = copy @answers.flights
+  change_answers(it => if it.flights == shown { it.is_origin_right = is_right })
 }
 
 pub fn set_contents(items: List<Text>) { change_answers(it => it.contents = copy items) }

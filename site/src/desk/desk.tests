@@ -1,5 +1,5 @@
 import test_tabs { BrowserTab, css, open_tab, wait }
-import ../views/helpers { add_chip, bags_left, enter_holiday, finish_report }
+import ../views/helpers { add_chip, bags_left, enter_direct_flight, enter_holiday, finish_report }
 
 with test_tabs
 
@@ -128,7 +128,7 @@ test "her tag is exact with another first digit, and only close with another air
 test "the desk lists every bag that's lit on her belts, over as many pages as it takes" {
   set_time_limit(120s)
   tab = open_tab("/")
-  add_chip(tab, "Your flights", "KL 1406")
+  enter_direct_flight(tab, "KL 1406")
   expect bags_left(tab) == 12
   hand_over(tab)
   var listed = tab.texts(css(".where"))

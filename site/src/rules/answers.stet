@@ -1,4 +1,5 @@
 // The questions about a bag, and what the passenger has said to each.
+import ./flights { Airport, Route }
 import ./looks { Bulk, Color, Look, Marker, Pattern, Shape, Wheels }
 
 pub table Question | topic: Str   | prompt: Str {
@@ -66,6 +67,27 @@ pub fn Answers.set_unsure(edit self, question: Question, is_unsure: Bool) {
 
   @unsure.retain(other => other != question)
   if is_unsure { @unsure.push(question) }
+}
+
+// What she said of where her flights began only goes for the flights that she said it of.
+pub fn Answers.set_flights(edit self, numbers: List<Text>) {
+  claim @flights == numbers
+  claim @is_origin_right == if numbers == old @flights { old @is_origin_right } else { none }
+
+  if numbers != @flights { @is_origin_right = none }
+  @flights = numbers
+}
+
+// Where her flights begin, once they join up. It's what she's asked to confirm.
+pub fn Answers.origin(self) -> Airport? {
+  route = Route.of(@flights)
+  if route.is_whole { route.stops.first() } else { none }
+}
+
+// Flights that join up may still lack their first leg, so they're only whole once she says so.
+pub fn Answers.route(self) -> Route {
+  route = Route.of(@flights)
+  Route { ..route, is_whole: route.is_whole and @is_origin_right == true }
 }
 
 // Her bag as she has described it so far. An ordinary suitcase fills the gaps, so this is only for

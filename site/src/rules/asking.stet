@@ -69,9 +69,21 @@ fn pairs_told_apart(question: Question, candidates: [Outside]) -> Int {
   candidates.sum(hers => Int(most_set_aside(question, hers, candidates)))
 }
 
+// Flights that join up count as blank until she has said whether she checked in where they begin.
+fn is_unanswered(answers: Answers, question: Question) -> Bool {
+  // The claims below rest on this, so it mustn't hide a blank, or take any other answer for one.
+  claim if answers.is_blank(question) { result }
+  claim if question != :flights or answers.is_origin_right is not none {
+    result == answers.is_blank(question)
+  }
+
+  answers.is_blank(question)
+    or (question == :flights and answers.is_origin_right is none and answers.origin() is not none)
+}
+
 // She isn't asked again about something that she has said she doesn't know.
 fn is_open(answers: Answers, question: Question) -> Bool {
-  answers.is_blank(question) and not answers.unsure.has(question)
+  is_unanswered(answers, question) and not answers.unsure.has(question)
 }
 
 pub fn best_question(answers: Answers, candidates: [Outside]) -> Question? {
@@ -79,12 +91,14 @@ pub fn best_question(answers: Answers, candidates: [Outside]) -> Question? {
   spec is_known = not answers.unsure.has(:tag)
     and any bag in candidates { matching.has_exact_tag(answers, bag) }
 
-  claim if result is some(best) { answers.is_blank(best) and not answers.unsure.has(best) }
+  claim if result is some(best) {
+    is_unanswered(answers, best) and not answers.unsure.has(best)
+  }
 
   // No other open question would separate the candidates better.
   claim if result is some(best) {
     every other: Question {
-      not answers.is_blank(other)
+      not is_unanswered(answers, other)
         or answers.unsure.has(other)
         or pairs_told_apart(other, candidates) <= pairs_told_apart(best, candidates)
     }
@@ -93,7 +107,7 @@ pub fn best_question(answers: Answers, candidates: [Outside]) -> Question? {
   // The form only stops asking once her bag is known, or no open question would separate any.
   claim if result is none and not is_known {
     every other: Question {
-      not answers.is_blank(other)
+      not is_unanswered(answers, other)
         or answers.unsure.has(other)
         or pairs_told_apart(other, candidates) == 0
     }

@@ -1,5 +1,5 @@
 import ./flights { Airport, Route }
-import ./helpers { outside, whole_routes }
+import ./helpers { flown, outside, whole_routes }
 import ./unclaimed
 
 test "a question that splits the bags evenly beats one that picks off a single bag" {
@@ -75,7 +75,7 @@ test "the flights tell two bags apart just when a route that passes hers would r
     for elsewhere in Airport.all {
       other = outside(2, held_at: elsewhere)
       expect tells_apart(:flights, outside(1, held_at: held_at), other)
-        == possible.any(numbers => not matching.is_candidate(Answers { flights: numbers }, other))
+        == possible.any(numbers => not matching.is_candidate(flown(numbers), other))
     }
   }
 }
@@ -90,7 +90,7 @@ fn true_answers(question: Question, hers: Outside) -> List<Answers> {
   match question {
     :flights => whole_routes
       .filter(numbers => Route.of(numbers).stops.has(hers.held_at))
-      .map(numbers => Answers { flights: numbers })
+      .map(numbers => flown(numbers))
     :tag => [Answers { tag: hers.tag?.number else "KL000000" }]
     :shape => [Answers { shape: hers.look.shape }]
     :color => [Answers { color: hers.look.color }]

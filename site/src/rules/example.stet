@@ -6,6 +6,7 @@ import ./trip { Place, Trip }
 
 pub const description = Answers {
   flights: ["AF 1025", "KL 1406"],
+  is_origin_right: true,
   shape: :hard_case,
   color: :navy,
   contents: ["Camera", "sardines", "green dress"],

@@ -1,3 +1,4 @@
+import ./answers { Answers }
 import ./flights { Airport }
 import ./looks { Color, Look, Shape, Wheels }
 import ./matching { Outside }
@@ -15,6 +16,9 @@ pub fn outside(
   look = Look { shape, color, bulk: :large, wheels, pattern: :plain, marker: :nothing }
   Outside { id, held_at, tag: Tag.read(tag), look }
 }
+
+// A form that has just these flights, and a Yes to where they begin.
+pub fn flown(numbers: List<Text>) -> Answers { Answers { flights: numbers, is_origin_right: true } }
 
 // Every way to Amsterdam, in the order flown. These were read off the timetable by hand.
 pub const whole_routes: List<List<Text>> = [

@@ -20,7 +20,7 @@ pub fn compare(answers: Answers, question: Question, bag: Outside) -> Likeness {
   look = bag.look
   found: Likeness? = match question {
     :tag => compare_tags(answers.tag, bag)
-    :flights => Route.of(answers.flights).against(bag.held_at)
+    :flights => answers.route().against(bag.held_at)
     :shape => answers.shape?.against(look.shape)
     :color => answers.color?.against(look.color)
     :bulk => answers.bulk?.against(look.bulk)

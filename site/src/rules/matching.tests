@@ -1,4 +1,4 @@
-import ./helpers { outside }
+import ./helpers { flown, outside }
 
 fn ids_left(answers: Answers) -> List<Int> {
   bags = [
@@ -25,12 +25,12 @@ test "a tag rules out other tags, but not a bag that has lost its own" {
 }
 
 test "her tag keeps a bag that every other answer is against" {
-  expect ids_left(Answers { tag: "KL222222", color: :green, flights: ["KL 1406"] }) == [3]
+  expect ids_left(Answers { ..flown(["KL 1406"]), tag: "KL222222", color: :green }) == [3]
 }
 
 test "a whole route rules out a bag that's held off it" {
-  expect ids_left(Answers { flights: ["KL 1406"] }) == [1, 2]
-  expect ids_left(Answers { flights: ["AF 1025", "KL 1406"] }) == [1, 2, 3]
+  expect ids_left(flown(["KL 1406"])) == [1, 2]
+  expect ids_left(flown(["AF 1025", "KL 1406"])) == [1, 2, 3]
 }
 
 test "each look is compared with the same look of the bag" {

@@ -1,4 +1,4 @@
-import ./helpers { outside }
+import ./helpers { flown, outside }
 
 fn standings(answers: Answers, bags: [Bag]) -> List<(Int, Int)> {
   rank(answers, bags).map(found => (found.bag.id, found.points))
@@ -40,7 +40,8 @@ test "each kind of answer earns its own points" {
     (Answers { wheels: :four }, 4),
     (Answers { pattern: :plain }, 4),
     (Answers { tag: "KL11", flights: ["BA 178"] }, 0),
-    (Answers { flights: ["BA 430"] }, -8),
+    (Answers { flights: ["BA 430"] }, 0),
+    (flown(["BA 430"]), -8),
   ]
 
   for (answers, points) in earnings { expect standings(answers, bags) == [(1, points)] }

@@ -1,7 +1,7 @@
 import test_tabs { css, open_tab, role, wait }
 import ../rules/answers { Question }
 import ../steps
-import ./helpers { add_chip, bags_left, captions }
+import ./helpers { bags_left, captions, enter_direct_flight }
 
 with test_tabs
 
@@ -33,7 +33,7 @@ test "an answer to any question fades bags only while she's sure of it" {
   not_sure = "Not sure of the {question.topic}"
   tab.click(not_sure)
   match question {
-    :flights => add_chip(tab, "Your flights", answer)
+    :flights => enter_direct_flight(tab, answer)
     :tag => tab.type("Tag number", answer)
     else => tab.click(answer)
   }

@@ -46,6 +46,10 @@
   border-top: 2px dashed;
 }
 
+.origin { display: grid; grid-template-columns: 1fr auto auto; align-items: center; gap: 0.2rem 0.5rem; }
+.origin .tile { align-content: center; min-width: 3.8rem; min-height: 2.7rem; font-size: 1rem; }
+.origin .hint { grid-column: 1 / -1; }
+
 .tag-field {
   display: flex;
   flex-wrap: wrap;

@@ -21,6 +21,7 @@ pub view FlightsStep() {
   >
     <FlightPicker/>
     <RouteLine/>
+    if report.answers.origin() is some(origin) { <OriginQuestion city={origin.city}/> }
   </QuestionCard>
   <QuestionCard
     question={:tag}
@@ -84,6 +85,32 @@ view RouteLine() {
       "Until your flights join up to Amsterdam, we'll keep looking at every airport."
     </p>
   }
+}
+
+view OriginQuestion(city: Str) {
+  answer = report.answers.is_origin_right
+
+  <div class="origin" role="group" aria-labelledby="origin-question">
+    <strong id="origin-question">"Did you check your bag in at {city}?"</strong>
+    for (label, is_right) in [("Yes", true), ("No", false)] key label {
+      <button
+        class="plain tile"
+        aria-pressed={answer == is_right}
+        on.click={report.answer_origin(is_right)}
+      >
+        {label}
+      </button>
+    }
+    <p class="hint" role="status">
+      match answer {
+        none => "Until you say, we'll keep looking at every airport."
+        some(true) => "Then that's your bag's whole route."
+        some(
+          false
+        ) => "Which flight took you to {city}? Add it above. Until then, we'll keep looking at every airport."
+      }
+    </p>
+  </div>
 }
 
 view TagField() {

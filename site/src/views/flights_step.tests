@@ -1,5 +1,5 @@
 import test_tabs { css, open_tab, role }
-import ./helpers { add_chip, bags_left }
+import ./helpers { add_chip, bags_left, enter_direct_flight }
 
 with test_tabs
 
@@ -13,8 +13,10 @@ test "her flights narrow the search once they reach Amsterdam" {
     == ["“lisb”, as typed", "TP 674 · Lisbon to Amsterdam", "AF 1025 · Lisbon to Paris"]
   tab.click(role(:option, "AF 1025 · Lisbon to Paris"))
   expect tab.is_visible(still_looking) and bags_left(tab) == 48
+  expect tab.count(css(".origin")) == 0
 
   add_chip(tab, "Your flights", "kl1406")
+  tab.click("Yes")
   add_chip(tab, "Your flights", "KL 01406")  // The same flight again changes nothing.
   expect tab.texts(css(".route li")) == ["LIS Lisbon", "CDG Paris", "AMS Amsterdam"]
   expect not tab.is_visible(still_looking) and bags_left(tab) == 6 + 7 + 5
@@ -26,9 +28,35 @@ test "her last flight alone doesn't rule out her bag where she checked it in" {
   expect tab.count(css(`[aria-label="Held in Lisbon"] .candidate`)) == 6
 }
 
-test "a flight that isn't in the timetable is kept, and rules nothing out" {
+test "flights only rule out bags after a Yes, and she's asked again when they change" {
+  set_time_limit(120s)
   tab = open_tab("/")
   add_chip(tab, "Your flights", "KL 1406")
+  expect bags_left(tab) == 48 and tab.is_visible("Did you check your bag in at Paris?")
+  tab.click("No")
+  expect bags_left(tab) == 48 and tab.has_text(css(".origin"), "Which flight took you to Paris?")
+  tab.click("Yes")
+  expect bags_left(tab) == 12 and tab.texts(css(".origin [aria-pressed=true]")) == ["Yes"]
+
+  add_chip(tab, "Your flights", "AF 1025")
+  expect bags_left(tab) == 48 and tab.is_visible("Did you check your bag in at Lisbon?")
+  expect tab.texts(css(".origin [aria-pressed=true]")) == []
+  tab.click("Yes")
+  expect bags_left(tab) == 18
+  tab.click("Not sure of the route")
+  expect bags_left(tab) == 48
+}
+
+test "a report that was saved before the form asked where she began hasn't answered" {
+  tab = open_tab("/")
+  tab.store(:local, "missing-bag-report", `{"answers": {"flights": ["KL 1406"]}}`)
+  expect bags_left(tab) == 48 and tab.is_visible("Did you check your bag in at Paris?")
+  expect tab.texts(css(".origin [aria-pressed=true]")) == []
+}
+
+test "a flight that isn't in the timetable is kept, and rules nothing out" {
+  tab = open_tab("/")
+  enter_direct_flight(tab, "KL 1406")
   expect bags_left(tab) == 7 + 5
   add_chip(tab, "Your flights", "XY 12")
   expect tab.is_visible("We don't know XY 12, so we'll keep looking at every airport.")
@@ -61,7 +89,7 @@ test "whatever part of a flight's name she enters, her report has just what she 
 
 test "a flight outlasts a click on its chip, and Backspace takes it off" {
   tab = open_tab("/")
-  add_chip(tab, "Your flights", "KL 1406")
+  enter_direct_flight(tab, "KL 1406")
   tab.click(css(".chip"))
   tab.click("Tag number")
   expect bags_left(tab) == 12

@@ -30,6 +30,12 @@ pub fn add_chip(tab: BrowserTab, field: Str, text: Str) {
   tab.press("enter")
 }
 
+// Her only flight, which she confirms.
+pub fn enter_direct_flight(tab: BrowserTab, number: Str) {
+  add_chip(tab, "Your flights", number)
+  tab.click("Yes")
+}
+
 // Tests begin at ten in the morning on Monday 1 March, Dutch time. She has two nights in Amsterdam
 // and three on Texel, and is home in Lisbon from Saturday.
 pub fn enter_holiday(tab: BrowserTab) {

@@ -1,5 +1,5 @@
 import test_tabs { BrowserTab, css, open_tab }
-import ./helpers { add_chip, bags_left, enter_holiday, finish_report }
+import ./helpers { add_chip, bags_left, enter_direct_flight, enter_holiday, finish_report }
 
 with test_tabs
 
@@ -9,7 +9,7 @@ fn signposted(tab: BrowserTab) -> List<Text> { tab.texts(css(".signpost strong")
 test "the highlight moves to the question that best separates the bags that are left" {
   tab = open_tab("/")
   expect signposted(tab) == ["What color is it, mostly?"]  // It has 1776 pairs, and flights 1769.
-  add_chip(tab, "Your flights", "KL 1406")
+  enter_direct_flight(tab, "KL 1406")
   expect signposted(tab) == ["What color is it, mostly?"] and tab.count(css(".best")) == 0
 
   tab.click(css(".signpost"))
@@ -26,6 +26,18 @@ test "she isn't asked again what she doesn't know" {
   tab.click("Not sure of the route")
   expect tab.is_visible("That's fine. Skip it, or make a guess.")
   expect signposted(tab) == ["What kind of bag is it?"]
+}
+
+test "the sign counts her flights as blank until she says whether she began there" {
+  tab = open_tab("/?step=bag")
+  for label in ["Not sure of the color", "Flights"] { tab.click(label) }
+  add_chip(tab, "Your flights", "AF 1025")  // This stops short, so there's nothing to confirm.
+  expect signposted(tab) == ["What kind of bag is it?"]
+  add_chip(tab, "Your flights", "KL 1406")
+  expect signposted(tab) == ["Which flights did you take?"]
+  expect tab.count(css("#ask-flights.best")) == 1
+  tab.click(each("Yes", "No", "Not sure of the route"))
+  expect tab.count(css("#ask-flights.best")) == 0
 }
 
 test "when no bag fits, she's told to carry on" {
