@@ -3,7 +3,18 @@
 import locale
 import ./rules/days
 
-var now = Clock.now()
+// A page test can't make `Clock` jump, as it does when a device wakes, but it can replace this.
+pub port DeviceClock {
+  now() -> Moment
+}
+
+pub data RealClock {}
+
+pub RealClock is DeviceClock {
+  fn now(self) -> Moment { Clock.now() }
+}
+
+var now = DeviceClock.now()
 
 live wall_clock = @now
   + (locale.utc_offset(@now, zone: "Europe/Amsterdam")
@@ -15,7 +26,7 @@ pub live soonest_arrival = days.arrival_day_at(@wall_clock)
 task tick {
   loop {
     await sleep(1m)
-    @now = Clock.now()
+    @now = DeviceClock.now()
   }
 }
 
@@ -23,6 +34,6 @@ task tick {
 task catch_up {
   loop {
     await Window.wait_for(["visibilitychange", "focus"])
-    @now = Clock.now()
+    @now = DeviceClock.now()
   }
 }

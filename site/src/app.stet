@@ -3,12 +3,15 @@ import icons { Icon }
 import widgets/dialog
 import widgets/toasts
 import widgets/tooltips
+import ./airport_clock { DeviceClock, RealClock }
 import ./desk/desk { Desk }
 import ./report
 import ./rules/ranking
 import ./steps
 import ./views/drawing { Fabrics }
 import ./views/passenger { Passenger }
+
+with DeviceClock = RealClock {}
 
 // A ranking depends on what's in other people's bags. However many calls lie between, nothing but
 // the desk's case file leads to one. That the case file is behind the lock is only tested.

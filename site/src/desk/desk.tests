@@ -1,5 +1,9 @@
 import test_tabs { BrowserTab, css, open_tab, wait }
-import ../views/helpers { add_chip, bags_left, enter_direct_flight, enter_holiday, finish_report }
+import ../airport_clock { DeviceClock, RealClock }
+import ../views/helpers {
+  add_chip, bags_left, enter_direct_flight, enter_holiday, finish_report, finished_example,
+  friday_at_two,
+}
 
 with test_tabs
 
@@ -54,6 +58,21 @@ test "the desk locks again when it's left, reloaded or forgotten" {
   }
 
   expect tab.is_visible("Staff code") and not is_open(tab)
+}
+
+// A provider that a test gives the page runs in the test, so there RealClock reads the fake.
+test "the desk is locked when the device wakes two hours later"
+    with Clock = friday_at_two(), DeviceClock = RealClock {} {
+  set_time_limit(120s)
+  tab = finished_example()
+  tab.click("Agent's desk")
+  unlock(tab)
+  matches = tab.texts(css(".where"))
+  Clock.jump_after(0s, 2h)
+  wait(1s)
+  expect not is_open(tab)
+  unlock(tab)
+  expect tab.texts(css(".where")) == matches and matches.size == 8
 }
 
 test "a desk that was left open is locked for the next passenger's report" {

@@ -1,4 +1,14 @@
-import test_tabs { BrowserTab, css }
+import clock { FakeClock }
+import test_tabs { BrowserTab, css, open_tab }
+
+// A clock that starts on Fri 8 Jan 2027 at 14:00, Dutch time.
+pub fn friday_at_two() -> FakeClock { FakeClock { ms: 1_799_413_200_000 } }
+
+pub fn finished_example() -> BrowserTab {
+  tab = open_tab("/")
+  for label in ["Just looking? Fill in an example", "Finish", "Finish report"] { tab.click(label) }
+  tab
+}
 
 // Reads the number of candidates, and checks that just so many bags are lit on the belts.
 pub fn bags_left(tab: BrowserTab) -> Int {
