@@ -75,6 +75,22 @@ test "the desk is locked when the device wakes two hours later"
   expect tab.texts(css(".where")) == matches and matches.size == 8
 }
 
+test "asleep or awake, the desk is open for just the ten minutes after it's unlocked"
+    with Clock = friday_at_two(), DeviceClock = RealClock {} {
+  set_time_limit(120s)
+  tab = finished_example()
+  tab.click("Agent's desk")
+  for (awake, asleep) in [(9, 0), (0, 9), (4, 5), (10, 0), (0, 10), (5, 5), (1, 1440), (0, -60)] {
+    unlock(tab)
+    wait(1m * awake)
+    tab.press("shift")  // This buys no more time.
+    Clock.jump_after(0s, 1m * asleep)
+    wait(1s)
+    expect (awake, asleep, is_open(tab)) == (awake, asleep, 0 <= awake + asleep < 10)
+    if is_open(tab) { tab.click("Lock") }
+  }
+}
+
 test "a desk that was left open is locked for the next passenger's report" {
   set_time_limit(120s)
   (desk, form) = (open_tab("/"), open_tab("/"))
