@@ -14,7 +14,7 @@ pub RealClock is DeviceClock {
   fn now(self) -> Moment { Clock.now() }
 }
 
-var now = DeviceClock.now()
+pub var now = DeviceClock.now()
 
 live wall_clock = @now
   + (locale.utc_offset(@now, zone: "Europe/Amsterdam")
@@ -23,10 +23,16 @@ live wall_clock = @now
 pub live tonight = days.night_at(@wall_clock)
 pub live soonest_arrival = days.arrival_day_at(@wall_clock)
 
+// `now` can be a minute old, or older just after a sleep. This brings it up to date.
+pub fn refresh() -> ignorable Moment {
+  @now = DeviceClock.now()
+  @now
+}
+
 task tick {
   loop {
     await sleep(1m)
-    @now = DeviceClock.now()
+    refresh()
   }
 }
 
@@ -34,6 +40,6 @@ task tick {
 task catch_up {
   loop {
     await Window.wait_for(["visibilitychange", "focus"])
-    @now = DeviceClock.now()
+    refresh()
   }
 }

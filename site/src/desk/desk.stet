@@ -1,32 +1,34 @@
 // The agent's side of a finished report. Its matches depend on what's in other people's bags, so
 // it's locked whenever it's opened afresh, and locks itself again after a while.
 import icons { Icon }
+import ../airport_clock
 import ../report
+import ../rules/privacy
 import ../steps
 import ../views/answer_list { AnswerList }
 import ./deliveries { Deliveries }
 import ./matches { Matches }
 
 const staff_code = "2580"
-const minutes_unlocked = 10
 
 pub view Desk() {
-  var is_unlocked = false
+  var unlocked_at: Moment? = none
 
+  // Timers stop while the device sleeps, so this keeps looking at the clock.
   task lock_again {
-    run while @is_unlocked
+    run while @unlocked_at is not none
 
-    await sleep(1m * minutes_unlocked)
-    @is_unlocked = false
+    while privacy.is_recent(@unlocked_at, airport_clock.refresh()) { await sleep(1s) }
+    @unlocked_at = none
   }
 
   <main class="desk">
     if not report.is_finished {
       <NoReport/>
-    } else if @is_unlocked {
-      <CaseFile on.lock={@is_unlocked = false}/>
+    } else if privacy.is_recent(@unlocked_at, airport_clock.now) {
+      <CaseFile on.lock={@unlocked_at = none}/>
     } else {
-      <Lock on.unlock={@is_unlocked = true}/>
+      <Lock on.unlock={@unlocked_at = airport_clock.refresh()}/>
     }
   </main>
 }
