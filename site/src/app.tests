@@ -1,7 +1,9 @@
 import json
-import test_tabs { BrowserTab, css, open_tab }
+import test_tabs { BrowserTab, css, open_tab, wait }
 import unicode
-import ./views/helpers { bag_attributes, bags_left, captions, enter_direct_flight, finish_report }
+import ./views/helpers {
+  bag_attributes, bags_left, captions, enter_direct_flight, finish_report, finished_example,
+}
 
 with test_tabs
 
@@ -142,6 +144,12 @@ test "every screen that goes by the day a bag lands says when that day ends, on 
   }
 
   expect with_days == ["Delivery", "Finish", "Desk"]
+}
+
+test "the next day's passenger can't read what she packed" {
+  finished_example().close()
+  wait(24h)
+  expect not open_tab("/?step=finish").screen().contains("sardines")
 }
 
 test "starting over asks first, and then leaves nothing of hers behind" {
