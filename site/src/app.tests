@@ -152,6 +152,23 @@ test "the next day's passenger can't read what she packed" {
   expect not open_tab("/?step=finish").screen().contains("sardines")
 }
 
+test "ten minutes on, the page is the same at every address, whatever report was left on it" {
+  set_time_limit(120s)
+  (full, bare) = (finished_example(), open_tab("/", "other"))
+  bare.click("Finish")
+  bare.type("Your name", "Bo")
+  bare.type("Phone or email", "0612345678")
+  bare.click("Finish report")
+  expect full.screen() != bare.screen()
+  wait(10m + 1s)
+  expect full.screen() == bare.screen()
+  for step in steps.Step.all.map(it => "{it.name}") + ["desk", "nonsense"] {
+    for tab in [full, bare] { tab.visit("/?step={step}") }
+    expect full.screen() == bare.screen() and full.title() == bare.title()
+    expect full.count(css("body *")) == bare.count(css("body *"))
+  }
+}
+
 test "starting over asks first, and then leaves nothing of hers behind" {
   tab = open_example()
   tab.click("Start over")
