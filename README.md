@@ -23,9 +23,6 @@ The first three can break a rule for a real passenger, so settle them before a r
 1. **Should one more night at a hotel move her later bookings?** It does, and the new dates are shown.
    If the next booking really still ends on its old day, and she doesn't shorten it, a bag can go there
    after she has left. The alternative is to ask for each checkout date, and for her first night too.
-3. **Whose device is it?** A report, with her list of contents, stays until someone erases it, so at a
-   kiosk the next passenger would see it. On her own phone she could read the page's script or guess the
-   staff code. A kiosk needs reports that expire, and a phone needs a server.
 4. **How many passengers change planes?** The flights are judged as if she flew direct, which flatters
    them. If all the timetable's routes were equally likely, another question would be highlighted after
    15 of the 34 possible first answers about the bag's looks.
@@ -69,6 +66,15 @@ rests on a check at run time, though some indexes, sums and dates keep a guard.
 - The desk's lock is only tested. Its code is on none of her screens, but it and the made-up contents
   are in the page's script, and guesses aren't limited. A real airport would need a server for both.
 
+**A covered report shows the next passenger nothing of itself.** It's covered after ten minutes without
+a press or a key, unless the form is empty. Its phone number or email address uncovers it, whatever the
+case and spaces, and so does the staff code. The desk locks ten minutes after it's unlocked.
+- Proved: a report that has an answer, an address, a name, a phone or email, or a reference counts as
+  covered from ten minutes after its last use, and a new form never does. A press or a change then
+  leaves it just as it was, and so does an entry that doesn't match.
+- Only tested: that the page hears her presses, and draws nothing of a covered report, after a sleep, a
+  reload or in another tab. So is comparing an entry with her details, where a blank never matches.
+
 **No delivery is proposed to an address she will already have left.**
 - Proved: a delivery falls on a night that she sleeps at that address, the courier has time to get
   there, and no earlier day would do. Given the Dutch time, in any year from 1970 to 9900, the soonest
@@ -108,6 +114,9 @@ a question is credited with the most bags that one true answer would then set as
 - Each stay begins when the one before it ends, so changing one moves the dates of those after it.
   Once she has slept at a stay it can't be moved or removed, though it can be cut short. Undo puts
   back all the stays that were removed while it was on offer.
+- Unlocking the desk doesn't uncover her form. A report from before there was a cover begins covered.
+  Setting the clock back, to a minute or more before her last press, covers a report too, and the desk
+  locks likewise. Scrolling with a wheel isn't a press.
 - Only a name and a phone number or email address are required. She can go on changing a finished
   report, and the desk shows the latest.
 

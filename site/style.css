@@ -101,6 +101,11 @@
 
 .problem { margin: 0; color: light-dark(#b3261e, #ff9d94); font-size: 0.92rem; }
 
+/* The desk's lock, and a report's cover. */
+.gate { justify-self: center; width: min(100%, 26rem); margin-top: 8vh; }
+.gate small { color: var(--muted-foreground); font-style: italic; font-weight: 400; }
+.gate button { width: 100%; min-height: 2.7rem; }
+
 /* Fields are tall enough for a tired thumb. */
 .sheet :is(label > input:not([type="checkbox"]), select, .multi-select) { min-height: 2.7rem; }
 .onward { justify-self: end; min-height: 2.9rem; padding-inline: 1.4rem; font-size: 1rem; }

@@ -8,6 +8,7 @@ import ./desk/desk { Desk }
 import ./report
 import ./rules/ranking
 import ./steps
+import ./views/cover { Cover }
 import ./views/drawing { Fabrics }
 import ./views/passenger { Passenger }
 
@@ -24,7 +25,7 @@ view Page() {
     if steps.is_at_desk {
       <a href="?step=finish"><Icon name={icons.arrow_left}/><span>"Passenger's form"</span></a>
     } else {
-      if not report.is_untouched {
+      if not report.is_untouched and not report.is_covered {
         <button class="plain" on.click={start_over()}>
           <Icon name={icons.rotate_ccw}/><span>"Start over"</span>
         </button>
@@ -32,10 +33,18 @@ view Page() {
       <a href="?step=desk"><Icon name={icons.id_card}/><span>"Agent's desk"</span></a>
     }
   </header>
-  if steps.is_at_desk { <Desk key={report.reference}/> } else { <Passenger/> }
+  if steps.is_at_desk {
+    <Desk key={report.reference}/>
+  } else if report.is_covered {
+    <Cover on.start_over={start_over()}/>
+  } else {
+    <Passenger/>
+  }
   <Fabrics/>
   <dialog.ConfirmDialog/>
-  <toasts.ToastList/>
+
+  // A toast would stay for as long as the pointer rests on it.
+  if not report.is_covered { <toasts.ToastList/> }
   <tooltips.Tooltips/>
 }
 

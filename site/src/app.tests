@@ -3,6 +3,7 @@ import test_tabs { BrowserTab, css, open_tab, wait }
 import unicode
 import ./views/helpers {
   bag_attributes, bags_left, captions, enter_direct_flight, finish_report, finished_example,
+  uncover,
 }
 
 with test_tabs
@@ -56,13 +57,16 @@ fn logged_things() -> List<Text> {
   things
 }
 
-// All that she's shown, from the first step to the locked desk. `answers` has fields in JSON.
+// All that she's shown, from the cover to the locked desk. `answers` has fields in JSON.
 fn all_she_sees(answers: Str, packed: List<Text>, browser: Str) -> Text {
   tab = open_tab("/?step=desk", browser)
-  saved = "\{\"answers\": \{{answers}, \"contents\": {json.encode(packed)}}}"
+  saved = `{"contact": {"name": "Inês"}, "answers": {`
+    + "{answers}, \"contents\": {json.encode(packed)}}}"
   tab.store(:local, "missing-bag-report", saved)
   var seen = tab.screen()
   tab.click("Passenger's form")
+  seen += tab.screen()
+  uncover(tab)
   for label in step_labels {
     tab.click(label)
     seen += tab.screen()
@@ -199,6 +203,7 @@ test "whatever was saved, and even if nothing more can be, starting over leaves 
   tab.store(:local, "another-page", "kept")
   rest = each("}", `, "from_a_later_version": 1}`, `, "trip": 1}`, ", cut short")
   tab.store(:local, "missing-bag-report", `{"contact": {"name": "Duarte"}` + rest)
+  if tab.is_visible("Uncover") { uncover(tab) }  // Only those that can be read are covered.
   tab.type("Tag number", "KL")
   tab.set_storage_full(each(false, true))
   for label in ["Start over", "Erase"] { tab.click(label) }
@@ -246,6 +251,9 @@ test "every screen fits a small phone" {
 
   open_desk(tab)
   expect not tab.overflows_horizontally(css("html"))
+  wait(11m)
+  tab.click("Passenger's form")
+  expect tab.is_visible("Uncover") and not tab.overflows_horizontally(css("html"))
 }
 
 test "random use doesn't break the page" {

@@ -1,5 +1,4 @@
 // The report that the passenger is filling in. It's saved in the browser at every change.
-import json { Json }
 import storage
 import text_search { equals_no_case }
 import widgets/toasts
@@ -11,24 +10,13 @@ import ./rules/delivery
 import ./rules/example
 import ./rules/flights
 import ./rules/matching
+import ./rules/record { Report }
 import ./rules/trip { Place, Stay, Trip, max_nights }
 import ./rules/unclaimed
 
-// The trip is none until she changes it or finishes, which is when its dates are fixed.
-data Report {
-  answers: Answers = Answers {},
-  trip: Trip? = none,
-  contact: Contact = Contact {},
-  reference: Text = "",
-  is_finished: Bool = false,
-}
-
-Report is Json
-
 const storage_key = "missing-bag-report"
 
-// Another tab may have erased the report, so its changes end the offer to undo a removal.
-live saved = storage.slot(storage_key, Report {}, on.outside_change: offer_undo.stop())
+live saved = storage.slot(storage_key, Report {}, on.outside_change: hear_other_tab())
 
 // The stays that Undo would put back, each with the position that it had, oldest first.
 var removed_stays = List<(Size, Stay)>()
@@ -38,8 +26,7 @@ pub live candidates = matching.candidates(@answers, unclaimed.outsides)
 pub live best_question = asking.best_question(@answers, @candidates)
 pub live tagged_bag = @candidates.first_where(bag => matching.has_exact_tag(@answers, bag))
 
-pub live trip = @saved.value.trip
-  else Trip { first_night: airport_clock.tonight, stays: [Stay { id: 1 }] }
+pub live trip = @saved.value.trip else Trip.blank(airport_clock.tonight)
 
 pub live outcomes = delivery.schedule(@trip, airport_clock.soonest_arrival)
 
@@ -47,9 +34,63 @@ pub live contact = @saved.value.contact
 pub live reference = @saved.value.reference
 pub live is_finished = @saved.value.is_finished
 pub live is_untouched = @saved.value == Report {}
+pub live is_covered = @saved.value.is_covered(airport_clock.now)
+
+fn hear_other_tab() {
+  // It may have erased the report.
+  offer_undo.stop()
+
+  // Otherwise its latest press could seem to lie in the future.
+  airport_clock.refresh()
+}
+
+// A covered report isn't changed.
+fn change_report<R: Owned>(change: pure fn(edit Report) -> R) -> R {
+  now = airport_clock.refresh()
+  @saved.change(report => {
+    var changed = copy report
+    outcome = change(edit changed)
+    report.update(changed, now)
+    outcome
+  })
+}
+
+// A screen reader may click without a pointer, and a dialog keeps its keydowns to itself.
+task note_presses {
+  loop {
+    await Window.wait_for(["pointerdown", "click", "keydown", "keyup"])
+    if @saved.value.last_used is not none {
+      change_report(_ => {})
+    }
+  }
+}
+
+// Timers stop while the device sleeps, so this keeps looking at the clock.
+task watch_clock {
+  run while @saved.value.last_used is not none
+
+  loop {
+    await sleep(1s)
+    airport_clock.refresh()
+  }
+}
+
+// With its time forgotten, setting the clock back can't uncover the report.
+task keep_covered {
+  run while @is_covered
+
+  if @saved.value.last_used is none { return }
+  now = airport_clock.refresh()
+  @saved.change(report => if report.is_covered(now) { report.last_used = none })
+}
+
+pub fn uncover(entry: Str) -> Bool {
+  now = airport_clock.refresh()
+  @saved.change(report => report.uncover(entry, now))
+}
 
 pub fn change_answers(change: pure fn(edit Answers)) {
-  @saved.change(report => change(edit report.answers))
+  change_report(report => change(edit report.answers))
 }
 
 pub fn set_unsure(question: Question, is_unsure: Bool) {
@@ -88,7 +129,7 @@ pub fn toggle_packed(item: Str) {
 // Returns false if the change is refused.
 pub fn change_trip(change: pure fn(edit Trip)) -> ignorable Bool {
   (shown, tonight) = (copy @trip, airport_clock.tonight)
-  was_taken = @saved.change(report => {
+  was_taken = change_report(report => {
     var current = report.trip else shown
     var plans = copy current
     change(edit plans)
@@ -136,27 +177,28 @@ action offer_undo() {
 }
 
 pub fn change_contact(change: pure fn(edit Contact)) {
-  @saved.change(report => change(edit report.contact))
+  change_report(report => change(edit report.contact))
 }
 
 // This does nothing until she can be reached. A report that's finished again keeps its reference.
 pub fn finish() {
   if not @contact.is_complete() { return }
   (serial, shown) = (Random.below(100_000), copy @trip)
-  @saved.change(report => {
+  change_report(report => {
     if report.reference.is_empty() { report.reference = "AMS-{serial.zero_pad(5)}" }
     report.trip = report.trip else shown
     report.is_finished = true
   })
 }
 
-pub fn reopen() { @saved.change(report => report.is_finished = false) }
+pub fn reopen() { change_report(report => report.is_finished = false) }
 
 pub fn fill_in_example() {
   @saved.set(Report {
     answers: example.description,
     trip: example.trip_from(airport_clock.tonight),
     contact: example.passenger,
+    last_used: airport_clock.refresh(),
   })
 }
 

@@ -7,10 +7,6 @@
   padding: 1.5rem 1rem 3rem;
 }
 
-.gate { justify-self: center; width: min(100%, 26rem); margin-top: 8vh; }
-.gate small { color: var(--muted-foreground); font-style: italic; font-weight: 400; }
-.gate button { width: 100%; min-height: 2.7rem; }
-
 header {
   display: flex;
   flex-wrap: wrap;

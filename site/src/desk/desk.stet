@@ -9,8 +9,6 @@ import ../views/answer_list { AnswerList }
 import ./deliveries { Deliveries }
 import ./matches { Matches }
 
-const staff_code = "[REDACTED]"
-
 pub view Desk() {
   var unlocked_at: Moment? = none
 
@@ -49,7 +47,7 @@ view Lock(on.unlock) {
 
   <form
     class="sheet gate"
-    on.submit={if @code.trim() == staff_code { on.unlock() } else { @was_wrong = true }}
+    on.submit={if privacy.is_staff_code(@code) { on.unlock() } else { @was_wrong = true }}
   >
     <span class="pictogram"><Icon name={icons.lock}/></span>
     <h2>"Staff only " <small lang="nl">"Alleen personeel"</small></h2>

@@ -1,8 +1,8 @@
 import test_tabs { BrowserTab, css, open_tab, wait }
 import ../airport_clock { DeviceClock, RealClock }
 import ../views/helpers {
-  add_chip, bags_left, enter_direct_flight, enter_holiday, finish_report, finished_example,
-  friday_at_two,
+  add_chip, bags_left, come_back_to, enter_direct_flight, enter_holiday, finish_report,
+  finished_example, friday_at_two,
 }
 
 with test_tabs
@@ -224,7 +224,7 @@ test "on her last evening at the hotel, a bag in Amsterdam has missed the van to
   enter_holiday(tab)
   tab.close()
   wait(34h)
-  later = open_tab("/")
+  later = come_back_to("/")
   hand_over(later)
   expect later.texts(css(".where"))[0] == "AMS 02 · in Amsterdam"
   expect later.texts(css(".soonest .address"))[0] == "Duinweg 4"

@@ -1,5 +1,6 @@
 // Who the passenger is, and how an agent can reach her.
 import email { Email }
+import unicode
 import ./typing
 
 const least_phone_digits = 7
@@ -14,6 +15,16 @@ pub fn Contact.is_reachable(self) -> Bool {
 
 pub fn Contact.is_complete(self) -> Bool { not @name.is_blank() and @is_reachable() }
 
+// Whether `entry` is her phone number or email address. If she gave neither, nothing is.
+pub fn Contact.matches(self, entry: Str) -> Bool {
+  hers = comparable(@phone_or_email)
+  not hers.is_empty() and comparable(entry) == hers
+}
+
+fn comparable(typed: Str) -> Text {
+  unicode.words(unicode.fold_full(typing.plain(typed))).join("")
+}
+
 test "a phone number or an email address will do, but not half of one" {
   expect Contact { phone_or_email: each("+31 6 1234 5678", " ines@example.com ") }.is_reachable()
   expect not Contact { phone_or_email: each("", "06 12", "ines", "1234567@") }.is_reachable()
@@ -22,4 +33,20 @@ test "a phone number or an email address will do, but not half of one" {
 test "she can be reached whatever her keyboard's digits and spaces" {
   entry = each("０６１２３４５６７８", "٠٦١٢٣٤٥٦٧٨", "ines@example.com\u{a0}", "ines＠example.com")
   expect Contact { phone_or_email: entry }.is_reachable()
+}
+
+test "her phone number or email address matches whatever its case and spaces, but only whole" {
+  (email, phone) =
+    (Contact { phone_or_email: "Inês@example.com " }, Contact { phone_or_email: "06 1234 5678" })
+  expect email.matches(each(" INÊS@example.com", "inês @ example.com\u{a0}"))
+  expect phone.matches(each("0612345678", "06 12 34 56 78", "０６１２３４５６７８"))
+  expect not email.matches(each("inês", "inês@example.co", "ana@example.com"))
+  expect not phone.matches(each("061234567", "06123456789"))
+}
+
+test "no kind of blank matches any other" {
+  blanks = ["", " ", "\t", "\u{a0}", "\u{3000}"]
+  for hers in blanks {
+    for entry in blanks { expect not Contact { phone_or_email: hers }.matches(entry) }
+  }
 }

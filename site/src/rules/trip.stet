@@ -27,6 +27,11 @@ pub data Stay { key id: Int, place: Place = Place {}, nights: Nights = 1 }
 // last one she's at `home` for good.
 pub data Trip { first_night: time.DayNumber, stays: List<Stay> = [], home: Place = Place {} }
 
+// What a new form shows.
+pub fn Trip.blank(first_night: time.DayNumber) -> Trip {
+  Trip { first_night, stays: [Stay { id: 1 }] }
+}
+
 // The day on which she has left her first `count` stays behind, and moves to the next place.
 pub fn Trip.day_after(self, count: Size) -> Day {
   require count <= @stays.size

@@ -1,5 +1,5 @@
 import test_tabs { BrowserTab, css, open_blank_tab, open_tab, wait }
-import ./helpers { enter_holiday }
+import ./helpers { come_back_to, enter_holiday, uncover }
 
 with test_tabs
 
@@ -34,10 +34,11 @@ test "a page that's left open stops offering a hotel once its last van has gone"
   set_time_limit(120s)
   tab = open_tab("/?step=stays")
   enter_holiday(tab)
-  tab.click("Lands on Tue 2 Mar")
   wait(31h + 55m)
+  uncover(tab)
+  tab.click("Lands on Tue 2 Mar")
   expect forecast_in(tab).ends_with("at Hotel Tulp.")
-  wait(10m)
+  wait(7m)
   expect forecast_in(tab) == "If it lands on Wed 3 Mar, you'll have it on Fri 5 Mar at Duinweg 4."
 }
 
@@ -49,7 +50,7 @@ test "in summer the last van still goes at six by Dutch clocks" {
   tab.type("Region of stay A", "Amsterdam area")
   expect forecast_in(tab)
     == "If it lands on Wed 31 Mar, you'll have it on Wed 31 Mar at Hotel Tulp."
-  wait(10m)
+  wait(7m)
   expect forecast_in(tab).starts_with("If it lands on Thu 1 Apr, we have no address")
 }
 
@@ -69,6 +70,6 @@ test "after three weeks there's nothing left to plan" {
   enter_holiday(tab)
   tab.close()
   wait(24h * 22)
-  later = open_tab("/?step=stays")
+  later = come_back_to("/?step=stays")
   expect later.is_visible("The 21 days of searching are over, so the bag now counts as lost.")
 }

@@ -1,5 +1,5 @@
 import test_tabs { css, open_tab, wait }
-import ./helpers { enter_holiday, finish_report }
+import ./helpers { come_back_to, enter_holiday, finish_report }
 
 with test_tabs
 
@@ -64,6 +64,6 @@ test "finishing fixes the last day of the search, even with no address" {
   finish_report(tab)
   tab.close()
   wait(48h)
-  later = open_tab("/?step=finish")
+  later = come_back_to("/?step=finish")
   expect later.texts(css(".spans .when")) == ["If it lands Wed 3 Mar to Mon 22 Mar"]
 }

@@ -61,6 +61,18 @@ pub fn enter_holiday(tab: BrowserTab) {
   tab.type("Region of home", "Rest of Europe")
 }
 
+pub fn uncover(tab: BrowserTab, entry: Str = "2580") {
+  tab.type("Phone, email or staff code", entry)
+  tab.click("Uncover")
+}
+
+// Opens a report that was left for long enough to be covered.
+pub fn come_back_to(address: Str) -> BrowserTab {
+  tab = open_tab(address)
+  uncover(tab)
+  tab
+}
+
 pub fn finish_report(tab: BrowserTab) {
   tab.click("Finish")
   tab.type("Your name", "Inês")

@@ -1,5 +1,5 @@
 import test_tabs { BrowserTab, css, open_blank_tab, open_tab, wait }
-import ./helpers { enter_holiday }
+import ./helpers { come_back_to, enter_holiday, uncover }
 
 with test_tabs
 
@@ -78,7 +78,7 @@ fn holiday_on_wednesday() -> BrowserTab {
   enter_holiday(tab)
   tab.close()
   wait(48h)
-  open_tab("/?step=stays")
+  come_back_to("/?step=stays")
 }
 
 test "tidying away a hotel that she has left doesn't send her bag there, or anywhere else" {
@@ -126,6 +126,7 @@ test "her dates stay put when she comes back another day" {
   tab.type("Address of stay A", "Hotel Tulp")
   wait(48h)
   tab.reload()
+  uncover(tab)
   expect dates(tab) == ["Mon 1 Mar to Tue 2 Mar", "Home, from Tue 2 Mar"]
 }
 

@@ -1,0 +1,65 @@
+// All that's saved of a report, and when it's covered.
+import json { Json }
+import ./answers { Answers, Question }
+import ./contact { Contact }
+import ./privacy
+import ./trip { Trip }
+
+// The trip is none until she changes it or finishes, which is when its dates are fixed.
+pub data Report {
+  answers: Answers = Answers {},
+  trip: Trip? = none,
+  contact: Contact = Contact {},
+  reference: Text = "",
+  is_finished: Bool = false,
+  // The last press or key. It's none while the form is empty, and once the report has been covered.
+  last_used: Moment? = none,
+}
+
+pub Report is Json
+
+fn Report.is_empty(self) -> Bool {
+  Question.all.all(question => @answers.is_blank(question))
+    and @answers.unsure.is_empty()
+    and (@trip.map(trip => trip == Trip.blank(trip.first_night)) else true)
+    and @contact.name.is_blank()
+    and @contact.phone_or_email.is_blank()
+    and @reference.is_empty()
+}
+
+pub fn Report.is_covered(self, now: Moment) -> Bool {
+  claim if self == Report {} or privacy.is_recent(@last_used, now) { not result }
+
+  // The harm would be to show a stranger anything that she entered.
+  claim if not result and not privacy.is_recent(@last_used, now) {
+    (every question: Question { @answers.is_blank(question) })
+      and @contact.name.is_blank()
+      and @contact.phone_or_email.is_blank()
+      and @reference == ""
+      and if @trip is some(trip) {
+        trip.home.address == "" and every stay in trip.stays { stay.place.address == "" }
+      }
+  }
+
+  not @is_empty() and not privacy.is_recent(@last_used, now)
+}
+
+// Notes a press or a key, and takes on whatever that changed.
+pub fn Report.update(edit self, take changed: Report, now: Moment) {
+  // A stranger's presses neither uncover a report nor change it, even before the page has noticed.
+  claim if (old self).is_covered(now) { identical(self, old self) } else { not @is_covered(now) }
+
+  if @is_covered(now) { return }
+  self = changed
+  @last_used = if @is_empty() { none } else { now }
+}
+
+pub fn Report.uncover(edit self, entry: Str, now: Moment) -> Bool {
+  claim result == (old @contact.matches(entry) or privacy.is_staff_code(entry))
+  claim if result { not @is_covered(now) } else { identical(self, old self) }
+  claim identical(self, Report { ..old self, last_used: @last_used })
+
+  if not @contact.matches(entry) and not privacy.is_staff_code(entry) { return false }
+  @last_used = now
+  true
+}

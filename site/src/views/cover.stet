@@ -1,0 +1,36 @@
+// What shows in place of a report that's been left. It's the same whatever the report holds.
+import icons { Icon }
+import ../report
+import ../rules/privacy { minutes_open }
+
+pub view Cover(on.start_over) {
+  var entry = ""
+  var was_wrong = false
+
+  fn uncover() {
+    @was_wrong = not report.uncover(@entry)
+    @entry = ""
+    Window.focus(if @was_wrong { "cover-entry" } else { "step" })
+  }
+
+  <main class="cover">
+    <form class="sheet gate" on.submit={uncover()}>
+      <span class="pictogram"><Icon name={icons.eye_off}/></span>
+      <h2>"This report is covered"</h2>
+      <p class="hint">
+        "It was left for {minutes_open} minutes. If it's yours, enter the phone number or email address that you gave, or ask an agent."
+      </p>
+      <label>
+        "Phone, email or staff code"
+        // It's masked, since an agent types the code in front of her.
+        <input id="cover-entry" type="password" autocomplete="off" autofocus value={edit @entry}/>
+      </label>
+      if @was_wrong { <p class="problem" role="alert">"That doesn't match."</p> }
+      <button class="primary">"Uncover"</button>
+      <p class="hint">"Not yours? Erase it, and begin your own."</p>
+      <button type="button" on.click={on.start_over()}>
+        <Icon name={icons.rotate_ccw}/>"Start over"
+      </button>
+    </form>
+  </main>
+}

@@ -1,0 +1,160 @@
+import test_tabs { BrowserTab, css, open_tab, role, wait }
+import ../airport_clock { DeviceClock, RealClock }
+import ../steps { Step }
+import ./helpers { add_chip, bags_left, finished_example, friday_at_two, uncover }
+
+with test_tabs, Clock = friday_at_two()
+
+// Also checks that a covered page has none of the words of these tests' reports.
+fn is_covered(tab: BrowserTab) -> Bool {
+  if not tab.is_visible("This report is covered") { return false }
+  screen = tab.screen()
+  for word in [
+    "Inês", "ines@", "AMS-", "Tulp", "Utrecht", "Texel", "Lisbon", "sardines", "violin",
+  ] {
+    expect not screen.contains(word)
+  }
+
+  expect tab.count(css(".hall")) == 0
+  true
+}
+
+test "a report that's left is covered everywhere, until her email address brings it all back" {
+  set_time_limit(120s)
+  tab = finished_example()
+  her_copy = tab.screen()
+  wait(9m)
+  expect tab.screen() == her_copy and her_copy.contains("sardines")
+  wait(2m)
+  expect is_covered(tab)
+  tab.reload()
+  other = open_tab("/")
+  expect is_covered(tab) and is_covered(other)
+  for step in Step.all {
+    other.visit("/?step={step.name}")
+    expect is_covered(other)
+  }
+
+  for entry in ["", " ", "ana@example.com", "Inês Duarte"] {
+    uncover(tab, entry)
+    expect is_covered(tab) and tab.is_visible("That doesn't match.")
+  }
+
+  uncover(tab, " INES@example.com")
+  expect tab.screen() == her_copy and not is_covered(other)
+  wait(11m)
+  expect is_covered(tab) and is_covered(other)
+}
+
+test "a report with no phone or email is uncovered by the staff code, and not by a blank" {
+  set_time_limit(120s)
+  tab = open_tab("/?step=contents")
+  tab.set_storage_full(each(false, true))
+  add_chip(tab, "Things you packed", "violin")
+  wait(11m)
+  uncover(tab, "")
+  expect is_covered(tab)
+  uncover(tab, "2580")
+  expect tab.texts(css(".chip")) == ["violin ×"]
+}
+
+test "any press or key, in any tab, begins the ten minutes again, but nothing else does" {
+  set_time_limit(120s)
+  (tab, other) = (finished_example(), open_tab("/"))
+  way = each("press", "key", "key in a list", "key in a dialog", "reload", "hover")
+  if way == "key in a dialog" { other.click("Start over") }
+  wait(9m)
+  match way {
+    "press" => other.click(css("h1"))
+    "key" | "key in a dialog" => other.press("shift")
+    "key in a list" => other.press_in("Your flights", "down")
+    "reload" => other.reload()
+    else => other.hover(css("h1"))
+  }
+
+  wait(9m)
+  expect is_covered(tab) == (way is "reload" | "hover")
+  wait(2m)
+  expect is_covered(tab)
+}
+
+test "an empty form is never covered, and nor is the first answer after a long wait" {
+  set_time_limit(120s)
+  tab = open_tab("/?step=stays")
+  if each(false, true) {
+    for address in ["Hotel", ""] { tab.type("Address of stay A", address) }
+  }
+
+  wait(1h)
+  expect not is_covered(tab)
+  tab.paste("Address of home", "Rua Nova 9")
+  expect tab.value("Address of home") == "Rua Nova 9"
+}
+
+test "the next passenger can start over from the cover" {
+  tab = finished_example()
+  wait(11m)
+  for label in ["Start over", "Cancel"] { tab.click(label) }
+  expect is_covered(tab)
+  for label in ["Start over", "Erase"] { tab.click(label) }
+  expect bags_left(tab) == 48 and tab.stored_keys(:local) == []
+}
+
+test "a tooltip or a toast that the pointer rests on doesn't outlast her screen" {
+  set_time_limit(120s)
+  tab = finished_example()
+  for label in ["Delivery", "Remove stay B"] { tab.click(label) }
+  (target, words) =
+    each(("Undo", "removed"), (css(`[aria-label^="Medium red soft case"]`), "different shape"))
+
+  tab.hover(target)
+  wait(9m)
+  expect tab.screen().contains(words)
+  wait(2m)
+  expect is_covered(tab) and not tab.screen().contains(words)
+}
+
+test "a report that was saved before there was a cover is covered" {
+  tab = open_tab("/?step=contents")
+  tab.store(:local, "missing-bag-report", `{"answers": {"contents": ["violin"]}}`)
+  expect is_covered(tab)
+  uncover(tab)
+  expect tab.texts(css(".chip")) == ["violin ×"]
+}
+
+test "after a sleep the form is covered, and an agent's work at the desk leaves it so"
+    with DeviceClock = RealClock {} {
+  set_time_limit(120s)
+  tab = finished_example()
+  tab.click("Agent's desk")
+  Clock.jump_after(0s, 2h)
+  tab.type("Staff code", "2580")
+  tab.click("Unlock")
+  expect tab.is_visible("Similar item: sardines")
+  tab.click("Passenger's form")
+  expect is_covered(tab)
+}
+
+test "the key that wakes the device neither keeps her report open nor changes it"
+    with DeviceClock = RealClock {} {
+  set_time_limit(120s)
+  tab = open_tab("/?step=finish")
+  tab.type("Phone or email", "ines@example.com")
+  Clock.jump_after(0s, 2h)
+  tab.press("x")
+  expect is_covered(tab)
+  uncover(tab, "ines@example.com")
+  expect tab.value("Phone or email") == "ines@example.com"
+}
+
+test "a clock that jumps either way covers the report, and putting it right doesn't uncover it"
+    with DeviceClock = RealClock {} {
+  set_time_limit(120s)
+  tab = finished_example()
+  jump = each(2h, -2h)
+  for by in [jump, -jump] {
+    Clock.jump_after(0s, by)
+    wait(1s)
+    expect is_covered(tab)
+  }
+}
