@@ -1,5 +1,5 @@
 import test_tabs { BrowserTab, css, open_blank_tab, open_tab, wait }
-import ./helpers { come_back_to, enter_holiday, uncover }
+import ./helpers { come_back_to, enter_holiday, friday_at_two, uncover }
 
 with test_tabs
 
@@ -14,6 +14,25 @@ fn itinerary(tab: BrowserTab) -> List<Text> {
   }
 
   stays
+}
+
+// It has Hotel Tulp from 8 to 10 Jan, Utrecht to the 12th and Texel to the 15th.
+fn open_example() -> BrowserTab {
+  tab = open_tab("/?step=stays")
+  tab.click("Just looking? Fill in an example")
+  tab
+}
+
+fn delivery_if_it_lands(tab: BrowserTab, day: Str) -> Text {
+  tab.click("Lands on {day}")
+  tab.texts(css(".forecast"))[0].replace("If it lands on {day}, you'll have it on ", "")
+}
+
+test "one more night at Hotel Tulp doesn't send her bag to Texel after she has left"
+    with Clock = friday_at_two() {
+  tab = open_example()
+  tab.click("One night more at stay A")
+  expect delivery_if_it_lands(tab, "Wed 13 Jan") == "Sat 16 Jan at Rua Nova 9, Lisbon."
 }
 
 test "each stay begins as the one before ends, and a removal can be undone" {
