@@ -91,6 +91,16 @@ pub fn Trip.revise(edit self, plans: Trip, tonight: Day) -> Bool {
   spec was = old self
   claim identical(self, if result { plans } else { was })
 
+  // Her other bookings end when they did, so no edit moves two checkouts.
+  claim if @stays.size == was.stays.size {
+    every later in 0..@stays.size {
+      every earlier in 0..later {
+        @day_after(earlier + 1) == was.day_after(earlier + 1)
+          or @day_after(later + 1) == was.day_after(later + 1)
+      }
+    }
+  }
+
   // A place that she has left stays left, unless she adds nights to that very stay.
   claim every stop in 0..was.stays.size {
     if was.day_after(stop + 1) <= tonight {
