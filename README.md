@@ -18,11 +18,6 @@ in Stet, whose pages are experimental, and has only been tried in Chromium.
 
 ## Questions for the owner
 
-The first three can break a rule for a real passenger, so settle them before a release.
-
-1. **Should one more night at a hotel move her later bookings?** It does, and the new dates are shown.
-   If the next booking really still ends on its old day, and she doesn't shorten it, a bag can go there
-   after she has left. The alternative is to ask for each checkout date, and for her first night too.
 4. **How many passengers change planes?** The flights are judged as if she flew direct, which flatters
    them. If all the timetable's routes were equally likely, another question would be highlighted after
    15 of the 34 possible first answers about the bag's looks.
@@ -80,10 +75,14 @@ case and spaces, and so does the staff code. The desk locks ten minutes after it
   there, and no earlier day would do. Given the Dutch time, in any year from 1970 to 9900, the soonest
   day of arrival is the first whose van hasn't left. Grouping the days for her copy drops none, adds
   none, and gives each the same stop as the agent's schedule.
-- Proved: no edit removes a stay that she has checked out of, or puts it among the nights to come,
-  unless she adds nights to that very stay. None slides a stay back onto nights that have gone, and
-  one that changes only the nights to come is never refused. That the form's edits all pass through
-  this rule is only tested.
+- Proved: her stays are in order of date, each has a night, and none overlap. Adding or removing one
+  moves no other. New dates for one change no other's checkout, and take nights only from the next, if
+  it isn't over. A refused change leaves the trip as it was.
+- Proved: a stay that she has slept at isn't removed, and its own dates can't be set to begin on another
+  day. No stay is put onto nights that have gone, unless she adds nights to that very stay. Dates that
+  keep to these rules, lie ahead and span at most 365 nights are never refused.
+- Only tested: Undo, the reason that's given for a refusal, and that a report which was saved with
+  counts of nights keeps its dates.
 - Only tested: the made-up travel times, summer time, and keeping an open page up to date, to within
   a minute.
 
@@ -111,9 +110,13 @@ a question is credited with the most bags that one true answer would then set as
   on the day that she checks out. If no address can be reached, the bag is kept at the airport.
 - Days go by Dutch time. After 18:00 an arrival counts as the next day's, and before 05:00 "tonight"
   is the night that has already begun. The search ends 21 days after her first night.
-- Each stay begins when the one before it ends, so changing one moves the dates of those after it.
-  Once she has slept at a stay it can't be moved or removed, though it can be cut short. Undo puts
-  back all the stays that were removed while it was on offer.
+- Each stay has its own dates. A later checkout takes nights from the next stay, and any other overlap,
+  or leaving a stay no night, is refused. Nights before or between stays have no address. Home begins
+  at the last checkout. A new stay is one night from then, or from tonight if that's later.
+- Once she has slept at a stay it can't be moved or removed, though it can be cut short to end today,
+  or earlier if it's her last. Until it's over, the stay before can still take its first nights.
+- Undo puts back all the stays that were removed while it was on offer, but refuses one whose nights
+  have been taken since.
 - Unlocking the desk doesn't uncover her form. A report from before there was a cover begins covered.
   Setting the clock back, to a minute or more before her last press, covers a report too, and the desk
   locks likewise. Scrolling with a wheel isn't a press.
@@ -129,6 +132,6 @@ a question is credited with the most bags that one true answer would then set as
 | views/ | The passenger's screens, and the drawings |
 | desk/ | The agent's screens |
 
-It uses Stet's look, tabs, MultiSelect, sortable list, data table, dialog, toasts and tooltips. It
-leaves out extra/undo, since only a removed stay needs undoing and a toast does that, and extra/panes,
+It uses Stet's look, tabs, MultiSelect, data table, dialog, toasts and tooltips. It leaves out
+extra/sortable, since stays go by date, extra/undo, since only a removed stay needs undoing and a toast does that, and extra/panes,
 since the two columns scroll as one page and stack on a phone.

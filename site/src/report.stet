@@ -6,20 +6,21 @@ import ./airport_clock
 import ./rules/answers { Answers, Question }
 import ./rules/asking
 import ./rules/contact { Contact }
+import ./rules/days { Day }
 import ./rules/delivery
 import ./rules/example
 import ./rules/flights
 import ./rules/matching
 import ./rules/record { Report }
-import ./rules/trip { Place, Stay, Trip, max_nights }
+import ./rules/trip { Place, Refusal, Stay, Trip }
 import ./rules/unclaimed
 
 const storage_key = "missing-bag-report"
 
 live saved = storage.slot(storage_key, Report {}, on.outside_change: hear_other_tab())
 
-// The stays that Undo would put back, each with the position that it had, oldest first.
-var removed_stays = List<(Size, Stay)>()
+// The stays that Undo would put back, oldest first.
+var removed_stays = List<Stay>()
 
 pub live answers = @saved.value.answers
 pub live candidates = matching.candidates(@answers, unclaimed.outsides)
@@ -45,13 +46,12 @@ fn hear_other_tab() {
 }
 
 // A covered report isn't changed.
-fn change_report<R: Owned>(change: pure fn(edit Report) -> R) -> R {
+fn change_report<E>(change: pure fn(edit Report) fails E) fails E {
   now = airport_clock.refresh()
   @saved.change(report => {
     var changed = copy report
-    outcome = change(edit changed)
+    change(edit changed)
     report.update(changed, now)
-    outcome
   })
 }
 
@@ -126,41 +126,55 @@ pub fn toggle_packed(item: Str) {
   }
 }
 
-// Returns false if the change is refused.
-pub fn change_trip(change: pure fn(edit Trip)) -> ignorable Bool {
+// `change` is given the trip and tonight's date. If it's refused, she's told why.
+fn change_trip(change: pure fn(edit Trip, Day) fails Refusal) -> ignorable Bool {
+  airport_clock.refresh()
   (shown, tonight) = (copy @trip, airport_clock.tonight)
-  was_taken = change_report(report => {
-    var current = report.trip else shown
-    var plans = copy current
-    change(edit plans)
-    is_taken = current.revise(plans, tonight)
-    report.trip = current
-    is_taken
-  })
-
-  if not was_taken {
-    toasts.show("That would move nights that have passed. Change tonight's stay, or add one.")
+  change_report(report => {
+    var plans = report.trip else shown
+    change(edit plans, tonight)
+    report.trip = plans
+  }) catch refusal {
+    toasts.show(refusal.reason)
+    return false
   }
 
-  was_taken
+  true
 }
 
-fn change_stay(id: Int, change: pure fn(edit Stay)) {
-  change_trip(it => if it.position_of(id) is some(position) { change(edit it.stays[position]) })
+pub fn set_home(place: Place) { change_trip((it, _) => it.home = copy place) }
+
+pub fn add_stay() { change_trip((it, tonight) => it.add_stay(tonight)) }
+
+pub fn set_place(id: Int, place: Place) {
+  change_trip((it, _) => if it.position_of(id) is some(stop) { it.set_place(stop, place) })
 }
 
-pub fn set_place(id: Int, place: Place) { change_stay(id, stay => stay.place = copy place) }
+pub fn set_dates(id: Int, arrival: Day, checkout: Day) {
+  change_trip((it, tonight) => {
+    stop = it.position_of(id) else return
+    it.set_dates(stop, arrival, checkout, tonight)
+  })
+}
 
 pub fn add_nights(id: Int, more: Int) {
-  change_stay(id, stay => stay.nights = (stay.nights + more).clamp(1, max_nights))
+  change_trip((it, tonight) => {
+    stop = it.position_of(id) else return
+    it.set_dates(stop, it.stays[stop].arrival, it.stays[stop].checkout + more, tonight)
+  })
 }
 
 pub fn remove_stay(id: Int) {
   position = @trip.position_of(id) else return
   stay = copy @trip.stays[position]
-  if not change_trip(it => it.stays.retain(other => other.id != id)) { return }
+  was_removed = change_trip((it, tonight) => {
+    stop = it.position_of(id) else return
+    it.remove_stay(stop, tonight)
+  })
+
+  if not was_removed { return }
   if not offer_undo.running { @removed_stays.clear() }
-  @removed_stays.push((position, stay))
+  @removed_stays.push(stay)
   offer_undo()
 }
 
@@ -168,11 +182,12 @@ action offer_undo() {
   restart if running
 
   removed = copy @removed_stays
-  notice = "{removed.size.with_noun("stay", "stays")} removed. The later dates have moved up."
-  if await toasts.show_with_button(notice, "Undo") {
-    change_trip(it => {
-      for (position, stay) in reverse removed { it.insert_stay(position, stay.place, stay.nights) }
-    })
+  if await toasts.show_with_button("{removed.size.with_noun("stay", "stays")} removed.", "Undo") {
+    for stay in reverse removed {
+      change_trip((it, tonight) => {
+        it.insert_stay(stay.place, stay.arrival, stay.checkout, tonight)
+      })
+    }
   }
 }
 

@@ -240,5 +240,6 @@ test "an open desk stops offering a hotel when she cuts her stay short in anothe
   expect desk.texts(css(".soonest .address"))[0] == "Hotel Tulp"
   form.click("One night fewer at stay A")
   expect desk.texts(css(".soonest .address"))[0] == "Duinweg 4"
-  expect desk.texts(css("#deliveries .address"))[..3] == ["Hotel Tulp", "Duinweg 4", "Rua Nova 9"]
+  expect desk.texts(css("#deliveries .address"))[..4]
+    == ["Hotel Tulp", "Duinweg 4", "Duinweg 4", "Rua Nova 9"]
 }

@@ -44,7 +44,7 @@ pub fn day_name(day: Day) -> Text {
   "{weekday(day)} {day_of_month(day)} {month.first_bytes(3)}"
 }
 
-fn date_of(day: Day) -> time.Date { time.Date.from_day_number(day) }
+pub fn date_of(day: Day) -> time.Date { time.Date.from_day_number(day) }
 
 test "the night turns at five, and the day of arrival at six in the evening" {
   midnight = time.Date { year: 2027, month: 3, day: 1 }.start_of_day()

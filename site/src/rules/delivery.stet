@@ -1,34 +1,25 @@
 // Where and when a bag can catch up with its owner. Couriers come in the evening, so a bag only
 // goes where she sleeps that night, and never to a place that she checked out of that morning.
 import ./days { Day }
-import ./trip { Trip }
+import ./trip { Place, Trip }
 
 pub const longest_courier_days = 5
 
 // `stop` is a position among the trip's stays, and one past the last is home.
 pub data Delivery { day: Day, stop: Size }
 
-// The stop at which a bag that reached the airport on `arrival` could be handed over on `day`.
-fn reachable_stop(trip: Trip, arrival: Day, day: Day) -> Size? {
-  // A whole address that the courier has time to reach is never passed over.
-  claim if trip.stop_on(day) is some(at) and trip.place(at).area is some(region) {
-    trip.place(at).address.is_blank() or day - arrival < region.courier_days or result == at
-  }
-
-  stop = try trip.stop_on(day)
-  place = trip.place(stop)
-  area = try place.area
-  if place.is_complete() and arrival + area.courier_days <= day { stop } else { none }
+// Whether a bag that reached the airport on `arrival` could be handed over on `day`.
+spec fn is_reachable(trip: Trip, arrival: Day, day: Day) -> Bool {
+  trip.stop_on(day) is some(stop)
+    and not trip.place(stop).address.is_blank()
+    and trip.place(stop).area is some(area)
+    and arrival + area.courier_days <= day
 }
 
 // Returns none if the bag would miss her everywhere, so that it has to wait at the airport.
 pub fn earliest_delivery(trip: Trip, arrival: Day) -> Delivery? {
   // She has got there, and hasn't left yet.
-  claim if result is some(delivery) {
-    delivery.stop <= trip.stays.size
-      and trip.day_after(delivery.stop) <= delivery.day
-      and (delivery.stop == trip.stays.size or delivery.day < trip.day_after(delivery.stop + 1))
-  }
+  claim if result is some(delivery) { trip.stop_on(delivery.day) == delivery.stop }
 
   // The courier has an address, and the time to get there.
   claim if result is some(delivery) {
@@ -39,18 +30,20 @@ pub fn earliest_delivery(trip: Trip, arrival: Day) -> Delivery? {
 
   // If any day would do, there's a delivery, and no later than that.
   claim every day: Day {
-    if reachable_stop(trip, arrival, day) is not none {
-      result is some(delivery) and delivery.day <= day
-    }
+    if is_reachable(trip, arrival, day) { result is some(delivery) and delivery.day <= day }
   }
 
-  // Once she's home and the slowest courier has had time, waiting longer changes nothing.
-  last_day = max(trip.day_after(trip.stays.size), arrival + longest_courier_days)
-  for day in arrival..=last_day {
-    if reachable_stop(trip, arrival, day) is some(stop) { return Delivery { day, stop } }
+  for stop, stay in trip.stays {
+    day = max(stay.arrival, soonest_at(stay.place, arrival) else continue)
+    if day < stay.checkout { return Delivery { day, stop } }
   }
 
-  none
+  Delivery { day: max(trip.home_from(), try soonest_at(trip.home, arrival)), stop: trip.stays.size }
+}
+
+// The first evening on which a courier could be at the door, if the address is whole.
+fn soonest_at(place: Place, arrival: Day) -> Day? {
+  if place.is_complete() { arrival + (try place.area).courier_days } else { none }
 }
 
 // After this many days, the Montreal Convention counts a delayed bag as lost.
@@ -66,14 +59,16 @@ pub fn schedule(trip: Trip, soonest: Day) -> List<Outcome> {
       and result[at].delivery == earliest_delivery(trip, result[at].arrival)
   }
 
-  // The harm would be a van at a door that she has left. This counts her nights from the form
+  // The harm would be a van at a door that she has left. This takes her dates from the form
   // itself, with none of the code's helpers.
   claim every outcome in result {
     if outcome.delivery is some(delivery) {
       soonest <= outcome.arrival <= delivery.day
-        and (delivery.stop == trip.stays.size
-          or delivery.day - trip.first_night
-            < trip.stays[..delivery.stop + 1].sum(stay => Int(stay.nights)))
+        and if trip.stays.get(delivery.stop) is some(stay) {
+          stay.arrival <= delivery.day < stay.checkout
+        } else {
+          every stay in trip.stays { stay.checkout <= delivery.day }
+        }
     }
   }
 

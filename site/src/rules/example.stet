@@ -15,10 +15,20 @@ pub const description = Answers {
 
 pub const passenger = Contact { name: "Inês Duarte", phone_or_email: "ines@example.com" }
 
+const stays = [
+  (Place { address: "Hotel Tulp, Amsterdam", area: :amsterdam }, 2),
+  (Place { address: "Oudegracht 12, Utrecht", area: :netherlands }, 2),
+  (Place { address: "Duinweg 4, Texel", area: :islands }, 3),
+]
+
 pub fn trip_from(first_night: time.DayNumber) -> Trip {
-  var planned = Trip { first_night, home: Place { address: "Rua Nova 9, Lisbon", area: :europe } }
-  planned.insert_stay(0, Place { address: "Hotel Tulp, Amsterdam", area: :amsterdam }, 2)
-  planned.insert_stay(1, Place { address: "Oudegracht 12, Utrecht", area: :netherlands }, 2)
-  planned.insert_stay(2, Place { address: "Duinweg 4, Texel", area: :islands }, 3)
+  var planned = Trip(first_night, Place { address: "Rua Nova 9, Lisbon", area: :europe })
+  for (place, nights) in stays {
+    arrival = planned.home_from()
+    _ = planned.insert_stay(place, arrival, arrival + nights, first_night) catch _ {
+      panic("the example's stays don't fit")
+    }
+  }
+
   planned
 }

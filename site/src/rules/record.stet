@@ -16,7 +16,7 @@ pub data Report {
   last_used: Moment? = none,
 }
 
-pub Report is Json
+pub Report is Json { is_saved = true }
 
 fn Report.is_empty(self) -> Bool {
   Question.all.all(question => @answers.is_blank(question))

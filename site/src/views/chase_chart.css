@@ -49,6 +49,7 @@ path.picked { stroke-width: 5; opacity: 1; }
 }
 
 .bed .unknown { border-style: dashed; background: none; color: var(--muted-foreground); }
+.bed .nowhere { --stop: var(--muted-foreground); }
 
 .forecast {
   margin: 0;

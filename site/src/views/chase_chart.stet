@@ -84,6 +84,8 @@ view Night(night: Day) {
       <b class="stop-{stop % hue_count}" class.unknown={not report.trip.place(stop).is_complete()}>
         {stop_letter(stop)}
       </b>
+    } else {
+      <b class="unknown nowhere">"–"</b>
     }
   </span>
 }

@@ -1,7 +1,11 @@
-.stay { display: grid; flex: 1; gap: 0.5rem; min-width: 0; padding-block: 0.3rem; }
+.stays, .stays li { display: grid; gap: 0.5rem; margin: 0; padding: 0; outline: none; }
+.stay, .gap { padding: 0.8rem; border: 1px solid var(--border); border-radius: 0.6rem; }
+.gap { border: 1px dashed; }
+
+.stay { display: grid; gap: 0.5rem; min-width: 0; }
 .stay header { display: flex; flex-wrap: wrap; align-items: center; gap: 0.5rem; }
 .stay h3 { flex: 1 1 11rem; margin: 0; font-size: 1rem; }
-.home { padding: 0.8rem; border-radius: 0.6rem; background: var(--muted); }
+.home { border-color: transparent; background: var(--muted); }
 
 .nights { display: flex; align-items: center; gap: 0.25rem; }
 .nights output { min-width: 4.2rem; text-align: center; }

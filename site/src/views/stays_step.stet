@@ -1,8 +1,7 @@
 // Where she'll sleep each night.
 import icons { Icon }
-import extra/sortable { Sortable }
 import ../report
-import ../rules/days { day_name }
+import ../rules/days { Day, day_name }
 import ../rules/trip { Area, Place, Stay, max_nights }
 import ./chase_chart { ChaseChart }
 import ./stop_badge { StopBadge, stop_letter }
@@ -15,18 +14,16 @@ pub view StaysStep() {
         "Leave a stay blank if you don't know yet, or remove it if you're going straight home."
       </p>
     </header>
-    <Sortable
-      class="stays"
-      items={report.trip.stays}
-      id={stay => stay.id}
-      name={stay => if stay.place.address.is_blank() { "Blank stay" } else { stay.place.address }}
-      label="Your stays"
-      by_handle_only={true}
-      on.move={report.change_trip(trip => value.apply(edit trip.stays, stay => stay.id))}
-    >
-      view row(stay) { <StayRow stay={stay}/> }
-    </Sortable>
-    <button class="add" on.click={report.change_trip(trip => trip.insert_stay(trip.stays.size))}>
+    <ol class="stays" aria-label="Your stays" tabindex="-1">
+      for stop, stay in report.trip.stays {
+        free_from = report.trip.day_after(stop)
+        <li>
+          if free_from < stay.arrival { <Gap from={free_from} to={stay.arrival}/> }
+          <StayRow stop={stop} stay={stay}/>
+        </li>
+      }
+    </ol>
+    <button class="add" on.click={report.add_stay()}>
       <Icon name={icons.plus}/>
       "Add a stay"
     </button>
@@ -35,29 +32,34 @@ pub view StaysStep() {
   <ChaseChart/>
 }
 
-view StayRow(stay: Stay) {
-  trip = report.trip
-  stop = trip.position_of(stay.id) else return
+view Gap(from: Day, to: Day) {
+  <p class="gap hint">
+    <strong>"{day_name(from)} to {day_name(to)}: "</strong>
+    "no address for {(to - from).with_noun("night", "nights")}, so no delivery."
+  </p>
+}
+
+view StayRow(stop: Size, stay: Stay) {
   name = "stay {stop_letter(stop)}"
 
   <div class="stay">
     <header>
       <StopBadge stop={stop}/>
-      <h3>"{day_name(trip.day_after(stop))} to {day_name(trip.day_after(stop + 1))}"</h3>
+      <h3>"{day_name(stay.arrival)} to {day_name(stay.checkout)}"</h3>
       <div class="nights">
         <button
           class="icon"
           aria-label="One night fewer at {name}"
-          disabled={stay.nights == 1}
+          disabled={stay.nights() == 1}
           on.click={report.add_nights(stay.id, -1)}
         >
           <Icon name={icons.minus}/>
         </button>
-        <output>{stay.nights.with_noun("night", "nights")}</output>
+        <output>{stay.nights().with_noun("night", "nights")}</output>
         <button
           class="icon"
           aria-label="One night more at {name}"
-          disabled={stay.nights == max_nights}
+          disabled={stay.nights() == max_nights}
           on.click={report.add_nights(stay.id, 1)}
         >
           <Icon name={icons.plus}/>
@@ -81,13 +83,9 @@ view HomeRow() {
   <div class="stay home">
     <header>
       <StopBadge stop={stop}/>
-      <h3>"Home, from {day_name(report.trip.day_after(stop))}"</h3>
+      <h3>"Home, from {day_name(report.trip.home_from())}"</h3>
     </header>
-    <PlaceFields
-      name="home"
-      place={report.trip.home}
-      on.change={report.change_trip(trip => trip.home = copy value)}
-    />
+    <PlaceFields name="home" place={report.trip.home} on.change={report.set_home(value)}/>
   </div>
 }
 

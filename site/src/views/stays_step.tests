@@ -1,9 +1,11 @@
 import test_tabs { BrowserTab, css, open_blank_tab, open_tab, wait }
-import ./helpers { come_back_to, enter_holiday, friday_at_two, uncover }
+import ./helpers { come_back_to, enter_holiday, finished_example, friday_at_two, uncover }
 
 with test_tabs
 
 fn dates(tab: BrowserTab) -> List<Text> { tab.texts(css(".stay h3")) }
+
+fn gaps(tab: BrowserTab) -> List<Text> { tab.texts(css(".gap strong")) }
 
 const letters = ["A", "B", "C"]
 
@@ -35,13 +37,13 @@ test "one more night at Hotel Tulp doesn't send her bag to Texel after she has l
   expect delivery_if_it_lands(tab, "Wed 13 Jan") == "Sat 16 Jan at Rua Nova 9, Lisbon."
 }
 
-test "each stay begins as the one before ends, and a removal can be undone" {
+test "a new stay begins as the last one ends, and a removal moves none and can be undone" {
   tab = open_tab("/?step=stays")
   enter_holiday(tab)
   planned = dates(tab)
   expect planned == ["Mon 1 Mar to Wed 3 Mar", "Wed 3 Mar to Sat 6 Mar", "Home, from Sat 6 Mar"]
   tab.click("Remove stay A")
-  expect dates(tab) == ["Mon 1 Mar to Thu 4 Mar", "Home, from Thu 4 Mar"]
+  expect dates(tab) == planned[1..] and gaps(tab) == ["Mon 1 Mar to Wed 3 Mar:"]
   expect tab.value("Address of stay A") == "Duinweg 4"
   tab.click("Undo")
   expect dates(tab) == planned and tab.value("Address of stay A") == "Hotel Tulp"
@@ -82,13 +84,69 @@ test "Undo doesn't bring back a stay whose offer has run out, or that was in an 
   expect itinerary(tab) == planned
 }
 
-test "stays can be put in another order" {
+test "the nights of a stay that's removed have no address, and get no delivery"
+    with Clock = friday_at_two() {
+  tab = open_example()
+  planned = itinerary(tab)
+  tab.click("Remove stay B")
+  expect itinerary(tab) == [planned[0], planned[2], planned[3]]
+  expect tab.texts(css(".gap"))
+    == ["Sun 10 Jan to Tue 12 Jan: no address for 2 nights, so no delivery."]
+  expect tab.texts(css(".bed"))[..8] == ["A", "A", "–", "–", "B", "B", "B", "C"]
+  expect delivery_if_it_lands(tab, "Sun 10 Jan") == "Tue 12 Jan at Duinweg 4, Texel."
+  tab.click("Undo")
+  expect itinerary(tab) == planned and gaps(tab) == []
+  expect delivery_if_it_lands(tab, "Sun 10 Jan") == "Mon 11 Jan at Oudegracht 12, Utrecht."
+}
+
+test "Undo says why a stay whose nights are taken can't go back, and restores the rest"
+    with Clock = friday_at_two() {
+  tab = open_example()
+  for label in ["Remove stay C", "Remove stay B", "One night more at stay A", "Undo"] {
+    tab.click(label)
+  }
+
+  expect tab.has_text(css(".toasts"), "would overlap another stay")
+  expect dates(tab)[..2] == ["Fri 8 Jan to Mon 11 Jan", "Tue 12 Jan to Fri 15 Jan"]
+}
+
+test "a stay that's added after she got home begins tonight, and the search ends as it did"
+    with Clock = friday_at_two() {
+  set_time_limit(120s)
+  finished_example().close()
+  wait(24h * 12)
+  tab = come_back_to("/?step=stays")
+  tab.click("Add a stay")
+  tab.type("Address of stay D", "Hotel V")
+  tab.type("Region of stay D", "Amsterdam area")
+  expect dates(tab)[3..] == ["Wed 20 Jan to Thu 21 Jan", "Home, from Thu 21 Jan"]
+  expect delivery_if_it_lands(tab, "Wed 20 Jan") == "Wed 20 Jan at Hotel V."
+  expect delivery_if_it_lands(tab, "Thu 21 Jan") == "Sun 24 Jan at Rua Nova 9, Lisbon."
+  expect tab.attribute(css(".day:last-child"), "aria-label") == "Lands on Fri 29 Jan"
+}
+
+test "a report that was saved with counts of nights keeps its dates, then and after a change"
+    with Clock = friday_at_two() {
   tab = open_tab("/?step=stays")
-  enter_holiday(tab)
-  tab.press_in(css(".stays > li:first-child > button"), "space")
-  tab.press("down")
-  tab.press("space")
-  expect dates(tab) == ["Mon 1 Mar to Thu 4 Mar", "Thu 4 Mar to Sat 6 Mar", "Home, from Sat 6 Mar"]
+  saved = `{"trip":{"first_night":20826,"stays":[`
+    + `{"id":3,"place":{"address":"Tulp","area":"amsterdam"},"nights":2},`
+    + `{"id":1,"place":{"address":"Utrecht","area":"netherlands"},"nights":1},`
+    + `{"id":2,"place":{"address":"Texel","area":"islands"},"nights":4}],`
+    + `"home":{"address":"Lisbon","area":"europe"}}}`
+  tab.store(:local, "missing-bag-report", saved)
+  uncover(tab)
+  planned = itinerary(tab)
+  expect planned == [
+    "Fri 8 Jan to Sun 10 Jan: Tulp",
+    "Sun 10 Jan to Mon 11 Jan: Utrecht",
+    "Mon 11 Jan to Fri 15 Jan: Texel",
+    "Home, from Fri 15 Jan",
+  ]
+
+  tab.click("One night fewer at stay A")
+  tab.reload()
+  expect dates(tab)[0] == "Fri 8 Jan to Sat 9 Jan" and itinerary(tab)[1..] == planned[1..]
+  expect delivery_if_it_lands(tab, "Fri 29 Jan") == "Mon 1 Feb at Lisbon."
 }
 
 // She has just checked out of stay A.
@@ -103,14 +161,7 @@ fn holiday_on_wednesday() -> BrowserTab {
 test "tidying away a hotel that she has left doesn't send her bag there, or anywhere else" {
   set_time_limit(120s)
   tab = holiday_on_wednesday()
-  if each("move", "remove") == "move" {
-    tab.press_in(css(".stays > li:first-child > button"), "space")
-    tab.press("down")
-    tab.press("space")
-  } else {
-    tab.click("Remove stay A")
-  }
-
+  tab.click("Remove stay A")
   tab.click("Finish")
   expect tab.texts(css(".spans .address")) == ["Duinweg 4", "Rua Nova 9"]
 }
@@ -136,7 +187,7 @@ test "a stay that she's halfway through can be cut short, but isn't lost by one 
 
   // She can leave today, but not yesterday.
   for _ in 0..2 { tab.click("One night fewer at stay A") }
-  expect dates(tab) == ["Mon 1 Mar to Wed 3 Mar", "Wed 3 Mar to Fri 5 Mar", "Home, from Fri 5 Mar"]
+  expect dates(tab) == ["Mon 1 Mar to Wed 3 Mar", "Thu 4 Mar to Fri 5 Mar", "Home, from Fri 5 Mar"]
 }
 
 test "her dates stay put when she comes back another day" {
