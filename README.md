@@ -113,6 +113,8 @@ a question is credited with the most bags that one true answer would then set as
 - Each stay has its own dates. A later checkout takes nights from the next stay, and any other overlap,
   or leaving a stay no night, is refused. Nights before or between stays have no address. Home begins
   at the last checkout. A new stay is one night from then, or from tonight if that's later.
+- A typed date is saved at Enter or when she leaves its field. A refused one stays there, marked "not
+  saved", so that she can change the other date too, and so move a stay into any nights that are free.
 - Once she has slept at a stay it can't be moved or removed, though it can be cut short to end today,
   or earlier if it's her last. Until it's over, the stay before can still take its first nights.
 - Undo puts back all the stays that were removed while it was on offer, but refuses one whose nights

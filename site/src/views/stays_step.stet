@@ -4,6 +4,7 @@ import ../report
 import ../rules/days { Day, day_name }
 import ../rules/trip { Area, Place, Stay, max_nights }
 import ./chase_chart { ChaseChart }
+import ./stay_dates { StayDates }
 import ./stop_badge { StopBadge, stop_letter }
 
 pub view StaysStep() {
@@ -73,6 +74,7 @@ view StayRow(stop: Size, stay: Stay) {
         </button>
       </div>
     </header>
+    <StayDates name={name} stay={stay}/>
     <PlaceFields name={name} place={stay.place} on.change={report.set_place(stay.id, value)}/>
   </div>
 }

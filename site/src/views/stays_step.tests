@@ -84,6 +84,110 @@ test "Undo doesn't bring back a stay whose offer has run out, or that was in an 
   expect itinerary(tab) == planned
 }
 
+fn enter_date(tab: BrowserTab, field: Str, date: Str) {
+  tab.type(field, date)
+  tab.press("enter")
+}
+
+test "a later checkout takes nights from the next stay, but not its last"
+    with Clock = friday_at_two() {
+  tab = open_example()
+  enter_date(tab, "Checkout of stay A", "2027-01-11")
+  planned = dates(tab)
+  expect planned == [
+    "Fri 8 Jan to Mon 11 Jan",
+    "Mon 11 Jan to Tue 12 Jan",
+    "Tue 12 Jan to Fri 15 Jan",
+    "Home, from Fri 15 Jan",
+  ]
+  expect tab.value("Arrival of stay B") == "2027-01-11"
+  expect delivery_if_it_lands(tab, "Sun 10 Jan") == "Sun 10 Jan at Hotel Tulp, Amsterdam."
+  expect delivery_if_it_lands(tab, "Mon 11 Jan") == "Wed 13 Jan at Duinweg 4, Texel."
+  expect delivery_if_it_lands(tab, "Wed 13 Jan") == "Sat 16 Jan at Rua Nova 9, Lisbon."
+
+  enter_date(tab, "Checkout of stay A", "2027-01-12")
+  expect tab.has_text(css(".toasts"), "leave the next stay no night") and dates(tab) == planned
+  expect tab.is_visible("Checkout · not saved")
+}
+
+test "dates that overlap, leave no night or have passed are refused with the reason"
+    with Clock = friday_at_two() {
+  set_time_limit(120s)
+  tab = open_example()
+  planned = dates(tab)
+  for (field, date, reason) in [
+    ("Arrival of stay B", "2027-01-09", "overlap another stay"),
+    ("Arrival of stay B", "2027-01-12", "leave this stay no night"),
+    ("Checkout of stay B", "2027-01-09", "leave this stay no night"),
+    ("Checkout of stay A", "2027-01-14", "leave the next stay no night"),
+    ("Arrival of stay A", "2027-01-07", "nights that have passed"),
+    ("Checkout of stay C", "2028-01-13", "longer than a year"),
+  ] {
+    enter_date(tab, field, date)
+    expect tab.has_text(css(".toasts"), reason)
+    tab.reload()
+    expect dates(tab) == planned
+  }
+}
+
+test "a new stay can be given nights that are free, and is then listed by date"
+    with Clock = friday_at_two() {
+  tab = open_example()
+  for label in ["Remove stay B", "Add a stay"] { tab.click(label) }
+  tab.type("Address of stay C", "Hotel V")
+  enter_date(tab, "Arrival of stay C", "2027-01-11")
+  enter_date(tab, "Checkout of stay C", "2027-01-12")
+  expect itinerary(tab)[1..] == [
+    "Mon 11 Jan to Tue 12 Jan: Hotel V",
+    "Tue 12 Jan to Fri 15 Jan: Duinweg 4, Texel",
+    "Home, from Fri 15 Jan",
+  ]
+  expect gaps(tab) == ["Sun 10 Jan to Mon 11 Jan:"] and tab.count(css(".problem")) == 0
+}
+
+test "a later first arrival leaves a night with no address, and the search ends as it did"
+    with Clock = friday_at_two() {
+  tab = open_example()
+  enter_date(tab, "Arrival of stay A", "2027-01-09")
+  expect gaps(tab) == ["Fri 8 Jan to Sat 9 Jan:"]
+  expect delivery_if_it_lands(tab, "Fri 8 Jan") == "Sat 9 Jan at Hotel Tulp, Amsterdam."
+  expect tab.attribute(css(".day:last-child"), "aria-label") == "Lands on Fri 29 Jan"
+}
+
+test "a date that's half typed takes no nights, and one that's left blank comes back"
+    with Clock = friday_at_two() {
+  tab = open_example()
+  tab.resize(1280, 800)
+  enter_date(tab, "Checkout of stay C", "2027-02-20")
+  tab.focus("Checkout of stay B")
+  for key in ["0", "2", "0", "1"] { tab.press(key) }  // On the way to 1 Feb, it reads 12 Feb.
+  tab.click("Address of stay B")
+  planned = dates(tab)
+  expect planned[1..3] == ["Sun 10 Jan to Mon 1 Feb", "Mon 1 Feb to Sat 20 Feb"]
+
+  tab.press_in("Checkout of stay B", "backspace")
+  tab.click("Address of stay B")
+  expect dates(tab) == planned and tab.value("Checkout of stay B") == "2027-02-01"
+}
+
+test "a date from the picker is saved at once" with Clock = friday_at_two() {
+  tab = open_example()
+
+  // A test can't open the picker, so this sends the events that it would.
+  tab.type("Checkout of stay C", "2027-01-14")
+  for event in ["pointerdown", "change"] { tab.fire_event("Checkout of stay C", event) }
+  expect dates(tab)[2..] == ["Tue 12 Jan to Thu 14 Jan", "Home, from Thu 14 Jan"]
+}
+
+test "a stay can be at the very end of the calendar, but no later" with Clock = friday_at_two() {
+  tab = open_example()
+  enter_date(tab, "Arrival of stay C", "9999-12-30")
+  enter_date(tab, "Checkout of stay C", "9999-12-31")
+  tab.click(each("One night more at stay C", "Add a stay"))
+  expect tab.has_text(css(".toasts"), "end of the calendar") and dates(tab).size == 4
+  expect delivery_if_it_lands(tab, "Wed 13 Jan") == "Thu 30 Dec at Duinweg 4, Texel."
+}
+
 test "the nights of a stay that's removed have no address, and get no delivery"
     with Clock = friday_at_two() {
   tab = open_example()
@@ -161,7 +265,13 @@ fn holiday_on_wednesday() -> BrowserTab {
 test "tidying away a hotel that she has left doesn't send her bag there, or anywhere else" {
   set_time_limit(120s)
   tab = holiday_on_wednesday()
-  tab.click("Remove stay A")
+  if each("move", "remove") == "move" {
+    enter_date(tab, "Arrival of stay A", "2027-03-06")
+    enter_date(tab, "Checkout of stay A", "2027-03-08")
+  } else {
+    tab.click("Remove stay A")
+  }
+
   tab.click("Finish")
   expect tab.texts(css(".spans .address")) == ["Duinweg 4", "Rua Nova 9"]
 }
