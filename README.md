@@ -7,7 +7,7 @@ would best separate the rest. The finished report gives an agent ranked matches,
 address for each day on which the bag could arrive.
 
     stet run --watch    # serves it at http://127.0.0.1:8080, and needs Node 22.15 or later
-    stet test
+    stet test --scripts
     stet prove
 
 For a quick tour, press **Fill in an example** and follow the yellow sign. Then finish the report, and
@@ -54,10 +54,11 @@ rests on a check at run time, though some indexes, sums and dates keep a guard.
   file.
 - Proved: changing her list never changes which bags are candidates. A match's findings are only things
   that she listed. They do tell the desk which bags hold such things.
-- Only tested: the compiler wouldn't stop a new public constant in those files, or another file that
-  embeds unclaimed.txt. So tests go through her screens, and expect that they name nothing that's
-  logged in a bag, and read the same whether or not her things are in one. Those read text, and the
-  classes and style of each bag on the belts. They'd miss a leak by color anywhere else.
+- Checked by a script: the compiler wouldn't stop a new public constant in those files, or another file
+  that embeds unclaimed.txt. So the script in test/ builds the page without the desk's matches, from
+  two lists of contents, and expects the very same files. That covers each of her screens in any state.
+- Only tested: that her screens name nothing that's logged in a bag, and have the same text, classes and
+  styles whether or not her things are in one. Only these would see contents that were copied by hand.
 - The desk's lock is only tested. Its code is on none of her screens, but it and the made-up contents
   are in the page's script, and guesses aren't limited. A real airport would need a server for both.
 

@@ -2,8 +2,8 @@ import json
 import test_tabs { BrowserTab, css, open_tab, wait }
 import unicode
 import ./views/helpers {
-  bag_attributes, bags_left, captions, enter_direct_flight, finish_report, finished_example,
-  uncover,
+  add_chip, bag_attributes, bags_left, captions, enter_direct_flight, finish_report,
+  finished_example, uncover,
 }
 
 with test_tabs
@@ -41,8 +41,8 @@ test "no screen lists what's in a bag, and only the desk says which of her thing
   expect tab.texts(css(".where"))[0] == "CDG 12 · in Paris"
 }
 
-// The compiler follows calls, but not a constant or a second `embed`. The next two tests look for
-// a leak by those routes, so they read the agents' notes for themselves.
+// The compiler follows calls, but not a constant or a second `embed`. The next three tests look for
+// a leak by those routes on her screens, as the script in test/ does in the built page.
 const inventory: Str = embed "rules/unclaimed.txt"
 
 fn logged_things() -> List<Text> {
@@ -94,6 +94,28 @@ test "she's shown the same whether or not the things that she lists are in any b
     (all_she_sees(answers, packed, "one"), all_she_sees(answers, garbled, "other"))
   expect with_hits.contains("cigars") and without.contains("cqzqigarsqzq")
   expect with_hits == without.replace("qzq", "")
+}
+
+// The classes and style of an element and all that's in it, but for the strokes of the drawings.
+fn looks_of(tab: BrowserTab, path: Str) -> Text {
+  var looks = ["class", "style"].map(name => tab.attribute(css(path), name) else "").join(";")
+  for child in 1..=tab.count(css("{path}:not(svg) > *")) {
+    looks += "\n" + looks_of(tab, "{path} > :nth-child({child})")
+  }
+
+  looks
+}
+
+test "with cigars, which one bag holds, her screens look and read as they do with zithers" {
+  set_time_limit(120s)
+  (held, not_held) = (open_tab("/?step=contents"), open_tab("/?step=contents", "other"))
+  add_chip(held, "Things you packed", "cigars")
+  add_chip(not_held, "Things you packed", "zithers")
+  label = step_labels[each(0..step_labels.size)]
+  for tab in [held, not_held] { tab.click(label) }
+  expect held.screen().replace("cigars", "zithers") == not_held.screen()
+  looks = looks_of(held, "body")
+  expect looks.contains("portrait") and looks == looks_of(not_held, "body")
 }
 
 // With a space on each side of every word, "port" isn't found in "airport".

@@ -1,6 +1,6 @@
 // The made-up unclaimed bags. The passenger's screens get their outsides, and package.stet lets
 // only the agent's desk call any function here. It can't limit who reads a constant, so `outsides`
-// has to stay the only public one.
+// has to stay the only public one. The script in test/ fails if contents reach her screens.
 import ./answers { Answers }
 import ./flights { Airport }
 import ./looks { Bulk, Color, Look, Marker, Pattern, Shape, Wheels }
