@@ -11,18 +11,24 @@ address for each day on which the bag could arrive.
     stet prove
 
 For a quick tour, press **Fill in an example** and follow the yellow sign. Then finish the report, and
-open the **Agent's desk** with the code 2580. To see an exact match, type the tag KL 482913.
+open the **Agent's desk** with the code 2580. That code also uncovers a report that's been left. To see
+an exact match, type the tag KL 482913.
 
 There's no server: the report stays in the browser until **Start over** erases it. The page is written
 in Stet, whose pages are experimental, and has only been tried in Chromium.
 
-## Questions for the owner
+## Decisions and limits
 
-4. **How many passengers change planes?** The flights are judged as if she flew direct, which flatters
-   them. If all the timetable's routes were equally likely, another question would be highlighted after
-   15 of the 34 possible first answers about the bag's looks.
-5. **Should a found tag fade the bags that have none?** One that she's sure of ends the questions, and
-   is credited with setting aside every other bag, yet the count can still say that 35 could be hers.
+- Each stay has its own dates, she confirms where her flights began, and a report that's left is
+  covered, since the device is the airport's. The rules are below.
+- Flights are credited as if she flew direct, which flatters them.
+- A found tag is credited with setting aside every other bag, and the untagged bags stay lit. A guessed
+  tag doesn't end the questions.
+- A word that's typed but not entered may be lost on reload, and the page may take a minute to notice
+  the time.
+- The staff code and the made-up contents are in the page's script, and guesses aren't limited. A
+  covered report is still in the browser's storage. A real airport would need a server for these.
+- The page can't erase what the browser's autofill remembers, so turn that off on the device.
 
 ## The rules, and how they're kept
 
@@ -59,8 +65,7 @@ rests on a check at run time, though some indexes, sums and dates keep a guard.
   two lists of contents, and expects the very same files. That covers each of her screens in any state.
 - Only tested: that her screens name nothing that's logged in a bag, and have the same text, classes and
   styles whether or not her things are in one. Only these would see contents that were copied by hand.
-- The desk's lock is only tested. Its code is on none of her screens, but it and the made-up contents
-  are in the page's script, and guesses aren't limited. A real airport would need a server for both.
+- The desk's lock is only tested. Its code is on none of her screens.
 
 **A covered report shows the next passenger nothing of itself.** It's covered after ten minutes without
 a press or a key, unless the form is empty. Its phone number or email address uncovers it, whatever the
@@ -89,10 +94,11 @@ case and spaces, and so does the staff code. The desk locks ten minutes after it
 
 **The highlighted question is the most useful one.** Each candidate in turn is supposed to be hers, and
 a question is credited with the most bags that one true answer would then set aside.
-- Proved: it's blank, she hasn't marked it "Not sure", and no other such question has more credit. No
-  true answer rules out more bags than it's credited with. For a look the credit is exact, and a tag
-  that's found is credited with all the bags that don't carry it. Only finding a tag that she's sure of
-  ends the questions while one of them has credit, or before she has been asked what she packed.
+- Proved: it counts as blank, she hasn't marked it "Not sure", and no other such question has more
+  credit. No true answer rules out more bags than it's credited with. For a look the credit is exact, and
+  a tag that's found is credited with all the bags that don't carry it. Only finding a tag that she's
+  sure of ends the questions while one of them has credit, or before she has been asked what she packed.
+- Only tested: that flights count as blank while she has yet to say whether she began there.
 - Only tested, against a model that fills in the form: adding up the credit, and that the flights, or
   the number of a tag that was torn off, really can rule out as many as they're credited with.
 
@@ -136,5 +142,5 @@ a question is credited with the most bags that one true answer would then set as
 | desk/ | The agent's screens |
 
 It uses Stet's look, tabs, MultiSelect, data table, dialog, toasts and tooltips. It leaves out
-extra/sortable, since stays go by date, extra/undo, since only a removed stay needs undoing and a toast does that, and extra/panes,
-since the two columns scroll as one page and stack on a phone.
+extra/sortable, since stays go by date, extra/undo, since only a removed stay needs undoing and a toast
+does that, and extra/panes, since the two columns scroll as one page and stack on a phone.
