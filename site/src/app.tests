@@ -237,8 +237,8 @@ test "a stay can't be put back into a report that another tab has erased" {
   (tab, other) = (open_example(), open_tab("/"))
   tab.click("Delivery")
   tab.click("Remove stay A")
-  expect tab.is_visible("Undo")
   other.click("Start over")
+  expect tab.is_visible("Undo")
   other.click("Erase")
   expect not tab.is_visible("Undo") and tab.value("Address of stay A") == ""
 }

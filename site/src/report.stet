@@ -21,6 +21,7 @@ live saved = storage.slot(storage_key, Report {}, on.outside_change: hear_other_
 
 // The stays that Undo would put back, oldest first.
 var removed_stays = List<Stay>()
+var after_removal = Report {}
 
 pub live answers = @saved.value.answers
 pub live candidates = matching.candidates(@answers, unclaimed.outsides)
@@ -38,8 +39,9 @@ pub live is_untouched = @saved.value == Report {}
 pub live is_covered = @saved.value.is_covered(airport_clock.now)
 
 fn hear_other_tab() {
-  // It may have erased the report.
-  offer_undo.stop()
+  // It may have erased the report, so anything but a press ends the offer to undo a removal.
+  latest = @saved.value
+  if latest != (Report { ..@after_removal, last_used: latest.last_used }) { offer_undo.stop() }
 
   // Otherwise its latest press could seem to lie in the future.
   airport_clock.refresh()
@@ -175,6 +177,7 @@ pub fn remove_stay(id: Int) {
   if not was_removed { return }
   if not offer_undo.running { @removed_stays.clear() }
   @removed_stays.push(stay)
+  @after_removal = @saved.value
   offer_undo()
 }
 
