@@ -184,7 +184,7 @@ test "ten minutes on, the page is the same at every address, whatever report was
   bare.click("Finish")
   bare.type("Your name", "Bo")
   bare.type("Phone or email", "0612345678")
-  bare.click("Finish report")
+  if each(true, false) { bare.click("Finish report") }
   expect full.screen() != bare.screen()
   wait(10m + 1s)
   expect full.screen() == bare.screen()

@@ -11,6 +11,7 @@ import ./matches { Matches }
 
 pub view Desk() {
   var unlocked_at: Moment? = none
+  live is_unlocked = privacy.is_recent(@unlocked_at, airport_clock.now)
 
   // Timers stop while the device sleeps, so this keeps looking at the clock.
   task lock_again {
@@ -21,9 +22,10 @@ pub view Desk() {
   }
 
   <main class="desk">
-    if not report.is_finished {
+    // Even whether a covered report was finished is for staff only.
+    if not report.is_finished and (@is_unlocked or not report.is_covered) {
       <NoReport/>
-    } else if privacy.is_recent(@unlocked_at, airport_clock.now) {
+    } else if @is_unlocked {
       <CaseFile on.lock={@unlocked_at = none}/>
     } else {
       <Lock on.unlock={@unlocked_at = airport_clock.refresh()}/>

@@ -73,6 +73,8 @@ test "the desk is locked when the device wakes two hours later"
   expect not is_open(tab)
   unlock(tab)
   expect tab.texts(css(".where")) == matches and matches.size == 8
+  tab.click("Passenger's form")
+  expect tab.is_visible("This report is covered")
 }
 
 test "asleep or awake, the desk is open for just the ten minutes after it's unlocked"
