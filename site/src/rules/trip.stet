@@ -149,6 +149,7 @@ pub fn Trip.insert_stay(
 }
 
 pub fn Trip.add_stay(edit self, tonight: Day) {
+  claim if fails { identical(self, old self) }
   claim if succeeds {
     @stays.last() is some(added)
       and @stays == old @stays + [added]
