@@ -82,15 +82,13 @@ test "asleep or awake, the desk is open for just the ten minutes after it's unlo
   set_time_limit(120s)
   tab = finished_example()
   tab.click("Agent's desk")
-  for (awake, asleep) in [(9, 0), (0, 9), (4, 5), (10, 0), (0, 10), (5, 5), (1, 1440), (0, -60)] {
-    unlock(tab)
-    wait(1m * awake)
-    tab.press("shift")  // This buys no more time.
-    Clock.jump_after(0s, 1m * asleep)
-    wait(1s)
-    expect (awake, asleep, is_open(tab)) == (awake, asleep, 0 <= awake + asleep < 10)
-    if is_open(tab) { tab.click("Lock") }
-  }
+  (awake, asleep) = each((9, 0), (0, 9), (4, 5), (10, 0), (0, 10), (5, 5), (1, 1440), (0, -60))
+  unlock(tab)
+  wait(1m * awake)
+  tab.press("shift")  // This buys no more time.
+  Clock.jump_after(0s, 1m * asleep)
+  wait(1s)
+  expect is_open(tab) == (0 <= awake + asleep < 10)
 }
 
 test "a desk that was left open is locked for the next passenger's report" {
