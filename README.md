@@ -14,8 +14,26 @@ For a quick tour, press **Fill in an example** and follow the yellow sign. Then 
 open the **Agent's desk** with the code 2580. That code also uncovers a report that's been left. To see
 an exact match, type the tag KL 482913.
 
-There's no server: the report stays in the browser until **Start over** erases it. The page is written
-in Stet, whose pages are experimental, and has only been tried in Chromium.
+There's no server: reports stay in the browser until an agent erases them. The page is written in Stet,
+whose pages are experimental, and has only been tried in Chromium.
+
+## From the form to her door
+
+**Next passenger** empties the form. It keeps a report that has a reference, and erases any other.
+**Find my report**, on the empty form, brings one back for its reference with its phone, its email or
+the staff code. The unlocked desk lists them all, in this order of states, and then first finished first.
+
+| State | When | An agent can |
+|-|-|-|
+| Call courier | The bag was sent, but her stays don't put her at that address and region that night, or it's 05:00 the next morning. Her copy promises nothing | Send again, or mark it Delivered |
+| Searching | It has no bag | Mark a bag "Not hers" or take that back, say "It's hers", or erase the report |
+| Found | It holds a bag. The address and evening follow her stays, from the landing day or the next van's day, whichever is later | Release the bag, or Send it from the landing day on |
+| Sent | The address and evening are fixed | Mark it Delivered |
+| Delivered | She can read it, but not change it | Erase it. The bag is never given again |
+
+A bag that's "Not hers", or that another report holds, counts as ruled out, unless it has her exact tag.
+Such a bag can't be marked "Not hers", and giving it to someone else asks first. Only the desk says who
+holds a bag.
 
 ## Decisions and limits
 
