@@ -11,4 +11,7 @@ limits site
   only site/src/desk/desk may use site/src/desk/matches.stet
   only site/src/app, site/src/desk/ may use site/src/desk/
 
+  // Her screens get her own report from report.stet, and have no way to the others.
+  only site/src/report, site/src/desk/ may use site/src/cabinet.stet
+
 ui site/

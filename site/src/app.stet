@@ -11,12 +11,15 @@ import ./steps
 import ./views/cover { Cover }
 import ./views/drawing { Fabrics }
 import ./views/passenger { Passenger }
+import ./views/refused { Refused }
 
 with DeviceClock = RealClock {}
 
 // A ranking depends on what's in other people's bags. However many calls lie between, nothing but
 // the desk's case file leads to one. That the case file is behind the lock is only tested.
 claim never uses ranking.rank except [desk.CaseFile]
+
+var refusal: Text? = none
 
 view Page() {
   <header class="signboard">
@@ -26,8 +29,8 @@ view Page() {
       <a href="?step=finish"><Icon name={icons.arrow_left}/><span>"Passenger's form"</span></a>
     } else {
       if not report.is_untouched and not report.is_covered {
-        <button class="plain" on.click={start_over()}>
-          <Icon name={icons.rotate_ccw}/><span>"Start over"</span>
+        <button class="plain" on.click={next_passenger()}>
+          <Icon name={icons.rotate_ccw}/><span>"Next passenger"</span>
         </button>
       }
       <a href="?step=desk"><Icon name={icons.id_card}/><span>"Agent's desk"</span></a>
@@ -36,24 +39,29 @@ view Page() {
   if steps.is_at_desk {
     <Desk key={report.reference}/>
   } else if report.is_covered {
-    <Cover on.start_over={start_over()}/>
+    <Cover on.next_passenger={next_passenger()}/>
   } else {
-    <Passenger/>
+    // The key drops whatever was half typed into a report that's been put away.
+    <Passenger key={report.reference}/>
   }
   <Fabrics/>
   <dialog.ConfirmDialog/>
+  if @refusal is some(reason) { <Refused reason={reason} on.close={@refusal = none}/> }
 
   // A toast would stay for as long as the pointer rests on it.
   if not report.is_covered { <toasts.ToastList/> }
   <tooltips.Tooltips/>
 }
 
-action start_over() {
+action next_passenger() {
   skip if running
 
-  detail = "Your answers and addresses will be erased from this device."
-  if await dialog.confirm("Start a new report?", detail, accept: "Erase", is_destructive: true) {
-    report.erase()
+  // These words are the same for every report, since they're also shown over the cover.
+  detail = "A report that has a reference is kept. Any other is erased from this device."
+  if not await dialog.confirm("Start a new report?", detail, accept: "Empty the form") { return }
+  if report.put_away() {
     steps.go_to(:flights)
+  } else {
+    @refusal = "This device couldn't save the report, so it stays on the form. Please ask an agent."
   }
 }

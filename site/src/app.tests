@@ -197,15 +197,15 @@ test "ten minutes on, the page is the same at every address, whatever report was
 
 test "starting over asks first, and then leaves nothing of hers behind" {
   tab = open_example()
-  tab.click("Start over")
+  tab.click("Next passenger")
   tab.click("Cancel")
   expect bags_left(tab) == 8
 
   tab.click("Delivery")
   tab.click("Remove stay A")
   expect tab.is_visible("Undo")
-  tab.click("Start over")
-  tab.click("Erase")
+  tab.click("Next passenger")
+  tab.click("Empty the form")
   expect bags_left(tab) == 48 and not tab.is_visible("Undo")
   saved = tab.stored(:local, "missing-bag-report") else ""
   expect not ["Duarte", "Texel", "sardines"].any(word => saved.contains(word))
@@ -215,7 +215,7 @@ test "starting over erases a report that couldn't be read, too" {
   tab = open_tab("/")
   tab.store(:local, "missing-bag-report", `{"contact": {"name": "Duarte"}, "trip": 1}`)
   tab.type("Tag number", "KL")
-  for label in ["Start over", "Erase"] { tab.click(label) }
+  for label in ["Next passenger", "Empty the form"] { tab.click(label) }
   expect tab.stored(:local, "missing-bag-report.unread") is none
 }
 
@@ -228,18 +228,18 @@ test "whatever was saved, and even if nothing more can be, starting over leaves 
   if tab.is_visible("Uncover") { uncover(tab) }  // Only those that can be read are covered.
   tab.type("Tag number", "KL")
   tab.set_storage_full(each(false, true))
-  for label in ["Start over", "Erase"] { tab.click(label) }
+  for label in ["Next passenger", "Empty the form"] { tab.click(label) }
   expect tab.stored_keys(:local) == ["another-page"] and tab.stored_keys(:session) == []
-  expect tab.value("Tag number") == "" and not tab.is_visible("Start over")
+  expect tab.value("Tag number") == "" and not tab.is_visible("Next passenger")
 }
 
 test "a stay can't be put back into a report that another tab has erased" {
   (tab, other) = (open_example(), open_tab("/"))
   tab.click("Delivery")
   tab.click("Remove stay A")
-  other.click("Start over")
+  other.click("Next passenger")
   expect tab.is_visible("Undo")
-  other.click("Erase")
+  other.click("Empty the form")
   expect not tab.is_visible("Undo") and tab.value("Address of stay A") == ""
 }
 

@@ -3,6 +3,7 @@ import storage
 import text_search { equals_no_case }
 import widgets/toasts
 import ./airport_clock
+import ./cabinet
 import ./rules/answers { Answers, Question }
 import ./rules/asking
 import ./rules/contact { Contact }
@@ -201,9 +202,12 @@ pub fn change_contact(change: pure fn(edit Contact)) {
 // This does nothing until she can be reached. A report that's finished again keeps its reference.
 pub fn finish() {
   if not @contact.is_complete() { return }
-  (serial, shown) = (Random.below(100_000), copy @trip)
+
+  // All tabs share the one form, so no other report can take this before hers is in the register.
+  cabinet.refresh()
+  (unused, shown) = (cabinet.register.new_reference(Random.below(100_000)), copy @trip)
   change_report(report => {
-    if report.reference.is_empty() { report.reference = "AMS-{serial.zero_pad(5)}" }
+    if report.reference.is_empty() { report.reference = unused }
     report.trip = report.trip else shown
     report.is_finished = true
   })
@@ -212,15 +216,31 @@ pub fn finish() {
 pub fn reopen() { change_report(report => report.is_finished = false) }
 
 pub fn fill_in_example() {
-  @saved.set(Report {
+  filled = Report {
     answers: example.description,
     trip: example.trip_from(airport_clock.tonight),
     contact: example.passenger,
-    last_used: airport_clock.refresh(),
-  })
+  }
+
+  // Another tab may have just put a report on the form.
+  change_report(report => if report == Report {} { report = filled })
 }
 
-pub fn erase() {
+// The report on the form, even if another tab has only just changed it.
+pub fn latest() -> Report {
+  @saved.read_again()
+  @saved.value
+}
+
+// Empties the form, unless it has a report to keep that can't be saved. Returns whether it did.
+pub fn put_away() -> Bool {
+  hers = latest()
+  if not hers.reference.is_empty() and not cabinet.change(it => it.keep(hers)) { return false }
+  erase()
+  true
+}
+
+fn erase() {
   // Otherwise Undo could put one of her addresses into the next person's report.
   offer_undo.stop()
   @saved.set(Report {})

@@ -96,8 +96,8 @@ test "a desk that was left open is locked for the next passenger's report" {
   (desk, form) = (open_tab("/"), open_tab("/"))
   hand_over(desk)
   expect is_open(desk)
-  form.click("Start over")
-  form.click("Erase")
+  form.click("Next passenger")
+  form.click("Empty the form")
   finish_report(form)
   expect desk.is_visible("Staff code") and not is_open(desk)
 }

@@ -3,7 +3,7 @@ import icons { Icon }
 import ../report
 import ../rules/privacy { minutes_open }
 
-pub view Cover(on.start_over) {
+pub view Cover(on.next_passenger) {
   var entry = ""
   var was_wrong = false
 
@@ -27,9 +27,9 @@ pub view Cover(on.start_over) {
       </label>
       if @was_wrong { <p class="problem" role="alert">"That doesn't match."</p> }
       <button class="primary">"Uncover"</button>
-      <p class="hint">"Not yours? Erase it, and begin your own."</p>
-      <button type="button" on.click={on.start_over()}>
-        <Icon name={icons.rotate_ccw}/>"Start over"
+      <p class="hint">"Not yours? Begin your own."</p>
+      <button type="button" on.click={on.next_passenger()}>
+        <Icon name={icons.rotate_ccw}/>"Next passenger"
       </button>
     </form>
   </main>

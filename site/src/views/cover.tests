@@ -62,7 +62,7 @@ test "any press or key, in any tab, begins the ten minutes again, but nothing el
   set_time_limit(120s)
   (tab, other) = (finished_example(), open_tab("/"))
   way = each("press", "key", "key in a list", "key in a dialog", "reload", "hover")
-  if way == "key in a dialog" { other.click("Start over") }
+  if way == "key in a dialog" { other.click("Next passenger") }
   wait(9m)
   match way {
     "press" => other.click(css("h1"))
@@ -94,10 +94,10 @@ test "an empty form is never covered, and nor is the first answer after a long w
 test "the next passenger can start over from the cover" {
   tab = finished_example()
   wait(11m)
-  for label in ["Start over", "Cancel"] { tab.click(label) }
+  for label in ["Next passenger", "Cancel"] { tab.click(label) }
   expect is_covered(tab)
-  for label in ["Start over", "Erase"] { tab.click(label) }
-  expect bags_left(tab) == 48 and tab.stored_keys(:local) == []
+  for label in ["Next passenger", "Empty the form"] { tab.click(label) }
+  expect bags_left(tab) == 48 and tab.stored_keys(:local) == ["missing-bag-register"]
 }
 
 test "a tooltip or a toast that the pointer rests on doesn't outlast her screen" {

@@ -79,3 +79,30 @@ pub fn finish_report(tab: BrowserTab) {
   tab.type("Phone or email", "ines@example.com")
   tab.click("Finish report")
 }
+
+pub fn next_passenger(tab: BrowserTab) {
+  for label in ["Next passenger", "Empty the form"] { tab.click(label) }
+}
+
+pub fn reference_on(tab: BrowserTab) -> Text { tab.texts(css(".reference"))[0] }
+
+// Finishes the form and puts it away. Returns its reference.
+pub fn file_report(tab: BrowserTab, name: Str, phone: Str) -> Text {
+  tab.click("Finish")
+  tab.type("Your name", name)
+  tab.type("Phone or email", phone)
+  tab.click("Finish report")
+  reference = reference_on(tab)
+  next_passenger(tab)
+  reference
+}
+
+// A page on which two reports were put away, with their references. A is the example, and B is a
+// navy hard case.
+pub fn two_reports() -> (BrowserTab, Text, Text) {
+  tab = finished_example()
+  a = reference_on(tab)
+  next_passenger(tab)
+  for label in ["Bag", "Hard case", "Navy"] { tab.click(label) }
+  (tab, a, file_report(tab, "B", "06 1234 5678"))
+}

@@ -76,7 +76,7 @@ test "Undo doesn't bring back a stay whose offer has run out, or that was in an 
   if each("wait", "erase") == "wait" {
     wait(1m)
   } else {
-    for label in ["Start over", "Erase", "Delivery"] { tab.click(label) }
+    for label in ["Next passenger", "Empty the form", "Delivery"] { tab.click(label) }
   }
 
   planned = itinerary(tab)

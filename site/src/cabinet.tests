@@ -1,0 +1,88 @@
+import json
+import test_tabs { BrowserTab, css, open_tab }
+import ./views/helpers {
+  add_chip, bags_left, file_report, finished_example, friday_at_two, next_passenger, reference_on,
+  two_reports,
+}
+
+with test_tabs, Clock = friday_at_two()
+
+const key = "missing-bag-register"
+
+fn kept(tab: BrowserTab) -> List<Text> {
+  stored = json.decode_saved<Register>(tab.stored(:local, key) else "\{}")
+  stored.cases.map((reference, case) => "{reference} {case.report.contact.name}")
+}
+
+test "finished reports are kept out of sight, and an unfinished one is erased" {
+  set_time_limit(120s)
+  (tab, a, b) = two_reports()
+  for way in ["stay", "back", "back", "forward", "reload"] {
+    match way {
+      "back" => tab.back()
+      "forward" => tab.forward()
+      "reload" => tab.reload()
+      else => {}
+    }
+
+    shown = tab.screen() + tab.address()
+    expect bags_left(tab) == 48
+    expect not [a[..], b[..], "Inês", "Tulp", "sardines", "1234"].any(word => shown.contains(word))
+  }
+
+  tab.click("Contents")
+  add_chip(tab, "Things you packed", "violin")
+  next_passenger(tab)
+  expect kept(tab) == ["{a} Inês Duarte", "{b} B"] and tab.stored_keys(:local) == [key]
+}
+
+test "a report is kept while she's changing its contact details, too" {
+  tab = finished_example()
+  reference = reference_on(tab)
+  tab.click("Change contact details")
+  tab.type("Your name", "Ana")
+  next_passenger(tab)
+  expect kept(tab) == ["{reference} Ana"]
+}
+
+test "a finished report that was saved before there was a register is kept from its cover" {
+  tab = open_tab("/")
+  earlier = `{"contact": {"name": "Ana"}, "reference": "AMS-00042", "is_finished": true}`
+  tab.store(:local, "missing-bag-report", earlier)
+  next_passenger(tab)
+  expect kept(tab) == ["AMS-00042 Ana"] and bags_left(tab) == 48
+}
+
+test "a report stays on the form for as long as it can't be saved among the others" {
+  tab = finished_example()
+  reference = reference_on(tab)
+  tab.set_storage_full(true)
+  for _ in 0..2 {
+    next_passenger(tab)
+    expect tab.has_text(css("dialog"), "couldn't save the report")
+    tab.click("OK")
+    expect reference_on(tab) == reference
+  }
+
+  tab.set_storage_full(false)
+  next_passenger(tab)
+  expect kept(tab) == ["{reference} Inês Duarte"] and bags_left(tab) == 48
+}
+
+test "a tab that has heard nothing of a report doesn't put the example over it" {
+  tab = open_tab("/?step=finish")
+  earlier =
+    `{"contact": {"name": "Ana"}, "reference": "AMS-00042", "last_used": "2027-01-08T13:00:00Z"}`
+  tab.store(:local, "missing-bag-report", earlier, is_heard: false)
+  tab.click("Flights")
+  tab.click("Just looking? Fill in an example")
+  next_passenger(tab)
+  expect kept(tab) == ["AMS-00042 Ana"]
+}
+
+test "a register that can't be read is set aside, and no passenger erases it" {
+  tab = open_tab("/")
+  tab.store(:local, key, "cut short")
+  reference = file_report(tab, "B", "06 1234 5678")
+  expect kept(tab) == ["{reference} B"] and tab.stored(:local, "{key}.unread") == "cut short"
+}

@@ -1,0 +1,43 @@
+// Every report that has a reference, and what the agents have decided about it.
+import json { Json }
+import ./record { Report }
+
+pub data Case { report: Report }
+
+// The cases go by reference, in the order that their reports were finished.
+pub type Register { pub readonly cases: Map<Text, Case> = Map() }
+  claim every reference, case in @cases { case.report.reference == reference }
+
+pub Register is Json { is_saved = true }
+
+pub fn Register.new() -> Register { Register {} }
+
+// Takes in the report on the form, if it has a reference.
+pub fn Register.keep(edit self, report: Report) {
+  claim if report.reference == "" {
+    identical(self, old self)
+  } else {
+    @cases.get(report.reference)?.report == Report { ..report, last_used: none }
+  }
+
+  // The harm would be for one passenger's form to change or lose another's report.
+  claim every reference, case in old @cases {
+    reference == report.reference or @cases.get(reference) == case
+  }
+
+  if report.reference.is_empty() { return }
+  kept = Report { ..report, last_used: none }
+  @cases.get_or_insert(report.reference, Case { report: kept }).report = kept
+}
+
+// The first reference from `serial` on that no report has.
+pub fn Register.new_reference(self, serial: Int) -> Text {
+  claim not @cases.has(result)
+
+  var next = serial
+  loop {
+    reference = "AMS-{next.zero_pad(5)}"
+    if not @cases.has(reference) { return reference }
+    next += 1
+  }
+}

@@ -1,0 +1,21 @@
+import ./contact { Contact }
+
+fn register_of(references: [Str]) -> Register {
+  var register = Register()
+  for reference in references { register.keep(Report { reference }) }
+  register
+}
+
+test "a reference that's in use is passed over, even at the end of five digits" {
+  register = register_of(["AMS-00007", "AMS-00008", "AMS-99999"])
+  expect [6, 7, 99_999].map(serial => register.new_reference(serial))
+    == ["AMS-00006", "AMS-00009", "AMS-100000"]
+}
+
+test "a report that's kept again keeps its place, and one with no reference isn't kept" {
+  var register = register_of(["AMS-2", "", "AMS-1"])
+  register.keep(Report { reference: "AMS-2", contact: Contact { name: "Bo" } })
+  read_back = json.decode_saved<Register>(json.encode(register))
+  expect read_back.cases.map((reference, case) => "{reference} {case.report.contact.name}")
+    == ["AMS-2 Bo", "AMS-1 "]
+}
