@@ -10,6 +10,7 @@ import ./rules/ranking
 import ./steps
 import ./views/cover { Cover }
 import ./views/drawing { Fabrics }
+import ./views/find_report { FindReport }
 import ./views/passenger { Passenger }
 import ./views/refused { Refused }
 
@@ -22,6 +23,15 @@ claim never uses ranking.rank except [desk.CaseFile]
 var refusal: Text? = none
 
 view Page() {
+  var is_finding = false
+
+  // Another tab can fill the form while she's giving her details, and Back can lead to the desk.
+  task stop_finding {
+    run while not report.is_empty or steps.is_at_desk
+
+    @is_finding = false
+  }
+
   <header class="signboard">
     <span class="pictogram"><Icon name={icons.luggage}/></span>
     <h1>"Missing bag " <span lang="nl">"Vermiste bagage"</span></h1>
@@ -31,6 +41,11 @@ view Page() {
       if not report.is_untouched and not report.is_covered {
         <button class="plain" on.click={next_passenger()}>
           <Icon name={icons.rotate_ccw}/><span>"Next passenger"</span>
+        </button>
+      }
+      if report.is_empty {
+        <button class="plain" on.click={@is_finding = true}>
+          <Icon name={icons.search}/><span>"Find my report"</span>
         </button>
       }
       <a href="?step=desk"><Icon name={icons.id_card}/><span>"Agent's desk"</span></a>
@@ -43,6 +58,7 @@ view Page() {
   } else {
     // The key drops whatever was half typed into a report that's been put away.
     <Passenger key={report.reference}/>
+    if @is_finding { <FindReport on.close={@is_finding = false}/> }
   }
   <Fabrics/>
   <dialog.ConfirmDialog/>

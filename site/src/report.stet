@@ -37,6 +37,7 @@ pub live contact = @saved.value.contact
 pub live reference = @saved.value.reference
 pub live is_finished = @saved.value.is_finished
 pub live is_untouched = @saved.value == Report {}
+pub live is_empty = @saved.value.is_empty()
 pub live is_covered = @saved.value.is_covered(airport_clock.now)
 
 fn hear_other_tab() {
@@ -237,6 +238,17 @@ pub fn put_away() -> Bool {
   hers = latest()
   if not hers.reference.is_empty() and not cabinet.change(it => it.keep(hers)) { return false }
   erase()
+  true
+}
+
+// Puts a report back on the empty form. Returns false if the details don't match one.
+pub fn bring_back(reference_typed: Str, entry: Str) -> Bool {
+  cabinet.refresh()
+  found = cabinet.register.find(reference_typed, entry) else return false
+  offer_undo.stop()
+
+  // Another tab may have just put a report on the form.
+  change_report(report => if report.is_empty() { report = found })
   true
 }
 

@@ -1,7 +1,6 @@
 // Who the passenger is, and how an agent can reach her.
 import email { Email }
-import unicode
-import ./typing
+import ./typing { comparable }
 
 const least_phone_digits = 7
 
@@ -19,10 +18,6 @@ pub fn Contact.is_complete(self) -> Bool { not @name.is_blank() and @is_reachabl
 pub fn Contact.matches(self, entry: Str) -> Bool {
   hers = comparable(@phone_or_email)
   not hers.is_empty() and comparable(entry) == hers
-}
-
-fn comparable(typed: Str) -> Text {
-  unicode.words(unicode.fold_full(typing.plain(typed))).join("")
 }
 
 test "a phone number or an email address will do, but not half of one" {

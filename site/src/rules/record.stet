@@ -18,7 +18,7 @@ pub data Report {
 
 pub Report is Json { is_saved = true }
 
-fn Report.is_empty(self) -> Bool {
+pub fn Report.is_empty(self) -> Bool {
   Question.all.all(question => @answers.is_blank(question))
     and @answers.unsure.is_empty()
     and (@trip.map(trip => trip == Trip.blank(trip.first_night)) else true)

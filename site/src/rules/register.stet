@@ -1,6 +1,8 @@
 // Every report that has a reference, and what the agents have decided about it.
 import json { Json }
+import ./privacy
 import ./record { Report }
+import ./typing { comparable }
 
 pub data Case { report: Report }
 
@@ -40,4 +42,30 @@ pub fn Register.new_reference(self, serial: Int) -> Text {
     if not @cases.has(reference) { return reference }
     next += 1
   }
+}
+
+// `entry` is her phone or email, or the staff code. None doesn't say which of the two was wrong.
+pub fn Register.find(self, typed: Str, entry: Str) -> Report? {
+  // A report only comes out for its own details.
+  claim if result is some(report) {
+    comparable(report.reference) == comparable(typed)
+      and (report.contact.matches(entry) or privacy.is_staff_code(comparable(entry)))
+      and @cases.get(report.reference)?.report == report
+  }
+
+  claim every reference, case in @cases {
+    if comparable(reference) == comparable(typed)
+        and (case.report.contact.matches(entry) or privacy.is_staff_code(comparable(entry))) {
+      result is not none
+    }
+  }
+
+  (wanted, is_staff) = (comparable(typed), privacy.is_staff_code(comparable(entry)))
+  for reference, case in @cases {
+    if comparable(reference) == wanted and (is_staff or case.report.contact.matches(entry)) {
+      return case.report
+    }
+  }
+
+  none
 }

@@ -19,3 +19,16 @@ test "a report that's kept again keeps its place, and one with no reference isn'
   expect read_back.cases.map((reference, case) => "{reference} {case.report.contact.name}")
     == ["AMS-2 Bo", "AMS-1 "]
 }
+
+test "a report is found by its own reference and details, whatever their case and spaces" {
+  var register = register_of(["AMS-00001"])
+  register.keep(Report { reference: "AMS-00002", contact: Contact { phone_or_email: "bo@x.nl" } })
+  found = register.find(each("AMS-00002", " ams - 000 02 "), each("BO @x.nl", "2580", " 25 80"))
+  expect found?.reference == "AMS-00002"
+  for (reference, entry) in [
+    ("AMS-00001", "bo@x.nl"), ("AMS-00001", ""), ("AMS-00002", " "), ("AMS-0000", "2580"),
+    ("", "2580"), ("", "bo@x.nl"), ("AMS-00002", "25800"),
+  ] {
+    expect register.find(reference, entry) is none
+  }
+}

@@ -14,3 +14,6 @@ pub fn plain(typed: Str) -> Text {
 
   text
 }
+
+// Without its case and spaces.
+pub fn comparable(typed: Str) -> Text { unicode.words(unicode.fold_full(plain(typed))).join("") }

@@ -106,3 +106,10 @@ pub fn two_reports() -> (BrowserTab, Text, Text) {
   for label in ["Bag", "Hard case", "Navy"] { tab.click(label) }
   (tab, a, file_report(tab, "B", "06 1234 5678"))
 }
+
+pub fn find_report(tab: BrowserTab, reference: Str, entry: Str = "2580") {
+  if not tab.is_visible("Find it") { tab.click("Find my report") }
+  tab.type("Reference", reference)
+  tab.type("Phone, email or staff code", entry)
+  tab.click("Find it")
+}

@@ -13,7 +13,7 @@ pub view Receipt() {
       <p>"Your reference is"</p>
       <p class="reference">{report.reference}</p>
       <p>
-        "We have you at {report.contact.phone_or_email.trim()}. If your plans change, update them here."
+        "We have you at {report.contact.phone_or_email.trim()}. If your plans change, update them here. Keep the reference, which “Find my report” asks for."
       </p>
     </div>
   </section>

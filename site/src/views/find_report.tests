@@ -1,0 +1,68 @@
+import test_tabs { css, open_tab, role, wait }
+import ./helpers {
+  bags_left, find_report, finished_example, friday_at_two, next_passenger, reference_on,
+  two_reports,
+}
+
+with test_tabs, Clock = friday_at_two()
+
+test "every mismatch is refused in the same words" {
+  set_time_limit(120s)
+  (tab, a, _) = two_reports()
+  find_report(tab, "AMS-1", "ines@example.com")
+  refusal = tab.screen()
+  expect tab.is_visible("No report has that reference with those details.")
+  for (reference, entry) in [
+    (a[..], "06 1234 5678"),
+    (a[..], ""),
+    ("", "2580"),
+    ("AMS-1", "2580"),
+  ] {
+    find_report(tab, reference, entry)
+    expect tab.screen() == refusal.replace("AMS-1", reference)
+  }
+
+  tab.click("Cancel")
+  expect bags_left(tab) == 48
+}
+
+test "her details bring all of her report back, and it's covered and kept as before" {
+  set_time_limit(120s)
+  tab = finished_example()
+  (a, her_copy) = (reference_on(tab), tab.screen())
+  expect not tab.is_visible(role(:button, "Find my report"))
+  next_passenger(tab)
+  expect tab.is_visible(role(:button, "Find my report"))
+  find_report(tab, a.lower_ascii(), " INES@example.com")
+  expect tab.screen() == her_copy
+
+  for label in ["Contents", "Toys"] { tab.click(label) }
+  wait(11m)
+  expect tab.is_visible("This report is covered")
+    and not tab.is_visible(role(:button, "Find my report"))
+  next_passenger(tab)
+  find_report(tab, a)
+  expect tab.texts(css(".answers dd")).last() == "Camera, sardines, green dress, Toys"
+}
+
+test "details that were typed and left don't wait for the next passenger" {
+  set_time_limit(120s)
+  tab = open_tab("/")
+  tab.click("Find my report")
+  tab.type("Reference", "AMS-00001")
+  wait(9m)
+  expect tab.value("Reference") == "AMS-00001"
+  wait(2m)
+  tab.click("Find my report")
+  expect tab.value("Reference") == ""
+}
+
+test "a report that's found doesn't take the place of one that another tab has just begun" {
+  set_time_limit(120s)
+  (tab, a, _) = two_reports()
+  tab.click("Find my report")
+  begun = `{"contact": {"name": "Ana"}, "last_used": "2027-01-08T13:00:00Z"}`
+  tab.store(:local, "missing-bag-report", begun, is_heard: false)
+  find_report(tab, a)
+  expect tab.value("Your name") == "Ana" and not tab.is_visible("Find it")
+}
