@@ -30,7 +30,10 @@ if diff -rq logged emptied > /dev/null; then
   exit 1
 fi
 
-echo 'pub view Matches() { <hr/> }' > site/src/desk/matches.stet
+# The matches keep their imports and parameters, and draw nothing of the bags.
+matches=site/src/desk/matches.stet
+{ grep '^import' $matches; grep '^pub view Matches(.*{$' $matches; echo '  <hr/>'; echo '}'; } > stub
+mv stub $matches
 rm site/src/desk/matches.css
 build_both
 if ! diff -rq logged emptied; then

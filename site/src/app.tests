@@ -18,7 +18,7 @@ fn open_example() -> BrowserTab {
 
 fn open_desk(tab: BrowserTab) {
   tab.click("Finish report")
-  tab.click("Agent's desk")
+  tab.click("Hand over to an agent")
   tab.type("Staff code", "2580")
   tab.click("Unlock")
 }
@@ -147,12 +147,12 @@ test "no word or number that she's shown opens the desk" {
   for word in words {
     tab.type("Staff code", word)
     tab.press("enter")
-    expect (word, tab.count(css("#matches"))) == (word, 0)
+    expect (word, tab.count(css("#reports"))) == (word, 0)
   }
 
   tab.type("Staff code", "2580")
   tab.press("enter")
-  expect tab.count(css("#matches")) == 1
+  expect tab.count(css("#reports")) == 1
 }
 
 test "every screen that goes by the day a bag lands says when that day ends, on paper too" {

@@ -24,12 +24,13 @@ live saved = storage.slot(storage_key, Report {}, on.outside_change: hear_other_
 var removed_stays = List<Stay>()
 var after_removal = Report {}
 
+pub live current = @saved.value
 pub live answers = @saved.value.answers
 pub live candidates = matching.candidates(@answers, unclaimed.outsides)
 pub live best_question = asking.best_question(@answers, @candidates)
 pub live tagged_bag = @candidates.first_where(bag => matching.has_exact_tag(@answers, bag))
 
-pub live trip = @saved.value.trip else Trip.blank(airport_clock.tonight)
+pub live trip = @saved.value.trip_or_blank(airport_clock.tonight)
 
 pub live outcomes = delivery.schedule(@trip, airport_clock.soonest_arrival)
 

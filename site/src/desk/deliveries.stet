@@ -1,8 +1,10 @@
 // The delivery address for each day on which the bag could still arrive.
 import fields
 import extra/data_table
-import ../report
+import ../airport_clock
 import ../rules/days { Day, day_name, last_van_hour }
+import ../rules/delivery
+import ../rules/trip { Trip }
 import ../views/chase_chart { SearchIsOver }
 import ../views/stop_badge { Destination }
 
@@ -15,8 +17,8 @@ const columns = [
   data_table.column("when", "Evening of", has_data: false),
 ]
 
-pub view Deliveries() {
-  live rows = report.outcomes.map(it => Row {
+pub view Deliveries(trip: Trip) {
+  live rows = delivery.schedule(trip, airport_clock.soonest_arrival).map(it => Row {
     arrival: it.arrival,
     stop: it.delivery?.stop,
     evening: it.delivery?.day,
@@ -36,7 +38,7 @@ pub view Deliveries() {
         view cell(row, field) {
           match field {
             "lands" => <b class="lands">{day_name(row.arrival)}</b>
-            "address" => <Destination stop={row.stop}/>
+            "address" => <Destination trip={trip} stop={row.stop}/>
             else => <span class="evening">
               {row.evening.map(day => day_name(day)) else "To arrange"}
             </span>

@@ -1,17 +1,28 @@
-// The agent's side of a finished report. Its matches depend on what's in other people's bags, so
-// it's locked whenever it's opened afresh, and locks itself again after a while.
+// The agent's side. It shows every report, and its matches depend on what's in other people's bags,
+// so it's locked whenever it's opened afresh, and locks itself again after a while.
 import icons { Icon }
+import router
 import ../airport_clock
 import ../report
 import ../rules/privacy
-import ../steps
+import ../rules/register { Case }
 import ../views/answer_list { AnswerList }
+import ./casework
 import ./deliveries { Deliveries }
 import ./matches { Matches }
+import ./report_list { ReportList }
 
 pub view Desk() {
   var unlocked_at: Moment? = none
   live is_unlocked = privacy.is_recent(@unlocked_at, airport_clock.now)
+
+  // The address never has a reference, since the next passenger can read the browser's history.
+  var picked = ""
+  live shown = match router.query("show") else "" {
+    "hers" => report.reference
+    "picked" => @picked
+    else => ""
+  }
 
   // Timers stop while the device sleeps, so this keeps looking at the clock.
   task lock_again {
@@ -21,26 +32,28 @@ pub view Desk() {
     @unlocked_at = none
   }
 
+  fn open(reference: Str) {
+    @picked = reference
+    router.push("?step=desk&show=picked")
+  }
+
   <main class="desk">
-    // Even whether a covered report was finished is for staff only.
-    if not report.is_finished and (@is_unlocked or not report.is_covered) {
-      <NoReport/>
-    } else if @is_unlocked {
-      <CaseFile on.lock={@unlocked_at = none}/>
-    } else {
+    if not @is_unlocked {
       <Lock on.unlock={@unlocked_at = airport_clock.refresh()}/>
+    } else if casework.register.cases.get(@shown) is some(case) {
+      <CaseFile key={@shown} case={case} on.lock={@unlocked_at = none}/>
+    } else {
+      <header tabindex="-1" autofocus>
+        <h2>"Reports"</h2>
+        <LockButton on.click={@unlocked_at = none}/>
+      </header>
+      <ReportList on.open={open(value)}/>
     }
   </main>
 }
 
-view NoReport() {
-  <section class="sheet gate">
-    <h2>"No finished report yet"</h2>
-    <p class="hint">
-      "Once the passenger has finished, this desk shows the ranked matches and where to deliver."
-    </p>
-    <button class="primary" on.click={steps.go_to(:finish)}>"Go and finish it"</button>
-  </section>
+view LockButton(...button) {
+  <button class="primary screen-only" ...><Icon name={icons.lock}/>"Lock"</button>
 }
 
 view Lock(on.unlock) {
@@ -63,20 +76,26 @@ view Lock(on.unlock) {
   </form>
 }
 
-view CaseFile(on.lock) {
+view CaseFile(case: Case, on.lock) {
+  live trip = case.report.trip_or_blank(airport_clock.tonight)
+
   <header tabindex="-1" autofocus>
     <hgroup>
-      <h2>"Report {report.reference}"</h2>
-      <p>"{report.contact.name} · {report.contact.phone_or_email}"</p>
+      <h2>"Report {case.report.reference}"</h2>
+      <p>"{case.report.contact.name} · {case.report.contact.phone_or_email}"</p>
     </hgroup>
     <div class="row screen-only">
+      <a class="button" href="?step=desk"><Icon name={icons.list}/>"All reports"</a>
       <button on.click={Window.print()}><Icon name={icons.printer}/>"Print"</button>
-      <button class="primary" on.click={on.lock()}><Icon name={icons.lock}/>"Lock"</button>
+      <LockButton on.click={on.lock()}/>
     </div>
   </header>
-  <Matches/>
+  <Matches case={case} trip={@trip}/>
   <div class="pair">
-    <Deliveries/>
-    <section class="sheet"><h2>"The passenger's description"</h2><AnswerList/></section>
+    <Deliveries trip={@trip}/>
+    <section class="sheet">
+      <h2>"The passenger's description"</h2>
+      <AnswerList answers={case.report.answers}/>
+    </section>
   </div>
 }

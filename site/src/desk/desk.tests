@@ -4,13 +4,9 @@ import ../views/helpers {
   add_chip, bags_left, come_back_to, enter_direct_flight, enter_holiday, finish_report,
   finished_example, friday_at_two,
 }
+import ./agent { unlock }
 
 with test_tabs
-
-fn unlock(tab: BrowserTab, code: Str = "2580") {
-  tab.type("Staff code", code)
-  tab.click("Unlock")
-}
 
 fn hand_over(tab: BrowserTab) {
   finish_report(tab)
@@ -24,11 +20,16 @@ fn evidence(tab: BrowserTab, rank: Int) -> List<Text> {
   tab.texts(css("#matches tbody tr:nth-child({rank}) .badge"))
 }
 
-test "the desk needs a finished report and the code" {
-  tab = open_tab("/?step=desk")
-  tab.click("Go and finish it")
-  finish_report(tab)
+test "the desk needs the code, and lists a report only once it's finished" {
+  set_time_limit(120s)
+  tab = open_tab("/")
+  tab.type("Tag number", "KL482913")
   tab.click("Agent's desk")
+  unlock(tab)
+  expect tab.is_visible("No report has been finished yet.")
+  tab.click("Passenger's form")
+  finish_report(tab)
+  tab.click("Hand over to an agent")
   unlock(tab, code: "1234")
   expect tab.is_visible("That isn't the code.") and not is_open(tab)
   unlock(tab)
@@ -65,7 +66,7 @@ test "the desk is locked when the device wakes two hours later"
     with Clock = friday_at_two(), DeviceClock = RealClock {} {
   set_time_limit(120s)
   tab = finished_example()
-  tab.click("Agent's desk")
+  tab.click("Hand over to an agent")
   unlock(tab)
   matches = tab.texts(css(".where"))
   Clock.jump_after(0s, 2h)
@@ -81,7 +82,7 @@ test "asleep or awake, the desk is open for just the ten minutes after it's unlo
     with Clock = friday_at_two(), DeviceClock = RealClock {} {
   set_time_limit(120s)
   tab = finished_example()
-  tab.click("Agent's desk")
+  tab.click("Hand over to an agent")
   (awake, asleep) = each((9, 0), (0, 9), (4, 5), (10, 0), (0, 10), (5, 5), (1, 1440), (0, -60))
   unlock(tab)
   wait(1m * awake)

@@ -2,12 +2,13 @@
 import fields
 import extra/data_table { Query }
 import ../airport_clock
-import ../report
-import ../rules/answers { Question }
+import ../rules/answers { Answers, Question }
 import ../rules/days { day_name }
 import ../rules/delivery { earliest_delivery }
 import ../rules/matching { Outside }
 import ../rules/ranking { Match }
+import ../rules/register { Case }
+import ../rules/trip { Trip }
 import ../rules/unclaimed
 import ../views/drawing { BagDrawing }
 import ../views/stop_badge { Destination }
@@ -25,10 +26,10 @@ const columns = [
   data_table.column("delivery", "If it's sent on now", cell_class: "wrap", has_data: false),
 ]
 
-pub view Matches() {
+pub view Matches(case: Case, trip: Trip) {
   var shows_all = false
   var query = Query { page_size: rows_per_page }
-  live ranked = unclaimed.rank_for_agent(report.answers, @shows_all)
+  live ranked = unclaimed.rank_for_agent(case.report.answers, @shows_all)
   live rows = List.filled_by(@ranked.size, position => Row { rank: position + 1 })
   live table =
     data_table.table(@rows, row => "{row.rank}", columns, @query, on.query: @query = value)
@@ -47,9 +48,9 @@ pub view Matches() {
         match field {
           "rank" => <span class="rank" class.first={row.rank == 1}>"{row.rank}"</span>
           "bag" => <BagCell bag={found.bag}/>
-          "evidence" => <Evidence found={found}/>
+          "evidence" => <Evidence answers={case.report.answers} found={found}/>
           "points" => <b class="points">"{found.points}"</b>
-          else => <SoonestDelivery bag={found.bag}/>
+          else => <SoonestDelivery trip={trip} bag={found.bag}/>
         }
       }
     </data_table.Table>
@@ -70,13 +71,13 @@ view BagCell(bag: Outside) {
   </div>
 }
 
-view Evidence(found: Match) {
+view Evidence(answers: Answers, found: Match) {
   <div class="evidence">
     if found.has_exact_tag { <span class="badge exact">"Exact tag"</span> }
     if not found.is_candidate { <span class="badge">"Ruled out"</span> }
     for question in Question.all if question != :tag or not found.has_exact_tag {
-      topic = question.topic + if report.answers.unsure.has(question) { " (a guess)" } else { "" }
-      match matching.compare(report.answers, question, found.bag) {
+      topic = question.topic + if answers.unsure.has(question) { " (a guess)" } else { "" }
+      match matching.compare(answers, question, found.bag) {
         :same => <span class="badge success">"Same {topic}"</span>
         :close => <span class="badge warning">"Close {topic}"</span>
         :different => <span class="badge danger">"Other {topic}"</span>
@@ -89,12 +90,12 @@ view Evidence(found: Match) {
   </div>
 }
 
-view SoonestDelivery(bag: Outside) {
+view SoonestDelivery(trip: Trip, bag: Outside) {
   arrival = airport_clock.soonest_arrival + bag.held_at.days_away
-  delivery = earliest_delivery(report.trip, arrival)
+  delivery = earliest_delivery(trip, arrival)
 
   <div class="soonest">
-    <Destination stop={delivery?.stop}/>
+    <Destination trip={trip} stop={delivery?.stop}/>
     <small>
       "Lands {day_name(arrival)}"
       if delivery is some(planned) { ", delivered {day_name(planned.day)}" }

@@ -1,5 +1,6 @@
 // All that's saved of a report, and when it's covered.
 import json { Json }
+import time { DayNumber }
 import ./answers { Answers, Question }
 import ./contact { Contact }
 import ./privacy
@@ -17,6 +18,8 @@ pub data Report {
 }
 
 pub Report is Json { is_saved = true }
+
+pub fn Report.trip_or_blank(self, tonight: DayNumber) -> Trip { @trip else Trip.blank(tonight) }
 
 pub fn Report.is_empty(self) -> Bool {
   Question.all.all(question => @answers.is_blank(question))

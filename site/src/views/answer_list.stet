@@ -1,11 +1,8 @@
 // What she has said about her bag, in words.
-import ../report
 import ../rules/answers { Answers, Question }
 import ./drawing { BagDrawing }
 
-pub view AnswerList() {
-  answers = report.answers
-
+pub view AnswerList(answers: Answers) {
   <div class="described">
     <figure><BagDrawing look={answers.sketch()} is_painted={answers.color is not none}/></figure>
     <dl class="answers">

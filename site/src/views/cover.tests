@@ -126,7 +126,7 @@ test "after a sleep the form is covered, and an agent's work at the desk leaves 
     with DeviceClock = RealClock {} {
   set_time_limit(120s)
   tab = finished_example()
-  tab.click("Agent's desk")
+  tab.click("Hand over to an agent")
   Clock.jump_after(0s, 2h)
   tab.type("Staff code", "2580")
   tab.click("Unlock")

@@ -5,7 +5,7 @@ import ./receipt { Receipt, WhereItGoes }
 
 pub view FinishStep() {
   if report.is_finished { <Receipt/> } else { <ContactForm/> }
-  <section class="sheet"><h2>"Your bag"</h2><AnswerList/></section>
+  <section class="sheet"><h2>"Your bag"</h2><AnswerList answers={report.answers}/></section>
   <WhereItGoes/>
 }
 

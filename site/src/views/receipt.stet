@@ -20,7 +20,7 @@ pub view Receipt() {
   <div class="row screen-only">
     <button on.click={Window.print()}><Icon name={icons.printer}/>"Print"</button>
     <button on.click={report.reopen()}>"Change contact details"</button>
-    <a class="button primary end" href="?step=desk">
+    <a class="button primary end" href="?step=desk&show=hers">
       "Hand over to an agent"<Icon name={icons.arrow_right}/>
     </a>
   </div>
@@ -43,7 +43,7 @@ pub view WhereItGoes() {
               "If it lands {day_name(span.first)} to {day_name(span.last)}"
             }
           </span>
-          <Destination stop={span.stop}/>
+          <Destination trip={report.trip} stop={span.stop}/>
         </li>
       }
     </ul>

@@ -1,5 +1,5 @@
 // A stop on her trip has the same letter and color wherever it's shown.
-import ../report
+import ../rules/trip { Trip }
 
 pub const hue_count = 6
 
@@ -12,11 +12,11 @@ pub view StopBadge(stop: Size) {
 }
 
 // Where a bag goes, which is nowhere if there's no stop that it can reach.
-pub view Destination(stop: Size?) {
+pub view Destination(trip: Trip, stop: Size?) {
   <span class="destination">
     if stop is some(known) {
       <StopBadge stop={known}/>
-      <span class="address">{report.trip.place(known).address}</span>
+      <span class="address">{trip.place(known).address}</span>
     } else {
       <span class="stop-badge" aria-hidden="true">"–"</span>
       <span class="address">"Kept at the airport"</span>

@@ -1,0 +1,36 @@
+// Every report that has a reference.
+import fields
+import extra/data_table
+import ./casework
+
+data Row { reference: Text, name: Text }
+pub Row is fields.Fields
+
+const columns = [
+  data_table.column("reference", "Reference", sortable: false),
+  data_table.column("name", "Name", sortable: false, cell_class: "wrap"),
+]
+
+pub view ReportList(on.open: Text) {
+  live rows = casework.register.cases.map((reference, case) => Row {
+    reference,
+    name: case.report.contact.name,
+  })
+
+  live table = data_table.table(@rows, row => row.reference, columns)
+
+  <section id="reports" class="sheet">
+    <data_table.Search table={@table} label="Search by name or reference" autocomplete="off"/>
+    <data_table.Table table={@table} label="Reports" empty="No report has been finished yet.">
+      view cell(row, field) {
+        match field {
+          "reference" => <button class="link row-link" on.click={on.open(row.reference)}>
+            {row.reference}
+          </button>
+          else => <span class="name">{row.name}</span>
+        }
+      }
+    </data_table.Table>
+    if not @rows.is_empty() { <data_table.Footer table={@table}/> }
+  </section>
+}
