@@ -26,7 +26,8 @@ var after_removal = Report {}
 
 pub live current = @saved.value
 pub live answers = @saved.value.answers
-pub live candidates = matching.candidates(@answers, unclaimed.outsides)
+pub live rulings = cabinet.register.rulings_for(@reference)
+pub live candidates = matching.candidates(@answers, @rulings, unclaimed.outsides)
 pub live best_question = asking.best_question(@answers, @candidates)
 pub live tagged_bag = @candidates.first_where(bag => matching.has_exact_tag(@answers, bag))
 

@@ -26,3 +26,14 @@ pub fn open_case(tab: BrowserTab, reference: Str) {
 pub fn ranked(tab: BrowserTab) -> List<Text> {
   tab.texts(css("#matches .where")).map(place => "{place[..6]}")
 }
+
+// What the desk says in refusing, which is then closed.
+pub fn refusal(tab: BrowserTab) -> Text {
+  reason = tab.texts(css("dialog p")).join("")
+  tab.click("OK")
+  reason
+}
+
+pub fn badges(tab: BrowserTab, rank: Int) -> List<Text> {
+  tab.texts(css("#matches tbody tr:nth-child({rank}) .badge"))
+}

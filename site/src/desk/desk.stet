@@ -7,7 +7,8 @@ import ../report
 import ../rules/privacy
 import ../rules/register { Case }
 import ../views/answer_list { AnswerList }
-import ./casework
+import ../views/refused { Refused }
+import ./casework { Decision }
 import ./deliveries { Deliveries }
 import ./matches { Matches }
 import ./report_list { ReportList }
@@ -40,7 +41,7 @@ pub view Desk() {
   <main class="desk">
     if not @is_unlocked {
       <Lock on.unlock={@unlocked_at = airport_clock.refresh()}/>
-    } else if casework.register.cases.get(@shown) is some(case) {
+    } else if casework.on_file.cases.get(@shown) is some(case) {
       <CaseFile key={@shown} case={case} on.lock={@unlocked_at = none}/>
     } else {
       <header tabindex="-1" autofocus>
@@ -78,6 +79,9 @@ view Lock(on.unlock) {
 
 view CaseFile(case: Case, on.lock) {
   live trip = case.report.trip_or_blank(airport_clock.tonight)
+  var refusal: Text? = none
+
+  fn decide(decision: Decision) { @refusal = casework.carry_out(case.report.reference, decision) }
 
   <header tabindex="-1" autofocus>
     <hgroup>
@@ -90,7 +94,7 @@ view CaseFile(case: Case, on.lock) {
       <LockButton on.click={on.lock()}/>
     </div>
   </header>
-  <Matches case={case} trip={@trip}/>
+  <Matches case={case} trip={@trip} on.decide={decide(value)}/>
   <div class="pair">
     <Deliveries trip={@trip}/>
     <section class="sheet">
@@ -98,4 +102,5 @@ view CaseFile(case: Case, on.lock) {
       <AnswerList answers={case.report.answers}/>
     </section>
   </div>
+  if @refusal is some(reason) { <Refused reason={reason} on.close={@refusal = none}/> }
 }

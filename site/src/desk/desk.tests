@@ -4,7 +4,7 @@ import ../views/helpers {
   add_chip, bags_left, come_back_to, enter_direct_flight, enter_holiday, finish_report,
   finished_example, friday_at_two,
 }
-import ./agent { unlock }
+import ./agent { badges, unlock }
 
 with test_tabs
 
@@ -15,10 +15,6 @@ fn hand_over(tab: BrowserTab) {
 }
 
 fn is_open(tab: BrowserTab) -> Bool { tab.count(css("#matches")) == 1 }
-
-fn evidence(tab: BrowserTab, rank: Int) -> List<Text> {
-  tab.texts(css("#matches tbody tr:nth-child({rank}) .badge"))
-}
 
 test "the desk needs the code, and lists a report only once it's finished" {
   set_time_limit(120s)
@@ -116,7 +112,7 @@ test "what she packed decides between bags that look alike" {
   expect tab.texts(css(".bag-cell strong"))
     == ["Large red golf bag", "Large green golf bag", "Large white golf bag"]
   expect tab.texts(css(".points")) == ["18", "12", "12"]
-  expect evidence(tab, 1) == ["Same shape", "Similar item: my clubs", "Similar item: Cuban cigar"]
+  expect badges(tab, 1) == ["Same shape", "Similar item: my clubs", "Similar item: Cuban cigar"]
 
   // The red one is two days away in New York, and by then she has left her hotel.
   expect tab.texts(css(".soonest .address")) == ["Duinweg 4", "Hotel Tulp", "Hotel Tulp"]
@@ -132,9 +128,9 @@ test "an exact tag is first even though she describes another bag" {
   hand_over(tab)
   expect tab.texts(css(".bag-cell strong")) == ["Medium yellow hard case", "Large green golf bag"]
   expect tab.texts(css(".points")) == ["8", "22"]
-  expect evidence(tab, 1)[..2] == ["Exact tag", "Other shape"]
+  expect badges(tab, 1)[..2] == ["Exact tag", "Other shape"]
   tab.click("Include bags that were ruled out")
-  expect tab.count(css(".rank")) == 10 and evidence(tab, 3)[0] == "Ruled out"
+  expect tab.count(css(".rank")) == 10 and badges(tab, 3)[0] == "Ruled out"
 
   // Hiding them again from a later page comes back to the candidates.
   tab.click(css("#matches nav button", text: "3"))
@@ -150,7 +146,7 @@ test "her tag is exact with another first digit, and only close with another air
   desk.click("Black")
   hand_over(desk)
   expect desk.texts(css(".where"))[0] == "CDG 17 · in Paris"
-  expect evidence(desk, 1) == ["Exact tag", "Other color"]
+  expect badges(desk, 1) == ["Exact tag", "Other color"]
 
   form.type("Tag number", "4057482913")
   expect form.count(css(`[aria-label="Medium yellow hard case: different color"]`)) == 1
@@ -158,7 +154,7 @@ test "her tag is exact with another first digit, and only close with another air
   desk.click("Include bags that were ruled out")
   desk.click(css("#matches nav button", text: "2"))
   expect desk.texts(css(".where"))[2] == "CDG 17 · in Paris"
-  expect evidence(desk, 3) == ["Ruled out", "Close tag number", "Other color"]
+  expect badges(desk, 3) == ["Ruled out", "Close tag number", "Other color"]
 }
 
 test "the desk lists every bag that's lit on her belts, over as many pages as it takes" {
@@ -182,8 +178,8 @@ test "a wrong guess is shown to the agent as a guess, and hides no bag" {
   for label in ["Golf bag", "Red", "Not sure of the color"] { tab.click(label) }
   hand_over(tab)
   expect tab.texts(css(".points")) == ["10", "6", "6"]
-  expect evidence(tab, 1) == ["Same shape", "Same color (a guess)"]
-  expect evidence(tab, 3) == ["Same shape", "Other color (a guess)"]
+  expect badges(tab, 1) == ["Same shape", "Same color (a guess)"]
+  expect badges(tab, 3) == ["Same shape", "Other color (a guess)"]
 }
 
 test "an exact tag stays on top with points below zero, whichever heading is pressed" {
@@ -201,7 +197,7 @@ test "an exact tag stays on top with points below zero, whichever heading is pre
   }
 
   expect tab.texts(css(".points"))[0] == "-12"
-  expect evidence(tab, 1)
+  expect badges(tab, 1)
     == ["Exact tag", "Other shape", "Other color", "Other wheels", "Other pattern"]
 }
 

@@ -47,6 +47,10 @@ small { display: block; color: var(--muted-foreground); }
 
 .soonest { display: grid; gap: 0.2rem; min-width: 8rem; }
 
+.aside { background: var(--foreground); color: var(--background); white-space: normal; }
+.choices { display: grid; gap: 0.3rem; padding-block: 0.3rem; }
+section { outline: none; }
+
 @media (width > 60rem) {
-  .bag-cell, .soonest { min-width: 18rem; }
+  .bag-cell, .soonest { min-width: 16rem; }
 }

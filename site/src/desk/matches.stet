@@ -8,14 +8,16 @@ import ../rules/delivery { earliest_delivery }
 import ../rules/matching { Outside }
 import ../rules/ranking { Match }
 import ../rules/register { Case }
+import ../rules/rulings { Rulings }
 import ../rules/trip { Trip }
 import ../rules/unclaimed
 import ../views/drawing { BagDrawing }
 import ../views/stop_badge { Destination }
+import ./casework { Decision }
 
 const rows_per_page = 10
 
-data Row { rank: Int }
+data Row { rank: Int, id: Int }
 pub Row is fields.Fields
 
 const columns = [
@@ -24,17 +26,19 @@ const columns = [
   data_table.column("evidence", "Evidence", cell_class: "wrap", has_data: false),
   data_table.column("points", "Points", numeric: true, has_data: false),
   data_table.column("delivery", "If it's sent on now", cell_class: "wrap", has_data: false),
+  data_table.column("decide", "Decide", has_data: false),
 ]
 
-pub view Matches(case: Case, trip: Trip) {
+pub view Matches(case: Case, trip: Trip, on.decide: Decision) {
   var shows_all = false
   var query = Query { page_size: rows_per_page }
-  live ranked = unclaimed.rank_for_agent(case.report.answers, @shows_all)
-  live rows = List.filled_by(@ranked.size, position => Row { rank: position + 1 })
+  live rulings = casework.on_file.rulings_for(case.report.reference)
+  live ranked = unclaimed.rank_for_agent(case.report.answers, @rulings, @shows_all)
+  live rows = List.filled_by(@ranked.size, at => Row { rank: at + 1, id: @ranked[at].bag.id })
   live table =
-    data_table.table(@rows, row => "{row.rank}", columns, @query, on.query: @query = value)
+    data_table.table(@rows, row => "{row.id}", columns, @query, on.query: @query = value)
 
-  <section id="matches" class="sheet">
+  <section id="matches" class="sheet" tabindex="-1">
     <header>
       <h2>"Ranked matches"</h2>
       <label class="screen-only">
@@ -48,9 +52,10 @@ pub view Matches(case: Case, trip: Trip) {
         match field {
           "rank" => <span class="rank" class.first={row.rank == 1}>"{row.rank}"</span>
           "bag" => <BagCell bag={found.bag}/>
-          "evidence" => <Evidence answers={case.report.answers} found={found}/>
+          "evidence" => <Evidence answers={case.report.answers} rulings={@rulings} found={found}/>
           "points" => <b class="points">"{found.points}"</b>
-          else => <SoonestDelivery trip={trip} bag={found.bag}/>
+          "delivery" => <SoonestDelivery trip={trip} bag={found.bag}/>
+          else => <Choices case={case} bag={found.bag} on.decide={on.decide(value)}/>
         }
       }
     </data_table.Table>
@@ -71,10 +76,11 @@ view BagCell(bag: Outside) {
   </div>
 }
 
-view Evidence(answers: Answers, found: Match) {
+view Evidence(answers: Answers, rulings: Rulings, found: Match) {
   <div class="evidence">
     if found.has_exact_tag { <span class="badge exact">"Exact tag"</span> }
     if not found.is_candidate { <span class="badge">"Ruled out"</span> }
+    if rulings.not_hers.has(found.bag.id) { <span class="badge aside">"Not hers"</span> }
     for question in Question.all if question != :tag or not found.has_exact_tag {
       topic = question.topic + if answers.unsure.has(question) { " (a guess)" } else { "" }
       match matching.compare(answers, question, found.bag) {
@@ -100,5 +106,19 @@ view SoonestDelivery(trip: Trip, bag: Outside) {
       "Lands {day_name(arrival)}"
       if delivery is some(planned) { ", delivered {day_name(planned.day)}" }
     </small>
+  </div>
+}
+
+view Choices(case: Case, bag: Outside, on.decide: Decision) {
+  <div class="choices screen-only">
+    if case.not_hers.has(bag.id) {
+      <button aria-label="Take back: {bag.reference()}" on.click={on.decide(:take_back(bag))}>
+        "Take back"
+      </button>
+    } else {
+      <button aria-label="Not hers: {bag.reference()}" on.click={on.decide(:not_hers(bag))}>
+        "Not hers"
+      </button>
+    }
   </div>
 }

@@ -12,7 +12,7 @@ const columns = [
 ]
 
 pub view ReportList(on.open: Text) {
-  live rows = casework.register.cases.map((reference, case) => Row {
+  live rows = casework.on_file.cases.map((reference, case) => Row {
     reference,
     name: case.report.contact.name,
   })

@@ -1,5 +1,6 @@
 import ./flights { Airport, Route }
 import ./helpers { flown, outside, whole_routes }
+import ./rulings { Rulings }
 import ./unclaimed
 
 test "a question that splits the bags evenly beats one that picks off a single bag" {
@@ -55,7 +56,7 @@ test "a look tells two bags apart just when the true answer would rule the other
   ]
 
   for (question, answers) in truths {
-    expect tells_apart(question, hers, other) != matching.is_candidate(answers, other)
+    expect tells_apart(question, hers, other) != matching.is_candidate(answers, Rulings {}, other)
   }
 }
 
@@ -65,7 +66,8 @@ test "the tag tells two bags apart just when her receipt would find hers or rule
   other = outside(2, tag: each("", "KL111112", "AF111111", "KL222222"))
   answers = Answers { tag: hers.tag?.number else "KL999999" }
   expect tells_apart(:tag, hers, other)
-    == (matching.has_exact_tag(answers, hers) or not matching.is_candidate(answers, other))
+    == (matching.has_exact_tag(answers, hers)
+      or not matching.is_candidate(answers, Rulings {}, other))
   expect not tells_apart(:tag, hers, hers)
 }
 
@@ -75,7 +77,7 @@ test "the flights tell two bags apart just when a route that passes hers would r
     for elsewhere in Airport.all {
       other = outside(2, held_at: elsewhere)
       expect tells_apart(:flights, outside(1, held_at: held_at), other)
-        == possible.any(numbers => not matching.is_candidate(flown(numbers), other))
+        == possible.any(numbers => not matching.is_candidate(flown(numbers), Rulings {}, other))
     }
   }
 }
@@ -103,7 +105,7 @@ fn true_answers(question: Question, hers: Outside) -> List<Answers> {
 }
 
 fn bags_in_doubt(answers: Answers, bags: [Outside]) -> Int {
-  left = matching.candidates(answers, bags)
+  left = matching.candidates(answers, Rulings {}, bags)
   if left.any(bag => matching.has_exact_tag(answers, bag)) { 1 } else { left.size }
 }
 

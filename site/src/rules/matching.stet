@@ -3,6 +3,7 @@
 import ./answers { Answers, Question }
 import ./flights { Airport, Route }
 import ./looks { Likeness, Look }
+import ./rulings { Rulings }
 import ./tags { Tag }
 
 // All that's known of an unclaimed bag without opening it. Many have lost their tags.
@@ -53,38 +54,44 @@ pub fn counts_against(answers: Answers, question: Question, bag: Outside) -> Boo
   not answers.unsure.has(question) and compare(answers, question, bag) == :different
 }
 
-pub fn is_candidate(answers: Answers, bag: Outside) -> Bool {
-  // A bag is only ruled out by an answer that she gave, that she's sure of, and that doesn't fit.
-  claim result or any question: Question {
+pub fn is_candidate(answers: Answers, rulings: Rulings, bag: Outside) -> Bool {
+  spec is_set_aside = rulings.against(bag.id) is not none
+
+  // A bag is only ruled out by an agent, or by an answer that she gave, that she's sure of, and
+  // that doesn't fit.
+  claim result or is_set_aside or any question: Question {
     not answers.is_blank(question)
       and not answers.unsure.has(question)
       and compare(answers, question, bag) == :different
   }
 
-  // Such an answer does rule it out, unless the bag carries her tag.
+  // Either does rule it out, unless the bag carries her tag.
   claim if has_exact_tag(answers, bag) {
     result
   } else {
-    every question: Question { not (result and counts_against(answers, question, bag)) }
+    not (result and is_set_aside)
+      and every question: Question { not (result and counts_against(answers, question, bag)) }
   }
 
-  has_exact_tag(answers, bag)
-    or not Question.all.any(question => counts_against(answers, question, bag))
+  if has_exact_tag(answers, bag) { return true }
+  rulings.against(bag.id) is none
+    and not Question.all.any(question => counts_against(answers, question, bag))
 }
 
-pub fn candidates(answers: Answers, bags: [Outside]) -> List<Outside> {
-  claim every bag in bags { result.has(bag) == is_candidate(answers, bag) }
-  claim result.size == bags.count(bag => is_candidate(answers, bag))
+pub fn candidates(answers: Answers, rulings: Rulings, bags: [Outside]) -> List<Outside> {
+  claim every bag in bags { result.has(bag) == is_candidate(answers, rulings, bag) }
+  claim result.size == bags.count(bag => is_candidate(answers, rulings, bag))
 
-  bags.filter(bag => is_candidate(answers, bag))
+  bags.filter(bag => is_candidate(answers, rulings, bag))
 }
 
 // The harm would be to lose her own bag. However much she skips or guesses wrong, it stays as long
-// as what she's sure of is true. Half a tag number counts as skipped, and so does a route that
-// stops short of Amsterdam, or whose beginning she hasn't confirmed.
-pub proof fn her_own_bag_stays(answers: Answers, bag: Outside) {
+// as what she's sure of is true, and no agent sets it aside. Half a tag number counts as skipped,
+// and so does a route that stops short of Amsterdam, or whose beginning she hasn't confirmed.
+pub proof fn her_own_bag_stays(answers: Answers, rulings: Rulings, bag: Outside) {
   spec unsure = answers.unsure
 
+  require rulings.against(bag.id) is none
   require unsure.has(:tag)
     or answers.tag.is_blank()
     or Tag.read(answers.tag) is none
@@ -102,17 +109,30 @@ pub proof fn her_own_bag_stays(answers: Answers, bag: Outside) {
   require unsure.has(:pattern) or answers.pattern is none or answers.pattern == bag.look.pattern
   require unsure.has(:marker) or answers.marker is none or answers.marker == bag.look.marker
 
-  claim is_candidate(answers, bag)
+  claim is_candidate(answers, rulings, bag)
 }
 
 // Owning up to more doubts never costs her a bag that she had.
-pub proof fn doubt_loses_no_bag(answers: Answers, unsure: List<Question>, bag: Outside) {
+pub proof fn doubt_loses_no_bag(
+  answers: Answers,
+  unsure: List<Question>,
+  rulings: Rulings,
+  bag: Outside,
+) {
   require every question in answers.unsure { unsure.has(question) }
 
-  claim if is_candidate(answers, bag) { is_candidate(Answers { ..answers, unsure }, bag) }
+  claim if is_candidate(answers, rulings, bag) {
+    is_candidate(Answers { ..answers, unsure }, rulings, bag)
+  }
 }
 
 // She can't probe a bag by changing her list and watching whether it fades.
-pub proof fn her_list_moves_no_bag(answers: Answers, contents: List<Text>, bag: Outside) {
-  claim is_candidate(Answers { ..answers, contents }, bag) == is_candidate(answers, bag)
+pub proof fn her_list_moves_no_bag(
+  answers: Answers,
+  contents: List<Text>,
+  rulings: Rulings,
+  bag: Outside,
+) {
+  claim is_candidate(Answers { ..answers, contents }, rulings, bag)
+    == is_candidate(answers, rulings, bag)
 }

@@ -1,13 +1,13 @@
 import ./helpers { flown, outside }
 
-fn ids_left(answers: Answers) -> List<Int> {
+fn ids_left(answers: Answers, rulings: Rulings = Rulings {}) -> List<Int> {
   bags = [
     outside(1),
     outside(2, tag: "KL111111", color: :navy),
     outside(3, tag: "KL222222", held_at: :lisbon, color: :red),
   ]
 
-  candidates(answers, bags).map(bag => bag.id)
+  candidates(answers, rulings, bags).map(bag => bag.id)
 }
 
 test "a blank form keeps every bag" { expect ids_left(Answers {}) == [1, 2, 3] }
@@ -39,4 +39,10 @@ test "each look is compared with the same look of the bag" {
   expect ids_left(Answers { wheels: :two }) == []
   expect ids_left(Answers { pattern: :dots }) == []
   expect ids_left(Answers { marker: :stickers }) == []
+}
+
+test "a bag that isn't hers is ruled out, until it turns out to have her tag" {
+  rulings = Rulings { not_hers: [1, 2] }
+  expect ids_left(Answers {}, rulings) == [3]
+  expect ids_left(Answers { tag: "KL111111" }, rulings) == [2]
 }

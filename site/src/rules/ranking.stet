@@ -3,6 +3,7 @@ import ./answers { Answers, Question }
 import ./contents { is_same_thing }
 import ./looks { Likeness }
 import ./matching { Outside, has_exact_tag, is_candidate }
+import ./rulings { Rulings }
 import ./tags { Tag }
 
 const points_per_item = 6
@@ -42,7 +43,7 @@ fn answer_points(answers: Answers, question: Question, bag: Outside) -> Int {
   if answers.unsure.has(question) { max(0, points / 2) } else { points }
 }
 
-fn assess(answers: Answers, bag: Bag) -> Match {
+fn assess(answers: Answers, rulings: Rulings, bag: Bag) -> Match {
   outside = bag.outside
   listed = answers.contents
 
@@ -53,7 +54,7 @@ fn assess(answers: Answers, bag: Bag) -> Match {
   Match {
     bag: outside,
     has_exact_tag: has_exact_tag(answers, outside),
-    is_candidate: is_candidate(answers, outside),
+    is_candidate: is_candidate(answers, rulings, outside),
     points: outside_points + things_named * points_each,
     items_found: listed.filter(item => bag.contents.any(logged => is_same_thing(item, logged))),
   }
@@ -61,16 +62,21 @@ fn assess(answers: Answers, bag: Bag) -> Match {
 
 // The list that an agent is shown. It can end with the bags that were ruled out, since she may be
 // sure and still be wrong.
-pub fn rank(answers: Answers, bags: [Bag], shows_all: Bool = true) -> List<Match> {
+pub fn rank(
+  answers: Answers,
+  rulings: Rulings,
+  bags: [Bag],
+  shows_all: Bool = true,
+) -> List<Match> {
   // It has all the bags, or else just the candidates.
-  claim result.size == bags.count(bag => shows_all or is_candidate(answers, bag.outside))
+  claim result.size == bags.count(bag => shows_all or is_candidate(answers, rulings, bag.outside))
   claim every bag in bags {
-    if shows_all or is_candidate(answers, bag.outside) {
+    if shows_all or is_candidate(answers, rulings, bag.outside) {
       any found in result { found.bag == bag.outside }
     }
   }
 
-  claim every found in result { shows_all or is_candidate(answers, found.bag) }
+  claim every found in result { shows_all or is_candidate(answers, rulings, found.bag) }
 
   // An exact tag number ranks first, whatever else she has said.
   claim every bag in bags {
@@ -89,9 +95,9 @@ pub fn rank(answers: Answers, bags: [Bag], shows_all: Bool = true) -> List<Match
   // After that, candidates come before the rest, and among them more points come first.
   claim every later in 0..result.size {
     every earlier in 0..later {
-      if is_candidate(answers, result[later].bag) {
+      if is_candidate(answers, rulings, result[later].bag) {
         has_exact_tag(answers, result[earlier].bag)
-          or (is_candidate(answers, result[earlier].bag)
+          or (is_candidate(answers, rulings, result[earlier].bag)
             and result[earlier].points >= result[later].points)
       }
     }
@@ -99,7 +105,7 @@ pub fn rank(answers: Answers, bags: [Bag], shows_all: Bool = true) -> List<Match
 
   // The desk's "Ruled out" and "Exact tag" badges go by these two fields.
   claim every found in result {
-    found.is_candidate == is_candidate(answers, found.bag)
+    found.is_candidate == is_candidate(answers, rulings, found.bag)
       and found.has_exact_tag == (Tag.read(answers.tag) is some(hers) and found.bag.tag == hers)
   }
 
@@ -109,7 +115,7 @@ pub fn rank(answers: Answers, bags: [Bag], shows_all: Bool = true) -> List<Match
   }
 
   bags
-    .filter(bag => shows_all or is_candidate(answers, bag.outside))
-    .map(bag => assess(answers, bag))
+    .filter(bag => shows_all or is_candidate(answers, rulings, bag.outside))
+    .map(bag => assess(answers, rulings, bag))
     .sorted_by(found => (not found.has_exact_tag, not found.is_candidate, -found.points))
 }

@@ -1,7 +1,7 @@
 import ./helpers { flown, outside }
 
 fn standings(answers: Answers, bags: [Bag]) -> List<(Int, Int)> {
-  rank(answers, bags).map(found => (found.bag.id, found.points))
+  rank(answers, Rulings {}, bags).map(found => (found.bag.id, found.points))
 }
 
 test "an exact tag beats a bag with more points, even if she isn't sure of it" {
@@ -24,7 +24,7 @@ test "a guess lifts the bags that it fits, and costs the others nothing" {
 
 test "a match has her words for what was found, and one thing only counts once" {
   bags = [Bag(outside(1), ["wool scarf", "diary"])]
-  found = rank(Answers { contents: ["Scarf", "kite", "red scarf"] }, bags)[0]
+  found = rank(Answers { contents: ["Scarf", "kite", "red scarf"] }, Rulings {}, bags)[0]
   expect found.items_found == ["Scarf", "red scarf"]
   expect found.points == 6
   expect standings(Answers { contents: ["scarf"], unsure: [:contents] }, bags) == [(1, 3)]
@@ -52,5 +52,5 @@ test "two bags with her tag both come before the rest, and no bags give no match
   bags = [Bag(outside(1), ["kite"]), Bag(twins[0], []), Bag(twins[1], [])]
   answers = Answers { tag: "KL111111", color: :black, contents: ["kite"], unsure: [:tag] }
   expect standings(answers, bags) == [(3, 28), (2, 12), (1, 14)]
-  expect rank(answers, [], shows_all: each(true, false)).is_empty()
+  expect rank(answers, Rulings {}, [], shows_all: each(true, false)).is_empty()
 }

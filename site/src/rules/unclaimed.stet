@@ -6,6 +6,7 @@ import ./flights { Airport }
 import ./looks { Bulk, Color, Look, Marker, Pattern, Shape, Wheels }
 import ./matching { Outside }
 import ./ranking { Bag, Match }
+import ./rulings { Rulings }
 import ./tags { Tag }
 
 const inventory: Str = embed "unclaimed.txt"
@@ -14,13 +15,13 @@ const bags: List<Bag> = read_inventory()
 pub const outsides: List<Outside> = bags.map(bag => bag.outside)
 
 // The desk draws this list as it is, and neither filters nor sorts it.
-pub fn rank_for_agent(answers: Answers, shows_all: Bool) -> List<Match> {
+pub fn rank_for_agent(answers: Answers, rulings: Rulings, shows_all: Bool) -> List<Match> {
   // This carries all of rank's claims through to the desk.
-  claim result == ranking.rank(answers, bags, shows_all)
+  claim result == ranking.rank(answers, rulings, bags, shows_all)
 
   // No bag that's lit on her belts is kept from the agent, and one with her tag is at the top.
   claim every bag in outsides {
-    if matching.is_candidate(answers, bag) {
+    if matching.is_candidate(answers, rulings, bag) {
       any found in result { found.bag == bag }
     }
   }
@@ -32,7 +33,7 @@ pub fn rank_for_agent(answers: Answers, shows_all: Bool) -> List<Match> {
   }
 
   prove outsides == bags.map(bag => bag.outside)
-  ranking.rank(answers, bags, shows_all)
+  ranking.rank(answers, rulings, bags, shows_all)
 }
 
 // This runs as the page is built, so a mistake in the file stops the build.
@@ -74,12 +75,14 @@ test "a tag that's mistyped in the inventory isn't taken for one that was torn o
   expect read_bag(1, "{described} {each("-", "KL123456")} | kite") is not none
 }
 
-test "a tag puts its own bag first, whatever the other answers" (
+test "a tag puts its own bag first, whatever the other answers and rulings" (
   answers: Answers,
+  rulings: Rulings,
   pick: u8,
   shows_all: Bool,
 ) {
   tags = outsides.filter_map(bag => bag.tag)
   tag = tags[Int(pick) % tags.size]
-  expect rank_for_agent(Answers { ..answers, tag: tag.number }, shows_all)[0].bag.tag == tag
+  expect rank_for_agent(Answers { ..answers, tag: tag.number }, rulings, shows_all)[0].bag.tag
+    == tag
 }

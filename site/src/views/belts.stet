@@ -2,19 +2,20 @@
 import ../rules/answers { Answers, Question }
 import ../rules/flights { Airport }
 import ../rules/matching { Outside }
+import ../rules/rulings { Rulings }
 import ../rules/unclaimed
 import ./drawing { BagDrawing }
 
-pub view Belts(answers: Answers) {
+pub view Belts(answers: Answers, rulings: Rulings) {
   <div class="belts">
     for airport in Airport.all {
       <div class="belt">
         <span class="code" tabindex="0" data-tip={airport.city}>{airport.code}</span>
         <ul aria-label="Held in {airport.city}">
           for bag in unclaimed.outsides if bag.held_at == airport {
-            words = caption(answers, bag)
+            words = caption(answers, rulings, bag)
             <li
-              class.candidate={matching.is_candidate(answers, bag)}
+              class.candidate={matching.is_candidate(answers, rulings, bag)}
               class.hers={matching.has_exact_tag(answers, bag)}
               tabindex="0"
               aria-label={words}
@@ -29,9 +30,10 @@ pub view Belts(answers: Answers) {
   </div>
 }
 
-fn caption(answers: Answers, bag: Outside) -> Text {
+fn caption(answers: Answers, rulings: Rulings, bag: Outside) -> Text {
   title = bag.look.title()
   if matching.has_exact_tag(answers, bag) { return "{title}: has your tag" }
+  if rulings.against(bag.id) is some(reason) { return "{title}: {reason.words}" }
   against = Question.all.filter(question => matching.counts_against(answers, question, bag))
   if against.is_empty() { return "{title}: could be yours" }
   "{title}: different {against.map(question => question.topic).join(", ")}"

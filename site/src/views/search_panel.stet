@@ -28,7 +28,7 @@ pub view SearchPanel() {
           "None fits yet, but more come in every day, so do finish your report. If one of your answers was a guess, mark it “Not sure”."
         </p>
       }
-      <Belts answers={report.answers}/>
+      <Belts answers={report.answers} rulings={report.rulings}/>
     </div>
     <p class="hint">"A demonstration. The bags and flights are made up, and nothing is sent."</p>
   </aside>
