@@ -1,8 +1,8 @@
 import json
 import test_tabs { BrowserTab, css, open_tab }
 import ./views/helpers {
-  add_chip, bags_left, file_report, finished_example, friday_at_two, next_passenger, reference_on,
-  two_reports,
+  add_chip, bags_left, file_report, find_report, finished_example, friday_at_two, next_passenger,
+  reference_on, two_reports,
 }
 
 with test_tabs, Clock = friday_at_two()
@@ -85,4 +85,18 @@ test "a register that can't be read is set aside, and no passenger erases it" {
   tab.store(:local, key, "cut short")
   reference = file_report(tab, "B", "06 1234 5678")
   expect kept(tab) == ["{reference} B"] and tab.stored(:local, "{key}.unread") == "cut short"
+}
+
+test "a save that failed doesn't stop an unchanged report from being put away later" {
+  set_time_limit(120s)
+  (tab, a, b) = two_reports()
+  toys = css(".suggestions button", text: "Toys")
+  find_report(tab, a)
+  tab.set_storage_full(true)
+  for label in ["Contents", toys] { tab.click(label) }
+  next_passenger(tab)
+  for label in ["OK", toys] { tab.click(label) }
+  tab.set_storage_full(false)
+  next_passenger(tab)
+  expect bags_left(tab) == 48 and kept(tab) == ["{a} Inês Duarte", "{b} B"]
 }

@@ -1,4 +1,6 @@
 // The register as the desk sees it, and what an agent can do to it.
+import widgets/dialog
+import ../airport_clock
 import ../cabinet
 import ../report
 import ../rules/matching { Outside }
@@ -11,25 +13,42 @@ pub live on_file = {
   all
 }
 
-pub type Decision = not_hers(Outside) | take_back(Outside)
+pub type Decision = not_hers(Outside) | take_back(Outside) | give(Outside) | release
 
-// Returns the reason if it's refused.
+// Asks first where that's called for. Returns the reason if it's refused.
 pub fn carry_out(reference: Str, decision: Decision) -> Text? {
   match decision {
     :not_hers(bag) => change(it => it.set_not_hers(reference, bag, true))
     :take_back(bag) => change(it => it.set_not_hers(reference, bag, false))
+    :give(bag) => await give(reference, bag)
+    :release => change(it => it.release(reference))
   }
+}
+
+fn give(reference: Str, bag: Outside) -> Text? {
+  // There's no use in asking about a bag that can't be given.
+  is_free = not @on_file.rulings_for(reference).taken.has(bag.id)
+  rivals = if is_free { @on_file.rivals(reference, bag) } else { [] }
+  if not rivals.is_empty() {
+    detail = "Its exact tag is on report {rivals.join(" and on ")}."
+    title = "Give {bag.reference()} to {reference}?"
+    if not await dialog.confirm(title, detail, accept: "Give it anyway") { return none }
+  }
+
+  airport_clock.refresh()
+  next_van = airport_clock.soonest_arrival
+  change(it => it.give(reference, bag, next_van, rivals))
 }
 
 // Each decision is judged by what's saved now, and not by what this tab last drew.
 fn change(decide: pure fn(edit Register) fails Refusal) -> Text? {
   on_form = report.latest()
-  _ = cabinet.change(it => {
+  is_saved = cabinet.change(it => {
     it.keep(on_form)
     decide(edit it)
   }) catch refusal {
     return refusal.reason
   }
 
-  none
+  if is_saved { none } else { Refusal.unsaved.reason }
 }

@@ -1,8 +1,9 @@
-import test_tabs { BrowserTab, css, open_tab }
+import test_tabs { BrowserTab, css, open_tab, wait }
 import ../views/helpers {
-  bags_left, captions, file_report, find_report, finish_report, friday_at_two, two_reports,
+  bags_left, captions, file_report, find_report, finish_report, friday_at_two, next_passenger,
+  two_reports,
 }
-import ./agent { badges, open_case, ranked, refusal }
+import ./agent { badges, listed, open_case, ranked, refusal }
 
 with test_tabs, Clock = friday_at_two()
 
@@ -48,4 +49,113 @@ test "Not hers is refused for a bag with her exact tag" {
   tab.click("Not hers: CDG 17")
   expect refusal(tab) == "That bag has her exact tag, so it can't be marked “Not hers”."
   expect badges(tab, 1) == ["Exact tag"]
+}
+
+test "a bag that's given to one report is set aside for all others, until it's released" {
+  set_time_limit(120s)
+  (form, a, b) = two_reports()
+  desk = open_tab("/")
+  open_case(desk, a)
+  desk.click("It's hers: CDG 12")
+  expect ranked(desk) == ["CDG 12"] and not desk.is_visible("It's hers")
+  expect listed(desk) == ["{b} B Searching", "{a} Inês Duarte Found"]
+  expect bags_left(form) == 47
+  expect captions(form)[11] == "Large navy hard case: set aside for another passenger"
+  open_case(desk, b)
+  expect ranked(desk).size == 10 and not ranked(desk).has("CDG 12")
+
+  open_case(desk, a)
+  desk.click("Release")
+  expect ranked(desk).size == 8 and bags_left(form) == 48
+  open_case(desk, b)
+  desk.click("It's hers: CDG 12")
+  expect listed(desk) == ["{a} Inês Duarte Searching", "{b} B Found"]
+}
+
+const register_key = "missing-bag-register"
+
+test "a tab that hasn't heard of a decision can't give the bag again, or give her a second" {
+  set_time_limit(120s)
+  (desk, a, b) = two_reports()
+  open_case(desk, a)
+  desk.click("It's hers: CDG 12")
+  given = desk.stored(:local, register_key)
+  desk.click("Release")
+  (reference, bag, reason) = each(
+    (b, "CDG 12", "That bag has been given to another report."),
+    (a, "CDG 14", "This report already has its bag. Release that one first."),
+  )
+
+  open_case(desk, reference)
+  desk.store(:local, register_key, given, is_heard: false)
+  desk.click("It's hers: {bag}")
+  expect refusal(desk) == reason and desk.stored(:local, register_key) == given
+}
+
+test "a decision that can't be saved is refused, so another tab can't contradict it" {
+  set_time_limit(120s)
+  (one, a, b) = two_reports()
+  other = open_tab("/")
+  open_case(one, a)
+  open_case(other, b)
+  one.set_storage_full(true)
+  one.click("It's hers: CDG 12")
+  expect refusal(one).contains("couldn't save") and ranked(one).size == 8
+  one.set_storage_full(false)
+  other.click("It's hers: CDG 12")
+  one.click("It's hers: CDG 14")
+  expect ranked(one) == ["CDG 14"] and ranked(other) == ["CDG 12"]
+}
+
+// Goes to the page of the ruled-out bags that has CDG 17, and gives it.
+fn give_tagged_bag(desk: BrowserTab, reference: Str) {
+  open_case(desk, reference)
+  desk.click("Include bags that were ruled out")
+  for page in 2..=5 {
+    if not ranked(desk).has("CDG 17") { desk.click(css("#matches nav button", text: "{page}")) }
+  }
+
+  desk.click("It's hers: CDG 17")
+}
+
+test "giving away a bag with another report's tag asks first, and only the desk says who has it" {
+  set_time_limit(120s)
+  (form, a, _) = two_reports()
+  form.type("Tag number", "KL 482913")
+  finish_report(form)
+  c = form.texts(css(".reference"))[0]
+  if each(false, true) { next_passenger(form) }
+  desk = open_tab("/")
+  give_tagged_bag(desk, a)
+  expect desk.has_text(css("dialog"), "Its exact tag is on report {c}.")
+  desk.click("Cancel")
+  expect listed(desk)[0] == "{a} Inês Duarte Searching"
+  give_tagged_bag(desk, a)
+  desk.click("Give it anyway")
+  expect desk.texts(css("#progress .where")) == ["CDG 17 · in Paris"]
+
+  open_case(desk, c)
+  expect ranked(desk)[0] == "CDG 17" and badges(desk, 1) == ["Exact tag", "Given to {a}"]
+  desk.click("It's hers: CDG 17")
+  expect refusal(desk) == "That bag has been given to another report."
+  if not form.is_visible(c) { find_report(form, c) }
+  expect form.count(css(".belt .candidate.hers")) == 1
+  for label in ["Flights", "Bag", "Contents", "Delivery", "Finish"] {
+    form.click(label)
+    expect not form.screen().contains(a)
+  }
+
+  expect not captions(form).join("").contains(a)
+}
+
+test "a question that names a report goes when the desk locks" {
+  set_time_limit(120s)
+  (desk, a, _) = two_reports()
+  desk.type("Tag number", "KL 482913")
+  c = file_report(desk, "C", "06 8765 4321")
+  give_tagged_bag(desk, a)
+  expect desk.screen().contains(c)
+  wait(10m + 1s)
+  expect desk.is_visible("Staff code") and not desk.screen().contains("AMS-")
+  expect listed(desk)[0] == "{a} Inês Duarte Searching"
 }

@@ -11,6 +11,7 @@ import ../views/refused { Refused }
 import ./casework { Decision }
 import ./deliveries { Deliveries }
 import ./matches { Matches }
+import ./progress { Progress, StateBadge }
 import ./report_list { ReportList }
 
 pub view Desk() {
@@ -79,13 +80,21 @@ view Lock(on.unlock) {
 
 view CaseFile(case: Case, on.lock) {
   live trip = case.report.trip_or_blank(airport_clock.tonight)
+  var pending: Decision? = none
   var refusal: Text? = none
 
-  fn decide(decision: Decision) { @refusal = casework.carry_out(case.report.reference, decision) }
+  // A task stops when the desk locks, and takes its question with it. An action wouldn't.
+  task carry_out {
+    restart on @pending
+
+    decision = @pending else return
+    @refusal = await casework.carry_out(case.report.reference, decision)
+    @pending = none
+  }
 
   <header tabindex="-1" autofocus>
     <hgroup>
-      <h2>"Report {case.report.reference}"</h2>
+      <h2>"Report {case.report.reference} " <StateBadge state={case.state()}/></h2>
       <p>"{case.report.contact.name} · {case.report.contact.phone_or_email}"</p>
     </hgroup>
     <div class="row screen-only">
@@ -94,7 +103,8 @@ view CaseFile(case: Case, on.lock) {
       <LockButton on.click={on.lock()}/>
     </div>
   </header>
-  <Matches case={case} trip={@trip} on.decide={decide(value)}/>
+  if case.holding is some(holding) { <Progress holding={holding} on.decide={@pending = value}/> }
+  <Matches case={case} trip={@trip} on.decide={@pending = value}/>
   <div class="pair">
     <Deliveries trip={@trip}/>
     <section class="sheet">

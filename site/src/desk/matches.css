@@ -20,23 +20,6 @@ small { display: block; color: var(--muted-foreground); }
 
 .rank.first, .exact { background: var(--yellow); color: var(--ink); }
 
-.bag-cell {
-  display: flex;
-  align-items: center;
-  gap: 0.8rem;
-  padding-block: 0.3rem;
-  line-height: 1.3;
-}
-
-.bag-cell figure {
-  flex: none;
-  width: 4.2rem;
-  margin: 0;
-  padding: 0.2rem;
-  border-radius: 0.5rem;
-  background: var(--stage);
-}
-
 .evidence { display: flex; flex-wrap: wrap; gap: 0.3rem; padding-block: 0.3rem; }
 
 .inside {
@@ -52,5 +35,5 @@ small { display: block; color: var(--muted-foreground); }
 section { outline: none; }
 
 @media (width > 60rem) {
-  .bag-cell, .soonest { min-width: 16rem; }
+  section :global(.bag-cell), .soonest { min-width: 16rem; }
 }

@@ -2,16 +2,15 @@
 import fields
 import extra/data_table { Query }
 import ../airport_clock
-import ../rules/answers { Answers, Question }
+import ../rules/answers { Question }
 import ../rules/days { day_name }
 import ../rules/delivery { earliest_delivery }
 import ../rules/matching { Outside }
 import ../rules/ranking { Match }
 import ../rules/register { Case }
-import ../rules/rulings { Rulings }
 import ../rules/trip { Trip }
 import ../rules/unclaimed
-import ../views/drawing { BagDrawing }
+import ../views/bag_cell { BagCell }
 import ../views/stop_badge { Destination }
 import ./casework { Decision }
 
@@ -25,6 +24,10 @@ const columns = [
   data_table.column("bag", "Bag", cell_class: "wrap", has_data: false),
   data_table.column("evidence", "Evidence", cell_class: "wrap", has_data: false),
   data_table.column("points", "Points", numeric: true, has_data: false),
+]
+
+// These go once she has her bag.
+const searching_columns = [
   data_table.column("delivery", "If it's sent on now", cell_class: "wrap", has_data: false),
   data_table.column("decide", "Decide", has_data: false),
 ]
@@ -35,8 +38,9 @@ pub view Matches(case: Case, trip: Trip, on.decide: Decision) {
   live rulings = casework.on_file.rulings_for(case.report.reference)
   live ranked = unclaimed.rank_for_agent(case.report.answers, @rulings, @shows_all)
   live rows = List.filled_by(@ranked.size, at => Row { rank: at + 1, id: @ranked[at].bag.id })
+  live shown_columns = if case.holding is none { columns[..] + searching_columns } else { columns[..] }
   live table =
-    data_table.table(@rows, row => "{row.id}", columns, @query, on.query: @query = value)
+    data_table.table(@rows, row => "{row.id}", @shown_columns, @query, on.query: @query = value)
 
   <section id="matches" class="sheet" tabindex="-1">
     <header>
@@ -52,9 +56,13 @@ pub view Matches(case: Case, trip: Trip, on.decide: Decision) {
         match field {
           "rank" => <span class="rank" class.first={row.rank == 1}>"{row.rank}"</span>
           "bag" => <BagCell bag={found.bag}/>
-          "evidence" => <Evidence answers={case.report.answers} rulings={@rulings} found={found}/>
+          "evidence" => <Evidence case={case} found={found}/>
           "points" => <b class="points">"{found.points}"</b>
-          "delivery" => <SoonestDelivery trip={trip} bag={found.bag}/>
+          "delivery" => if @rulings.taken.has(found.bag.id) {
+            <small>"It can't be sent to her."</small>
+          } else {
+            <SoonestDelivery trip={trip} bag={found.bag}/>
+          }
           else => <Choices case={case} bag={found.bag} on.decide={on.decide(value)}/>
         }
       }
@@ -63,24 +71,13 @@ pub view Matches(case: Case, trip: Trip, on.decide: Decision) {
   </section>
 }
 
-view BagCell(bag: Outside) {
-  <div class="bag-cell">
-    <figure><BagDrawing look={bag.look}/></figure>
-    <div>
-      <strong>{bag.look.title()}</strong>
-      <small class="where">"{bag.reference()} · in {bag.held_at.city}"</small>
-      <small>
-        if bag.tag is some(tag) { "Tag {tag.number}" } else { "No tag" }
-      </small>
-    </div>
-  </div>
-}
+view Evidence(case: Case, found: Match) {
+  answers = case.report.answers
 
-view Evidence(answers: Answers, rulings: Rulings, found: Match) {
   <div class="evidence">
     if found.has_exact_tag { <span class="badge exact">"Exact tag"</span> }
     if not found.is_candidate { <span class="badge">"Ruled out"</span> }
-    if rulings.not_hers.has(found.bag.id) { <span class="badge aside">"Not hers"</span> }
+    if set_aside_as(case, found.bag.id) is some(reason) { <span class="badge aside">{reason}</span> }
     for question in Question.all if question != :tag or not found.has_exact_tag {
       topic = question.topic + if answers.unsure.has(question) { " (a guess)" } else { "" }
       match matching.compare(answers, question, found.bag) {
@@ -96,8 +93,15 @@ view Evidence(answers: Answers, rulings: Rulings, found: Match) {
   </div>
 }
 
+fn set_aside_as(case: Case, bag: Int) -> Text? {
+  if case.holding?.bag == bag { return "Hers" }
+  if casework.on_file.holder_of(bag) is some(holder) { return "Given to {holder}" }
+  if case.not_hers.has(bag) { return "Not hers" }
+  if case.holding is none { none } else { "Hers is found" }
+}
+
 view SoonestDelivery(trip: Trip, bag: Outside) {
-  arrival = airport_clock.soonest_arrival + bag.held_at.days_away
+  arrival = bag.landing_day(airport_clock.soonest_arrival)
   delivery = earliest_delivery(trip, arrival)
 
   <div class="soonest">
@@ -111,6 +115,9 @@ view SoonestDelivery(trip: Trip, bag: Outside) {
 
 view Choices(case: Case, bag: Outside, on.decide: Decision) {
   <div class="choices screen-only">
+    <button aria-label="It's hers: {bag.reference()}" on.click={on.decide(:give(bag))}>
+      "It's hers"
+    </button>
     if case.not_hers.has(bag.id) {
       <button aria-label="Take back: {bag.reference()}" on.click={on.decide(:take_back(bag))}>
         "Take back"

@@ -1,20 +1,24 @@
 // Every report that has a reference.
 import fields
 import extra/data_table
+import ../rules/holding { State }
 import ./casework
+import ./progress { StateBadge }
 
-data Row { reference: Text, name: Text }
+data Row { reference: Text, name: Text, state: State }
 pub Row is fields.Fields
 
 const columns = [
   data_table.column("reference", "Reference", sortable: false),
   data_table.column("name", "Name", sortable: false, cell_class: "wrap"),
+  data_table.column("state", "State", sortable: false, searchable: false),
 ]
 
 pub view ReportList(on.open: Text) {
-  live rows = casework.on_file.cases.map((reference, case) => Row {
-    reference,
+  live rows = casework.on_file.in_order().map(case => Row {
+    reference: case.report.reference,
     name: case.report.contact.name,
+    state: case.state(),
   })
 
   live table = data_table.table(@rows, row => row.reference, columns)
@@ -27,7 +31,8 @@ pub view ReportList(on.open: Text) {
           "reference" => <button class="link row-link" on.click={on.open(row.reference)}>
             {row.reference}
           </button>
-          else => <span class="name">{row.name}</span>
+          "name" => <span class="name">{row.name}</span>
+          else => <StateBadge state={row.state}/>
         }
       }
     </data_table.Table>

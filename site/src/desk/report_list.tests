@@ -7,7 +7,7 @@ with test_tabs, Clock = friday_at_two()
 test "the desk lists the reports as they were finished, and finds one by name or reference" {
   set_time_limit(120s)
   (tab, a, b) = two_reports()
-  both: List<Text> = ["{a} Inês Duarte", "{b} B"]
+  both: List<Text> = ["{a} Inês Duarte Searching", "{b} B Searching"]
   expect listed(tab) == both
   for (search, found) in [("duarte", 0), ("ines", 0), (b[..], 1)] {
     tab.type("Search by name or reference", search)
@@ -19,7 +19,7 @@ test "the desk lists the reports as they were finished, and finds one by name or
   find_report(tab, a)
   tab.click("Change contact details")
   tab.type("Your name", "Inês Costa")
-  expect listed(tab) == ["{a} Inês Costa", "{b} B"]
+  expect listed(tab) == ["{a} Inês Costa Searching", "{b} B Searching"]
 }
 
 test "an agent opens any report without putting it on the form or in the browser's history" {

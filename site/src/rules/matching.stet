@@ -1,6 +1,7 @@
 // Which unclaimed bags could still be hers. Nothing here knows what's in a bag, so she can't learn
 // that by changing her answers and watching the candidates.
 import ./answers { Answers, Question }
+import ./days { Day }
 import ./flights { Airport, Route }
 import ./looks { Likeness, Look }
 import ./rulings { Rulings }
@@ -10,6 +11,9 @@ import ./tags { Tag }
 pub data Outside { key id: Int, held_at: Airport, tag: Tag?, look: Look }
 
 pub fn Outside.reference(self) -> Text { "{@held_at.code} {@id.zero_pad(2)}" }
+
+// The day on which it would be in Amsterdam if it were sent on now.
+pub fn Outside.landing_day(self, next_van: Day) -> Day { next_van + @held_at.days_away }
 
 pub fn compare(answers: Answers, question: Question, bag: Outside) -> Likeness {
   claim if answers.is_blank(question) { result == :unknown }
@@ -65,15 +69,15 @@ pub fn is_candidate(answers: Answers, rulings: Rulings, bag: Outside) -> Bool {
       and compare(answers, question, bag) == :different
   }
 
-  // Either does rule it out, unless the bag carries her tag.
-  claim if has_exact_tag(answers, bag) {
+  // Either does rule it out, unless the bag carries her tag or an agent has given it to her.
+  claim if has_exact_tag(answers, bag) or rulings.hers == bag.id {
     result
   } else {
     not (result and is_set_aside)
       and every question: Question { not (result and counts_against(answers, question, bag)) }
   }
 
-  if has_exact_tag(answers, bag) { return true }
+  if has_exact_tag(answers, bag) or rulings.hers == bag.id { return true }
   rulings.against(bag.id) is none
     and not Question.all.any(question => counts_against(answers, question, bag))
 }

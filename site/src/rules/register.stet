@@ -1,21 +1,37 @@
 // Every report that has a reference, and what the agents have decided about it.
 import json { Json }
+import time { DayNumber }
+import ./days { Day }
+import ./holding { Holding, State, state_of }
 import ./matching { Outside, has_exact_tag }
 import ./privacy
 import ./record { Report }
 import ./rulings { Rulings }
 import ./typing { comparable }
 
-pub data Case { report: Report, not_hers: List<Int> = [] }
+pub data Case { report: Report, not_hers: List<Int> = [], holding: Holding? = none }
+
+pub fn Case.state(self) -> State { state_of(@holding) }
 
 pub table Refusal | reason: Str {
   gone | "This report has been erased."
   her_tag | "That bag has her exact tag, so it can't be marked “Not hers”."
+  has_bag | "This report already has its bag. Release that one first."
+  taken | "That bag has been given to another report."
+  unasked | "Another report has just given that bag's tag. Please try again."
+  no_bag | "This report has no bag."
+  unsaved | "This device couldn't save that. Its storage may be full."
 }
 
 // The cases go by reference, in the order that their reports were finished.
 pub type Register { pub readonly cases: Map<Text, Case> = Map() }
   claim every reference, case in @cases { case.report.reference == reference }
+  // No bag is held by two reports.
+  claim every reference, case in @cases {
+    if case.holding is some(holding) {
+      every other, theirs in @cases { other == reference or theirs.holding?.bag != holding.bag }
+    }
+  }
 
 pub Register is Json { is_saved = true }
 
@@ -84,7 +100,35 @@ pub fn Register.find(self, typed: Str, entry: Str) -> Report? {
 
 // A report that isn't in the register yet has had nothing decided.
 pub fn Register.rulings_for(self, reference: Str) -> Rulings {
-  Rulings { not_hers: @cases.get(reference)?.not_hers else [] }
+  claim result.hers == @cases.get(reference)?.holding?.bag
+  claim result.not_hers == (@cases.get(reference)?.not_hers else [])
+  claim every bag: Int { result.taken.has(bag) == @is_taken(bag) }
+
+  var taken = List<Int>()
+  for _, case in @cases {
+    if case.holding is some(holding) { taken.push(holding.bag) }
+  }
+
+  hers = @cases.get(reference)
+  Rulings { not_hers: hers?.not_hers else [], taken, hers: hers?.holding?.bag }
+}
+
+fn Register.is_taken(self, bag: Int) -> Bool { @cases.any((_, case) => case.holding?.bag == bag) }
+
+pub fn Register.holder_of(self, bag: Int) -> Text? {
+  for reference, case in @cases {
+    if case.holding?.bag == bag { return reference }
+  }
+
+  none
+}
+
+// By state, and then as they were finished.
+pub fn Register.in_order(self) -> List<Case> {
+  claim is_permutation(result, @cases.values())
+  claim every at in 1..result.size { Int(result[at - 1].state()) <= Int(result[at].state()) }
+
+  @cases.values().sorted_by(case => Int(case.state()))
 }
 
 // Sets a bag aside for this report alone, or takes that back.
@@ -92,6 +136,7 @@ pub fn Register.set_not_hers(edit self, reference: Str, bag: Outside, is_not_her
   claim if fails { identical(self, old self) }
   claim if succeeds {
     @cases.get(reference) is some(case)
+      and case.holding is none
       and case.not_hers.has(bag.id) == is_not_hers
       and not (is_not_hers and has_exact_tag(case.report.answers, bag))
   }
@@ -99,7 +144,53 @@ pub fn Register.set_not_hers(edit self, reference: Str, bag: Outside, is_not_her
   claim every other, case in old @cases { other == reference or @cases.get(other) == case }
 
   edit case = @cases.get(reference) else fail Refusal.gone
+  if case.holding is not none { fail Refusal.has_bag }
   if is_not_hers and has_exact_tag(case.report.answers, bag) { fail Refusal.her_tag }
   case.not_hers.retain(other => other != bag.id)
   if is_not_hers { case.not_hers.push(bag.id) }
+}
+
+// The other reports that have this bag's exact tag.
+pub fn Register.rivals(self, reference: Str, bag: Outside) -> List<Text> {
+  var found = List<Text>()
+  for other, case in @cases {
+    if other != reference and has_exact_tag(case.report.answers, bag) { found.push(other) }
+  }
+
+  found
+}
+
+// `asked_about` has the rivals that were named to the agent.
+pub fn Register.give(edit self, reference: Str, bag: Outside, next_van: Day, asked_about: [Text]) {
+  claim succeeds == (
+    (old @cases).get(reference) is some(was)
+      and was.holding is none
+      and not old @is_taken(bag.id)
+      and every other, theirs in old @cases {
+        other == reference or asked_about.has(other) or not has_exact_tag(theirs.report.answers, bag)
+      }
+  )
+
+  claim if fails { identical(self, old self) }
+  claim if succeeds {
+    @cases.get(reference)?.holding is some(holding)
+      and holding.bag == bag.id
+      and holding.lands == next_van + bag.held_at.days_away
+  }
+
+  claim every other, case in old @cases { other == reference or @cases.get(other) == case }
+
+  if (@cases.get(reference) else fail Refusal.gone).holding is not none { fail Refusal.has_bag }
+  if @is_taken(bag.id) { fail Refusal.taken }
+  if not @rivals(reference, bag).all(rival => asked_about.has(rival)) { fail Refusal.unasked }
+  @cases[reference].holding = Holding { bag: bag.id, lands: DayNumber(bag.landing_day(next_van)) }
+}
+
+pub fn Register.release(edit self, reference: Str) {
+  claim if fails { identical(self, old self) } else { @cases.get(reference)?.holding is none }
+  claim every other, case in old @cases { other == reference or @cases.get(other) == case }
+
+  edit case = @cases.get(reference) else fail Refusal.gone
+  if case.holding is none { fail Refusal.no_bag }
+  case.holding = none
 }

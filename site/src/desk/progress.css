@@ -1,0 +1,2 @@
+section { outline: none; }
+.state { vertical-align: middle; }
