@@ -26,9 +26,12 @@ var after_removal = Report {}
 
 pub live current = @saved.value
 pub live answers = @saved.value.answers
+pub live holding = cabinet.register.cases.get(@reference)?.holding
 pub live rulings = cabinet.register.rulings_for(@reference)
 pub live candidates = matching.candidates(@answers, @rulings, unclaimed.outsides)
-pub live best_question = asking.best_question(@answers, @candidates)
+pub live best_question =
+  if @holding is none { asking.best_question(@answers, @candidates) } else { none }
+
 pub live tagged_bag = @candidates.first_where(bag => matching.has_exact_tag(@answers, bag))
 
 pub live trip = @saved.value.trip_or_blank(airport_clock.tonight)

@@ -132,7 +132,7 @@ test "giving away a bag with another report's tag asks first, and only the desk 
   expect listed(desk)[0] == "{a} Inês Duarte Searching"
   give_tagged_bag(desk, a)
   desk.click("Give it anyway")
-  expect desk.texts(css("#progress .where")) == ["CDG 17 · in Paris"]
+  expect desk.texts(css("#progress .where")) == ["CDG 17 · from Paris"]
 
   open_case(desk, c)
   expect ranked(desk)[0] == "CDG 17" and badges(desk, 1) == ["Exact tag", "Given to {a}"]

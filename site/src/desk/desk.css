@@ -22,5 +22,5 @@ header h2 { font-size: 1.7rem; }
 .pair { display: grid; grid-template-columns: minmax(0, 1fr); align-items: start; gap: 1.4rem; }
 
 @media (width > 60rem) {
-  .pair { grid-template-columns: minmax(0, 1fr) 24rem; }
+  .pair.both { grid-template-columns: minmax(0, 1fr) 24rem; }
 }

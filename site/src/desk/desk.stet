@@ -103,10 +103,10 @@ view CaseFile(case: Case, on.lock) {
       <LockButton on.click={on.lock()}/>
     </div>
   </header>
-  if case.holding is some(holding) { <Progress holding={holding} on.decide={@pending = value}/> }
+  if case.holding is some(holding) { <Progress holding={holding} trip={@trip} on.decide={@pending = value}/> }
   <Matches case={case} trip={@trip} on.decide={@pending = value}/>
-  <div class="pair">
-    <Deliveries trip={@trip}/>
+  <div class="pair" class.both={case.holding is none}>
+    if case.holding is none { <Deliveries trip={@trip}/> }
     <section class="sheet">
       <h2>"The passenger's description"</h2>
       <AnswerList answers={case.report.answers}/>

@@ -55,7 +55,7 @@ pub view Matches(case: Case, trip: Trip, on.decide: Decision) {
         found = @ranked.get(row.rank - 1) else return
         match field {
           "rank" => <span class="rank" class.first={row.rank == 1}>"{row.rank}"</span>
-          "bag" => <BagCell bag={found.bag}/>
+          "bag" => <BagCell bag={found.bag} is_given={@rulings.taken.has(found.bag.id)}/>
           "evidence" => <Evidence case={case} found={found}/>
           "points" => <b class="points">"{found.points}"</b>
           "delivery" => if @rulings.taken.has(found.bag.id) {

@@ -32,6 +32,7 @@ pub view Belts(answers: Answers, rulings: Rulings) {
 
 fn caption(answers: Answers, rulings: Rulings, bag: Outside) -> Text {
   title = bag.look.title()
+  if rulings.hers == bag.id { return "{title}: this one is yours" }
   if matching.has_exact_tag(answers, bag) { return "{title}: has your tag" }
   if rulings.against(bag.id) is some(reason) { return "{title}: {reason.words}" }
   against = Question.all.filter(question => matching.counts_against(answers, question, bag))

@@ -1,12 +1,14 @@
 // The last step, where she says who she is and gets her copy of the report.
 import ../report
 import ./answer_list { AnswerList }
+import ./found_bag { YourBag }
 import ./receipt { Receipt, WhereItGoes }
 
 pub view FinishStep() {
   if report.is_finished { <Receipt/> } else { <ContactForm/> }
+  if report.holding is some(holding) { <YourBag holding={holding}/> }
   <section class="sheet"><h2>"Your bag"</h2><AnswerList answers={report.answers}/></section>
-  <WhereItGoes/>
+  if report.holding is none { <WhereItGoes/> }
 }
 
 view ContactForm() {

@@ -12,6 +12,8 @@ pub view Signpost() {
 
   if report.best_question is some(question) {
     <Sign lead="Most useful now" on.click={steps.ask(question)}>{question.prompt}</Sign>
+  } else if report.holding is not none {
+    <Sign lead="We've found your bag" on.click={steps.go_to(:finish)}>"See your report"</Sign>
   } else if report.is_finished {
     <Sign lead="All done" on.click={steps.go_to(:finish)}>"See your report"</Sign>
   } else if report.outcomes.all(outcome => outcome.delivery is none) {

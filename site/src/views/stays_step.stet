@@ -4,6 +4,7 @@ import ../report
 import ../rules/days { Day, day_name }
 import ../rules/trip { Area, Place, Stay, max_nights }
 import ./chase_chart { ChaseChart }
+import ./found_bag { YourBag }
 import ./stay_dates { StayDates }
 import ./stop_badge { StopBadge, stop_letter }
 
@@ -30,7 +31,7 @@ pub view StaysStep() {
     </button>
     <HomeRow/>
   </section>
-  <ChaseChart/>
+  if report.holding is some(holding) { <YourBag holding={holding}/> } else { <ChaseChart/> }
 }
 
 view Gap(from: Day, to: Day) {
