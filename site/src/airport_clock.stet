@@ -20,6 +20,7 @@ live wall_clock = @now
   + (locale.utc_offset(@now, zone: "Europe/Amsterdam")
     else panic("the browser doesn't know Dutch time"))
 
+pub live dates = days.dates_at(@wall_clock)
 pub live tonight = days.night_at(@wall_clock)
 pub live soonest_arrival = days.arrival_day_at(@wall_clock)
 

@@ -3,6 +3,7 @@ import widgets/dialog
 import ../airport_clock
 import ../cabinet
 import ../report
+import ../rules/days { Dates }
 import ../rules/matching { Outside }
 import ../rules/register { Refusal, Register }
 
@@ -13,7 +14,7 @@ pub live on_file = {
   all
 }
 
-pub type Decision = not_hers(Outside) | take_back(Outside) | give(Outside) | release
+pub type Decision = not_hers(Outside) | take_back(Outside) | give(Outside) | release | send
 
 // Asks first where that's called for. Returns the reason if it's refused.
 pub fn carry_out(reference: Str, decision: Decision) -> Text? {
@@ -22,6 +23,10 @@ pub fn carry_out(reference: Str, decision: Decision) -> Text? {
     :take_back(bag) => change(it => it.set_not_hers(reference, bag, false))
     :give(bag) => await give(reference, bag)
     :release => change(it => it.release(reference))
+    :send => {
+      dates = dates_now()
+      change(it => it.send(reference, dates))
+    }
   }
 }
 
@@ -35,9 +40,13 @@ fn give(reference: Str, bag: Outside) -> Text? {
     if not await dialog.confirm(title, detail, accept: "Give it anyway") { return none }
   }
 
-  airport_clock.refresh()
-  next_van = airport_clock.soonest_arrival
+  next_van = dates_now().next_van
   change(it => it.give(reference, bag, next_van, rivals))
+}
+
+fn dates_now() -> Dates {
+  airport_clock.refresh()
+  airport_clock.dates
 }
 
 // Each decision is judged by what's saved now, and not by what this tab last drew.

@@ -83,7 +83,7 @@ test "a tab that hasn't heard of a decision can't give the bag again, or give he
   desk.click("Release")
   (reference, bag, reason) = each(
     (b, "CDG 12", "That bag has been given to another report."),
-    (a, "CDG 14", "This report already has its bag. Release that one first."),
+    (a, "CDG 14", "This report already has its bag."),
   )
 
   open_case(desk, reference)

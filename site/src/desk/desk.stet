@@ -94,7 +94,7 @@ view CaseFile(case: Case, on.lock) {
 
   <header tabindex="-1" autofocus>
     <hgroup>
-      <h2>"Report {case.report.reference} " <StateBadge state={case.state()}/></h2>
+      <h2>"Report {case.report.reference} " <StateBadge state={case.state(airport_clock.tonight)}/></h2>
       <p>"{case.report.contact.name} · {case.report.contact.phone_or_email}"</p>
     </hgroup>
     <div class="row screen-only">

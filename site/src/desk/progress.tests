@@ -2,7 +2,7 @@ import test_tabs { BrowserTab, css, open_tab, wait }
 import ../views/helpers {
   bags_left, captions, find_report, friday_at_two, next_passenger, two_reports,
 }
-import ./agent { open_case, ranked }
+import ./agent { listed, open_case, ranked, refusal }
 
 with test_tabs, Clock = friday_at_two()
 
@@ -70,4 +70,92 @@ test "a bag that hasn't been sent follows her from stay to stay, even after the 
   (form, desk) = open_both(a, after)
   expect facts(form) == ["Sat 9 Jan", address, evening] and facts(desk) == facts(form)
   expect not (form.screen() + desk.screen()).contains("lost")
+}
+
+test "Send is refused before the landing day, even when that day's van is the next" {
+  set_time_limit(120s)
+  (after, is_sent) = each((0h, false), (9h + 30m, false), (10h, true))
+  (_, desk) = open_both(give_to_a().0, after)
+  desk.click("Send")
+  if not is_sent {
+    expect refusal(desk) == "The bag can't be sent before the day that it lands in Amsterdam."
+  }
+
+  expect desk.texts(css(".state")) == [if is_sent { "Sent" } else { "Found" }]
+  expect desk.is_visible("Release") != is_sent
+}
+
+test "with no address that can be reached, the bag is kept at the airport and can't be sent" {
+  set_time_limit(120s)
+  (form, desk) = open_both(give_to_a().0, 24h * 5)
+  form.click("Delivery")
+  form.type("Address of home", "")
+  expect facts(form) == ["Sat 9 Jan", "Kept at the airport", "To arrange"]
+  expect facts(desk) == facts(form)
+  desk.click("Send")
+  expect refusal(desk).starts_with("None of her addresses can be reached in time")
+}
+
+// Sends CDG 12 to A so long after Friday at 14:00, and closes the page.
+fn send_to_a(after: Duration) -> (Text, Text) {
+  (a, b) = give_to_a()
+  wait(after)
+  desk = open_tab("/")
+  open_case(desk, a)
+  desk.click("Send")
+  desk.close()
+  (a, b)
+}
+
+fn expect_no_promise(form: BrowserTab) {
+  for label in ["Delivery", "Finish"] {
+    form.click(label)
+    expect form.texts(css("#your-bag h2")) == ["An agent will be in touch"]
+    expect facts(form) == ["Sat 9 Jan"] and form.count(css(".destination, .forecast")) == 0
+  }
+}
+
+test "a bag that's sent keeps its address and evening, until five the next morning" {
+  set_time_limit(120s)
+  (a, _) = send_to_a(24h)
+  (after, state) = each((4h + 30m, "Sent"), (14h + 30m, "Sent"), (15h + 30m, "Call courier"))
+  (form, desk) = open_both(a, after)
+  expect desk.texts(css(".state")) == [state]
+  if state == "Sent" {
+    expect facts(form) == ["Sat 9 Jan", "Hotel Tulp, Amsterdam", "Sat 9 Jan"]
+    expect facts(desk) == facts(form) and not desk.is_visible("Send again")
+  } else {
+    expect_no_promise(form)
+    expect desk.texts(css(".trouble p")) == [
+      "It was sent to Hotel Tulp, Amsterdam (Amsterdam area) for the evening of Sat 9 Jan.",
+      "That evening has passed, and it hasn't been marked delivered.",
+    ]
+
+    desk.click("Send again")
+    expect facts(form) == ["Sat 9 Jan", "Oudegracht 12, Utrecht", "Mon 11 Jan"]
+  }
+}
+
+test "removing the stay that her bag is going to calls the courier, until Undo or it's sent again" {
+  set_time_limit(120s)
+  (a, b) = send_to_a(48h)
+  (form, desk) = open_both(a)
+  expect facts(form) == ["Sat 9 Jan", "Oudegracht 12, Utrecht", "Mon 11 Jan"]
+  for label in ["Delivery", "Remove stay B"] { form.click(label) }
+  expect_no_promise(form)
+  expect desk.texts(css(".trouble p")) == [
+    "It was sent to Oudegracht 12, Utrecht (Rest of the Netherlands) for the evening of Mon 11 Jan.",
+    "Her stays now give no address for that night.",
+  ]
+
+  expect listed(desk) == ["{a} Inês Duarte Call courier", "{b} B Searching"]
+  form.click("Undo")
+  expect listed(desk) == ["{b} B Searching", "{a} Inês Duarte Sent"]
+
+  for label in ["Delivery", "Remove stay B"] { form.click(label) }
+  open_case(desk, a)
+  desk.click("Send again")
+  expect desk.texts(css(".state")) == ["Sent"]
+  expect facts(form) == ["Sat 9 Jan", "Duinweg 4, Texel", "Tue 12 Jan"]
+    and facts(desk) == facts(form)
 }

@@ -1,6 +1,7 @@
 // Every report that has a reference.
 import fields
 import extra/data_table
+import ../airport_clock
 import ../rules/holding { State }
 import ./casework
 import ./progress { StateBadge }
@@ -15,10 +16,10 @@ const columns = [
 ]
 
 pub view ReportList(on.open: Text) {
-  live rows = casework.on_file.in_order().map(case => Row {
+  live rows = casework.on_file.in_order(airport_clock.tonight).map(case => Row {
     reference: case.report.reference,
     name: case.report.contact.name,
-    state: case.state(),
+    state: case.state(airport_clock.tonight),
   })
 
   live table = data_table.table(@rows, row => row.reference, columns)

@@ -34,6 +34,23 @@ pub fn arrival_day_at(wall_clock: Moment) -> Day {
   time.date(wall_clock + 1h * (24 - last_van_hour)).day_number()
 }
 
+// The three days that it can be at once. At 02:00 on Saturday, tonight is still Friday's.
+pub data Dates { tonight: time.DayNumber, today: Day, next_van: Day }
+
+pub fn dates_at(wall_clock: Moment) -> Dates {
+  claim result.tonight == night_at(wall_clock) and result.next_van == arrival_day_at(wall_clock)
+  claim if is_on_calendar(wall_clock) {
+    ms_at(result.today, 0) <= wall_clock.ms() < ms_at(result.today + 1, 0)
+      and result.tonight <= result.today <= result.next_van
+  }
+
+  Dates {
+    tonight: night_at(wall_clock),
+    today: time.date(wall_clock).day_number(),
+    next_van: arrival_day_at(wall_clock),
+  }
+}
+
 pub fn weekday(day: Day) -> Text { weekday_names[date_of(day).weekday() - 1] }
 
 pub fn day_of_month(day: Day) -> Int { date_of(day).day }

@@ -1,8 +1,8 @@
 // Every report that has a reference, and what the agents have decided about it.
 import json { Json }
 import time { DayNumber }
-import ./days { Day }
-import ./holding { Holding, State, state_of }
+import ./days { Dates, Day }
+import ./holding { Holding, Shipment, State }
 import ./matching { Outside, has_exact_tag }
 import ./privacy
 import ./record { Report }
@@ -11,15 +11,20 @@ import ./typing { comparable }
 
 pub data Case { report: Report, not_hers: List<Int> = [], holding: Holding? = none }
 
-pub fn Case.state(self) -> State { state_of(@holding) }
+pub fn Case.state(self, tonight: DayNumber) -> State {
+  @holding?.state(@report.trip_or_blank(tonight), tonight) else :searching
+}
 
 pub table Refusal | reason: Str {
   gone | "This report has been erased."
   her_tag | "That bag has her exact tag, so it can't be marked “Not hers”."
-  has_bag | "This report already has its bag. Release that one first."
+  has_bag | "This report already has its bag."
   taken | "That bag has been given to another report."
   unasked | "Another report has just given that bag's tag. Please try again."
   no_bag | "This report has no bag."
+  was_sent | "The bag has already been sent."
+  not_landed | "The bag can't be sent before the day that it lands in Amsterdam."
+  no_address | "None of her addresses can be reached in time, so the bag can't be sent. Ask her for one."
   unsaved | "This device couldn't save that. Its storage may be full."
 }
 
@@ -124,11 +129,11 @@ pub fn Register.holder_of(self, bag: Int) -> Text? {
 }
 
 // By state, and then as they were finished.
-pub fn Register.in_order(self) -> List<Case> {
+pub fn Register.in_order(self, tonight: DayNumber) -> List<Case> {
   claim is_permutation(result, @cases.values())
-  claim every at in 1..result.size { Int(result[at - 1].state()) <= Int(result[at].state()) }
+  claim every at in 1..result.size { Int(result[at - 1].state(tonight)) <= Int(result[at].state(tonight)) }
 
-  @cases.values().sorted_by(case => Int(case.state()))
+  @cases.values().sorted_by(case => Int(case.state(tonight)))
 }
 
 // Sets a bag aside for this report alone, or takes that back.
@@ -187,10 +192,46 @@ pub fn Register.give(edit self, reference: Str, bag: Outside, next_van: Day, ask
 }
 
 pub fn Register.release(edit self, reference: Str) {
+  claim succeeds == ((old @cases).get(reference)?.holding?.stage == :waiting)
   claim if fails { identical(self, old self) } else { @cases.get(reference)?.holding is none }
   claim every other, case in old @cases { other == reference or @cases.get(other) == case }
 
   edit case = @cases.get(reference) else fail Refusal.gone
-  if case.holding is none { fail Refusal.no_bag }
+  if (case.holding else fail Refusal.no_bag).stage != :waiting { fail Refusal.was_sent }
   case.holding = none
+}
+
+// Sends the bag, or sends it again if the courier has to be called.
+pub fn Register.send(edit self, reference: Str, dates: Dates) {
+  spec before = old @cases
+  claim succeeds == (
+    before.get(reference) is some(was)
+      and was.holding is some(holding)
+      and was.state(dates.tonight) is :found | :call_courier
+      and dates.today >= holding.lands
+      and holding.plan(was.report.trip_or_blank(dates.tonight), dates.next_van) is not none
+  )
+
+  claim if fails { identical(self, old self) }
+  claim if succeeds {
+    before.get(reference) is some(was)
+      and was.holding is some(holding)
+      and holding.plan(was.report.trip_or_blank(dates.tonight), dates.next_van) is some(planned)
+      and @cases.get(reference)?.holding is some(now)
+      and now.bag == holding.bag
+      and now.stage is :sent(shipment)
+      and shipment.evening == planned.day
+      and shipment.place == was.report.trip_or_blank(dates.tonight).place(planned.stop)
+  }
+
+  claim every other, case in before { other == reference or @cases.get(other) == case }
+
+  edit case = @cases.get(reference) else fail Refusal.gone
+  holding = case.holding else fail Refusal.no_bag
+  if case.state(dates.tonight) == :sent { fail Refusal.was_sent }
+  if dates.today < holding.lands { fail Refusal.not_landed }
+  trip = case.report.trip_or_blank(dates.tonight)
+  planned = holding.plan(trip, dates.next_van) else fail Refusal.no_address
+  shipment = Shipment { place: trip.place(planned.stop), evening: DayNumber(planned.day) }
+  case.holding = Holding { ..holding, stage: :sent(shipment) }
 }

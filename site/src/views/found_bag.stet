@@ -3,25 +3,36 @@ import ../airport_clock
 import ../report
 import ../rules/days { day_name, last_van_hour }
 import ../rules/delivery { Delivery }
-import ../rules/holding { Holding }
+import ../rules/holding { Holding, State }
 import ../rules/trip { Trip }
 import ../rules/unclaimed
 import ./bag_cell { BagCell }
 import ./stop_badge { Destination }
 
 pub view YourBag(holding: Holding) {
+  live state = holding.state(report.trip, airport_clock.tonight)
+
   <section id="your-bag" class="sheet">
-    <h2>"We've found your bag"</h2>
+    <h2>{headline(@state)}</h2>
     <FoundBag holding={holding}>
-      <Whereabouts
-        trip={report.trip}
-        delivery={holding.plan(report.trip, airport_clock.soonest_arrival)}
-      />
+      if @state is :found | :sent {
+        <Whereabouts trip={report.trip} delivery={holding.promise(report.trip, airport_clock.dates)}/>
+      }
     </FoundBag>
     <p class="hint">
-      "Until it's sent, this follows your stays. Vans leave at {last_van_hour}:00, and we only deliver where you'll sleep that night."
+      match @state {
+        :found => "Until it's sent, this follows your stays. Vans leave at {last_van_hour}:00, and we only deliver where you'll sleep that night."
+        :sent => "If you won't sleep there that night, change your stays, and an agent will be in touch."
+        else => "We can't promise a delivery just now. Please keep your stays up to date."
+      }
     </p>
   </section>
+}
+
+pub table headline(state: State) -> Str {
+  :call_courier => "An agent will be in touch"
+  :sent => "Your bag is on its way"
+  else => "We've found your bag"
 }
 
 // `children` adds to the facts about it.
@@ -35,13 +46,13 @@ pub view FoundBag(holding: Holding, children: view()) {
   </div>
 }
 
-pub view Whereabouts(trip: Trip, delivery: Delivery?) {
-  <Fact label="Deliver to"><Destination trip={trip} stop={delivery?.stop}/></Fact>
+pub view Whereabouts(trip: Trip, delivery: Delivery?, label: Str = "Deliver to") {
+  <Fact label={label}><Destination trip={trip} stop={delivery?.stop}/></Fact>
   <Fact label="Evening of">
     if delivery is some(planned) { {day_name(planned.day)} } else { "To arrange" }
   </Fact>
 }
 
-pub view Fact(label: Str, children: view()) {
+view Fact(label: Str, children: view()) {
   <div><dt>{label}</dt><dd>children()</dd></div>
 }

@@ -1,7 +1,9 @@
 // The yellow sign that points at what's most worth doing next.
 import icons { Icon }
+import ../airport_clock
 import ../report
 import ../steps
+import ./found_bag { headline }
 
 pub view Signpost() {
   live news = if report.tagged_bag is some(bag) and not report.answers.unsure.has(:tag) {
@@ -12,8 +14,8 @@ pub view Signpost() {
 
   if report.best_question is some(question) {
     <Sign lead="Most useful now" on.click={steps.ask(question)}>{question.prompt}</Sign>
-  } else if report.holding is not none {
-    <Sign lead="We've found your bag" on.click={steps.go_to(:finish)}>"See your report"</Sign>
+  } else if report.holding?.state(report.trip, airport_clock.tonight) is some(state) {
+    <Sign lead={headline(state)} on.click={steps.go_to(:finish)}>"See your report"</Sign>
   } else if report.is_finished {
     <Sign lead="All done" on.click={steps.go_to(:finish)}>"See your report"</Sign>
   } else if report.outcomes.all(outcome => outcome.delivery is none) {
