@@ -52,7 +52,7 @@ view Page() {
     }
   </header>
   if steps.is_at_desk {
-    <Desk key={report.reference}/>
+    <Desk/>
   } else if report.is_covered {
     <Cover on.next_passenger={next_passenger()}/>
   } else {

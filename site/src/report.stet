@@ -13,6 +13,7 @@ import ./rules/example
 import ./rules/flights
 import ./rules/matching
 import ./rules/record { Report }
+import ./rules/register
 import ./rules/trip { Place, Refusal, Stay, Trip }
 import ./rules/unclaimed
 
@@ -27,6 +28,7 @@ var after_removal = Report {}
 pub live current = @saved.value
 pub live answers = @saved.value.answers
 pub live holding = cabinet.register.cases.get(@reference)?.holding
+pub live is_closed = cabinet.register.is_closed(@reference)
 pub live rulings = cabinet.register.rulings_for(@reference)
 pub live candidates = matching.candidates(@answers, @rulings, unclaimed.outsides)
 pub live best_question =
@@ -54,8 +56,20 @@ fn hear_other_tab() {
   airport_clock.refresh()
 }
 
-// A covered report isn't changed.
-fn change_report<E>(change: pure fn(edit Report) fails E) fails E {
+// Returns false, and tells her why, if the report is closed.
+fn change_report<E>(change: pure fn(edit Report) fails E) -> ignorable Bool fails E {
+  if not latest().reference.is_empty() { cabinet.refresh() }
+  if @is_closed {
+    toasts.show(register.Refusal.closed.reason)
+    return false
+  }
+
+  use_report(change)
+  true
+}
+
+// This counts as a press. A covered report isn't changed.
+fn use_report<E>(change: pure fn(edit Report) fails E) fails E {
   now = airport_clock.refresh()
   @saved.change(report => {
     var changed = copy report
@@ -69,7 +83,7 @@ task note_presses {
   loop {
     await Window.wait_for(["pointerdown", "click", "keydown", "keyup"])
     if @saved.value.last_used is not none {
-      change_report(_ => {})
+      use_report(_ => {})
     }
   }
 }
@@ -145,10 +159,8 @@ fn change_trip(change: pure fn(edit Trip, Day) fails Refusal) -> ignorable Bool 
     report.trip = plans
   }) catch refusal {
     toasts.show(refusal.reason)
-    return false
+    false
   }
-
-  true
 }
 
 pub fn set_home(place: Place) { change_trip((it, _) => it.home = copy place) }
@@ -257,7 +269,7 @@ pub fn bring_back(reference_typed: Str, entry: Str) -> Bool {
   true
 }
 
-fn erase() {
+pub fn erase() {
   // Otherwise Undo could put one of her addresses into the next person's report.
   offer_undo.stop()
   @saved.set(Report {})

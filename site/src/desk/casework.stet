@@ -14,7 +14,17 @@ pub live on_file = {
   all
 }
 
-pub type Decision = not_hers(Outside) | take_back(Outside) | give(Outside) | release | send
+// The last report that this tab's agent erased while it was on the form.
+pub var erased_from_form = ""
+
+pub type Decision =
+  | not_hers(Outside)
+  | take_back(Outside)
+  | give(Outside)
+  | release
+  | send
+  | deliver
+  | erase
 
 // Asks first where that's called for. Returns the reason if it's refused.
 pub fn carry_out(reference: Str, decision: Decision) -> Text? {
@@ -27,6 +37,8 @@ pub fn carry_out(reference: Str, decision: Decision) -> Text? {
       dates = dates_now()
       change(it => it.send(reference, dates))
     }
+    :deliver => await deliver(reference)
+    :erase => await erase(reference)
   }
 }
 
@@ -42,6 +54,32 @@ fn give(reference: Str, bag: Outside) -> Text? {
 
   next_van = dates_now().next_van
   change(it => it.give(reference, bag, next_van, rivals))
+}
+
+fn deliver(reference: Str) -> Text? {
+  detail = "This closes report {reference}, and can't be undone."
+  if not await dialog.confirm("Has she got her bag?", detail, accept: "Yes, it's delivered") {
+    return none
+  }
+
+  change(it => it.deliver(reference))
+}
+
+fn erase(reference: Str) -> Text? {
+  if @on_file.cases.get(reference)?.can_be_erased() == false { return Refusal.under_way.reason }
+  (title, detail) =
+    ("Erase report {reference}?", "Her answers and addresses will be gone for good.")
+  if not await dialog.confirm(title, detail, accept: "Erase it", is_destructive: true) {
+    return none
+  }
+
+  if change(it => it.erase(reference)) is some(reason) { return reason }
+  if report.reference == reference {
+    report.erase()
+    @erased_from_form = reference
+  }
+
+  none
 }
 
 fn dates_now() -> Dates {

@@ -24,3 +24,5 @@ header h2 { font-size: 1.7rem; }
 @media (width > 60rem) {
   .pair.both { grid-template-columns: minmax(0, 1fr) 24rem; }
 }
+
+.erase { justify-self: start; }

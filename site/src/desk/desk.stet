@@ -16,7 +16,12 @@ import ./report_list { ReportList }
 
 pub view Desk() {
   var unlocked_at: Moment? = none
-  live is_unlocked = privacy.is_recent(@unlocked_at, airport_clock.now)
+
+  // Another report on the form means another passenger, unless the agent has just erased this one.
+  var on_form = ""
+  live is_same_passenger = report.reference == @on_form
+    or (report.reference.is_empty() and casework.erased_from_form == @on_form)
+  live is_unlocked = @is_same_passenger and privacy.is_recent(@unlocked_at, airport_clock.now)
 
   // The address never has a reference, since the next passenger can read the browser's history.
   var picked = ""
@@ -29,9 +34,18 @@ pub view Desk() {
   // Timers stop while the device sleeps, so this keeps looking at the clock.
   task lock_again {
     run while @unlocked_at is not none
+    restart on @is_same_passenger
 
-    while privacy.is_recent(@unlocked_at, airport_clock.refresh()) { await sleep(1s) }
+    while @is_same_passenger and privacy.is_recent(@unlocked_at, airport_clock.refresh()) {
+      await sleep(1s)
+    }
+
     @unlocked_at = none
+  }
+
+  fn unlock() {
+    @on_form = report.reference
+    @unlocked_at = airport_clock.refresh()
   }
 
   fn open(reference: Str) {
@@ -41,7 +55,7 @@ pub view Desk() {
 
   <main class="desk">
     if not @is_unlocked {
-      <Lock on.unlock={@unlocked_at = airport_clock.refresh()}/>
+      <Lock on.unlock={unlock()}/>
     } else if casework.on_file.cases.get(@shown) is some(case) {
       <CaseFile key={@shown} case={case} on.lock={@unlocked_at = none}/>
     } else {
@@ -94,7 +108,9 @@ view CaseFile(case: Case, on.lock) {
 
   <header tabindex="-1" autofocus>
     <hgroup>
-      <h2>"Report {case.report.reference} " <StateBadge state={case.state(airport_clock.tonight)}/></h2>
+      <h2>
+        "Report {case.report.reference} " <StateBadge state={case.state(airport_clock.tonight)}/>
+      </h2>
       <p>"{case.report.contact.name} · {case.report.contact.phone_or_email}"</p>
     </hgroup>
     <div class="row screen-only">
@@ -103,7 +119,9 @@ view CaseFile(case: Case, on.lock) {
       <LockButton on.click={on.lock()}/>
     </div>
   </header>
-  if case.holding is some(holding) { <Progress holding={holding} trip={@trip} on.decide={@pending = value}/> }
+  if case.holding is some(holding) {
+    <Progress holding={holding} trip={@trip} on.decide={@pending = value}/>
+  }
   <Matches case={case} trip={@trip} on.decide={@pending = value}/>
   <div class="pair" class.both={case.holding is none}>
     if case.holding is none { <Deliveries trip={@trip}/> }
@@ -112,5 +130,8 @@ view CaseFile(case: Case, on.lock) {
       <AnswerList answers={case.report.answers}/>
     </section>
   </div>
+  <button class="danger erase screen-only" on.click={@pending = :erase}>
+    <Icon name={icons.trash}/>"Erase report"
+  </button>
   if @refusal is some(reason) { <Refused reason={reason} on.close={@refusal = none}/> }
 }

@@ -8,6 +8,7 @@ import ../rules/delivery { earliest_delivery }
 import ../rules/matching { Outside }
 import ../rules/ranking { Match }
 import ../rules/register { Case }
+import ../rules/rulings { Rulings }
 import ../rules/trip { Trip }
 import ../rules/unclaimed
 import ../views/bag_cell { BagCell }
@@ -56,7 +57,7 @@ pub view Matches(case: Case, trip: Trip, on.decide: Decision) {
         match field {
           "rank" => <span class="rank" class.first={row.rank == 1}>"{row.rank}"</span>
           "bag" => <BagCell bag={found.bag} is_given={@rulings.taken.has(found.bag.id)}/>
-          "evidence" => <Evidence case={case} found={found}/>
+          "evidence" => <Evidence case={case} rulings={@rulings} found={found}/>
           "points" => <b class="points">"{found.points}"</b>
           "delivery" => if @rulings.taken.has(found.bag.id) {
             <small>"It can't be sent to her."</small>
@@ -71,13 +72,13 @@ pub view Matches(case: Case, trip: Trip, on.decide: Decision) {
   </section>
 }
 
-view Evidence(case: Case, found: Match) {
+view Evidence(case: Case, rulings: Rulings, found: Match) {
   answers = case.report.answers
 
   <div class="evidence">
     if found.has_exact_tag { <span class="badge exact">"Exact tag"</span> }
     if not found.is_candidate { <span class="badge">"Ruled out"</span> }
-    if set_aside_as(case, found.bag.id) is some(reason) { <span class="badge aside">{reason}</span> }
+    if set_aside_as(case, rulings, found.bag.id) is some(reason) { <span class="badge aside">{reason}</span> }
     for question in Question.all if question != :tag or not found.has_exact_tag {
       topic = question.topic + if answers.unsure.has(question) { " (a guess)" } else { "" }
       match matching.compare(answers, question, found.bag) {
@@ -93,9 +94,10 @@ view Evidence(case: Case, found: Match) {
   </div>
 }
 
-fn set_aside_as(case: Case, bag: Int) -> Text? {
+fn set_aside_as(case: Case, rulings: Rulings, bag: Int) -> Text? {
   if case.holding?.bag == bag { return "Hers" }
   if casework.on_file.holder_of(bag) is some(holder) { return "Given to {holder}" }
+  if rulings.taken.has(bag) { return "Delivered to its owner" }
   if case.not_hers.has(bag) { return "Not hers" }
   if case.holding is none { none } else { "Hers is found" }
 }

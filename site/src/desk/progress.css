@@ -1,4 +1,4 @@
 section { outline: none; }
 .state { vertical-align: middle; }
-.trouble { display: grid; gap: 0.3rem; overflow-wrap: anywhere; }
-.trouble p { margin: 0; }
+.trouble { display: grid; gap: 0.3rem; }
+.trouble p, .sent-to { margin: 0; overflow-wrap: anywhere; }

@@ -32,11 +32,13 @@ pub view Progress(holding: Holding, trip: Trip, on.decide: Decision) {
           trip={trip}
           delivery={holding.plan(trip, airport_clock.soonest_arrival)}
         />
-      } else {
+      } else if @state != :delivered {
         <Whereabouts trip={trip} delivery={holding.promise(trip, airport_clock.dates)}/>
       }
     </FoundBag>
-    if @state != :sent {
+    if holding.stage is :delivered(shipment) {
+      <p class="sent-to">"{sent_to(shipment)} It's been marked delivered."</p>
+    } else if @state != :sent {
       <p class="hint">"After {last_van_hour}:00, it goes with the next day's van."</p>
     }
     <div class="row screen-only">
@@ -46,15 +48,16 @@ pub view Progress(holding: Holding, trip: Trip, on.decide: Decision) {
       } else if @state == :call_courier {
         <button class="primary" on.click={on.decide(:send)}>"Send again"</button>
       }
+      if holding.stage is :sent(_) {
+        <button on.click={on.decide(:deliver)}>"Delivered"</button>
+      }
     </div>
   </section>
 }
 
 view Trouble(shipment: Shipment, trip: Trip) {
   <div class="alert danger trouble">
-    <p>
-      "It was sent to {in_full(shipment.place)} for the evening of {day_name(shipment.evening)}."
-    </p>
+    <p>{sent_to(shipment)}</p>
     if shipment.stop_in(trip) is none {
       place = trip.stop_on(shipment.evening).map(stop => trip.place(stop)) else Place {}
       if place.address.is_blank() {
@@ -67,6 +70,10 @@ view Trouble(shipment: Shipment, trip: Trip) {
       <p>"That evening has passed, and it hasn't been marked delivered."</p>
     }
   </div>
+}
+
+fn sent_to(shipment: Shipment) -> Text {
+  "It was sent to {in_full(shipment.place)} for the evening of {day_name(shipment.evening)}."
 }
 
 fn in_full(place: Place) -> Text { "{place.address} ({place.area?.label else "no region"})" }

@@ -1,8 +1,8 @@
-import test_tabs { BrowserTab, css, open_tab, wait }
+import test_tabs { BrowserTab, css, open_tab, role, wait }
 import ../views/helpers {
   bags_left, captions, find_report, friday_at_two, next_passenger, two_reports,
 }
-import ./agent { listed, open_case, ranked, refusal }
+import ./agent { badges, listed, open_case, ranked, refusal }
 
 with test_tabs, Clock = friday_at_two()
 
@@ -158,4 +158,69 @@ test "removing the stay that her bag is going to calls the courier, until Undo o
   expect desk.texts(css(".state")) == ["Sent"]
   expect facts(form) == ["Sat 9 Jan", "Duinweg 4, Texel", "Tue 12 Jan"]
     and facts(desk) == facts(form)
+}
+
+fn mark_delivered(desk: BrowserTab) {
+  for label in [role(:button, "Delivered"), "Yes, it's delivered"] { desk.click(label) }
+}
+
+test "a delivered report can be read but not changed, and its bag stays gone when it's erased" {
+  set_time_limit(120s)
+  (a, b) = send_to_a(24h)
+  (form, desk) = open_both(a, 15h + 30m)
+  for label in ["Delivered", "Cancel"] { desk.click(label) }
+  expect desk.texts(css(".state")) == ["Call courier"]
+  mark_delivered(desk)
+  expect form.texts(css("#your-bag h2")) == ["Your bag has been delivered"]
+  expect form.screen().contains("sardines") and not form.is_visible("Change contact details")
+  for label in ["Flights", "Bag", "Contents", "Delivery"] {
+    form.click(label)
+    expect form.count(css("#step :is(input, select, button):enabled:not(.onward)")) == 0
+  }
+
+  expect form.is_disabled("Remove stay B") and form.value("Address of home") == "Rua Nova 9, Lisbon"
+  expect listed(desk) == ["{b} B Searching", "{a} Inês Duarte Delivered"]
+
+  // It's still on the form as it's erased.
+  open_case(desk, a)
+  for label in ["Erase report", "Cancel", "Erase report", "Erase it"] { desk.click(label) }
+  expect desk.texts(css("#reports tbody tr")) == ["{b} B Searching"] and bags_left(form) == 47
+  for key in desk.stored_keys(:local) {
+    expect not ["Duarte", "Tulp"].any(word => (desk.stored(:local, key) else "").contains(word))
+  }
+
+  find_report(form, a)
+  expect form.is_visible("No report has that reference with those details.")
+  open_case(desk, b)
+  desk.click("Include bags that were ruled out")
+  desk.click(css("#matches nav button", text: "2"))
+  expect badges(desk, 1)[..2] == ["Ruled out", "Delivered to its owner"]
+  desk.click("It's hers: CDG 12")
+  expect refusal(desk) == "That bag has been given to another report."
+}
+
+test "a tab that hasn't heard of the delivery can't change her stays either" {
+  set_time_limit(120s)
+  (form, desk) = open_both(send_to_a(24h).0)
+  sent = desk.stored(:local, "missing-bag-register")
+  mark_delivered(desk)
+  delivered = desk.stored(:local, "missing-bag-register")
+  desk.close()
+  form.store(:local, "missing-bag-register", sent)
+  form.click("Delivery")
+  form.store(:local, "missing-bag-register", delivered, is_heard: false)
+  form.click("Remove stay B")
+  expect form.has_text(css(".toasts"), "can't be changed") and not form.is_visible("Undo")
+  expect form.value("Address of stay B") == "Oudegracht 12, Utrecht"
+}
+
+test "a report is erased while it's Searching, but not while its bag is on the way" {
+  set_time_limit(120s)
+  (a, b) = if each(false, true) { send_to_a(24h) } else { give_to_a() }
+  (form, desk) = open_both(a)
+  desk.click("Erase report")
+  expect refusal(desk) == "Only a report that's Searching or Delivered can be erased."
+  open_case(desk, b)
+  for label in ["Erase report", "Erase it"] { desk.click(label) }
+  expect listed(desk).map(row => row.contains(a)) == [true] and form.is_visible(a)
 }

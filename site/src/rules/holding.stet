@@ -7,7 +7,7 @@ import ./trip { Place, Trip }
 // What the courier was told. It stays as it is, whatever her stays do.
 pub data Shipment { place: Place, evening: DayNumber }
 
-pub type Stage = waiting | sent(Shipment)
+pub type Stage = waiting | sent(Shipment) | delivered(Shipment)
 
 pub data Holding { bag: Int, lands: DayNumber, stage: Stage = :waiting }
 
@@ -17,6 +17,7 @@ pub table State | label: Str {
   searching     | "Searching"
   found         | "Found"
   sent          | "Sent"
+  delivered | "Delivered"
 }
 
 // This takes her dates from the form itself, with none of the code's helpers.
@@ -38,6 +39,7 @@ pub fn Shipment.is_overdue(self, tonight: Day) -> Bool { tonight > @evening }
 
 pub fn Holding.state(self, trip: Trip, tonight: Day) -> State {
   claim (result == :found) == (@stage == :waiting) and result != :searching
+  claim (result == :delivered) == (@stage is :delivered(_))
   claim (result == :call_courier)
     == (@stage is :sent(shipment)
       and (tonight > shipment.evening or not sleeps_at(trip, shipment.place, shipment.evening)))
@@ -46,6 +48,7 @@ pub fn Holding.state(self, trip: Trip, tonight: Day) -> State {
     :waiting => :found
     :sent(it) if it.is_overdue(tonight) or it.stop_in(trip) is none => :call_courier
     :sent(_) => :sent
+    :delivered(_) => :delivered
   }
 }
 
@@ -78,5 +81,6 @@ pub fn Holding.promise(self, trip: Trip, dates: Dates) -> Delivery? {
     :waiting => @plan(trip, dates.next_van)
     :sent(it) if it.is_overdue(dates.tonight) => none
     :sent(it) => Delivery { day: it.evening, stop: try it.stop_in(trip) }
+    :delivered(_) => none
   }
 }

@@ -11,30 +11,43 @@ import ./typing { comparable }
 
 pub data Case { report: Report, not_hers: List<Int> = [], holding: Holding? = none }
 
+pub fn Case.is_closed(self) -> Bool { @holding?.stage is some(:delivered(_)) }
+
 pub fn Case.state(self, tonight: DayNumber) -> State {
   @holding?.state(@report.trip_or_blank(tonight), tonight) else :searching
 }
 
 pub table Refusal | reason: Str {
-  gone | "This report has been erased."
-  her_tag | "That bag has her exact tag, so it can't be marked “Not hers”."
-  has_bag | "This report already has its bag."
-  taken | "That bag has been given to another report."
-  unasked | "Another report has just given that bag's tag. Please try again."
-  no_bag | "This report has no bag."
-  was_sent | "The bag has already been sent."
-  not_landed | "The bag can't be sent before the day that it lands in Amsterdam."
-  no_address | "None of her addresses can be reached in time, so the bag can't be sent. Ask her for one."
-  unsaved | "This device couldn't save that. Its storage may be full."
+  gone            | "This report has been erased."
+  her_tag         | "That bag has her exact tag, so it can't be marked “Not hers”."
+  has_bag         | "This report already has its bag."
+  taken           | "That bag has been given to another report."
+  unasked         | "Another report has just given that bag's tag. Please try again."
+  no_bag          | "This report has no bag."
+  was_sent        | "The bag has already been sent."
+  not_landed      | "The bag can't be sent before the day that it lands in Amsterdam."
+  no_address      | "None of her addresses can be reached in time, so the bag can't be sent. Ask her for one."
+  not_sent        | "The bag hasn't been sent yet."
+  closed          | "The bag has been delivered, so this report can't be changed."
+  under_way       | "Only a report that's Searching or Delivered can be erased."
+  unsaved         | "This device couldn't save that. Its storage may be full."
 }
 
 // The cases go by reference, in the order that their reports were finished.
-pub type Register { pub readonly cases: Map<Text, Case> = Map() }
+pub type Register {
+  pub readonly cases: Map<Text, Case> = Map(),
+  // What's left of the erased reports, so that neither a reference nor a bag is given out again.
+  erased_references: List<Text> = [],
+  erased_bags: List<Int> = [],
+}
   claim every reference, case in @cases { case.report.reference == reference }
-  // No bag is held by two reports.
+  // No bag is held by two reports, even if one of them has been erased.
+  // allow(slow-guard): the inner loop only runs for the few reports that hold one of the 48 bags.
   claim every reference, case in @cases {
     if case.holding is some(holding) {
-      every other, theirs in @cases { other == reference or theirs.holding?.bag != holding.bag }
+      not @erased_bags.has(holding.bag) and every other, theirs in @cases {
+        other == reference or theirs.holding?.bag != holding.bag
+      }
     }
   }
 
@@ -42,9 +55,13 @@ pub Register is Json { is_saved = true }
 
 pub fn Register.new() -> Register { Register {} }
 
-// Takes in the report on the form, if it has a reference.
+pub fn Register.is_closed(self, reference: Str) -> Bool {
+  @cases.get(reference)?.is_closed() else false
+}
+
+// Takes in the report on the form, if it has a reference and isn't closed.
 pub fn Register.keep(edit self, report: Report) {
-  claim if report.reference == "" {
+  claim if report.reference == "" or old @is_closed(report.reference) {
     identical(self, old self)
   } else {
     @cases.get(report.reference)?.report == Report { ..report, last_used: none }
@@ -60,19 +77,19 @@ pub fn Register.keep(edit self, report: Report) {
     @cases.get(report.reference) is some(now) and now == Case { ..was, report: now.report }
   }
 
-  if report.reference.is_empty() { return }
+  if report.reference.is_empty() or @is_closed(report.reference) { return }
   kept = Report { ..report, last_used: none }
   @cases.get_or_insert(report.reference, Case { report: kept }).report = kept
 }
 
-// The first reference from `serial` on that no report has.
+// The first reference from `serial` on that no report has, or had.
 pub fn Register.new_reference(self, serial: Int) -> Text {
-  claim not @cases.has(result)
+  claim not @cases.has(result) and not @erased_references.has(result)
 
   var next = serial
   loop {
     reference = "AMS-{next.zero_pad(5)}"
-    if not @cases.has(reference) { return reference }
+    if not @cases.has(reference) and not @erased_references.has(reference) { return reference }
     next += 1
   }
 }
@@ -109,16 +126,18 @@ pub fn Register.rulings_for(self, reference: Str) -> Rulings {
   claim result.not_hers == (@cases.get(reference)?.not_hers else [])
   claim every bag: Int { result.taken.has(bag) == @is_taken(bag) }
 
-  var taken = List<Int>()
+  var taken = copy @erased_bags
   for _, case in @cases {
     if case.holding is some(holding) { taken.push(holding.bag) }
   }
 
-  hers = @cases.get(reference)
-  Rulings { not_hers: hers?.not_hers else [], taken, hers: hers?.holding?.bag }
+  case = @cases.get(reference) else return Rulings { taken }
+  Rulings { not_hers: case.not_hers, taken, hers: case.holding?.bag }
 }
 
-fn Register.is_taken(self, bag: Int) -> Bool { @cases.any((_, case) => case.holding?.bag == bag) }
+fn Register.is_taken(self, bag: Int) -> Bool {
+  @erased_bags.has(bag) or @cases.any((_, case) => case.holding?.bag == bag)
+}
 
 pub fn Register.holder_of(self, bag: Int) -> Text? {
   for reference, case in @cases {
@@ -131,7 +150,9 @@ pub fn Register.holder_of(self, bag: Int) -> Text? {
 // By state, and then as they were finished.
 pub fn Register.in_order(self, tonight: DayNumber) -> List<Case> {
   claim is_permutation(result, @cases.values())
-  claim every at in 1..result.size { Int(result[at - 1].state(tonight)) <= Int(result[at].state(tonight)) }
+  claim every at in 1..result.size {
+    Int(result[at - 1].state(tonight)) <= Int(result[at].state(tonight))
+  }
 
   @cases.values().sorted_by(case => Int(case.state(tonight)))
 }
@@ -167,14 +188,15 @@ pub fn Register.rivals(self, reference: Str, bag: Outside) -> List<Text> {
 
 // `asked_about` has the rivals that were named to the agent.
 pub fn Register.give(edit self, reference: Str, bag: Outside, next_van: Day, asked_about: [Text]) {
-  claim succeeds == (
-    (old @cases).get(reference) is some(was)
+  claim succeeds
+    == ((old @cases).get(reference) is some(was)
       and was.holding is none
       and not old @is_taken(bag.id)
       and every other, theirs in old @cases {
-        other == reference or asked_about.has(other) or not has_exact_tag(theirs.report.answers, bag)
-      }
-  )
+        other == reference
+          or asked_about.has(other)
+          or not has_exact_tag(theirs.report.answers, bag)
+      })
 
   claim if fails { identical(self, old self) }
   claim if succeeds {
@@ -204,13 +226,12 @@ pub fn Register.release(edit self, reference: Str) {
 // Sends the bag, or sends it again if the courier has to be called.
 pub fn Register.send(edit self, reference: Str, dates: Dates) {
   spec before = old @cases
-  claim succeeds == (
-    before.get(reference) is some(was)
+  claim succeeds
+    == (before.get(reference) is some(was)
       and was.holding is some(holding)
       and was.state(dates.tonight) is :found | :call_courier
       and dates.today >= holding.lands
-      and holding.plan(was.report.trip_or_blank(dates.tonight), dates.next_van) is not none
-  )
+      and holding.plan(was.report.trip_or_blank(dates.tonight), dates.next_van) is not none)
 
   claim if fails { identical(self, old self) }
   claim if succeeds {
@@ -228,10 +249,45 @@ pub fn Register.send(edit self, reference: Str, dates: Dates) {
 
   edit case = @cases.get(reference) else fail Refusal.gone
   holding = case.holding else fail Refusal.no_bag
+  if case.is_closed() { fail Refusal.closed }
   if case.state(dates.tonight) == :sent { fail Refusal.was_sent }
   if dates.today < holding.lands { fail Refusal.not_landed }
   trip = case.report.trip_or_blank(dates.tonight)
   planned = holding.plan(trip, dates.next_van) else fail Refusal.no_address
   shipment = Shipment { place: trip.place(planned.stop), evening: DayNumber(planned.day) }
   case.holding = Holding { ..holding, stage: :sent(shipment) }
+}
+
+pub fn Register.deliver(edit self, reference: Str) {
+  claim succeeds == ((old @cases).get(reference)?.holding?.stage is some(:sent(_)))
+  claim if fails { identical(self, old self) } else { @is_closed(reference) }
+  claim every other, case in old @cases { other == reference or @cases.get(other) == case }
+
+  edit case = @cases.get(reference) else fail Refusal.gone
+  holding = case.holding else fail Refusal.no_bag
+  match holding.stage {
+    :waiting => fail Refusal.not_sent
+    :sent(shipment) => case.holding = Holding { ..holding, stage: :delivered(shipment) }
+    :delivered(_) => fail Refusal.closed
+  }
+}
+
+pub fn Case.can_be_erased(self) -> Bool { @holding is none or @is_closed() }
+
+pub fn Register.erase(edit self, reference: Str) {
+  claim succeeds
+    == ((old @cases).get(reference) is some(was) and (was.holding is none or was.is_closed()))
+  claim if fails {
+    identical(self, old self)
+  } else {
+    not @cases.has(reference) and @erased_references.has(reference)
+  }
+
+  claim every other, case in old @cases { other == reference or @cases.get(other) == case }
+
+  case = @cases.get(reference) else fail Refusal.gone
+  if not case.can_be_erased() { fail Refusal.under_way }
+  if case.holding is some(holding) { @erased_bags.push(holding.bag) }
+  @erased_references.push(reference)
+  @cases.retain((other, _) => other != reference)
 }

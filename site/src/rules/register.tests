@@ -32,3 +32,10 @@ test "a report is found by its own reference and details, whatever their case an
     expect register.find(reference, entry) is none
   }
 }
+
+test "an erased report's reference isn't given out again, and the rest keep their order" {
+  var register = register_of(["AMS-00007", "AMS-00003", "AMS-00005"])
+  register.erase("AMS-00007")
+  expect register.new_reference(7) == "AMS-00008"
+  expect register.cases.keys() == ["AMS-00003", "AMS-00005"]
+}

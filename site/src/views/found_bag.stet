@@ -23,6 +23,7 @@ pub view YourBag(holding: Holding) {
       match @state {
         :found => "Until it's sent, this follows your stays. Vans leave at {last_van_hour}:00, and we only deliver where you'll sleep that night."
         :sent => "If you won't sleep there that night, change your stays, and an agent will be in touch."
+        :delivered => "This report is closed. You can read it, but not change it."
         else => "We can't promise a delivery just now. Please keep your stays up to date."
       }
     </p>
@@ -32,6 +33,7 @@ pub view YourBag(holding: Holding) {
 pub table headline(state: State) -> Str {
   :call_courier => "An agent will be in touch"
   :sent => "Your bag is on its way"
+  :delivered => "Your bag has been delivered"
   else => "We've found your bag"
 }
 

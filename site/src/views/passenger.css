@@ -55,6 +55,7 @@
 }
 
 .step { margin-top: 1.7rem; outline: none; }
+.questions { display: grid; grid-template-columns: minmax(0, 1fr); gap: inherit; margin: 0; padding: 0; border: 0; }
 
 @media (width <= 36rem) {
   .steps :global([role="tab"]) { flex-direction: column; font-size: 0.8rem; }

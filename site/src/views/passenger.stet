@@ -3,6 +3,7 @@ import icons { Icon }
 import router
 import widgets/tabs
 import ../report
+import ../rules/register { Refusal }
 import ../steps { Step }
 import ./bag_step { BagStep }
 import ./contents_step { ContentsStep }
@@ -32,12 +33,18 @@ pub view Passenger() {
       </tabs.Tabs>
       <tabs.Panel id="steps">
         <div id="step" class="step" tabindex="-1">
-          match steps.current {
-            :flights => <FlightsStep/>
-            :bag => <BagStep/>
-            :contents => <ContentsStep/>
-            :stays => <StaysStep/>
-            :finish => <FinishStep/>
+          if steps.current == :finish {
+            <FinishStep/>
+          } else {
+            if report.is_closed { <p class="alert">{Refusal.closed.reason}</p> }
+            <fieldset class="questions" disabled={report.is_closed}>
+              match steps.current {
+                :flights => <FlightsStep/>
+                :bag => <BagStep/>
+                :contents => <ContentsStep/>
+                else => <StaysStep/>
+              }
+            </fieldset>
           }
           if steps.current.next() is some(next) { <Onward next={next}/> }
         </div>

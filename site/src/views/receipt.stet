@@ -13,13 +13,16 @@ pub view Receipt() {
       <p>"Your reference is"</p>
       <p class="reference">{report.reference}</p>
       <p>
-        "We have you at {report.contact.phone_or_email.trim()}. If your plans change, update them here. Keep the reference, which “Find my report” asks for."
+        "We have you at {report.contact.phone_or_email.trim()}."
+        if not report.is_closed {
+          " If your plans change, update them here. Keep the reference, which “Find my report” asks for."
+        }
       </p>
     </div>
   </section>
   <div class="row screen-only">
     <button on.click={Window.print()}><Icon name={icons.printer}/>"Print"</button>
-    <button on.click={report.reopen()}>"Change contact details"</button>
+    if not report.is_closed { <button on.click={report.reopen()}>"Change contact details"</button> }
     <a class="button primary end" href="?step=desk&show=hers">
       "Hand over to an agent"<Icon name={icons.arrow_right}/>
     </a>
