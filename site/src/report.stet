@@ -31,8 +31,12 @@ pub live holding = cabinet.register.cases.get(@reference)?.holding
 pub live is_closed = cabinet.register.is_closed(@reference)
 pub live rulings = cabinet.register.rulings_for(@reference)
 pub live candidates = matching.candidates(@answers, @rulings, unclaimed.outsides)
-pub live best_question =
-  if @holding is none { asking.best_question(@answers, @candidates) } else { none }
+
+pub live best_question = if @holding is none {
+  asking.best_question(@answers, @candidates)
+} else {
+  none
+}
 
 pub live tagged_bag = @candidates.first_where(bag => matching.has_exact_tag(@answers, bag))
 

@@ -18,11 +18,8 @@ const columns = [
 ]
 
 pub view Deliveries(trip: Trip) {
-  live rows = delivery.schedule(trip, airport_clock.soonest_arrival).map(it => Row {
-    arrival: it.arrival,
-    stop: it.delivery?.stop,
-    evening: it.delivery?.day,
-  })
+  live rows = delivery.schedule(trip, airport_clock.soonest_arrival)
+    .map(it => Row { arrival: it.arrival, stop: it.delivery?.stop, evening: it.delivery?.day })
 
   live table = data_table.table(@rows, row => "{row.arrival}", columns)
 

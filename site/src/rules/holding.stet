@@ -17,7 +17,7 @@ pub table State | label: Str {
   searching     | "Searching"
   found         | "Found"
   sent          | "Sent"
-  delivered | "Delivered"
+  delivered     | "Delivered"
 }
 
 // This takes her dates from the form itself, with none of the code's helpers.

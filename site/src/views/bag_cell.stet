@@ -7,7 +7,9 @@ pub view BagCell(bag: Outside, is_given: Bool = false) {
     <figure><BagDrawing look={bag.look}/></figure>
     <div>
       <strong>{bag.look.title()}</strong>
-      <small class="where">"{bag.reference()} · {if is_given { "from" } else { "in" }} {bag.held_at.city}"</small>
+      <small class="where">
+        "{bag.reference()} · {if is_given { "from" } else { "in" }} {bag.held_at.city}"
+      </small>
       <small>
         if bag.tag is some(tag) { "Tag {tag.number}" } else { "No tag" }
       </small>

@@ -1,4 +1,5 @@
-// A bag that's been found, and the one address and evening that take the place of the possible days.
+// A bag that's been found, and the one address and evening that take the place of the possible
+// days.
 import ../airport_clock
 import ../report
 import ../rules/days { day_name, last_van_hour }
@@ -16,7 +17,10 @@ pub view YourBag(holding: Holding) {
     <h2>{headline(@state)}</h2>
     <FoundBag holding={holding}>
       if @state is :found | :sent {
-        <Whereabouts trip={report.trip} delivery={holding.promise(report.trip, airport_clock.dates)}/>
+        <Whereabouts
+          trip={report.trip}
+          delivery={holding.promise(report.trip, airport_clock.dates)}
+        />
       }
     </FoundBag>
     <p class="hint">
@@ -32,9 +36,9 @@ pub view YourBag(holding: Holding) {
 
 pub table headline(state: State) -> Str {
   :call_courier => "An agent will be in touch"
-  :sent => "Your bag is on its way"
-  :delivered => "Your bag has been delivered"
-  else => "We've found your bag"
+  :sent         => "Your bag is on its way"
+  :delivered    => "Your bag has been delivered"
+  else          => "We've found your bag"
 }
 
 // `children` adds to the facts about it.

@@ -22,7 +22,9 @@ pub view Receipt() {
   </section>
   <div class="row screen-only">
     <button on.click={Window.print()}><Icon name={icons.printer}/>"Print"</button>
-    if not report.is_closed { <button on.click={report.reopen()}>"Change contact details"</button> }
+    if not report.is_closed {
+      <button on.click={report.reopen()}>"Change contact details"</button>
+    }
     <a class="button primary end" href="?step=desk&show=hers">
       "Hand over to an agent"<Icon name={icons.arrow_right}/>
     </a>
