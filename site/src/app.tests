@@ -264,8 +264,15 @@ test "on every screen, whatever has a tooltip can be reached by Tab" {
 
 test "every screen fits a small phone" {
   set_time_limit(120s)
-  tab = open_example()
+  tab = open_tab("/")
   tab.resize(340, 700)
+  tab.click("Delivery")
+  for address in ["Hotel", ""] { tab.type("Address of stay A", address) }
+  expect tab.is_visible("Find my report") and not tab.overflows_horizontally(css("html"))
+  for label in ["Next passenger", "Empty the form", "Just looking? Fill in an example"] {
+    tab.click(label)
+  }
+
   for label in step_labels {
     tab.click(label)
     expect not tab.overflows_horizontally(css("html"))

@@ -36,7 +36,7 @@ pub view Deliveries(trip: Trip) {
           match field {
             "lands" => <b class="lands">{day_name(row.arrival)}</b>
             "address" => <Destination trip={trip} stop={row.stop}/>
-            else => <span class="evening">
+            else => <span class="evening" class.planned={row.evening is not none}>
               {row.evening.map(day => day_name(day)) else "To arrange"}
             </span>
           }

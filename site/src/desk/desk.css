@@ -17,7 +17,7 @@ header {
   overflow-wrap: anywhere;
 }
 
-header h2 { font-size: 1.7rem; }
+header h2 { margin: 0; font-size: 1.7rem; }
 
 .pair { display: grid; grid-template-columns: minmax(0, 1fr); align-items: start; gap: 1.4rem; }
 
@@ -26,3 +26,8 @@ header h2 { font-size: 1.7rem; }
 }
 
 .erase { justify-self: start; }
+
+/* Controls are tall enough for a thumb. */
+@media (width <= 60rem) {
+  .desk :global(:is(.row, .choices) > :is(button, .button)), header > button, .erase { min-height: 2.7rem; }
+}

@@ -35,5 +35,39 @@ small { display: block; color: var(--muted-foreground); }
 section { outline: none; }
 
 @media (width > 60rem) {
-  section :global(.bag-cell), .soonest { min-width: 16rem; }
+  section :global(.bag-cell), .soonest { min-width: clamp(12rem, 21vw, 17rem); }
+}
+
+.narrow { display: none; }
+
+/* Where six columns don't fit, each match is a card whose parts have its whole width. */
+@media screen and (width <= 60rem) {
+  section :global(:is(table, tbody)) { display: block; min-width: 0; }
+  section :global(thead), section :global(td)::before { display: none; }
+
+  section :global(tbody tr) {
+    display: grid;
+    grid-template-columns: auto minmax(0, 1fr);
+    align-items: center;
+    gap: 0.3rem 0.7rem;
+    height: auto;
+    padding-block: 0.8rem;
+    border-bottom: 1px solid var(--border);
+  }
+
+  section :global(tbody td) {
+    display: block;
+    grid-column: 1 / -1;
+    width: auto;
+    height: auto;
+    padding: 0;
+    border: 0;
+    box-shadow: none;
+    text-align: start;
+  }
+
+  section :global(tbody td:nth-child(1):not(:only-child)) { grid-area: 1 / 1; }
+  section :global(tbody td:nth-child(2)) { grid-area: 1 / 2; }
+  .narrow { display: inline; color: var(--muted-foreground); }
+  .choices { grid-auto-flow: column; grid-auto-columns: 1fr; gap: 0.6rem; }
 }

@@ -39,7 +39,12 @@ pub view Matches(case: Case, trip: Trip, on.decide: Decision) {
   live rulings = casework.on_file.rulings_for(case.report.reference)
   live ranked = unclaimed.rank_for_agent(case.report.answers, @rulings, @shows_all)
   live rows = List.filled_by(@ranked.size, at => Row { rank: at + 1, id: @ranked[at].bag.id })
-  live shown_columns = if case.holding is none { columns[..] + searching_columns } else { columns[..] }
+  live shown_columns = if case.holding is none {
+    columns[..] + searching_columns
+  } else {
+    columns[..]
+  }
+
   live table =
     data_table.table(@rows, row => "{row.id}", @shown_columns, @query, on.query: @query = value)
 
@@ -58,7 +63,9 @@ pub view Matches(case: Case, trip: Trip, on.decide: Decision) {
           "rank" => <span class="rank" class.first={row.rank == 1}>"{row.rank}"</span>
           "bag" => <BagCell bag={found.bag} is_given={@rulings.taken.has(found.bag.id)}/>
           "evidence" => <Evidence case={case} rulings={@rulings} found={found}/>
-          "points" => <b class="points">"{found.points}"</b>
+          "points" => <span>
+            <b class="points">"{found.points}"</b><span class="narrow">" points"</span>
+          </span>
           "delivery" => if @rulings.taken.has(found.bag.id) {
             <small>"It can't be sent to her."</small>
           } else {
@@ -78,7 +85,9 @@ view Evidence(case: Case, rulings: Rulings, found: Match) {
   <div class="evidence">
     if found.has_exact_tag { <span class="badge exact">"Exact tag"</span> }
     if not found.is_candidate { <span class="badge">"Ruled out"</span> }
-    if set_aside_as(case, rulings, found.bag.id) is some(reason) { <span class="badge aside">{reason}</span> }
+    if set_aside_as(case, rulings, found.bag.id) is some(reason) {
+      <span class="badge aside">{reason}</span>
+    }
     for question in Question.all if question != :tag or not found.has_exact_tag {
       topic = question.topic + if answers.unsure.has(question) { " (a guess)" } else { "" }
       match matching.compare(answers, question, found.bag) {
@@ -107,6 +116,7 @@ view SoonestDelivery(trip: Trip, bag: Outside) {
   delivery = earliest_delivery(trip, arrival)
 
   <div class="soonest">
+    <span class="narrow">"If it's sent on now"</span>
     <Destination trip={trip} stop={delivery?.stop}/>
     <small>
       "Lands {day_name(arrival)}"

@@ -12,7 +12,7 @@ pub Row is fields.Fields
 const columns = [
   data_table.column("reference", "Reference", sortable: false),
   data_table.column("name", "Name", sortable: false, cell_class: "wrap"),
-  data_table.column("state", "State", sortable: false, searchable: false),
+  data_table.column("state", "State", sortable: false, cell_class: "card-top", searchable: false),
 ]
 
 pub view ReportList(on.open: Text) {

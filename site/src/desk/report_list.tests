@@ -1,5 +1,10 @@
-import test_tabs { css, open_tab }
-import ../views/helpers { bags_left, find_report, finish_report, friday_at_two, two_reports }
+import json
+import test_tabs { BrowserTab, css, open_tab }
+import ../rules/record { Report }
+import ../rules/register { Register }
+import ../views/helpers {
+  bags_left, file_report, find_report, finish_report, friday_at_two, two_reports,
+}
 import ./agent { go_to_list, listed, open_case, ranked, unlock }
 
 with test_tabs, Clock = friday_at_two()
@@ -57,5 +62,86 @@ test "the locked desk looks the same with reports as with none" {
     for tab in [full, bare] { tab.visit("/?step=desk&show={page}") }
     expect full.is_visible("Staff code") and full.screen() == bare.screen()
     expect full.count(css("body *")) == bare.count(css("body *"))
+  }
+}
+
+// Adds so many reports like B to the register, and returns all the references.
+fn add_copies(tab: BrowserTab, b: Str, count: Int) -> List<Text> {
+  var all = json.decode_saved<Register>(tab.stored(:local, "missing-bag-register") else "")
+  model = copy all.cases[b].report
+  for _ in 0..count {
+    all.keep(Report { ..model, reference: all.new_reference(44_800) })
+  }
+
+  tab.store(:local, "missing-bag-register", json.encode(all))
+  all.cases.keys()
+}
+
+test "with 202 reports, each is listed once, and her typing writes none of them" {
+  set_time_limit(120s)
+  (tab, a, b) = two_reports()
+  references = add_copies(tab, b, 200)
+  tab.reload()
+  go_to_list(tab)
+  var seen = tab.texts(css("#reports .row-link"))
+  for page in 2..=9 {
+    tab.click(css("#reports nav button", text: "{page}"))
+    seen += tab.texts(css("#reports .row-link"))
+  }
+
+  expect seen == references and Set.of(seen).size == 202
+  tab.type("Search by name or reference", "duarte")
+  expect listed(tab) == ["{a} Inês Duarte Searching"]
+
+  tab.click("Passenger's form")
+  find_report(tab, a)
+  tab.click("Flights")
+  before = tab.stored(:local, "missing-bag-register")
+  tab.type("Tag number", "KL482913")
+  expect tab.stored(:local, "missing-bag-register") == before
+  expect (tab.stored(:local, "missing-bag-report") else "").size < 1500
+}
+
+// Neither the page nor any table scrolls sideways, and no words or controls lie outside the window.
+fn expect_fits(tab: BrowserTab, width: Int) {
+  expect not tab.overflows_horizontally(css("html"))
+  for box in tab.bounding_boxes(css("main :is(button, a, input, td, .badge, .address), dialog")) {
+    expect box.x >= 0.0 and box.x + box.width <= F64(width)
+  }
+
+  for sheet in ["#reports", "#matches", "#deliveries"] {
+    if tab.count(css(sheet)) == 0 { continue }
+    expect tab.bounding_box(css("{sheet} table")).width <= tab.bounding_box(css(sheet)).width
+  }
+}
+
+test "the list and every action on a report fit a phone, even with long words" {
+  set_time_limit(120s)
+  width = each(340, 390, 700, 1000)
+  tab = open_tab("/?step=stays")
+  tab.resize(width, 800)
+  tab.click("Just looking? Fill in an example")
+  tab.type("Address of stay A", "Burgemeesterdevlugtlaanappartementencomplex 1234, Amsterdam")
+  reference =
+    file_report(tab, "Wolfeschlegelsteinhausenbergerdorff-Featherstonehaugh", "06 1234 5678")
+  go_to_list(tab)
+  expect_fits(tab, width)
+  for label in [
+    reference[..],
+    "Not hers: CDG 13",
+    "Include bags that were ruled out",
+    "It's hers: AMS 03",
+    "Release",
+    "It's hers: AMS 03",
+    "Send",
+    "Erase report",
+    "OK",
+    "Delivered",
+    "Yes, it's delivered",
+    "Erase report",
+    "Erase it",
+  ] {
+    tab.click(label)
+    expect_fits(tab, width)
   }
 }
