@@ -50,6 +50,19 @@ pub type Register {
       }
     }
   }
+  // Whatever is done, a bag that was delivered stays so, and a report's number stays in use.
+  claim every method {
+    (every bag: Int { if (old self).was_delivered(bag) { self.was_delivered(bag) } })
+      and every reference: Text { if (old self).has_used(reference) { self.has_used(reference) } }
+  }
+
+spec fn Register.was_delivered(self, bag: Int) -> Bool {
+  @erased_bags.has(bag) or any _, case in @cases { case.is_closed() and case.holding?.bag == bag }
+}
+
+spec fn Register.has_used(self, reference: Text) -> Bool {
+  @cases.has(reference) or @erased_references.has(reference)
+}
 
 pub Register is Json { is_saved = true }
 
@@ -84,7 +97,7 @@ pub fn Register.keep(edit self, report: Report) {
 
 // The first reference from `serial` on that no report has, or had.
 pub fn Register.new_reference(self, serial: Int) -> Text {
-  claim not @cases.has(result) and not @erased_references.has(result)
+  claim not @has_used(result)
 
   var next = serial
   loop {
@@ -126,11 +139,7 @@ pub fn Register.rulings_for(self, reference: Str) -> Rulings {
   claim result.not_hers == (@cases.get(reference)?.not_hers else [])
   claim every bag: Int { result.taken.has(bag) == @is_taken(bag) }
 
-  var taken = copy @erased_bags
-  for _, case in @cases {
-    if case.holding is some(holding) { taken.push(holding.bag) }
-  }
-
+  taken = @erased_bags + @cases.values().filter_map(case => case.holding?.bag)
   case = @cases.get(reference) else return Rulings { taken }
   Rulings { not_hers: case.not_hers, taken, hers: case.holding?.bag }
 }
@@ -178,12 +187,13 @@ pub fn Register.set_not_hers(edit self, reference: Str, bag: Outside, is_not_her
 
 // The other reports that have this bag's exact tag.
 pub fn Register.rivals(self, reference: Str, bag: Outside) -> List<Text> {
-  var found = List<Text>()
-  for other, case in @cases {
-    if other != reference and has_exact_tag(case.report.answers, bag) { found.push(other) }
+  claim every other: Text {
+    result.has(other) == (
+      other != reference and @cases.get(other) is some(case) and has_exact_tag(case.report.answers, bag)
+    )
   }
 
-  found
+  @cases.keys().filter(other => other != reference and has_exact_tag(@cases[other].report.answers, bag))
 }
 
 // `asked_about` has the rivals that were named to the agent.
@@ -198,9 +208,11 @@ pub fn Register.give(edit self, reference: Str, bag: Outside, next_van: Day, ask
           or not has_exact_tag(theirs.report.answers, bag)
       })
 
+  claim if (old self).was_delivered(bag.id) { fails }
   claim if fails { identical(self, old self) }
   claim if succeeds {
     @cases.get(reference)?.holding is some(holding)
+      and holding.stage == :waiting
       and holding.bag == bag.id
       and holding.lands == next_van + bag.held_at.days_away
   }
@@ -249,8 +261,9 @@ pub fn Register.send(edit self, reference: Str, dates: Dates) {
 
   edit case = @cases.get(reference) else fail Refusal.gone
   holding = case.holding else fail Refusal.no_bag
-  if case.is_closed() { fail Refusal.closed }
-  if case.state(dates.tonight) == :sent { fail Refusal.was_sent }
+  state = case.state(dates.tonight)
+  if state == :delivered { fail Refusal.closed }
+  if state == :sent { fail Refusal.was_sent }
   if dates.today < holding.lands { fail Refusal.not_landed }
   trip = case.report.trip_or_blank(dates.tonight)
   planned = holding.plan(trip, dates.next_van) else fail Refusal.no_address
