@@ -14,4 +14,13 @@ limits site
   // Her screens get her own report from report.stet, and have no way to the others.
   only site/src/report, site/src/desk/ may use site/src/cabinet.stet
 
+  // Only an agent decides about a bag, or erases a report without keeping it.
+  only site/src/desk/casework may use site/src/rules/register.Register.set_not_hers
+  only site/src/desk/casework may use site/src/rules/register.Register.give
+  only site/src/desk/casework may use site/src/rules/register.Register.release
+  only site/src/desk/casework may use site/src/rules/register.Register.send
+  only site/src/desk/casework may use site/src/rules/register.Register.deliver
+  only site/src/desk/casework may use site/src/rules/register.Register.erase
+  only site/src/desk/casework may use site/src/report.erase
+
 ui site/

@@ -159,3 +159,21 @@ test "a question that names a report goes when the desk locks" {
   expect desk.is_visible("Staff code") and not desk.screen().contains("AMS-")
   expect listed(desk)[0] == "{a} Inês Duarte Searching"
 }
+
+test "what one tab was asking about is refused if another tab decides first" {
+  set_time_limit(120s)
+  (one, a, b) = two_reports()
+  one.type("Tag number", "KL 482913")
+  c = file_report(one, "C", "06 8765 4321")
+  (two, three) = (open_tab("/"), open_tab("/"))
+  give_tagged_bag(one, a)
+  open_case(two, c)
+  two.click("Erase report")
+  open_case(three, c)
+  three.click("It's hers: CDG 17")
+  one.click("Give it anyway")
+  two.click("Erase it")
+  expect refusal(one) == "That bag has been given to another report."
+  expect refusal(two) == "Only a report that's Searching or Delivered can be erased."
+  expect listed(one) == ["{a} Inês Duarte Searching", "{b} B Searching", "{c} C Found"]
+}

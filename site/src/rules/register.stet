@@ -52,8 +52,12 @@ pub type Register {
   }
   // Whatever is done, a bag that was delivered stays so, and a report's number stays in use.
   claim every method {
-    (every bag: Int { if (old self).was_delivered(bag) { self.was_delivered(bag) } })
-      and every reference: Text { if (old self).has_used(reference) { self.has_used(reference) } }
+    (every bag: Int {
+      if (old self).was_delivered(bag) { @was_delivered(bag) }
+    })
+      and every reference: Text {
+        if (old self).has_used(reference) { @has_used(reference) }
+      }
   }
 
 spec fn Register.was_delivered(self, bag: Int) -> Bool {
@@ -188,12 +192,14 @@ pub fn Register.set_not_hers(edit self, reference: Str, bag: Outside, is_not_her
 // The other reports that have this bag's exact tag.
 pub fn Register.rivals(self, reference: Str, bag: Outside) -> List<Text> {
   claim every other: Text {
-    result.has(other) == (
-      other != reference and @cases.get(other) is some(case) and has_exact_tag(case.report.answers, bag)
-    )
+    result.has(other)
+      == (other != reference
+        and @cases.get(other) is some(case)
+        and has_exact_tag(case.report.answers, bag))
   }
 
-  @cases.keys().filter(other => other != reference and has_exact_tag(@cases[other].report.answers, bag))
+  @cases.keys()
+    .filter(other => other != reference and has_exact_tag(@cases[other].report.answers, bag))
 }
 
 // `asked_about` has the rivals that were named to the agent.
