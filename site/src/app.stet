@@ -75,7 +75,10 @@ action next_passenger() {
   // These words are the same for every report, since they're also shown over the cover.
   detail = "A report that has a reference is kept. Any other is erased from this device."
   title = "Start a new report?"
-  if not await dialog.confirm(title, detail, accept: "Empty the form", is_destructive: true) { return }
+  if not await dialog.confirm(title, detail, accept: "Empty the form", is_destructive: true) {
+    return
+  }
+
   if report.put_away() {
     steps.go_to(:flights)
   } else {

@@ -46,7 +46,9 @@ pub view FoundBag(holding: Holding, children: view()) {
   <div class="found">
     for bag in unclaimed.outsides if bag.id == holding.bag { <BagCell bag={bag} is_given={true}/> }
     <dl class="facts">
-      <Fact label="{if holding.stage == :waiting { "Lands" } else { "Landed" }} in Amsterdam">{day_name(holding.lands)}</Fact>
+      <Fact label="{if holding.stage == :waiting { "Lands" } else { "Landed" }} in Amsterdam">
+        {day_name(holding.lands)}
+      </Fact>
       children()
     </dl>
   </div>
