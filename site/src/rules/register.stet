@@ -172,12 +172,16 @@ pub fn Register.in_order(self, tonight: DayNumber) -> List<Case> {
 
 // Sets a bag aside for this report alone, or takes that back.
 pub fn Register.set_not_hers(edit self, reference: Str, bag: Outside, is_not_hers: Bool) {
+  claim succeeds
+    == ((old @cases).get(reference) is some(was)
+      and was.holding is none
+      and not (is_not_hers and has_exact_tag(was.report.answers, bag)))
+
   claim if fails { identical(self, old self) }
   claim if succeeds {
     @cases.get(reference) is some(case)
       and case.holding is none
       and case.not_hers.has(bag.id) == is_not_hers
-      and not (is_not_hers and has_exact_tag(case.report.answers, bag))
   }
 
   claim every other, case in old @cases { other == reference or @cases.get(other) == case }
