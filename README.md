@@ -11,7 +11,7 @@ address for each day on which the bag could arrive.
     stet prove
 
 For a quick tour, press **Fill in an example** and follow the yellow sign. Then finish the report, and
-open the **Agent's desk** with the code 2580. That code also uncovers a report that's been left. To see
+**Hand over to an agent**, whose code is 2580. That code also uncovers a report that's been left. To see
 an exact match, type the tag KL 482913.
 
 There's no server: reports stay in the browser until an agent erases them. The page is written in Stet,
@@ -45,7 +45,13 @@ holds a bag.
 - A word that's typed but not entered may be lost on reload, and the page may take a minute to notice
   the time.
 - The staff code and the made-up contents are in the page's script, and guesses aren't limited. A
-  covered report is still in the browser's storage. A real airport would need a server for these.
+  report that's covered or put away is still in the browser's storage. A real airport would need a
+  server for these.
+- That storage holds some 10,000 reports. When it's full, a decision is refused, and a report stays on
+  the form. With 5,000, a key takes 6 ms, as it does with none, and a decision a quarter of a second.
+- A browser has no lock on it. If two tabs save within a few milliseconds, one change can be lost, and
+  a browser that's killed can lose its last minute. A register that can't be read is set aside under
+  `missing-bag-register.unread`, and an empty one begins.
 - The page can't erase what the browser's autofill remembers, so turn that off on the device.
 
 ## The rules, and how they're kept
@@ -54,10 +60,38 @@ The proofs cover the functions in site/src/rules, for calls that return. What th
 those functions and draw from them is only tested, and so are saving and reading Dutch time. No rule
 rests on a check at run time, though some indexes, sums and dates keep a guard.
 
+**No bag is held by two reports, and no report holds two bags.**
+- Proved, of every register that the page can make or read: no two reports hold one bag, and a report
+  has room for only one. A bag is given just when it's free, the report has none, and each other report
+  with its tag is among those that the agent was asked about. One that was delivered is never given
+  again, even once its report is erased. Only a bag that hasn't been sent is released, only one that has
+  is marked delivered, and only a Searching or Delivered report is erased. A decision changes no other
+  report, and a refused one changes nothing.
+- Only tested: that each decision is judged by what's saved at that moment, in any tab, the questions
+  and the reasons for refusing, and the list's order within a state.
+
+**Nothing that a passenger does shows, changes or loses a report that's been put away.**
+- Proved: a report is found only by its reference, with its phone or email or the staff code. Keeping
+  a report changes no other, undoes no decision, and leaves a delivered one as it was. A new reference
+  is none that a kept or an erased report has.
+- Checked by the compiler: her screens reach the register only through report.stet, and only the desk
+  can make a decision.
+- Only tested: ignoring case and spaces, that the form is emptied only once its report is saved, that
+  nothing of it then shows, and that the form takes no change to a delivered report.
+
+**No delivery is promised at an address where she won't sleep that night.**
+- Proved: once her bag is found, any address and evening that she's given are a place and a night of
+  her stays or her home, and that night hasn't passed. Send fixes the ones that her stays give then, and
+  is refused before the landing day or if they give none. It's Call courier just when she won't be at
+  that address and region, or the night is over, and then she's given none.
+- Only tested: that her copy and her Delivery step show that and no other, and the words at the desk.
+
 **A blank or unsure answer never rules out a bag.**
-- Proved: a bag is only ruled out by an answer that she gave, is sure of, and that doesn't fit. Marking
-  more answers "Not sure" never loses a bag. Her own bag stays as long as her sure answers are true of
-  it, and a tag that can't be read, an unknown flight or a route that stops short counts as no answer.
+- Proved: a bag is only ruled out by an agent's decision, or by an answer that she gave, is sure of, and
+  that doesn't fit. One that's set aside is ruled out unless it has her tag, and the one that she's
+  given never is. Marking more answers "Not sure" never loses a bag. Unless an agent sets it aside, her
+  own bag stays as long as her sure answers are true of it, and a tag that can't be read, an unknown
+  flight or a route that stops short counts as no answer.
   Flights count against no bag until she has said Yes to where they begin, and new flights clear that.
 - Only tested: that a wrong answer is seen not to fit, which looks pass for each other, and finding
   her flights and joining them up, which is tried on every list of up to three. So is that the form
@@ -65,9 +99,9 @@ rests on a check at run time, though some indexes, sums and dates keep a guard.
 
 **An exact tag number always ranks first.** The first of a receipt's ten digits is ignored.
 - Proved, of the list that the desk is given, with the ruled-out bags shown or hidden: every bag with her
-  tag is at the top, whatever her other answers, and even if she's unsure of the number. Candidates
-  come next, by their points. The list has just the candidates, or else every bag, and each is
-  rightly marked as having her tag or as ruled out.
+  tag is at the top, whatever her other answers, whoever holds it, and even if she's unsure of the
+  number. Candidates come next, by their points. The list has just the candidates, or else every bag,
+  and each is rightly marked as having her tag or as ruled out.
 - Only tested: reading a typed number and the inventory, adding up the points, and that the desk's
   table keeps the list's order over all its pages.
 
@@ -114,9 +148,11 @@ case and spaces, and so does the staff code. The desk locks ten minutes after it
 a question is credited with the most bags that one true answer would then set aside.
 - Proved: it counts as blank, she hasn't marked it "Not sure", and no other such question has more
   credit. No true answer rules out more bags than it's credited with. For a look the credit is exact, and
-  a tag that's found is credited with all the bags that don't carry it. Only finding a tag that she's
-  sure of ends the questions while one of them has credit, or before she has been asked what she packed.
-- Only tested: that flights count as blank while she has yet to say whether she began there.
+  a tag that's found is credited with all the bags that don't carry it. While it's Searching, only
+  finding a tag that she's sure of ends the questions while one of them has credit, or before she has
+  been asked what she packed.
+- Only tested: that flights count as blank while she has yet to say whether she began there, that the
+  sign leaves out bags that are set aside, and that it asks nothing once hers is found.
 - Only tested, against a model that fills in the form: adding up the credit, and that the flights, or
   the number of a tag that was torn off, really can rule out as many as they're credited with.
 
@@ -148,17 +184,25 @@ a question is credited with the most bags that one true answer would then set as
   Setting the clock back, to a minute or more before her last press, covers a report too, and the desk
   locks likewise. Scrolling with a wheel isn't a press.
 - Only a name and a phone number or email address are required. She can go on changing a finished
-  report, and the desk shows the latest.
+  report until it's delivered, and the desk shows the latest.
+- Next passenger asks first, in the same words for every report. Find my report closes after ten
+  minutes without typing. An erased report's reference isn't used again.
+- For Send, the landing day begins at midnight. An address that's changed by even a letter is another
+  address. A bag can be marked delivered before its evening.
+- Release leaves her "Not hers" marks as they were. To take one back, list the ruled-out bags.
+- The desk lists 25 reports to a page. It locks when another report comes onto the form or leaves it,
+  unless the agent has just erased that one. No reference is ever in the page's address.
 
 ## The code
 
 | In site/src | What's there |
 |-|-|
 | rules/ | The rules and their claims, with no vars or views. The bags are in unclaimed.txt |
-| report.stet, steps.stet, airport_clock.stet | The page's state |
+| report.stet, cabinet.stet, steps.stet, airport_clock.stet | The page's state: the form, the register of all reports, the step and the time |
 | views/ | The passenger's screens, and the drawings |
-| desk/ | The agent's screens |
+| desk/ | The agent's screens, and the decisions in casework.stet |
 
 It uses Stet's look, tabs, MultiSelect, data table, dialog, toasts and tooltips. It leaves out
 extra/sortable, since stays go by date, extra/undo, since only a removed stay needs undoing and a toast
-does that, and extra/panes, since the two columns scroll as one page and stack on a phone.
+does that, and extra/panes, since the two columns scroll as one page and stack on a phone. The desk
+refuses in a dialog and not a toast, which could outlast its lock.
