@@ -32,8 +32,8 @@ the staff code. The unlocked desk lists them all, in this order of states, and t
 | Delivered | She can read it, but not change it | Erase it. The bag is never given again |
 
 A bag that's "Not hers", or that another report holds, counts as ruled out, unless it has her exact tag.
-Such a bag can't be marked "Not hers", and giving it to someone else asks first. Only the desk says who
-holds a bag.
+A bag with her tag can't be marked "Not hers", and giving it to someone else asks first. Only the desk
+says who holds a bag.
 
 ## Decisions and limits
 
