@@ -35,6 +35,23 @@ A bag that's "Not hers", or that another report holds, counts as ruled out, unle
 A bag with her tag can't be marked "Not hers", and giving it to someone else asks first. Only the desk
 says who holds a bag.
 
+## Contents fit
+
+While a report is Searching, a bag that holds two or more of her things has the badge **Contents fit**.
+The desk lists it even if her answers rule it out, and puts it above every bag but one with her exact
+tag. Several go by their points, ruled out or not. The badge changes no points, and nothing that she sees.
+
+- An entry that's just one of the form's twelve suggestions doesn't count toward the two, whatever its
+  case or the spaces around it. Any other wording does, such as "running shoes" or "shoe".
+- No bag has the badge if her list is marked "Not sure", or once hers is found. Nor does one that's set
+  aside, even if it has her tag.
+- As for points, it's the bag's things that are counted. "sardines" and "tinned sardines" find one, and
+  "bicycle" finds two in a bag with a bicycle helmet and a bicycle pump.
+- Bags with equal points keep the order that they'd have without the badge: candidates first, and then
+  by their numbers.
+- **For the owner:** the ticket says "at the top", but the brief says that an exact tag always ranks
+  first. Where they clash, the tag stays first.
+
 ## Decisions and limits
 
 - Each stay has its own dates, she confirms where her flights began, and a report that's left is
@@ -163,7 +180,7 @@ a question is credited with the most bags that one true answer would then set as
 - Flights rule out bags that are held off her route, but only once they're all in the made-up
   timetable, join up to Amsterdam, and she says that she checked her bag in where they begin. Until
   she answers that, the sign counts them as blank. No asks for her earlier flight. Bags do get
-  misrouted, so an agent can list the ruled-out ones.
+  misrouted, so an agent can list the ruled-out ones, and always sees those whose contents fit.
 - Enter keeps a flight as she typed it, and a suggestion takes a click or an arrow key. Numbers may be
   in any script's digits. A flight or a packed thing is saved when she enters it or leaves its field.
 - She's pointed to the contents when no question about the outside would help any more.
