@@ -1,5 +1,28 @@
 // Compares what a passenger says she packed with what an agent wrote down on opening a bag.
 import text_search
+import unicode
+
+// The things that the form offers everyone. They're a fixed list, and owe nothing to the bags.
+pub table Suggestion | label: Str {
+  shirts             | "Shirts"
+  shoes              | "Shoes"
+  toiletries         | "Toiletries"
+  medicine           | "Medicine"
+  laptop             | "Laptop"
+  camera             | "Camera"
+  charger            | "Charger"
+  books              | "Books"
+  glasses            | "Glasses"
+  jewelry            | "Jewelry"
+  toys               | "Toys"
+  gifts              | "Gifts"
+}
+
+// Whether an entry is just one of those, which too many bags hold for it to point to any.
+pub fn is_suggestion(listed: Str) -> Bool {
+  entry = unicode.trim(listed)
+  Suggestion.all.any(suggestion => text_search.equals_no_case(entry, suggestion.label))
+}
 
 // Whether the two could be the same thing. They seldom use the same words, so it's enough that they
 // end in the same noun, or that one is the other with words left out, as "teddy" is "teddy bear".

@@ -12,3 +12,13 @@ test "an adjective in common isn't enough, and nor is nothing at all" {
   expect not is_same_thing("charger for laptop", "laptop")
   expect not is_same_thing(each("", " ", "?"), each("", "laptop"))
 }
+
+test "an entry is a suggestion whatever its case, but not with any other word or ending" {
+  for entry in ["Shoes", "shoes", "LAPTOP", " Gifts ", "books\u{a0}"] {
+    expect is_suggestion(entry)
+  }
+
+  for entry in ["running shoes", "laptop charger", "shoe", "sunglasses", ""] {
+    expect not is_suggestion(entry)
+  }
+}

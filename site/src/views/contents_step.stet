@@ -1,23 +1,24 @@
-// What she packed. The suggestions are a fixed list, and owe nothing to the unclaimed bags.
+// What she packed.
 import icons { Icon }
 import widgets/combobox { Option }
 import ../report
+import ../rules/contents { Suggestion }
 import ./question_card { QuestionCard }
 
-const suggestions = [
-  ("Shirts", icons.shirt),
-  ("Shoes", icons.footprints),
-  ("Toiletries", icons.spray_can),
-  ("Medicine", icons.pill),
-  ("Laptop", icons.laptop),
-  ("Camera", icons.camera),
-  ("Charger", icons.plug),
-  ("Books", icons.book_open),
-  ("Glasses", icons.glasses),
-  ("Jewelry", icons.gem),
-  ("Toys", icons.toy_brick),
-  ("Gifts", icons.gift),
-]
+table icon_for(suggestion: Suggestion) -> icons.Drawing {
+  :shirts     => icons.shirt
+  :shoes      => icons.footprints
+  :toiletries => icons.spray_can
+  :medicine   => icons.pill
+  :laptop     => icons.laptop
+  :camera     => icons.camera
+  :charger    => icons.plug
+  :books      => icons.book_open
+  :glasses    => icons.glasses
+  :jewelry    => icons.gem
+  :toys       => icons.toy_brick
+  :gifts      => icons.gift
+}
 
 pub view ContentsStep() {
   <QuestionCard
@@ -34,14 +35,14 @@ pub view ContentsStep() {
       on.change={report.set_contents(value.map(option => option.value))}
     />
     <div class="suggestions">
-      for (item, icon) in suggestions key item {
+      for suggestion in Suggestion.all {
         <button
           class="plain tile"
-          aria-pressed={report.has_packed(item)}
-          on.click={report.toggle_packed(item)}
+          aria-pressed={report.has_packed(suggestion.label)}
+          on.click={report.toggle_packed(suggestion.label)}
         >
-          <Icon name={icon}/>
-          <span>{item}</span>
+          <Icon name={icon_for(suggestion)}/>
+          <span>{suggestion.label}</span>
         </button>
       }
     </div>

@@ -1,4 +1,5 @@
 import test_tabs { css, open_tab }
+import ../rules/contents { is_suggestion }
 import ./helpers { add_chip, bags_left }
 
 with test_tabs
@@ -22,4 +23,14 @@ test "a thing that's typed but not entered is kept when she moves on" {
   tab.click("Bag")
   tab.click("Contents")
   expect tab.texts(css(".chip")) == ["kite ×"]
+}
+
+test "the form has twelve suggestions, and each is known for one when she types it" {
+  labels = open_tab("/?step=contents").texts(css(".suggestions .tile"))
+  expect labels == [
+    "Shirts", "Shoes", "Toiletries", "Medicine", "Laptop", "Camera", "Charger", "Books", "Glasses",
+    "Jewelry", "Toys", "Gifts",
+  ]
+
+  expect labels.all(label => is_suggestion(label.lower_ascii()))
 }
