@@ -1,12 +1,13 @@
 // Ranks the unclaimed bags for an agent. This is the only file that can read a bag's contents.
 import ./answers { Answers, Question }
-import ./contents { is_same_thing }
+import ./contents { is_same_thing, is_suggestion }
 import ./looks { Likeness }
 import ./matching { Outside, has_exact_tag, is_candidate }
 import ./rulings { Rulings }
 import ./tags { Tag }
 
 const points_per_item = 6
+const things_for_a_fit = 2
 
 pub type Bag { pub readonly outside: Outside, contents: List<Text> }
 
@@ -19,6 +20,7 @@ pub data Match {
   bag: Outside,
   has_exact_tag: Bool,
   is_candidate: Bool,
+  contents_fit: Bool,
   points: Int,
   items_found: List<Text>,
 }
@@ -43,40 +45,79 @@ fn answer_points(answers: Answers, question: Question, bag: Outside) -> Int {
   if answers.unsure.has(question) { max(0, points / 2) } else { points }
 }
 
+// It's the bag's things that are counted, so listing one of them in two ways earns no more.
+fn Bag.things_named(self, listed: [Text]) -> Int {
+  @contents.count(logged => listed.any(item => is_same_thing(item, logged)))
+}
+
 fn assess(answers: Answers, rulings: Rulings, bag: Bag) -> Match {
   outside = bag.outside
-  listed = answers.contents
-
-  // It's the bag's things that are counted, so listing one of them in two ways earns no more.
-  things_named = bag.contents.count(logged => listed.any(item => is_same_thing(item, logged)))
-  points_each = if answers.unsure.has(:contents) { points_per_item / 2 } else { points_per_item }
+  items_found =
+    answers.contents.filter(item => bag.contents.any(logged => is_same_thing(item, logged)))
+  is_guess = answers.unsure.has(:contents)
+  points_each = if is_guess { points_per_item / 2 } else { points_per_item }
   outside_points = Question.all.sum(question => answer_points(answers, question, outside))
   Match {
     bag: outside,
     has_exact_tag: has_exact_tag(answers, outside),
     is_candidate: is_candidate(answers, rulings, outside),
-    points: outside_points + things_named * points_each,
-    items_found: listed.filter(item => bag.contents.any(logged => is_same_thing(item, logged))),
+    contents_fit: not is_guess
+      and rulings.hers is none
+      and rulings.against(outside.id) is none
+      and bag.things_named(items_found.filter(item => not is_suggestion(item))) >= things_for_a_fit,
+    points: outside_points + bag.things_named(items_found) * points_each,
+    items_found,
   }
 }
 
-// The list that an agent is shown. It can end with the bags that were ruled out, since she may be
-// sure and still be wrong.
+// When a bag is to have the badge "Contents fit". The claims go by this, and the code doesn't.
+pub spec fn earns_badge(answers: Answers, rulings: Rulings, bag: Bag) -> Bool {
+  her_things = bag.contents.count(logged => {
+    answers.contents.any(item => not is_suggestion(item) and is_same_thing(item, logged))
+  })
+
+  her_things >= 2
+    and not answers.unsure.has(:contents)
+    and rulings.hers is none
+    and not rulings.not_hers.has(bag.outside.id)
+    and not rulings.taken.has(bag.outside.id)
+}
+
+// The list that an agent is shown. She may be sure and still be wrong, so it has every bag whose
+// contents fit, and can end with the others that were ruled out.
 pub fn rank(
   answers: Answers,
   rulings: Rulings,
   bags: [Bag],
   shows_all: Bool = true,
 ) -> List<Match> {
-  // It has all the bags, or else just the candidates.
-  claim result.size == bags.count(bag => shows_all or is_candidate(answers, rulings, bag.outside))
+  // It has all the bags, or else just the candidates and those that have earned the badge.
+  claim result.size == bags.count(bag => {
+    shows_all or is_candidate(answers, rulings, bag.outside) or earns_badge(answers, rulings, bag)
+  })
+
   claim every bag in bags {
     if shows_all or is_candidate(answers, rulings, bag.outside) {
       any found in result { found.bag == bag.outside }
     }
   }
 
-  claim every found in result { shows_all or is_candidate(answers, rulings, found.bag) }
+  claim every found in result {
+    shows_all or is_candidate(answers, rulings, found.bag) or found.contents_fit
+  }
+
+  // A bag that has earned the badge is never hidden, and no other has it.
+  claim every bag in bags {
+    if earns_badge(answers, rulings, bag) {
+      any found in result { found.bag == bag.outside and found.contents_fit }
+    }
+  }
+
+  claim every found in result {
+    any bag in bags {
+      bag.outside == found.bag and found.contents_fit == earns_badge(answers, rulings, bag)
+    }
+  }
 
   // An exact tag number ranks first, whatever else she has said.
   claim every bag in bags {
@@ -92,11 +133,22 @@ pub fn rank(
     }
   }
 
-  // After that, candidates come before the rest, and among them more points come first.
+  // Only her tag comes before a bag with the badge, or else the badge with at least its points.
+  claim every later in 0..result.size {
+    every earlier in 0..later {
+      if result[later].contents_fit {
+        (result[earlier].has_exact_tag and not result[later].has_exact_tag)
+          or (result[earlier].contents_fit and result[earlier].points >= result[later].points)
+      }
+    }
+  }
+
+  // After those, candidates come before the rest, and among them more points come first.
   claim every later in 0..result.size {
     every earlier in 0..later {
       if is_candidate(answers, rulings, result[later].bag) {
         has_exact_tag(answers, result[earlier].bag)
+          or result[earlier].contents_fit
           or (is_candidate(answers, rulings, result[earlier].bag)
             and result[earlier].points >= result[later].points)
       }
@@ -115,7 +167,15 @@ pub fn rank(
   }
 
   bags
-    .filter(bag => shows_all or is_candidate(answers, rulings, bag.outside))
     .map(bag => assess(answers, rulings, bag))
-    .sorted_by(found => (not found.has_exact_tag, not found.is_candidate, -found.points))
+    .filter(found => shows_all or found.is_candidate or found.contents_fit)
+    .sorted_by(
+      found => (
+        not found.has_exact_tag,
+        not found.contents_fit,
+        not (found.contents_fit or found.is_candidate),
+        -found.points,
+        not found.is_candidate,
+      )
+    )
 }
