@@ -112,7 +112,8 @@ test "what she packed decides between bags that look alike" {
   expect tab.texts(css(".bag-cell strong"))
     == ["Large red golf bag", "Large green golf bag", "Large white golf bag"]
   expect tab.texts(css(".points")) == ["18", "12", "12"]
-  expect badges(tab, 1) == ["Same shape", "Similar item: my clubs", "Similar item: Cuban cigar"]
+  expect badges(tab, 1)
+    == ["Contents fit", "Same shape", "Similar item: my clubs", "Similar item: Cuban cigar"]
 
   // The red one is two days away in New York, and by then she has left her hotel.
   expect tab.texts(css(".soonest .address")) == ["Duinweg 4", "Hotel Tulp", "Hotel Tulp"]

@@ -20,12 +20,22 @@ small { display: block; color: var(--muted-foreground); }
 
 .rank.first, .exact { background: var(--yellow); color: var(--ink); }
 
-.evidence { display: flex; flex-wrap: wrap; gap: 0.3rem; padding-block: 0.3rem; }
+.evidence { display: flex; flex-wrap: wrap; align-items: center; gap: 0.3rem; padding-block: 0.3rem; }
 
 .inside {
   background: light-dark(#dceafb, #1d3a5f);
   color: light-dark(#164a8c, #cfe3fb);
   white-space: normal;
+}
+
+/* It's the blue of the things that were found, made solid among the pale badges. */
+.fit {
+  padding: 0.25rem 0.6rem;
+  background: light-dark(#164a8c, #9cc7fb);
+  color: light-dark(white, var(--ink));
+  font-size: 1rem;
+  font-weight: 700;
+  print-color-adjust: exact;
 }
 
 .soonest { display: grid; gap: 0.2rem; min-width: 8rem; }

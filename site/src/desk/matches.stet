@@ -1,5 +1,6 @@
 // The ranked matches, each with the evidence for it.
 import fields
+import icons { Icon }
 import extra/data_table { Query }
 import ../airport_clock
 import ../rules/answers { Question }
@@ -84,6 +85,9 @@ view Evidence(case: Case, rulings: Rulings, found: Match) {
 
   <div class="evidence">
     if found.has_exact_tag { <span class="badge exact">"Exact tag"</span> }
+    if found.contents_fit {
+      <span class="badge fit"><Icon name={icons.package_check}/>"Contents fit"</span>
+    }
     if not found.is_candidate { <span class="badge">"Ruled out"</span> }
     if set_aside_as(case, rulings, found.bag.id) is some(reason) {
       <span class="badge aside">{reason}</span>
