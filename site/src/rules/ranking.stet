@@ -51,9 +51,21 @@ fn Bag.things_named(self, listed: [Text]) -> Int {
 }
 
 fn assess(answers: Answers, rulings: Rulings, bag: Bag) -> Match {
+  claim result.bag == bag.outside
+  claim result.has_exact_tag == has_exact_tag(answers, bag.outside)
+  claim result.is_candidate == is_candidate(answers, rulings, bag.outside)
+  claim result.contents_fit == earns_badge(answers, rulings, bag)
+  claim every item in result.items_found { answers.contents.has(item) }
+
   outside = bag.outside
   items_found =
     answers.contents.filter(item => bag.contents.any(logged => is_same_thing(item, logged)))
+  own_words = items_found.filter(item => not is_suggestion(item))
+  prove every logged in bag.contents {
+    own_words.any(item => is_same_thing(item, logged))
+      == answers.contents.any(item => not is_suggestion(item) and is_same_thing(item, logged))
+  }
+
   is_guess = answers.unsure.has(:contents)
   points_each = if is_guess { points_per_item / 2 } else { points_per_item }
   outside_points = Question.all.sum(question => answer_points(answers, question, outside))
@@ -64,14 +76,14 @@ fn assess(answers: Answers, rulings: Rulings, bag: Bag) -> Match {
     contents_fit: not is_guess
       and rulings.hers is none
       and rulings.against(outside.id) is none
-      and bag.things_named(items_found.filter(item => not is_suggestion(item))) >= things_for_a_fit,
+      and bag.things_named(own_words) >= things_for_a_fit,
     points: outside_points + bag.things_named(items_found) * points_each,
     items_found,
   }
 }
 
 // When a bag is to have the badge "Contents fit". The claims go by this, and the code doesn't.
-pub spec fn earns_badge(answers: Answers, rulings: Rulings, bag: Bag) -> Bool {
+spec fn earns_badge(answers: Answers, rulings: Rulings, bag: Bag) -> Bool {
   her_things = bag.contents.count(logged => {
     answers.contents.any(item => not is_suggestion(item) and is_same_thing(item, logged))
   })
@@ -81,6 +93,14 @@ pub spec fn earns_badge(answers: Answers, rulings: Rulings, bag: Bag) -> Bool {
     and rulings.hers is none
     and not rulings.not_hers.has(bag.outside.id)
     and not rulings.taken.has(bag.outside.id)
+}
+
+// Her tag first, then candidates, then more points, and then as the bags were logged.
+spec fn is_in_plain_order(first: Match, second: Match, bags: [Bag]) -> Bool {
+  if first.has_exact_tag != second.has_exact_tag { return first.has_exact_tag }
+  if first.is_candidate != second.is_candidate { return first.is_candidate }
+  if first.points != second.points { return first.points > second.points }
+  appears_before(bags.map(bag => bag.outside), first.bag, second.bag)
 }
 
 // The list that an agent is shown. She may be sure and still be wrong, so it has every bag whose
@@ -116,6 +136,13 @@ pub fn rank(
   claim every found in result {
     any bag in bags {
       bag.outside == found.bag and found.contents_fit == earns_badge(answers, rulings, bag)
+    }
+  }
+
+  // The badge never sends an agent after a bag that has been settled, or after a second one.
+  claim every found in result {
+    if found.contents_fit {
+      rulings.against(found.bag.id) is none and rulings.hers is none
     }
   }
 
@@ -155,6 +182,15 @@ pub fn rank(
     }
   }
 
+  // Among themselves, bags without the badge are in the order that they'd have if no bag had it.
+  claim every later in 0..result.size {
+    every earlier in 0..later {
+      if not result[earlier].contents_fit and not result[later].contents_fit {
+        is_in_plain_order(result[earlier], result[later], bags)
+      }
+    }
+  }
+
   // The desk's "Ruled out" and "Exact tag" badges go by these two fields.
   claim every found in result {
     found.is_candidate == is_candidate(answers, rulings, found.bag)
@@ -166,16 +202,27 @@ pub fn rank(
     every item in found.items_found { answers.contents.has(item) }
   }
 
-  bags
-    .map(bag => assess(answers, rulings, bag))
-    .filter(found => shows_all or found.is_candidate or found.contents_fit)
-    .sorted_by(
-      found => (
-        not found.has_exact_tag,
-        not found.contents_fit,
-        not (found.contents_fit or found.is_candidate),
-        -found.points,
-        not found.is_candidate,
-      )
+  assessed = bags.map(bag => assess(answers, rulings, bag))
+  listed = assessed.filter(found => shows_all or found.is_candidate or found.contents_fit)
+  prove every j in 0..assessed.size {
+    every i in 0..j {
+      appears_before(bags.map(bag => bag.outside), assessed[i].bag, assessed[j].bag)
+    }
+  }
+
+  prove every j in 0..listed.size {
+    every i in 0..j {
+      appears_before(bags.map(bag => bag.outside), listed[i].bag, listed[j].bag)
+    }
+  }
+
+  listed.sorted_by(
+    found => (
+      not found.has_exact_tag,
+      not found.contents_fit,
+      not (found.contents_fit or found.is_candidate),
+      -found.points,
+      not found.is_candidate,
     )
+  )
 }
