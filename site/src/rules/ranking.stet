@@ -61,6 +61,8 @@ fn assess(answers: Answers, rulings: Rulings, bag: Bag) -> Match {
   items_found =
     answers.contents.filter(item => bag.contents.any(logged => is_same_thing(item, logged)))
   own_words = items_found.filter(item => not is_suggestion(item))
+
+  // Leaving out the entries that match nothing doesn't change which things are named.
   prove every logged in bag.contents {
     own_words.any(item => is_same_thing(item, logged))
       == answers.contents.any(item => not is_suggestion(item) and is_same_thing(item, logged))
@@ -204,6 +206,8 @@ pub fn rank(
 
   assessed = bags.map(bag => assess(answers, rulings, bag))
   listed = assessed.filter(found => shows_all or found.is_candidate or found.contents_fit)
+
+  // The bags reach the sort in the order that they were logged, and it leaves ties that way.
   prove every j in 0..assessed.size {
     every i in 0..j {
       appears_before(bags.map(bag => bag.outside), assessed[i].bag, assessed[j].bag)
