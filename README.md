@@ -44,7 +44,7 @@ tag. Several go by their points, ruled out or not. The badge changes no points, 
 - An entry that's just one of the form's twelve suggestions doesn't count toward the two, whatever its
   case or the spaces around it. Any other wording does, such as "running shoes" or "shoe".
 - No bag has the badge if her list is marked "Not sure", or once hers is found. Nor does one that's set
-  aside, even if it has her tag.
+  aside, even if it has her tag. A ruled-out bag that loses the badge is hidden with the others again.
 - As for points, it's the bag's things that are counted. "sardines" and "tinned sardines" find one, and
   "bicycle" finds two in a bag with a bicycle helmet and a bicycle pump.
 - Bags with equal points keep the order that they'd have without the badge: candidates first, and then
@@ -106,7 +106,7 @@ rests on a check at run time, though some indexes, sums and dates keep a guard.
 **A blank or unsure answer never rules out a bag.**
 - Proved: a bag is only ruled out by an agent's decision, or by an answer that she gave, is sure of, and
   that doesn't fit. One that's set aside is ruled out unless it has her tag, and the one that she's
-  given never is. Marking more answers "Not sure" never loses a bag. Unless an agent sets it aside, her
+  given never is. Marking more answers "Not sure" never rules one out. Unless an agent sets it aside, her
   own bag stays as long as her sure answers are true of it, and a tag that can't be read, an unknown
   flight or a route that stops short counts as no answer.
   Flights count against no bag until she has said Yes to where they begin, and new flights clear that.
@@ -117,10 +117,18 @@ rests on a check at run time, though some indexes, sums and dates keep a guard.
 **An exact tag number always ranks first.** The first of a receipt's ten digits is ignored.
 - Proved, of the list that the desk is given, with the ruled-out bags shown or hidden: every bag with her
   tag is at the top, whatever her other answers, whoever holds it, and even if she's unsure of the
-  number. Candidates come next, by their points. The list has just the candidates, or else every bag,
-  and each is rightly marked as having her tag or as ruled out.
+  number. Bags with "Contents fit" come next, and then the other candidates, each by their points. The
+  list has just those, or else every bag, and each is rightly marked as having her tag or as ruled out.
 - Only tested: reading a typed number and the inventory, adding up the points, and that the desk's
   table keeps the list's order over all its pages.
+
+**The desk never hides a bag whose contents fit, and the other bags keep their order.**
+- Proved, of the same list: a bag has the badge just when two or more of its things match entries of
+  hers that aren't suggestions, she's sure of her list, hers isn't found, and it isn't set aside. Every
+  such bag is listed. The rest go among themselves by her tag, then candidates first, then by points,
+  and then as they were logged.
+- Only tested: which words name the same thing, which entries are suggestions, ties between bags with
+  the badge, and that the desk draws it, on a phone too.
 
 **The passenger is never shown another bag's contents.**
 - Checked by the compiler: the contents are private to unclaimed.stet and ranking.stet, and
