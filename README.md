@@ -75,7 +75,9 @@ tag. Several go by their points, ruled out or not. The badge changes no points, 
 
 The proofs cover the functions in site/src/rules, for calls that return. What the screens pass to
 those functions and draw from them is only tested, and so are saving and reading Dutch time. No rule
-rests on a check at run time, though some indexes, sums and dates keep a guard.
+rests on a check at run time, though some indexes, sums and dates keep a guard. Whether an entry is
+her phone, her email or the staff code is only tested too, wherever one is asked for. REVIEWS.md lists
+the bugs that have been found in what isn't proved.
 
 **No bag is held by two reports, and no report holds two bags.**
 - Proved, of every register that the page can make or read: no two reports hold one bag, and a report
@@ -93,23 +95,23 @@ rests on a check at run time, though some indexes, sums and dates keep a guard.
   is none that a kept or an erased report has.
 - Checked by the compiler: her screens reach the register only through report.stet, and only the desk
   can make a decision.
-- Only tested: ignoring case and spaces, that the form is emptied only once its report is saved, that
+- Only tested: comparing references, that the form is emptied only once its report is saved, that
   nothing of it then shows, and that the form takes no change to a delivered report.
 
 **No delivery is promised at an address where she won't sleep that night.**
-- Proved: once her bag is found, any address and evening that she's given are a place and a night of
-  her stays or her home, and that night hasn't passed. Send fixes the ones that her stays give then, and
-  is refused before the landing day or if they give none. It's Call courier just when she won't be at
-  that address and region, or the night is over, and then she's given none.
+- Proved: once her bag is found, she's only promised a night that hasn't passed, at the stay or home
+  where her report puts her that night. Send fixes that address and evening, and is refused before the
+  landing day or if no address can be reached. A sent bag is Call courier just when she won't be at that
+  address and region, or the night is over, and then she's promised nothing.
 - Only tested: that her copy and her Delivery step show that and no other, and the words at the desk.
 
 **A blank or unsure answer never rules out a bag.**
 - Proved: a bag is only ruled out by an agent's decision, or by an answer that she gave, is sure of, and
-  that doesn't fit. One that's set aside is ruled out unless it has her tag, and the one that she's
-  given never is. Marking more answers "Not sure" never rules one out. Unless an agent sets it aside, her
-  own bag stays as long as her sure answers are true of it, and a tag that can't be read, an unknown
-  flight or a route that stops short counts as no answer.
-  Flights count against no bag until she has said Yes to where they begin, and new flights clear that.
+  that doesn't fit. Marking more answers "Not sure" never rules one out. A bag that an agent has set
+  aside is ruled out unless it has her tag, and a bag that an agent has given her never is.
+- Proved: unless an agent sets it aside, her own bag stays as long as her sure answers are true of it.
+  A tag that can't be read rules out nothing. Nor do her flights, if one is unknown, if they stop short,
+  or until she has said Yes to where they begin. New flights clear that Yes.
 - Only tested: that a wrong answer is seen not to fit, which looks pass for each other, and finding
   her flights and joining them up, which is tried on every list of up to three. So is that the form
   stores no flight but those that she typed or picked, and asks about the right city.
@@ -122,13 +124,15 @@ rests on a check at run time, though some indexes, sums and dates keep a guard.
 - Only tested: reading a typed number and the inventory, adding up the points, and that the desk's
   table keeps the list's order over all its pages.
 
-**The desk never hides a bag whose contents fit, and the other bags keep their order.**
-- Proved, of the same list: a bag has the badge just when two or more of its things match entries of
-  hers that aren't suggestions, she's sure of her list, hers isn't found, and it isn't set aside. Every
-  such bag is listed. The rest go among themselves by her tag, then candidates first, then by points,
-  and then as they were logged.
-- Only tested: which words name the same thing, which entries are suggestions, ties between bags with
-  the badge, and that the desk draws it, on a phone too.
+**The desk never hides a bag that has earned "Contents fit", and the other bags keep their order.**
+- Proved, of the same list: a bag earns the badge just when two or more of its things match her list,
+  leaving out the suggestions, she's sure of that list, her bag isn't found, and this one isn't set
+  aside. One entry can match both things. Every such bag is listed, though not always on the first page.
+- Proved: among the other bags, those with her tag come first, and then candidates. Within each group
+  they go by points, and then as they were logged.
+- Only tested: whether her words match a thing in a bag. If they're missed, a bag that does hold her
+  things can go without the badge, and be hidden. Also only tested are which entries are suggestions,
+  ties between bags with the badge, and that the desk draws it, on a phone too.
 
 **The passenger is never shown another bag's contents.**
 - Checked by the compiler: the contents are private to unclaimed.stet and ranking.stet, and
@@ -151,7 +155,7 @@ case and spaces, and so does the staff code. The desk locks ten minutes after it
   covered from ten minutes after its last use, and a new form never does. A press or a change then
   leaves it just as it was, and so does an entry that doesn't match.
 - Only tested: that the page hears her presses, and draws nothing of a covered report, after a sleep, a
-  reload or in another tab. So is comparing an entry with her details, where a blank never matches.
+  reload or in another tab. So is that a blank never uncovers it.
 
 **No delivery is proposed to an address she will already have left.**
 - Proved: a delivery falls on a night that she sleeps at that address, the courier has time to get
@@ -162,10 +166,10 @@ case and spaces, and so does the staff code. The desk locks ten minutes after it
   moves no other. New dates for one change no other's checkout, and take nights only from the next, if
   it isn't over. A refused change leaves the trip as it was.
 - Proved: a stay that she has slept at isn't removed, and its own dates can't be set to begin on another
-  day. No stay is put onto nights that have gone, unless she adds nights to that very stay. Dates that
-  keep to these rules, lie ahead and span at most 365 nights are never refused.
-- Only tested: Undo, the reason that's given for a refusal, and that a report which was saved with
-  counts of nights keeps its dates.
+  day. No stay is put onto nights that have gone, unless she adds nights to that very stay. New dates
+  for a stay are never refused if they keep to these rules, lie ahead and span at most 365 nights.
+- Only tested: the dates that a form begins with, that she can add a stay, Undo, the reason that's given
+  for a refusal, and that a report which was saved with counts of nights keeps its dates.
 - Only tested: the made-up travel times, summer time, and keeping an open page up to date, to within
   a minute.
 
@@ -173,9 +177,9 @@ case and spaces, and so does the staff code. The desk locks ten minutes after it
 a question is credited with the most bags that one true answer would then set aside.
 - Proved: it counts as blank, she hasn't marked it "Not sure", and no other such question has more
   credit. No true answer rules out more bags than it's credited with. For a look the credit is exact, and
-  a tag that's found is credited with all the bags that don't carry it. While it's Searching, only
-  finding a tag that she's sure of ends the questions while one of them has credit, or before she has
-  been asked what she packed.
+  a tag that's found is credited with all the bags that don't carry it.
+- Proved: while the report is Searching, the questions go on until none has credit and she has listed
+  what she packed or marked it "Not sure". Only finding a tag that she's sure of ends them sooner.
 - Only tested: that flights count as blank while she has yet to say whether she began there, that the
   sign leaves out bags that are set aside, and that it asks nothing once hers is found.
 - Only tested, against a model that fills in the form: adding up the credit, and that the flights, or
