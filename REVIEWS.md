@@ -62,3 +62,70 @@ These follow the tickets or README.md, but could hurt a passenger.
   isn't pointed to her bag's looks or contents. Tag numbers do get reused.
 - **Should a released bag stay where it landed?** SIN 46 is given on Fri 8, and lands on Mon 11. Released
   and given again on Tue 12, it lands on Fri 15, and a bag can't be sent before its landing day.
+
+## 8 Jan 2027, a second review, at 5beb39a
+
+The code hasn't changed, so bugs 1 to 4 stand. I drove the built page in Chromium, looking at what the
+first review left: half-typed and refused entries, Back and its page cache, the browser's undo keys, the
+date picker by keyboard, touch, and widths from 320 to 1280 pixels. I also tried four foreign locales and
+time zones as summer time begins, blocked storage, a report saved with counts of nights, printing in dark
+mode, and searching for accented names. Some 2,000 random actions gave no error, no bag held twice and no
+delivery on a wrong night. No proved claim failed. Each input begins on Fri 8 Jan at 14:00, Dutch time.
+
+### Bugs, worst first
+
+**5. A typed checkout is dropped by Back or by the cover, and the bag goes to a place that she has left.**
+- Input: fill in the example, go through the steps by their Next buttons, and finish. Press the browser's
+  Back, to Delivery. Type 13 Jan as Texel's checkout, with no Enter, and press Back again, or else walk
+  away until the report is covered. On Tue 12 at 14:00, give her AMS 03 and Send it.
+- Right: she leaves Texel on Wed 13, so it goes to Lisbon on Fri 15. README.md says that a typed date is
+  saved when she leaves its field, and only allows for a word being lost on reload.
+- Seen: the field says "not saved" while she's in it, as for any date that's being typed. Then the date
+  is gone, with no message. The bag is Sent to Texel for Thu 14. "violin", typed in Contents, is lost in
+  both ways too.
+
+**6. What a stranger typed on an empty form is never covered, and joins the next passenger's report.**
+- Input: on a new form, type "insulin pump" in Contents, with no Enter, and walk away. A day later the
+  next passenger presses Flights, picks Hard case under Bag, and finishes.
+- Right: after ten minutes she can't read what someone else packed, and her report has no contents.
+- Seen: the words still show, and there's no Next passenger button. Her first press saves them, and the
+  desk gives her contents as "insulin pump". "KL 1406", left in the flights field, becomes her flight.
+
+**7. Undo and redo bring back an erased tag number, and a staff code that was cleared.**
+- Input: on a new form, type the tag KL 482913. Press Next passenger, and Empty the form. A day later,
+  click the tag field, press Ctrl+Z twice, and then Ctrl+Shift+Z.
+- Right: the field stays empty, since the dialog said that the report "is erased from this device".
+- Seen: it reads "KKL 482913". This didn't happen with a report that had been finished or covered.
+- Likewise, an agent enters 2580 in Find my report with a wrong reference, and leaves the dialog open.
+  Ctrl+Z and Ctrl+Shift+Z put the code back, doubled and masked. Deleting its last four digits and giving
+  a kept report's reference opens that report, without its phone or email or knowing the code.
+
+**8. A refused date isn't saved by Enter, even once she has done what the refusal asks.**
+- Input: in the example, type 12 Jan as Hotel Tulp's checkout, and press Enter. She's told to change or
+  remove the next stay first, so remove Utrecht. Click Tulp's checkout, which still shows 12 Jan, and
+  press Enter. Then leave the field.
+- Right: Tulp runs from 8 to 12 Jan, since those nights are free, and README.md says that a typed date is
+  saved at Enter. A bag that lands on Mon 11 goes to Tulp that evening.
+- Seen: it stays "not saved", with no new reason, also after Enter on 12 Jan in the picker. Typing the
+  whole date again does save it. If she finishes as it is, Monday's bag goes to Texel on Wed 13.
+
+**9. The desk cuts off the things that a bag matched.**
+- Input: finish the example, and open the desk in a window 1024 pixels wide, as on a tablet.
+- Right: the agent can read which of her things each bag holds, since that's the evidence for its rank.
+- Seen: CDG 12 and CDG 13 both have "Similar item: green d". At 1280, "diary with a red leather cover and
+  my initials on the front" ends at "leather". Her whole list is still under her description.
+
+### For the owner to decide
+
+These follow the tickets or README.md, but could hurt a passenger.
+
+- **What should an agent do once the wrong bag has been sent?** Give the example AMS 03, Send it, and
+  suppose that she says at the door that it isn't hers. There's no Release, and Erase is refused, which
+  leaves Send again or Delivered. Her search can't go on, and AMS 03 can never be given to its owner.
+- **Should Send ask first when another bag has her exact tag?** Give the example AMS 03. She then finds
+  her receipt, and enters KL 482913. The desk ranks CDG 17 first, with "Exact tag", but one press of Send
+  dispatches AMS 03, and that can't be undone.
+- **Should hyphens count in her details?** She gave 06-12345678, and Find my report refuses 0612345678.
+  It also refuses "AMS 36699" for AMS-36699. The field is masked, so she can't check what she typed.
+- **Should the desk's list show that a search is over?** On 20 Feb, reports from 8 Jan are still listed
+  as Searching, like new ones, though their 21 days ended on 29 Jan.
