@@ -105,6 +105,43 @@ test "one thing that she lists in two ways earns no badge" {
   expect rows.size == 11 and count_fitting(rows) == 0
 }
 
+test "one entry that finds two things doesn't list a bag that's ruled out" {
+  set_time_limit(120s)
+  form = open_tab("/")
+  for label in ["Bag", "Soft case", "Red"] { form.click(label) }
+  pack(form, ["laptop charger"])
+  finish_report(form)
+  expect standings(desk_for(form)) == ["AMS 02: 14", "LHR 10: 14", "IST 35: 8"]
+}
+
+test "one entry earns the points of two things, but the badge takes a second in her own words" {
+  set_time_limit(120s)
+  form = open_tab("/")
+  report_b(form, ["laptop charger"])
+  desk = desk_for(form)
+  rows = standings(desk)
+  expect rows.size == 11 and rows[0] == "AMS 03: 26" and count_fitting(rows) == 0
+  pack(form, ["Laptop"])
+  expect standings(desk) == rows
+  form.click("Remove: Laptop")
+  pack(form, ["jeans"])
+  expect standings(desk).filter(row => row.ends_with("fits"))
+    == ["AMS 03: 32, fits", "CDG 14: 26, fits"]
+}
+
+test "two entries earn the badge in either order, though one of them finds both things" {
+  set_time_limit(120s)
+  (first, second) = each(("bicycle", "bicycle pump"), ("bicycle pump", "bicycle"))
+  form = open_tab("/")
+  report_b(form, [first])
+  desk = desk_for(form)
+  alone = standings(desk)
+  expect alone.size == 11 and not alone.any(row => row.starts_with("SIN 43"))
+  pack(form, [second])
+  rows = standings(desk)
+  expect rows[0] == "SIN 43: -4, fits" and rows[1..] == alone
+}
+
 test "bags with the badge come first and go by their points, even below zero" {
   set_time_limit(120s)
   form = open_tab("/")
