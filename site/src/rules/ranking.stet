@@ -5,6 +5,7 @@ import ./looks { Likeness }
 import ./matching { Outside, has_exact_tag, is_candidate }
 import ./rulings { Rulings }
 import ./tags { Tag }
+import ./typing { comparable }
 
 const points_per_item = 6
 const things_for_a_fit = 2
@@ -86,15 +87,27 @@ fn assess(answers: Answers, rulings: Rulings, bag: Bag) -> Match {
 
 // When a bag is to have the badge "Contents fit". The claims go by this, and the code doesn't.
 spec fn earns_badge(answers: Answers, rulings: Rulings, bag: Bag) -> Bool {
-  her_things = bag.contents.count(logged => {
-    answers.contents.any(item => not is_suggestion(item) and is_same_thing(item, logged))
-  })
-
-  her_things >= 2
+  has_two_pairs(answers.contents, bag.contents)
     and not answers.unsure.has(:contents)
     and rulings.hers is none
     and not rulings.not_hers.has(bag.outside.id)
     and not rulings.taken.has(bag.outside.id)
+}
+
+// Two different entries in her own words each match a thing of their own.
+spec fn has_two_pairs(listed: [Text], logged: [Text]) -> Bool {
+  any one in listed {
+    any other in listed {
+      not is_suggestion(one)
+        and not is_suggestion(other)
+        and comparable(one) != comparable(other)
+        and any i in 0..logged.size {
+          any j in 0..logged.size {
+            i != j and is_same_thing(one, logged[i]) and is_same_thing(other, logged[j])
+          }
+        }
+    }
+  }
 }
 
 // Her tag first, then candidates, then more points, and then as the bags were logged.
@@ -139,6 +152,11 @@ pub fn rank(
     any bag in bags {
       bag.outside == found.bag and found.contents_fit == earns_badge(answers, rulings, bag)
     }
+  }
+
+  // One thing that she packed is never enough, however many it's taken for.
+  claim every found in result {
+    if found.contents_fit { answers.contents.size >= 2 }
   }
 
   // The badge never sends an agent after a bag that has been settled, or after a second one.
