@@ -37,20 +37,21 @@ says who holds a bag.
 
 ## Contents fit
 
-While a report is Searching, a bag that holds two or more of her things has the badge **Contents fit**.
-The desk lists it even if her answers rule it out, and puts it above every bag but one with her exact
-tag. Several go by their points, ruled out or not. The badge changes no points, and nothing that she sees.
+While a report is Searching, a bag has the badge **Contents fit** if two different entries of hers match
+two different things in it. The desk lists it even if her answers rule it out, and puts it above every
+bag but one with her exact tag. Several go by their points, ruled out or not. The badge changes no
+points, and nothing that she sees.
 
 - An entry that's just one of the form's twelve suggestions doesn't count toward the two, whatever its
-  case or the spaces around it. Any other wording does, such as "running shoes" or "shoe".
+  case or the spaces around it. Any other wording does, such as "running shoes", "shoe" or "Laptop."
+  with its full stop. Loose matches count too.
 - No bag has the badge if her list is marked "Not sure", or once hers is found. Nor does one that's set
   aside, even if it has her tag. A ruled-out bag that loses the badge is hidden with the others again.
-- As for points, it's the bag's things that are counted. "sardines" and "tinned sardines" find one, and
-  "bicycle" finds two in a bag with a bicycle helmet and a bicycle pump.
+- An entry that names two things is one entry, and so are two that differ only in case or spaces.
+- Points go by the bag's things. "sardines" and "tinned sardines" find one. "bicycle" finds two in a bag
+  with a bicycle helmet and a bicycle pump, but needs a second entry for the badge.
 - Bags with equal points keep the order that they'd have without the badge: candidates first, and then
   by their numbers.
-- **For the owner:** the ticket says "at the top", but the brief says that an exact tag always ranks
-  first. Where they clash, the tag stays first.
 
 ## Decisions and limits
 
@@ -125,14 +126,15 @@ the bugs that have been found in what isn't proved.
   table keeps the list's order over all its pages.
 
 **The desk never hides a bag that has earned "Contents fit", and the other bags keep their order.**
-- Proved, of the same list: a bag earns the badge just when two or more of its things match her list,
-  leaving out the suggestions, she's sure of that list, her bag isn't found, and this one isn't set
-  aside. One entry can match both things. Every such bag is listed, though not always on the first page.
+- Proved, of the same list: a bag earns the badge just when two different entries match two different
+  things in it, leaving out the suggestions, she's sure of her list, her bag isn't found, and this one
+  isn't set aside. A list of one never earns it. Every such bag is listed, though not always on the
+  first page.
 - Proved: among the other bags, those with her tag come first, and then candidates. Within each group
   they go by points, and then as they were logged.
 - Only tested: whether her words match a thing in a bag. If they're missed, a bag that does hold her
-  things can go without the badge, and be hidden. Also only tested are which entries are suggestions,
-  ties between bags with the badge, and that the desk draws it, on a phone too.
+  things can go without the badge, and be hidden. Also only tested are which entries are suggestions
+  or the same entry, ties between bags with the badge, and that the desk draws it, on a phone too.
 
 **The passenger is never shown another bag's contents.**
 - Checked by the compiler: the contents are private to unclaimed.stet and ranking.stet, and

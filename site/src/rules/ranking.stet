@@ -8,7 +8,6 @@ import ./tags { Tag }
 import ./typing { comparable }
 
 const points_per_item = 6
-const things_for_a_fit = 2
 
 pub type Bag { pub readonly outside: Outside, contents: List<Text> }
 
@@ -51,6 +50,23 @@ fn Bag.things_named(self, listed: [Text]) -> Int {
   @contents.count(logged => listed.any(item => is_same_thing(item, logged)))
 }
 
+// Each of `found` names something in the bag. So if there are two that differ, and two things are
+// named, the entries can always be given one each.
+fn Bag.holds_two_of(self, found: [Text]) -> Bool {
+  proved require every item in found {
+    not is_suggestion(item) and @contents.any(logged => is_same_thing(item, logged))
+  }
+
+  claim result == has_two_pairs(found, @contents)
+
+  spellings = found.map(item => comparable(item))
+  first = spellings.first() else return false
+  proof count_reaches_two(found, @contents)
+  proof two_each_make_two_pairs(found, @contents)
+  proof if has_two_pairs(found, @contents) { two_pairs_take_two_each(found, @contents) }
+  spellings.any(other => other != first) and @things_named(found) >= 2
+}
+
 fn assess(answers: Answers, rulings: Rulings, bag: Bag) -> Match {
   claim result.bag == bag.outside
   claim result.has_exact_tag == has_exact_tag(answers, bag.outside)
@@ -63,11 +79,8 @@ fn assess(answers: Answers, rulings: Rulings, bag: Bag) -> Match {
     answers.contents.filter(item => bag.contents.any(logged => is_same_thing(item, logged)))
   own_words = items_found.filter(item => not is_suggestion(item))
 
-  // Leaving out the entries that match nothing doesn't change which things are named.
-  prove every logged in bag.contents {
-    own_words.any(item => is_same_thing(item, logged))
-      == answers.contents.any(item => not is_suggestion(item) and is_same_thing(item, logged))
-  }
+  // Leaving out the suggestions and the entries that match nothing loses no pair.
+  prove has_two_pairs(own_words, bag.contents) == has_two_pairs(answers.contents, bag.contents)
 
   is_guess = answers.unsure.has(:contents)
   points_each = if is_guess { points_per_item / 2 } else { points_per_item }
@@ -79,7 +92,7 @@ fn assess(answers: Answers, rulings: Rulings, bag: Bag) -> Match {
     contents_fit: not is_guess
       and rulings.hers is none
       and rulings.against(outside.id) is none
-      and bag.things_named(own_words) >= things_for_a_fit,
+      and bag.holds_two_of(own_words),
     points: outside_points + bag.things_named(items_found) * points_each,
     items_found,
   }
@@ -96,6 +109,8 @@ spec fn earns_badge(answers: Answers, rulings: Rulings, bag: Bag) -> Bool {
 
 // Two different entries in her own words each match a thing of their own.
 spec fn has_two_pairs(listed: [Text], logged: [Text]) -> Bool {
+  opaque
+
   any one in listed {
     any other in listed {
       not is_suggestion(one)
@@ -108,6 +123,52 @@ spec fn has_two_pairs(listed: [Text], logged: [Text]) -> Bool {
         }
     }
   }
+}
+
+spec fn names_two(listed: [Text], logged: [Text]) -> Bool {
+  any i in 0..logged.size {
+    any j in 0..i {
+      listed.any(item => is_same_thing(item, logged[i]))
+        and listed.any(item => is_same_thing(item, logged[j]))
+    }
+  }
+}
+
+proof fn count_reaches_two(listed: [Text], logged: [Text]) {
+  claim (logged.count(thing => listed.any(item => is_same_thing(item, thing))) >= 2)
+    == names_two(listed, logged)
+
+  if logged.size > 0 { count_reaches_two(listed, logged[..logged.size - 1]) }
+}
+
+proof fn two_each_make_two_pairs(found: [Text], logged: [Text]) {
+  require found.size > 0
+  require every item in found {
+    not is_suggestion(item) and logged.any(thing => is_same_thing(item, thing))
+  }
+
+  claim if found.any(item => comparable(item) != comparable(found[0]))
+      and names_two(found, logged) {
+    has_two_pairs(found, logged)
+  }
+
+  // Two entries that differ have no pair of things only if both name the same one, and no other.
+  other = found.first_where(item => comparable(item) != comparable(found[0])) else return
+  i = logged.find_where(thing => is_same_thing(found[0], thing)) else return
+  j = logged.find_where(thing => is_same_thing(other, thing)) else return
+  if i != j { return }
+  prove every third in found {
+    every k in 0..logged.size {
+      if k != i and is_same_thing(third, logged[k]) { has_two_pairs(found, logged) }
+    }
+  }
+}
+
+proof fn two_pairs_take_two_each(found: [Text], logged: [Text]) {
+  require has_two_pairs(found, logged)
+  require every item in found { comparable(item) returns _ }
+  claim names_two(found, logged)
+  claim any item in found { comparable(item) != comparable(found[0]) }
 }
 
 // Her tag first, then candidates, then more points, and then as the bags were logged.

@@ -69,7 +69,13 @@ test has_badge {
   ["kite", "novel"], ["novel", "hat", "kite"]                   => true
   ["kite", "novel"], ["kite", "hat"]                            => false
   ["sardines", "tinned sardines"], ["tinned sardines", "hat"]   => false
-  ["bicycle"], ["bicycle helmet", "bicycle pump"]               => true
+  ["bicycle"], ["bicycle helmet", "bicycle pump"]               => false
+  ["bicycle", "bicycle pump"], ["bicycle helmet", "bicycle pump"] => true
+  ["bicycle", "Bicycle "], ["bicycle helmet", "bicycle pump"]   => false
+  ["bicycle", "kite"], ["bicycle helmet", "bicycle pump"]       => false
+  ["laptop charger", "Laptop"], ["laptop", "phone charger"]     => false
+  ["Laptop.", "Shoes."], ["laptop", "running shoes"]            => true
+  ["sardines and green dress"], ["tinned sardines", "green dress"] => false
   ["kite", "SHOES"], ["kite", "running shoes"]                  => false
   ["kite", "running shoes"], ["kite", "shoes"]                  => true
   ["kite", "Shoes", "running shoes"], ["kite", "running shoes"] => true
