@@ -1,5 +1,9 @@
+import json
 import test_tabs { BrowserTab, css, open_blank_tab, open_tab, wait }
-import ./helpers { come_back_to, enter_holiday, finished_example, friday_at_two, uncover }
+import ../rules/trip { Trip }
+import ./helpers {
+  come_back_to, enter_holiday, finish_report, finished_example, friday_at_two, uncover,
+}
 
 with test_tabs
 
@@ -308,6 +312,49 @@ test "her dates stay put when she comes back another day" {
   tab.reload()
   uncover(tab)
   expect dates(tab) == ["Mon 1 Mar to Tue 2 Mar", "Home, from Tue 2 Mar"]
+}
+
+// On Saturday morning, she reports a bag on a form that looks new.
+fn expect_saturdays_dates(tab: BrowserTab) {
+  expect dates(tab) == ["Sat 9 Jan to Sun 10 Jan", "Home, from Sun 10 Jan"]
+  for label in ["Bag", "Hard case", "Navy", "Delivery"] { tab.click(label) }
+  tab.type("Address of stay A", "Hotel Tulp")
+  tab.type("Region of stay A", "Amsterdam area")
+  tab.type("Address of home", "Rua Nova 9")
+  tab.type("Region of home", "Rest of Europe")
+  finish_report(tab)
+  expect tab.texts(css(".spans .when"))
+    == ["If it lands on Sat 9 Jan", "If it lands Sun 10 Jan to Sat 30 Jan"]
+  expect tab.texts(css(".spans .address")) == ["Hotel Tulp", "Rua Nova 9"]
+}
+
+test "she doesn't inherit the dates of someone who took back what they entered last night"
+    with Clock = friday_at_two() {
+  set_time_limit(120s)
+  (way, reloads) = each(("address", false), ("address", true), ("nights", false))
+  tab = open_blank_tab()
+  wait(8h)
+  tab.visit("/?step=stays")
+  if way == "address" {
+    for address in ["H", ""] { tab.type("Address of stay A", address) }
+  } else {
+    for label in ["One night more at stay A", "One night fewer at stay A"] { tab.click(label) }
+  }
+
+  wait(12h)
+  if reloads { tab.reload() }
+  expect_saturdays_dates(tab)
+}
+
+test "nor does she inherit those of an empty form that was saved with dates"
+    with Clock = friday_at_two() {
+  set_time_limit(120s)
+  tab = open_blank_tab()
+  fridays = json.encode(Trip.blank(20826))
+  tab.store(:local, "missing-bag-report", "\{\"trip\": {fridays}}")
+  wait(20h)
+  tab.visit("/?step=stays")
+  expect_saturdays_dates(tab)
 }
 
 test "at one in the morning her first night has begun, even if her phone is on Singapore time" {
