@@ -52,6 +52,9 @@ pub fn Report.update(edit self, take changed: Report, now: Moment) {
   // A stranger's presses neither uncover a report nor change it, even before the page has noticed.
   claim if (old self).is_covered(now) { identical(self, old self) } else { not @is_covered(now) }
 
+  // An empty form is never covered, so the next passenger would inherit whatever it kept.
+  claim if @is_empty() { self == Report {} }
+
   if @is_covered(now) { return }
   self = changed
   @last_used = if @is_empty() { none } else { now }
