@@ -170,6 +170,8 @@ case and spaces, and so does the staff code. The desk locks ten minutes after it
 - Proved: a stay that she has slept at isn't removed, and its own dates can't be set to begin on another
   day. No stay is put onto nights that have gone, unless she adds nights to that very stay. New dates
   for a stay are never refused if they keep to these rules, lie ahead and span at most 365 nights.
+- Proved: a form that's empty, after a change or when it's read from storage, is a new form in every
+  way, and so keeps no dates.
 - Only tested: the dates that a form begins with, that she can add a stay, Undo, the reason that's given
   for a refusal, and that a report which was saved with counts of nights keeps its dates.
 - Only tested: the made-up travel times, summer time, and keeping an open page up to date, to within
@@ -205,6 +207,7 @@ a question is credited with the most bags that one true answer would then set as
 - Each stay has its own dates. A later checkout takes nights from the next stay, and any other overlap,
   or leaving a stay no night, is refused. Nights before or between stays have no address. Home begins
   at the last checkout. A new stay is one night from then, or from tonight if that's later.
+- A form that's empty again has the dates of a new form, on whatever day it's next used.
 - A typed date is saved at Enter or when she leaves its field. A refused one stays there, marked "not
   saved", so that she can change the other date too, and so move a stay into any nights that are free.
 - Once she has slept at a stay it can't be moved or removed, though it can be cut short to end today,

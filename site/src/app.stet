@@ -38,14 +38,13 @@ view Page() {
     if steps.is_at_desk {
       <a href="?step=finish"><Icon name={icons.arrow_left}/><span>"Passenger's form"</span></a>
     } else {
-      if not report.is_untouched and not report.is_covered {
-        <button class="plain" on.click={next_passenger()}>
-          <Icon name={icons.rotate_ccw}/><span>"Next passenger"</span>
-        </button>
-      }
       if report.is_empty {
         <button class="plain" on.click={@is_finding = true}>
           <Icon name={icons.search}/><span>"Find my report"</span>
+        </button>
+      } else if not report.is_covered {
+        <button class="plain" on.click={next_passenger()}>
+          <Icon name={icons.rotate_ccw}/><span>"Next passenger"</span>
         </button>
       }
       <a href="?step=desk"><Icon name={icons.id_card}/><span>"Agent's desk"</span></a>

@@ -269,10 +269,7 @@ test "every screen fits a small phone" {
   tab.click("Delivery")
   for address in ["Hotel", ""] { tab.type("Address of stay A", address) }
   expect tab.is_visible("Find my report") and not tab.overflows_horizontally(css("html"))
-  for label in ["Next passenger", "Empty the form", "Just looking? Fill in an example"] {
-    tab.click(label)
-  }
-
+  tab.click("Just looking? Fill in an example")
   for label in step_labels {
     tab.click(label)
     expect not tab.overflows_horizontally(css("html"))

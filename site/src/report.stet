@@ -19,7 +19,7 @@ import ./rules/unclaimed
 
 const storage_key = "missing-bag-report"
 
-live saved = storage.slot(storage_key, Report {}, on.outside_change: hear_other_tab())
+live saved = storage.slot(storage_key, Report {}, from_text: record.read_form, on.outside_change: hear_other_tab())
 
 // The stays that Undo would put back, oldest first.
 var removed_stays = List<Stay>()
@@ -47,7 +47,6 @@ pub live outcomes = delivery.schedule(@trip, airport_clock.soonest_arrival)
 pub live contact = @saved.value.contact
 pub live reference = @saved.value.reference
 pub live is_finished = @saved.value.is_finished
-pub live is_untouched = @saved.value == Report {}
 pub live is_empty = @saved.value.is_empty()
 pub live is_covered = @saved.value.is_covered(airport_clock.now)
 
@@ -245,7 +244,7 @@ pub fn fill_in_example() {
   }
 
   // Another tab may have just put a report on the form.
-  change_report(report => if report == Report {} { report = filled })
+  change_report(report => if report.is_empty() { report = filled })
 }
 
 // The report on the form, even if another tab has only just changed it.

@@ -6,7 +6,7 @@ import ./contact { Contact }
 import ./privacy
 import ./trip { Trip }
 
-// The trip is none until she changes it or finishes, which is when its dates are fixed.
+// The trip is none until she changes it or finishes, which fixes its dates while the form isn't empty.
 pub data Report {
   answers: Answers = Answers {},
   trip: Trip? = none,
@@ -28,6 +28,15 @@ pub fn Report.is_empty(self) -> Bool {
     and @contact.name.is_blank()
     and @contact.phone_or_email.is_blank()
     and @reference.is_empty()
+}
+
+fn Report.or_new(take self) -> Report { if @is_empty() { Report {} } else { self } }
+
+// An earlier version of the page saved empty forms with their dates.
+pub fn read_form(saved: Str) -> Report? {
+  claim if result is some(report) and report.is_empty() { report == Report {} }
+
+  (try json.try_decode<Report>(saved)).or_new()
 }
 
 pub fn Report.is_covered(self, now: Moment) -> Bool {
@@ -56,8 +65,7 @@ pub fn Report.update(edit self, take changed: Report, now: Moment) {
   claim if @is_empty() { self == Report {} }
 
   if @is_covered(now) { return }
-  self = changed
-  @last_used = if @is_empty() { none } else { now }
+  self = Report { ..changed, last_used: now }.or_new()
 }
 
 pub fn Report.uncover(edit self, entry: Str, now: Moment) -> Bool {

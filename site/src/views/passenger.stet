@@ -56,7 +56,7 @@ pub view Passenger() {
 
 view Onward(next: Step) {
   <div class="row">
-    if report.is_untouched {
+    if report.is_empty {
       <button class="link" on.click={report.fill_in_example()}>
         "Just looking? Fill in an example"
       </button>
