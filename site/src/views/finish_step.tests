@@ -1,5 +1,9 @@
-import test_tabs { css, open_tab, wait }
-import ./helpers { come_back_to, enter_holiday, finish_report }
+import test_tabs { BrowserTab, css, open_tab, wait }
+import ../desk/agent { open_case }
+import ./helpers {
+  come_back_to, enter_holiday, find_report, finish_report, finished_example, next_passenger,
+  reference_on, uncover,
+}
 
 with test_tabs
 
@@ -57,6 +61,65 @@ test "a report that's finished twice keeps its reference" {
   tab.click("Finish report")
   tab.reload()
   expect tab.texts(css(".reference")) == [reference]
+}
+
+// The example, with other details typed over hers, and its reference.
+fn changing_contact(name: Str, phone: Str) -> (BrowserTab, Text) {
+  tab = finished_example()
+  reference = reference_on(tab)
+  tab.click("Change contact details")
+  tab.type("Your name", name)
+  tab.type("Phone or email", phone)
+  (tab, reference)
+}
+
+fn contact_at_desk(reference: Str) -> Text {
+  desk = open_tab("/")
+  open_case(desk, reference)
+  shown = desk.texts(css("hgroup p"))[0]
+  desk.close()
+  shown
+}
+
+test "contact details that Finish report hasn't accepted don't replace hers" {
+  set_time_limit(120s)
+  (name, phone, presses_finish) =
+    each(("Inês Duarte", "06 12", true), ("", "", true), ("Inês Duarte", "06 1234 5678", false))
+  (tab, reference) = changing_contact(name, phone)
+  if presses_finish { tab.click("Finish report") }
+  expect (tab.count(css(".problem")) > 0) == presses_finish
+  next_passenger(tab)
+  expect contact_at_desk(reference) == "Inês Duarte · ines@example.com"
+  find_report(tab, reference, "ines@example.com")
+  expect tab.value("Your name") == "Inês Duarte"
+  expect tab.value("Phone or email") == "ines@example.com"
+}
+
+test "her old details uncover a report in the middle of a change, which she can then go on with" {
+  set_time_limit(120s)
+  (tab, reference) = changing_contact("Inês Costa", "06 1234 5678")
+  for label in ["Contents", "Toys", "Finish"] { tab.click(label) }
+  wait(11m)
+  uncover(tab, "06 1234 5678")
+  expect tab.is_visible("That doesn't match.")
+  uncover(tab, "ines@example.com")
+  expect tab.value("Your name") == "Inês Costa" and tab.value("Phone or email") == "06 1234 5678"
+  next_passenger(tab)
+  find_report(tab, reference, "ines@example.com")
+  expect tab.texts(css(".answers dd")).last() == "Camera, sardines, green dress, Toys"
+}
+
+test "details that Finish report accepts take the place of the old ones" {
+  set_time_limit(120s)
+  (tab, reference) = changing_contact("Inês Duarte", "06 1234 5678")
+  tab.click("Finish report")
+  expect reference_on(tab) == reference
+  next_passenger(tab)
+  expect contact_at_desk(reference) == "Inês Duarte · 06 1234 5678"
+  find_report(tab, reference, "ines@example.com")
+  expect tab.is_visible("No report has that reference with those details.")
+  find_report(tab, reference, "0612345678")
+  expect reference_on(tab) == reference
 }
 
 test "finishing fixes the last day of the search, even with no address" {
