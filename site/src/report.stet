@@ -19,7 +19,12 @@ import ./rules/unclaimed
 
 const storage_key = "missing-bag-report"
 
-live saved = storage.slot(storage_key, Report {}, from_text: record.read_form, on.outside_change: hear_other_tab())
+live saved = storage.slot(
+  storage_key,
+  Report {},
+  from_text: record.read_form,
+  on.outside_change: hear_other_tab(),
+)
 
 // The stays that Undo would put back, oldest first.
 var removed_stays = List<Stay>()

@@ -6,7 +6,8 @@ import ./contact { Contact }
 import ./privacy
 import ./trip { Trip }
 
-// The trip is none until she changes it or finishes, which fixes its dates while the form isn't empty.
+// The trip is none until she changes it or finishes, which fixes its dates while the form isn't
+// empty.
 pub data Report {
   answers: Answers = Answers {},
   trip: Trip? = none,
@@ -30,7 +31,9 @@ pub fn Report.is_empty(self) -> Bool {
     and @reference.is_empty()
 }
 
-fn Report.or_new(take self) -> Report { if @is_empty() { Report {} } else { self } }
+fn Report.or_new(take self) -> Report {
+  if @is_empty() { Report {} } else { self }
+}
 
 // An earlier version of the page saved empty forms with their dates.
 pub fn read_form(saved: Str) -> Report? {
@@ -58,6 +61,9 @@ pub fn Report.is_covered(self, now: Moment) -> Bool {
 
 // Notes a press or a key, and takes on whatever that changed.
 pub fn Report.update(edit self, take changed: Report, now: Moment) {
+  // Every change to the form comes through here, and none may leave an agent unable to reach her.
+  require @reference.is_empty() or changed.contact == @contact or changed.contact.is_complete()
+
   // A stranger's presses neither uncover a report nor change it, even before the page has noticed.
   claim if (old self).is_covered(now) { identical(self, old self) } else { not @is_covered(now) }
 

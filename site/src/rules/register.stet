@@ -59,6 +59,14 @@ pub type Register {
         if (old self).has_used(reference) { @has_used(reference) }
       }
   }
+  // Once a report has a whole name and contact, it has them until it's erased.
+  claim every method {
+    every reference, was in (old self).cases {
+      if was.report.contact.is_complete() and @cases.get(reference) is some(now) {
+        now.report.contact.is_complete()
+      }
+    }
+  }
 
 spec fn Register.was_delivered(self, bag: Int) -> Bool {
   @erased_bags.has(bag) or any _, case in @cases { case.is_closed() and case.holding?.bag == bag }
