@@ -76,7 +76,7 @@ points, and nothing that she sees.
 
 The proofs cover the functions in site/src/rules, for calls that return. What the screens pass to
 those functions and draw from them is only tested, and so are saving and reading Dutch time. No rule
-rests on a check at run time, though some indexes, sums and dates keep a guard. Whether an entry is
+but one, which says so, rests on a check at run time, though some indexes, sums and dates keep a guard. Whether an entry is
 her phone, her email or the staff code is only tested too, wherever one is asked for. REVIEWS.md lists
 the bugs that have been found in what isn't proved.
 
@@ -98,6 +98,15 @@ the bugs that have been found in what isn't proved.
   can make a decision.
 - Only tested: comparing references, that the form is emptied only once its report is saved, that
   nothing of it then shows, and that the form takes no change to a delivered report.
+
+**Once a report has a whole name and contact on file, it always has.** A report with a reference keeps
+them until **Finish report** accepts new ones. Until then the desk, the cover and Find my report go by
+the old ones. What she has typed stays in its fields, and is dropped by Next passenger.
+- Proved: nothing that's done to the register leaves a report that had a whole name and contact without
+  them. Typing in those fields changes neither once she has a reference, and finishing takes what she
+  typed just when it's whole.
+- Checked on every change to the form: a report with a reference takes no contact that isn't whole.
+- Only tested: what counts as whole, and which details each screen shows.
 
 **No delivery is promised at an address where she won't sleep that night.**
 - Proved: once her bag is found, she's only promised a night that hasn't passed, at the stay or home
@@ -218,7 +227,7 @@ a question is credited with the most bags that one true answer would then set as
   Setting the clock back, to a minute or more before her last press, covers a report too, and the desk
   locks likewise. Scrolling with a wheel isn't a press.
 - Only a name and a phone number or email address are required. She can go on changing a finished
-  report until it's delivered, and the desk shows the latest.
+  report until it's delivered, and the desk shows her latest answers.
 - Next passenger asks first, in the same words for every report. Find my report closes after ten
   minutes without typing. An erased report's reference isn't used again.
 - For Send, the landing day begins at midnight. An address that's changed by even a letter is another

@@ -42,7 +42,17 @@ test "a report is kept while she's changing its contact details, too" {
   tab.click("Change contact details")
   tab.type("Your name", "Ana")
   next_passenger(tab)
-  expect kept(tab) == ["{reference} Ana"]
+  expect kept(tab) == ["{reference} Inês Duarte"]
+}
+
+test "half a contact that an earlier version left on the form doesn't replace the one on file" {
+  tab = finished_example()
+  reference = reference_on(tab)
+  next_passenger(tab)
+  earlier = `{"contact": {"name": "Ana"}, "reference": ` + "\"{reference}\"}"
+  tab.store(:local, "missing-bag-report", earlier)
+  next_passenger(tab)
+  expect kept(tab) == ["{reference} Inês Duarte"]
 }
 
 test "a finished report that was saved before there was a register is kept from its cover" {

@@ -50,6 +50,7 @@ pub live trip = @saved.value.trip_or_blank(airport_clock.tonight)
 pub live outcomes = delivery.schedule(@trip, airport_clock.soonest_arrival)
 
 pub live contact = @saved.value.contact
+pub live typed_contact = @saved.value.typed_contact()
 pub live reference = @saved.value.reference
 pub live is_finished = @saved.value.is_finished
 pub live is_empty = @saved.value.is_empty()
@@ -222,21 +223,18 @@ action offer_undo() {
 }
 
 pub fn change_contact(change: pure fn(edit Contact)) {
-  change_report(report => change(edit report.contact))
+  change_report(report => {
+    var typed = report.typed_contact()
+    change(edit typed)
+    report.type_contact(typed)
+  })
 }
 
-// This does nothing until she can be reached. A report that's finished again keeps its reference.
 pub fn finish() {
-  if not @contact.is_complete() { return }
-
   // All tabs share the one form, so no other report can take this before hers is in the register.
   cabinet.refresh()
-  (unused, shown) = (cabinet.register.new_reference(Random.below(100_000)), copy @trip)
-  change_report(report => {
-    if report.reference.is_empty() { report.reference = unused }
-    report.trip = report.trip else shown
-    report.is_finished = true
-  })
+  (unused, tonight) = (cabinet.register.new_reference(Random.below(100_000)), airport_clock.tonight)
+  change_report(report => report.finish(unused, tonight))
 }
 
 pub fn reopen() { change_report(report => report.is_finished = false) }

@@ -24,6 +24,7 @@ test "the desk lists the reports as they were finished, and finds one by name or
   find_report(tab, a)
   tab.click("Change contact details")
   tab.type("Your name", "Inês Costa")
+  tab.click("Finish report")
   expect listed(tab) == ["{a} Inês Costa Searching", "{b} B Searching"]
 }
 

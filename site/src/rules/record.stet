@@ -12,6 +12,8 @@ pub data Report {
   answers: Answers = Answers {},
   trip: Trip? = none,
   contact: Contact = Contact {},
+  // What she's typing in its place, once the report has a reference. Only her own form shows it.
+  new_contact: Contact? = none,
   reference: Text = "",
   is_finished: Bool = false,
   // The last press or key. It's none while the form is empty, and once the report has been covered.
@@ -72,6 +74,35 @@ pub fn Report.update(edit self, take changed: Report, now: Moment) {
 
   if @is_covered(now) { return }
   self = Report { ..changed, last_used: now }.or_new()
+}
+
+// What the contact fields show.
+pub fn Report.typed_contact(self) -> Contact { @new_contact else @contact }
+
+pub fn Report.type_contact(edit self, take typed: Contact) {
+  claim @typed_contact() == old typed
+  claim if @reference != "" { @contact == old @contact }
+
+  @new_contact = none
+  if @reference.is_empty() { @contact = typed } else { @new_contact = typed }
+}
+
+// This does nothing until she can be reached. A report that's finished again keeps its reference.
+pub fn Report.finish(edit self, unused_reference: Str, tonight: DayNumber) {
+  claim if (old self).typed_contact().is_complete() {
+    @is_finished and @contact == (old self).typed_contact() and @new_contact is none
+  } else {
+    identical(self, old self)
+  }
+
+  claim if old @reference != "" { @reference == old @reference }
+
+  if not @typed_contact().is_complete() { return }
+  @contact = @typed_contact()
+  @new_contact = none
+  if @reference.is_empty() { @reference = unused_reference }
+  @trip = @trip_or_blank(tonight)
+  @is_finished = true
 }
 
 pub fn Report.uncover(edit self, entry: Str, now: Moment) -> Bool {

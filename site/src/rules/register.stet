@@ -89,7 +89,11 @@ pub fn Register.keep(edit self, report: Report) {
   claim if report.reference == "" or old @is_closed(report.reference) {
     identical(self, old self)
   } else {
-    @cases.get(report.reference)?.report == Report { ..report, last_used: none }
+    @cases.get(report.reference)?.report is some(kept)
+      and kept == Report { ..report, contact: kept.contact, new_contact: none, last_used: none }
+      and (kept.contact == report.contact
+        or (not report.contact.is_complete()
+          and (old @cases).get(report.reference)?.report.contact == kept.contact))
   }
 
   // The harm would be for one passenger's form to change or lose another's report.
@@ -103,7 +107,15 @@ pub fn Register.keep(edit self, report: Report) {
   }
 
   if report.reference.is_empty() or @is_closed(report.reference) { return }
-  kept = Report { ..report, last_used: none }
+  var kept = Report { ..report, new_contact: none, last_used: none }
+
+  // An earlier version of the page could leave half a contact on the form.
+  if @cases.get(report.reference) is some(was)
+      and was.report.contact.is_complete()
+      and not report.contact.is_complete() {
+    kept.contact = was.report.contact
+  }
+
   @cases.get_or_insert(report.reference, Case { report: kept }).report = kept
 }
 

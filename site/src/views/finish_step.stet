@@ -13,8 +13,8 @@ pub view FinishStep() {
 
 view ContactForm() {
   var has_tried = false
-  live lacks_name = @has_tried and report.contact.name.is_blank()
-  live is_unreachable = @has_tried and not report.contact.is_reachable()
+  live lacks_name = @has_tried and report.typed_contact.name.is_blank()
+  live is_unreachable = @has_tried and not report.typed_contact.is_reachable()
 
   fn finish() {
     @has_tried = true
@@ -31,7 +31,7 @@ view ContactForm() {
       <input
         autocomplete="name"
         aria-invalid={@lacks_name}
-        value={report.contact.name}
+        value={report.typed_contact.name}
         on.input={report.change_contact(it => it.name = copy value)}
       />
     </label>
@@ -40,7 +40,7 @@ view ContactForm() {
       "Phone or email"
       <input
         aria-invalid={@is_unreachable}
-        value={report.contact.phone_or_email}
+        value={report.typed_contact.phone_or_email}
         on.input={report.change_contact(it => it.phone_or_email = copy value)}
       />
     </label>
