@@ -1,14 +1,17 @@
 // What becomes of something that's typed, when she goes without entering it or leaving its field.
+import json
 import test_tabs { BrowserTab, css, open_tab, wait }
+import ../airport_clock { DeviceClock, RealClock }
 import ../desk/agent { open_case }
-import ./helpers { finished_example, friday_at_two, reference_on, uncover }
+import ../rules/record { Report }
+import ./helpers { friday_at_two, reference_on, uncover }
 
 with test_tabs, Clock = friday_at_two()
 
 const covered = "This report is covered"
 
-fn example_at(step: Str) -> BrowserTab {
-  tab = open_tab("/")
+fn example_at(step: Str, browser: Str = "tab") -> BrowserTab {
+  tab = open_tab("/", browser)
   for label in ["Just looking? Fill in an example", step] { tab.click(label) }
   tab
 }
@@ -53,4 +56,82 @@ test "the cover saves a thing and not a refused date, and comes on time and look
   uncover(tab)
   expect ["A", "B", "C"].map(stay => tab.value("Checkout of stay {stay}"))
     == ["2027-01-10", "2027-01-12", "2027-01-15"]
+}
+
+// The kinds of thing that can be left in a field of the example.
+table Typing          | step: Str {
+  thing               | "Contents"
+  repeated_thing      | "Contents"
+  corrected_thing     | "Contents"
+  emptied_thing       | "Contents"
+  given_up_correction | "Contents"
+  flight              | "Flights"
+  unknown_flight      | "Flights"
+  flight_in_words     | "Flights"
+  repeated_flight     | "Flights"
+  checkout            | "Delivery"
+  arrival             | "Delivery"
+  refused_date        | "Delivery"
+  moved_stay          | "Delivery"
+}
+
+fn start_typing(tab: BrowserTab, typing: Typing) {
+  if typing is :corrected_thing | :emptied_thing | :given_up_correction { tab.click("sardines") }
+  match typing {
+    :thing => tab.type("Things you packed", " toy violin ")
+    :repeated_thing => tab.type("Things you packed", "sardines")
+    :corrected_thing => tab.type("Things you packed", "anchovies")
+    :emptied_thing => tab.type("Things you packed", "")
+    :given_up_correction => for key in ["x", "escape"] { tab.press(key) }
+    :flight => tab.type("Your flights", "tp0674")
+    :unknown_flight => tab.type("Your flights", "KL 100")
+    :flight_in_words => tab.paste("Your flights", "tp 674 · lisbon to amsterdam")
+    :repeated_flight => tab.type("Your flights", "kl1406")
+    :checkout => tab.type("Checkout of stay A", "2027-01-11")
+    :arrival => tab.type("Arrival of stay B", "2027-01-11")
+    :refused_date => tab.type("Arrival of stay B", "2027-01-09")
+    :moved_stay => {
+      tab.type("Arrival of stay A", "2027-01-20")
+      tab.type("Checkout of stay A", "2027-01-22")
+    }
+  }
+}
+
+fn saved_form(tab: BrowserTab) -> Report {
+  saved = json.decode_saved<Report>(tab.stored(:local, "missing-bag-report") else "")
+  Report { ..saved, last_used: none }
+}
+
+fn expect_same_as_leaving(typing: Typing, way: Str) {
+  (left, gone) = (example_at(typing.step, "one"), example_at("Bag", "other"))
+  gone.click(typing.step)
+  if way == "forward" {
+    gone.click("Agent's desk")
+    gone.back()
+  }
+
+  for tab in [left, gone] { start_typing(tab, typing) }
+  left.click(css("h1"))
+  match way {
+    "back" => gone.back()
+    "forward" => gone.forward()
+    else => {
+      Clock.jump_after(0s, 24h)
+      wait(1s)
+    }
+  }
+
+  expect gone.is_visible(covered) == (way == "cover")
+  expect saved_form(gone) == saved_form(left)
+}
+
+test "Back and the cover save whatever's typed just as leaving its field does"
+    with DeviceClock = RealClock {} {
+  set_time_limit(120s)
+  expect_same_as_leaving(Typing.all[each(0..Typing.all.size)], each("back", "cover"))
+}
+
+test "so does Forward" {
+  set_time_limit(120s)
+  expect_same_as_leaving(each(Typing.thing, Typing.flight, Typing.checkout), "forward")
 }
