@@ -1,5 +1,7 @@
 import clock { FakeClock }
+import json
 import test_tabs { BrowserTab, css, open_tab }
+import ../rules/record { Report }
 
 // A clock that starts on Fri 8 Jan 2027 at 14:00, Dutch time.
 pub fn friday_at_two() -> FakeClock { FakeClock { ms: 1_799_413_200_000 } }
@@ -112,4 +114,10 @@ pub fn find_report(tab: BrowserTab, reference: Str, entry: Str = "2580") {
   tab.type("Reference", reference)
   tab.type("Phone, email or staff code", entry)
   tab.click("Find it")
+}
+
+// The report on the form, without the time of its last press.
+pub fn saved_form(tab: BrowserTab) -> Report {
+  saved = json.decode_saved<Report>(tab.stored(:local, "missing-bag-report") else "")
+  Report { ..saved, last_used: none }
 }

@@ -1,10 +1,8 @@
 // What becomes of something that's typed, when she goes without entering it or leaving its field.
-import json
 import test_tabs { BrowserTab, css, open_tab, wait }
 import ../airport_clock { DeviceClock, RealClock }
 import ../desk/agent { open_case }
-import ../rules/record { Report }
-import ./helpers { friday_at_two, reference_on, uncover }
+import ./helpers { friday_at_two, reference_on, saved_form, uncover }
 
 with test_tabs, Clock = friday_at_two()
 
@@ -95,11 +93,6 @@ fn start_typing(tab: BrowserTab, typing: Typing) {
       tab.type("Checkout of stay A", "2027-01-22")
     }
   }
-}
-
-fn saved_form(tab: BrowserTab) -> Report {
-  saved = json.decode_saved<Report>(tab.stored(:local, "missing-bag-report") else "")
-  Report { ..saved, last_used: none }
 }
 
 fn expect_same_as_leaving(typing: Typing, way: Str) {
