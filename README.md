@@ -60,8 +60,8 @@ points, and nothing that she sees.
 - Flights are credited as if she flew direct, which flatters them.
 - A found tag is credited with setting aside every other bag, and the untagged bags stay lit. A guessed
   tag doesn't end the questions.
-- A word that's typed but not entered may be lost on reload, and the page may take a minute to notice
-  the time.
+- A reload may still lose a date, flight or thing that's typed but not entered, and the page may take a
+  minute to notice the time.
 - The staff code and the made-up contents are in the page's script, and guesses aren't limited. A
   report that's covered or put away is still in the browser's storage. A real airport would need a
   server for these.
@@ -160,13 +160,22 @@ the old ones. What she has typed stays in its fields, and is dropped by Next pas
 - The desk's lock is only tested. Its code is on none of her screens.
 
 **A covered report shows the next passenger nothing of itself.** It's covered after ten minutes without
-a press or a key, unless the form is empty. Its phone number or email address uncovers it, whatever the
+a press or a key, unless the form is empty. What's typed but not entered counts as on the form. Its phone number or email address uncovers it, whatever the
 case and spaces, and so does the staff code. The desk locks ten minutes after it's unlocked.
-- Proved: a report that has an answer, an address, a name, a phone or email, or a reference counts as
-  covered from ten minutes after its last use, and a new form never does. A press or a change then
+- Proved: a report that has an answer, an address, a name, a phone or email, a reference or something
+  unentered counts as covered from ten minutes after its last use, and a new form never does. A press or a change then
   leaves it just as it was, and so does an entry that doesn't match.
 - Only tested: that the page hears her presses, and draws nothing of a covered report, after a sleep, a
   reload or in another tab. So is that a blank never uncovers it.
+
+**Back, Forward and the cover never lose a date, flight or thing that leaving its field would have saved.**
+They save it, and so does opening or using another tab. None of that puts off the cover. A date is
+judged by the night on which she typed it. If it's refused, no stay changes, and she's told why unless
+the report is covered.
+- Proved, of the step that saves it: a thing is then on her list, dates that aren't refused are her
+  stay's, and a refusal changes nothing else. The time of her last press stays as it was.
+- Only tested, against leaving the field: that each field reports what it holds, that the step is
+  taken, and how a flight is saved.
 
 **No delivery is proposed to an address she will already have left.**
 - Proved: a delivery falls on a night that she sleeps at that address, the courier has time to get

@@ -16,6 +16,8 @@ import ./rules/record { Report }
 import ./rules/register
 import ./rules/trip { Place, Refusal, Stay, Trip }
 import ./rules/unclaimed
+import ./rules/unentered { Unentered }
+import ./steps
 
 const storage_key = "missing-bag-report"
 
@@ -29,6 +31,12 @@ live saved = storage.slot(
 // The stays that Undo would put back, oldest first.
 var removed_stays = List<Stay>()
 var after_removal = Report {}
+
+// What one of this tab's fields holds. The report has it too, until it's entered or erased.
+var unentered_here: Unentered? = none
+
+// The fields are drawn afresh whenever this changes, which drops all that they hold for themselves.
+pub var fields_key = 0
 
 pub live current = @saved.value
 pub live answers = @saved.value.answers
@@ -60,6 +68,7 @@ fn hear_other_tab() {
   // It may have erased the report, so anything but a press ends the offer to undo a removal.
   latest = @saved.value
   if latest != (Report { ..@after_removal, last_used: latest.last_used }) { offer_undo.stop() }
+  if latest.unentered != @unentered_here { forget_unentered() }
 
   // Otherwise its latest press could seem to lie in the future.
   airport_clock.refresh()
@@ -80,11 +89,47 @@ fn change_report<E>(change: pure fn(edit Report) fails E) -> ignorable Bool fail
 // This counts as a press. A covered report isn't changed.
 fn use_report<E>(change: pure fn(edit Report) fails E) fails E {
   now = airport_clock.refresh()
+
+  // To press anything here, she has left the field in another tab.
+  if latest().unentered != @unentered_here { enter() }
   @saved.change(report => {
     var changed = copy report
     change(edit changed)
     report.update(changed, now)
   })
+}
+
+pub fn set_unentered(unentered: Unentered?) {
+  if unentered == @unentered_here { return }
+  use_report(report => report.unentered = copy unentered)
+  @unentered_here = @saved.value.unentered
+}
+
+// Saves what's unentered, in place of a field that she has gone from without leaving it.
+fn enter() {
+  if latest().unentered is not none {
+    cabinet.refresh()
+    (is_too_late, was_covered) = (@is_closed, @is_covered)
+    refusal = @saved.change(report => {
+      if is_too_late { report.unentered = none }
+      report.enter()
+    })
+
+    if refusal is some(it) and not was_covered { toasts.show(it.reason) }
+  }
+
+  forget_unentered()
+}
+
+fn forget_unentered() {
+  if @unentered_here.take() is not none { @fields_key += 1 }
+}
+
+// This runs as the page opens, too, since Back can lead to another site.
+task enter_on_moving {
+  restart on steps.current, steps.is_at_desk
+
+  enter()
 }
 
 // A screen reader may click without a pointer, and a dialog keeps its keydowns to itself.
@@ -111,6 +156,7 @@ task watch_clock {
 task keep_covered {
   run while @is_covered
 
+  enter()
   if @saved.value.last_used is none { return }
   now = airport_clock.refresh()
   @saved.change(report => if report.is_covered(now) { report.last_used = none })
@@ -129,16 +175,7 @@ pub fn set_unsure(question: Question, is_unsure: Bool) {
   change_answers(it => it.set_unsure(question, is_unsure))
 }
 
-// Each flight is kept once, and as the timetable spells it.
-pub fn set_flights(typed: [Text]) {
-  var numbers = List<Text>()
-  for entry in typed {
-    number = flights.find_flight(entry)?.number else entry.trim()
-    if not number.is_blank() and not numbers.has(number) { numbers.push(number) }
-  }
-
-  change_answers(it => it.set_flights(numbers))
-}
+pub fn set_flights(typed: [Text]) { change_answers(it => it.set_flights(flights.tidied(typed))) }
 
 pub fn answer_origin(is_right: Bool) {
   // Another tab may have just changed the flights that she was asked about.
@@ -258,6 +295,7 @@ pub fn latest() -> Report {
 
 // Empties the form, unless it has a report to keep that can't be saved. Returns whether it did.
 pub fn put_away() -> Bool {
+  enter()
   hers = latest()
   if not hers.reference.is_empty() and not cabinet.change(it => it.keep(hers)) { return false }
   erase()

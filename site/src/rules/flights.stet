@@ -38,6 +38,17 @@ pub fn find_flight(typed: Str) -> Flight? {
   timetable.first_where(flight => flight_key(flight.number) == wanted)
 }
 
+// Each flight once, and as the timetable spells it.
+pub fn tidied(typed: [Text]) -> List<Text> {
+  var numbers = List<Text>()
+  for entry in typed {
+    number = find_flight(entry)?.number else entry.trim()
+    if not number.is_blank() and not numbers.has(number) { numbers.push(number) }
+  }
+
+  numbers
+}
+
 // A boarding pass may print BA 430 as BA0430.
 fn flight_key(typed: Str) -> List<u8> {
   var key = List<u8>()

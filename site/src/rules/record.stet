@@ -3,8 +3,10 @@ import json { Json }
 import time { DayNumber }
 import ./answers { Answers, Question }
 import ./contact { Contact }
+import ./flights
 import ./privacy
-import ./trip { Trip }
+import ./trip { Refusal, Trip }
+import ./unentered { NewDates, Unentered }
 
 // The trip is none until she changes it or finishes, which fixes its dates while the form isn't
 // empty.
@@ -16,6 +18,8 @@ pub data Report {
   new_contact: Contact? = none,
   reference: Text = "",
   is_finished: Bool = false,
+  // A field that's taken off the page can't save itself, so what it holds is kept here.
+  unentered: Unentered? = none,
   // The last press or key. It's none while the form is empty, and once the report has been covered.
   last_used: Moment? = none,
 }
@@ -31,6 +35,7 @@ pub fn Report.is_empty(self) -> Bool {
     and @contact.name.is_blank()
     and @contact.phone_or_email.is_blank()
     and @reference.is_empty()
+    and @unentered is none
 }
 
 fn Report.or_new(take self) -> Report {
@@ -53,6 +58,7 @@ pub fn Report.is_covered(self, now: Moment) -> Bool {
       and @contact.name.is_blank()
       and @contact.phone_or_email.is_blank()
       and @reference == ""
+      and @unentered is none
       and if @trip is some(trip) {
         trip.home.address == "" and every stay in trip.stays { stay.place.address == "" }
       }
@@ -74,6 +80,47 @@ pub fn Report.update(edit self, take changed: Report, now: Moment) {
 
   if @is_covered(now) { return }
   self = Report { ..changed, last_used: now }.or_new()
+}
+
+// Saves what's unentered as leaving its field would. This isn't a press, and a cover doesn't stop
+// it.
+pub fn Report.enter(edit self) -> Refusal? {
+  claim @unentered is none
+  claim self == Report {} or (@last_used == old @last_used and not @is_empty())
+  claim if old @unentered is some(:thing(words)) and words.text != "" {
+    @answers.contents.has(words.text)
+  }
+
+  claim if result is not none {
+    self == Report {} or self == Report { ..old self, unentered: none }
+  }
+
+  claim if old @unentered is some(:dates(dates))
+      and result is none
+      and (old self).trip_or_blank(dates.tonight).position_of(dates.stay) is not none {
+    self == Report {}
+      or (@trip is some(trip) and any stay in trip.stays {
+        stay.id == dates.stay and stay.arrival == dates.arrival and stay.checkout == dates.checkout
+      })
+  }
+
+  var refusal: Refusal? = none
+  match @unentered.take() {
+    some(:flight(words)) => @answers.set_flights(flights.tidied(words.entered_in(@answers.flights)))
+    some(:thing(words)) => @answers.contents = words.entered_in(@answers.contents)
+    some(:dates(dates)) => @set_dates(dates) catch reason { refusal = reason }
+    none => {}
+  }
+
+  self = @or_new()
+  refusal
+}
+
+fn Report.set_dates(edit self, dates: NewDates) {
+  var plans = @trip_or_blank(dates.tonight)
+  stop = plans.position_of(dates.stay) else return
+  plans.set_dates(stop, dates.arrival, dates.checkout, dates.tonight)
+  @trip = plans
 }
 
 // What the contact fields show.

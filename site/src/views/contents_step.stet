@@ -3,6 +3,8 @@ import icons { Icon }
 import widgets/combobox { Option }
 import ../report
 import ../rules/contents { Suggestion }
+import ../rules/unentered { Unentered }
+import ./chip_field { ChipField }
 import ./question_card { QuestionCard }
 
 table icon_for(suggestion: Suggestion) -> icons.Drawing {
@@ -25,14 +27,14 @@ pub view ContentsStep() {
     question={:contents}
     hint="The odder the better. Every bag has shirts, but few have a kite."
   >
-    <combobox.MultiSelect
+    <ChipField
       aria-label="Things you packed"
       placeholder="Type a thing, and press Enter"
-      allows_custom={true}
       no_options=""
       options={[]}
       chosen={report.answers.contents.map(item => Option { value: item, label: item })}
-      on.change={report.set_contents(value.map(option => option.value))}
+      on.type={report.set_unentered(value.map(words => Unentered.thing(words)))}
+      on.change={report.set_contents(value)}
     />
     <div class="suggestions">
       for suggestion in Suggestion.all {

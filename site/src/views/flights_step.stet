@@ -5,6 +5,8 @@ import widgets/combobox { Option }
 import ../report
 import ../rules/flights { Route }
 import ../rules/tags { Tag }
+import ../rules/unentered { Unentered }
+import ./chip_field { ChipField }
 import ./question_card { QuestionCard }
 
 // One of the unclaimed bags has this tag, so that a visitor can see what an exact match does.
@@ -34,15 +36,15 @@ pub view FlightsStep() {
 view FlightPicker() {
   var search = ""
 
-  <combobox.MultiSelect
+  <ChipField
     aria-label="Your flights"
     placeholder="Lisbon, Paris, KL 1406…"
-    allows_custom={true}
     no_options="Not in our timetable. Press Enter to add it anyway."
     chosen={report.answers.flights.map(number => option_for(number))}
     options={options_matching(@search)}
     on.search={@search = value}
-    on.change={report.set_flights(value.map(option => option.value))}
+    on.type={report.set_unentered(value.map(words => Unentered.flight(words)))}
+    on.change={report.set_flights(value)}
   />
 }
 

@@ -1,8 +1,13 @@
 // What becomes of something that's typed, when she goes without entering it or leaving its field.
+import json
 import test_tabs { BrowserTab, css, open_tab, wait }
 import ../airport_clock { DeviceClock, RealClock }
 import ../desk/agent { open_case }
-import ./helpers { friday_at_two, reference_on, saved_form, uncover }
+import ../rules/record { Report }
+import ../rules/unentered { Words }
+import ./helpers {
+  come_back_to, finished_example, friday_at_two, next_passenger, reference_on, saved_form, uncover,
+}
 
 with test_tabs, Clock = friday_at_two()
 
@@ -127,4 +132,66 @@ test "Back and the cover save whatever's typed just as leaving its field does"
 test "so does Forward" {
   set_time_limit(120s)
   expect_same_as_leaving(each(Typing.thing, Typing.flight, Typing.checkout), "forward")
+}
+
+test "Back says why a date is refused, and doesn't put off the cover" {
+  tab = example_at("Delivery")
+  tab.type("Checkout of stay A", "2027-01-12")
+  wait(9m)
+  tab.back()
+  expect tab.has_text(css(".toasts"), "leave the next stay no night")
+  wait(1m + 1s)
+  expect tab.is_visible(covered)
+}
+
+test "the key that wakes the device neither changes nor loses what she typed"
+    with DeviceClock = RealClock {} {
+  set_time_limit(120s)
+  tab = example_at("Contents")
+  tab.type("Things you packed", "violin")
+  Clock.jump_after(0s, 2h)
+  tab.press(each("x", "enter", "backspace", "tab"))
+  uncover(tab)
+  expect saved_form(tab).answers.contents[3..] == ["violin"]
+}
+
+test "a thing is saved though Back leads away from the page, and she comes back the next day" {
+  tab = open_tab("/?step=contents")
+  tab.type("Things you packed", "violin")
+  tab.close()
+  wait(24h)
+  expect come_back_to("/?step=contents").texts(css(".chip")) == ["violin ×"]
+}
+
+test "tabs that each have something typed lose none of it, and put none in the next report" {
+  set_time_limit(120s)
+  (tab, second, third) =
+    (example_at("Contents"), open_tab("/?step=stays"), open_tab("/?step=contents"))
+  tab.type("Things you packed", "violin")
+  second.type("Checkout of stay C", "2027-01-13")
+  third.type("Things you packed", "kite")
+  wait(11m)
+  uncover(second)
+  expect saved_form(tab).answers.contents[3..] == ["violin", "kite"]
+  expect second.value("Checkout of stay C") == "2027-01-13"
+
+  tab.type("Things you packed", "insulin pump")
+  next_passenger(second)
+  expect tab.value("Things you packed") == ""
+  for label in ["Bag", "Hard case"] { tab.click(label) }
+  expect saved_form(tab).answers.contents == []
+}
+
+test "what's typed doesn't get into a report that has been delivered since" {
+  set_time_limit(120s)
+  tab = finished_example()
+  open_case(tab, reference_on(tab))
+  for label in ["It's hers: AMS 03", "Send", "Delivered", "Yes, it's delivered"] {
+    tab.click(label)
+  }
+
+  delivered = saved_form(tab)
+  typing = Report { ..delivered, unentered: :thing(Words { text: "violin" }) }
+  tab.store(:local, "missing-bag-report", json.encode(typing))
+  expect saved_form(tab) == delivered
 }

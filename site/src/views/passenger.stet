@@ -37,7 +37,7 @@ pub view Passenger() {
             <FinishStep/>
           } else {
             if report.is_closed { <p class="alert">{Refusal.closed.reason}</p> }
-            <fieldset class="questions" disabled={report.is_closed}>
+            <fieldset key={report.fields_key} class="questions" disabled={report.is_closed}>
               match steps.current {
                 :flights => <FlightsStep/>
                 :bag => <BagStep/>

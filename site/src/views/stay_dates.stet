@@ -1,13 +1,19 @@
 // A stay's arrival and checkout. A date that's refused stays in its field, marked as not saved,
 // since moving a stay to other nights takes a change to both.
 import time { Date }
+import ../airport_clock
 import ../report
 import ../rules/days { Day, date_of }
 import ../rules/trip { Stay }
+import ../rules/unentered { NewDates }
 
 pub view StayDates(name: Str, stay: Stay) {
   var arrival: Date? = date_of(stay.arrival)
   var checkout: Date? = date_of(stay.checkout)
+
+  // A field that's blank stands for the date that's saved.
+  live from = @arrival else date_of(stay.arrival)
+  live to = @checkout else date_of(stay.checkout)
 
   task follow_stay {
     restart on stay.arrival, stay.checkout
@@ -16,11 +22,20 @@ pub view StayDates(name: Str, stay: Stay) {
     @checkout = date_of(stay.checkout)
   }
 
+  fn note() {
+    report.set_unentered(:dates(NewDates {
+      stay: stay.id,
+      arrival: @from.day_number(),
+      checkout: @to.day_number(),
+      tonight: airport_clock.tonight,
+    }))
+  }
+
   fn save() {
-    (from, to) = (@arrival else date_of(stay.arrival), @checkout else date_of(stay.checkout))
-    @arrival = from
-    @checkout = to
-    report.set_dates(stay.id, from.day_number(), to.day_number())
+    @arrival = @from
+    @checkout = @to
+    report.set_unentered(none)
+    report.set_dates(stay.id, @from.day_number(), @to.day_number())
   }
 
   <div class="dates">
@@ -29,6 +44,7 @@ pub view StayDates(name: Str, stay: Stay) {
       name={name}
       date={edit @arrival}
       saved={stay.arrival}
+      on.type={note()}
       on.enter={save()}
     />
     <DateField
@@ -36,6 +52,7 @@ pub view StayDates(name: Str, stay: Stay) {
       name={name}
       date={edit @checkout}
       saved={stay.checkout}
+      on.type={note()}
       on.enter={save()}
     />
   </div>
@@ -43,7 +60,7 @@ pub view StayDates(name: Str, stay: Stay) {
 
 // A date from the picker is entered at once. A typed one waits for Enter or for her to move on,
 // since each key makes a whole date, and one of those could take nights from the next stay.
-view DateField(label: Str, name: Str, edit date: Date?, saved: Day, on.enter) {
+view DateField(label: Str, name: Str, edit date: Date?, saved: Day, on.type, on.enter) {
   var is_typing = false
   var is_pending = false
   live is_unsaved = @date != date_of(saved)
@@ -66,6 +83,10 @@ view DateField(label: Str, name: Str, edit date: Date?, saved: Day, on.enter) {
       value={edit @date}
       on.pointerdown={@is_typing = false}
       on.keydown={if event.key == "Enter" { enter() } else { @is_typing = true }}
+      on.input={
+        @is_pending = true
+        on.type()
+      }
       on.change={
         @is_pending = true
         if not @is_typing { enter() }
