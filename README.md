@@ -168,6 +168,13 @@ case and spaces, and so does the staff code. The desk locks ten minutes after it
 - Only tested: that the page hears her presses, and draws nothing of a covered report, after a sleep, a
   reload or in another tab. So is that a blank never uncovers it.
 
+**After ten minutes, nothing that one visitor left on the form shows to the next, or gets into her report.**
+Whatever would be saved is covered, and Next passenger erases it or puts it away. An empty form isn't
+covered, but ten minutes without a press drop a refused date and the offer of Undo.
+- Proved: a form that isn't covered by then is empty, and a form that's empty, after a change or when
+  it's read from storage, is a new form in every way, its dates included.
+- Only tested, against a form that nobody has used: that the screen keeps nothing of its own.
+
 **Back, Forward and the cover never lose a date, flight or thing that leaving its field would have saved.**
 They save it, and so does opening or using another tab. None of that puts off the cover. A date is
 judged by the night on which she typed it. If it's refused, no stay changes, and she's told why unless
@@ -188,8 +195,6 @@ the report is covered.
 - Proved: a stay that she has slept at isn't removed, and its own dates can't be set to begin on another
   day. No stay is put onto nights that have gone, unless she adds nights to that very stay. New dates
   for a stay are never refused if they keep to these rules, lie ahead and span at most 365 nights.
-- Proved: a form that's empty, after a change or when it's read from storage, is a new form in every
-  way, and so keeps no dates.
 - Only tested: the dates that a form begins with, that she can add a stay, Undo, the reason that's given
   for a refusal, and that a report which was saved with counts of nights keeps its dates.
 - Only tested: the made-up travel times, summer time, and keeping an open page up to date, to within

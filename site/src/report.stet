@@ -12,6 +12,7 @@ import ./rules/delivery
 import ./rules/example
 import ./rules/flights
 import ./rules/matching
+import ./rules/privacy
 import ./rules/record { Report }
 import ./rules/register
 import ./rules/trip { Place, Refusal, Stay, Trip }
@@ -37,6 +38,10 @@ var unentered_here: Unentered? = none
 
 // The fields are drawn afresh whenever this changes, which drops all that they hold for themselves.
 pub var fields_key = 0
+
+// The last press in this tab, until it has been left for as long as covers a report.
+var last_press: Moment? = none
+live was_left = @last_press is not none and not privacy.is_recent(@last_press, airport_clock.now)
 
 pub live current = @saved.value
 pub live answers = @saved.value.answers
@@ -88,7 +93,7 @@ fn change_report<E>(change: pure fn(edit Report) fails E) -> ignorable Bool fail
 
 // This counts as a press. A covered report isn't changed.
 fn use_report<E>(change: pure fn(edit Report) fails E) fails E {
-  now = airport_clock.refresh()
+  now = note_press()
 
   // To press anything here, she has left the field in another tab.
   if latest().unentered != @unentered_here { enter() }
@@ -136,15 +141,35 @@ task enter_on_moving {
 task note_presses {
   loop {
     await Window.wait_for(["pointerdown", "click", "keydown", "keyup"])
-    if @saved.value.last_used is not none {
-      use_report(_ => {})
-    }
+    if @saved.value.last_used is none { note_press() } else { use_report(_ => {}) }
   }
+}
+
+fn note_press() -> ignorable Moment {
+  now = airport_clock.refresh()
+  if @was_left { clear_screen() }
+  @last_press = now
+  now
+}
+
+// An empty form is never covered, so what's only on its screen would wait for a stranger.
+task clear_when_left {
+  run while @was_left
+
+  clear_screen()
+  @last_press = none
+}
+
+// Drops all that isn't in the report, such as a refused date, an address that Undo would put back,
+// and the browser's own record of what was typed.
+fn clear_screen() {
+  offer_undo.stop()
+  @fields_key += 1
 }
 
 // Timers stop while the device sleeps, so this keeps looking at the clock.
 task watch_clock {
-  run while @saved.value.last_used is not none
+  run while @saved.value.last_used is not none or @last_press is not none
 
   loop {
     await sleep(1s)
@@ -314,8 +339,7 @@ pub fn bring_back(reference_typed: Str, entry: Str) -> Bool {
 }
 
 pub fn erase() {
-  // Otherwise Undo could put one of her addresses into the next person's report.
-  offer_undo.stop()
+  clear_screen()
   @saved.set(Report {})
 
   // That save can fail, and the slot keeps copies of what it couldn't read, under longer keys.

@@ -51,6 +51,7 @@ pub fn read_form(saved: Str) -> Report? {
 
 pub fn Report.is_covered(self, now: Moment) -> Bool {
   claim if self == Report {} or privacy.is_recent(@last_used, now) { not result }
+  claim result or privacy.is_recent(@last_used, now) or @is_empty()
 
   // The harm would be to show a stranger anything that she entered.
   claim if not result and not privacy.is_recent(@last_used, now) {

@@ -1,5 +1,6 @@
 // What one visitor leaves on a form that has no answers, and the next finds there.
 import test_tabs { BrowserTab, css, open_tab, wait }
+import ../airport_clock { DeviceClock, RealClock }
 import ../desk/agent { open_case }
 import ./helpers { finish_report, friday_at_two, next_passenger, reference_on, saved_form }
 
@@ -72,7 +73,7 @@ test "whatever a visitor leaves, ten minutes later the form is covered or just l
   expect used.is_visible(covered) == (leftover is :thing | :flight | :date)
   if used.is_visible(covered) {
     next_passenger(used)
-    used.back()
+    if used.address() != unused.address() { used.back() }
   }
 
   if leftover == :erased_tag {
@@ -86,4 +87,19 @@ test "whatever a visitor leaves, ten minutes later the form is covered or just l
   }
 
   expect saved_form(used) == saved_form(unused)
+}
+
+test "a refused date goes at the key that wakes the device, and not before ten minutes"
+    with DeviceClock = RealClock {} {
+  tab = open_tab("/?step=stays")
+  leave(tab, :refused_date)
+  for _ in 0..2 {
+    wait(9m)
+    tab.press("shift")
+  }
+
+  expect tab.value("Arrival of stay A") == "2027-01-20"
+  Clock.jump_after(0s, 2h)
+  tab.press("shift")
+  expect tab.value("Arrival of stay A") == "2027-01-08"
 }
