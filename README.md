@@ -62,6 +62,11 @@ points, and nothing that she sees.
   tag doesn't end the questions.
 - A reload may still lose a date, flight or thing that's typed but not entered, and the page may take a
   minute to notice the time.
+- Send doesn't ask first, and a sent bag can't be taken back. A released bag gets a new landing day.
+- Hyphens count in a reference and in her details.
+- The desk's list doesn't mark a search that's over, and the ruled-out switch doesn't go back to the
+  first page.
+- She's told that her tag is found even if that bag has gone.
 - The staff code and the made-up contents are in the page's script, and guesses aren't limited. A
   report that's covered or put away is still in the browser's storage. A real airport would need a
   server for these.

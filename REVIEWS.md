@@ -1,5 +1,8 @@
 # Reviews
 
+Bugs 1, 4, 5 and 6 are fixed, and so is the erased tag in bug 7. Bugs 2, 3, 8 and 9 are open, and so is
+the staff code in bug 7. The owner has settled all the questions, and README.md has the rules.
+
 ## 8 Jan 2027, at 7825ae0
 
 I read the rules, the state and the screens, and drove the built page in Chromium. I tried the badge
