@@ -158,3 +158,19 @@ test "a clock that jumps either way covers the report, and putting it right does
     expect is_covered(tab)
   }
 }
+
+// The simulated browser doesn't have the runtime's notice of lost text, and a size needs Chromium.
+fn open_in_chromium(address: Str) -> BrowserTab {
+  tab = open_tab(address)
+  expect tab.bounding_box(css("h1")).width > 0.0
+  tab
+}
+
+test "a key on the cover doesn't bring up the last thing that she typed" {
+  set_time_limit(120s)
+  tab = open_in_chromium("/?step=finish")
+  tab.type("Phone or email", "ines@example.com")
+  wait(11m)
+  tab.press("x")
+  expect is_covered(tab)
+}
