@@ -174,3 +174,33 @@ test "a key on the cover doesn't bring up the last thing that she typed" {
   tab.press("x")
   expect is_covered(tab)
 }
+
+test "whichever field is taken from under her, and however, later keys never show its text"
+    with DeviceClock = RealClock {} {
+  set_time_limit(120s)
+  (step, field) = each(
+    ("Flights", "Your flights"),
+    ("Flights", "Tag number"),
+    ("Contents", "Things you packed"),
+    ("Delivery", "Address of home"),
+    ("Finish", "Your name"),
+  )
+
+  tab = open_in_chromium("/?step=bag")
+  tab.click(step)
+  tab.type(field, "zither")
+  if each("cover", "back") == "back" {
+    tab.back()
+  } else {
+    Clock.jump_after(0s, 2h)
+    wait(1s)
+  }
+
+  always(
+    () => not tab.screen().contains("zither"),
+    () => {
+      for key in ["x", "enter", "y"] { tab.press(key) }
+      wait(2s)
+    },
+  )
+}
