@@ -171,7 +171,8 @@ case and spaces, and so does the staff code. The desk locks ten minutes after it
   unentered counts as covered from ten minutes after its last use, and a new form never does. A press or a change then
   leaves it just as it was, and so does an entry that doesn't match.
 - Only tested: that the page hears her presses, and draws nothing of a covered report, after a sleep, a
-  reload or in another tab. So is that a blank never uncovers it.
+  reload or in another tab. So is that a blank never uncovers it, and that no key brings up Stet's own
+  notice of what was last typed.
 
 **After ten minutes, nothing that one visitor left on the form shows to the next, or gets into her report.**
 Whatever would be saved is covered, and Next passenger erases it or puts it away. An empty form isn't

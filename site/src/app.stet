@@ -1,5 +1,6 @@
 // A form for reporting a bag that never arrived.
 import icons { Icon }
+import notices
 import widgets/dialog
 import widgets/toasts
 import widgets/tooltips
@@ -21,6 +22,16 @@ with DeviceClock = RealClock {}
 claim never uses ranking.rank except [desk.CaseFile]
 
 var refusal: Text? = none
+
+// Stet quotes a field's text if keys go on after the field has gone, as they do on the cover. The
+// form has saved that text, and whoever is pressing the keys may be a stranger.
+task dismiss_quotes {
+  restart on notices.all
+
+  for notice in notices.all {
+    if not notice.quote.is_empty() { notice.choose(:dismiss) }
+  }
+}
 
 view Page() {
   var is_finding = false
