@@ -80,11 +80,10 @@ test "a report stays on the form for as long as it can't be saved among the othe
 }
 
 test "a tab that has heard nothing of a report doesn't put the example over it" {
-  tab = open_tab("/?step=finish")
+  tab = open_tab("/")
   earlier =
     `{"contact": {"name": "Ana"}, "reference": "AMS-00042", "last_used": "2027-01-08T13:00:00Z"}`
   tab.store(:local, "missing-bag-report", earlier, is_heard: false)
-  tab.click("Flights")
   tab.click("Just looking? Fill in an example")
   next_passenger(tab)
   expect kept(tab) == ["AMS-00042 Ana"]
