@@ -81,9 +81,9 @@ points, and nothing that she sees.
 
 The proofs cover the functions in site/src/rules, for calls that return. What the screens pass to
 those functions and draw from them is only tested, and so are saving and reading Dutch time. No rule
-but one, which says so, rests on a check at run time, though some indexes, sums and dates keep a guard. Whether an entry is
-her phone, her email or the staff code is only tested too, wherever one is asked for. REVIEWS.md lists
-the bugs that have been found in what isn't proved.
+rests on a check at run time unless it says so, though some indexes, sums and dates keep a guard.
+Whether an entry is her phone, her email or the staff code is only tested too, wherever one is asked
+for. REVIEWS.md lists the bugs that have been found in what isn't proved.
 
 **No bag is held by two reports, and no report holds two bags.**
 - Proved, of every register that the page can make or read: no two reports hold one bag, and a report
@@ -165,11 +165,12 @@ the old ones. What she has typed stays in its fields, and is dropped by Next pas
 - The desk's lock is only tested. Its code is on none of her screens.
 
 **A covered report shows the next passenger nothing of itself.** It's covered after ten minutes without
-a press or a key, unless the form is empty. What's typed but not entered counts as on the form. Its phone number or email address uncovers it, whatever the
-case and spaces, and so does the staff code. The desk locks ten minutes after it's unlocked.
+a press or a key, unless the form is empty. What's typed but not entered counts as on the form. Its phone
+number or email address uncovers it, whatever the case and spaces, and so does the staff code. The desk
+locks ten minutes after it's unlocked.
 - Proved: a report that has an answer, an address, a name, a phone or email, a reference or something
-  unentered counts as covered from ten minutes after its last use, and a new form never does. A press or a change then
-  leaves it just as it was, and so does an entry that doesn't match.
+  unentered counts as covered from ten minutes after its last use, and a new form never does. A press or
+  a change then leaves it just as it was, and so does an entry that doesn't match.
 - Only tested: that the page hears her presses, and draws nothing of a covered report, after a sleep, a
   reload or in another tab. So is that a blank never uncovers it, and that no key brings up Stet's own
   notice of what was last typed.
@@ -182,9 +183,9 @@ covered, but ten minutes without a press drop a refused date and the offer of Un
 - Only tested, against a form that nobody has used: that the screen keeps nothing of its own.
 
 **Back, Forward and the cover never lose a date, flight or thing that leaving its field would have saved.**
-They save it, and so does opening or using another tab. None of that puts off the cover. A date is
-judged by the night on which she typed it. If it's refused, no stay changes, and she's told why unless
-the report is covered.
+They save it, and the cover comes no later for that. Opening or using another tab saves it too. A date
+is judged by the night on which she typed it. If it's refused, no stay changes, and she's told why
+unless the report is covered.
 - Proved, of the step that saves it: a thing is then on her list, dates that aren't refused are her
   stay's, and a refusal changes nothing else. The time of her last press stays as it was.
 - Only tested, against leaving the field: that each field reports what it holds, that the step is

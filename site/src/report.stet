@@ -141,7 +141,11 @@ task enter_on_moving {
 task note_presses {
   loop {
     await Window.wait_for(["pointerdown", "click", "keydown", "keyup"])
-    if @saved.value.last_used is none { note_press() } else { use_report(_ => {}) }
+    if @saved.value.last_used is none {
+      note_press()
+    } else {
+      use_report(_ => {})
+    }
   }
 }
 

@@ -92,14 +92,15 @@ pub fn Report.enter(edit self) -> Refusal? {
     @answers.contents.has(words.text)
   }
 
-  claim if result is not none {
-    self == Report {} or self == Report { ..old self, unentered: none }
-  }
+  claim if result is not none { self == Report { ..old self, unentered: none }.or_new() }
 
+  // Dates that aren't refused are her stay's, unless they put an empty form back to one night.
   claim if old @unentered is some(:dates(dates))
       and result is none
       and (old self).trip_or_blank(dates.tonight).position_of(dates.stay) is not none {
-    self == Report {}
+    (self == Report {}
+        and dates.checkout == dates.arrival + 1
+        and Report { ..old self, trip: none, unentered: none }.is_empty())
       or (@trip is some(trip) and any stay in trip.stays {
         stay.id == dates.stay and stay.arrival == dates.arrival and stay.checkout == dates.checkout
       })

@@ -5,7 +5,11 @@ import ./found_bag { YourBag }
 import ./receipt { Receipt, WhereItGoes }
 
 pub view FinishStep() {
-  if report.is_finished or report.is_closed { <Receipt/> } else { <ContactForm key={report.fields_key}/> }
+  if report.is_finished or report.is_closed {
+    <Receipt/>
+  } else {
+    <ContactForm key={report.fields_key}/>
+  }
   if report.holding is some(holding) { <YourBag holding={holding}/> }
   <section class="sheet"><h2>"Your bag"</h2><AnswerList answers={report.answers}/></section>
   if report.holding is none { <WhereItGoes/> }
