@@ -1,14 +1,13 @@
 import json
 import test_tabs { BrowserTab, css, open_tab, wait }
 import unicode
+import ./desk/agent_helpers { unlock }
 import ./views/helpers {
   add_chip, bag_attributes, bags_left, captions, enter_direct_flight, finish_report,
-  finished_example, uncover,
+  finished_example, form_key, next_passenger, reference_on, step_labels, uncover,
 }
 
 with test_tabs
-
-const step_labels = ["Flights", "Bag", "Contents", "Delivery", "Finish"]
 
 fn open_example() -> BrowserTab {
   tab = open_tab("/")
@@ -19,8 +18,7 @@ fn open_example() -> BrowserTab {
 fn open_desk(tab: BrowserTab) {
   tab.click("Finish report")
   tab.click("Hand over to an agent")
-  tab.type("Staff code", "2580")
-  tab.click("Unlock")
+  unlock(tab)
 }
 
 // These are from the agent's notes on the example's best match, and she has typed none of them.
@@ -62,7 +60,7 @@ fn all_she_sees(answers: Str, packed: List<Text>, browser: Str) -> Text {
   tab = open_tab("/?step=desk", browser)
   saved = `{"contact": {"name": "Inês"}, "answers": {`
     + "{answers}, \"contents\": {json.encode(packed)}}}"
-  tab.store(:local, "missing-bag-report", saved)
+  tab.store(:local, form_key, saved)
   var seen = tab.screen()
   tab.click("Passenger's form")
   seen += tab.screen()
@@ -73,7 +71,7 @@ fn all_she_sees(answers: Str, packed: List<Text>, browser: Str) -> Text {
   }
 
   finish_report(tab)
-  seen += tab.screen().replace(tab.texts(css(".reference"))[0], "") + captions(tab).join("\n")
+  seen += tab.screen().replace(reference_on(tab), "") + captions(tab).join("\n")
   for name in ["class", "style"] {
     seen += bag_attributes(tab, name).map(it => it else "").join("\n")
   }
@@ -204,19 +202,18 @@ test "starting over asks first, and then leaves nothing of hers behind" {
   tab.click("Delivery")
   tab.click("Remove stay A")
   expect tab.is_visible("Undo")
-  tab.click("Next passenger")
-  tab.click("Empty the form")
+  next_passenger(tab)
   expect bags_left(tab) == 48 and not tab.is_visible("Undo")
-  saved = tab.stored(:local, "missing-bag-report") else ""
+  saved = tab.stored(:local, form_key) else ""
   expect not ["Duarte", "Texel", "sardines"].any(word => saved.contains(word))
 }
 
 test "starting over erases a report that couldn't be read, too" {
   tab = open_tab("/")
-  tab.store(:local, "missing-bag-report", `{"contact": {"name": "Duarte"}, "trip": 1}`)
+  tab.store(:local, form_key, `{"contact": {"name": "Duarte"}, "trip": 1}`)
   tab.type("Tag number", "KL")
-  for label in ["Next passenger", "Empty the form"] { tab.click(label) }
-  expect tab.stored(:local, "missing-bag-report.unread") is none
+  next_passenger(tab)
+  expect tab.stored(:local, "{form_key}.unread") is none
 }
 
 test "whatever was saved, and even if nothing more can be, starting over leaves nothing stored" {
@@ -224,11 +221,11 @@ test "whatever was saved, and even if nothing more can be, starting over leaves 
   tab = open_tab("/")
   tab.store(:local, "another-page", "kept")
   rest = each("}", `, "from_a_later_version": 1}`, `, "trip": 1}`, ", cut short")
-  tab.store(:local, "missing-bag-report", `{"contact": {"name": "Duarte"}` + rest)
+  tab.store(:local, form_key, `{"contact": {"name": "Duarte"}` + rest)
   if tab.is_visible("Uncover") { uncover(tab) }  // Only those that can be read are covered.
   tab.type("Tag number", "KL")
   tab.set_storage_full(each(false, true))
-  for label in ["Next passenger", "Empty the form"] { tab.click(label) }
+  next_passenger(tab)
   expect tab.stored_keys(:local) == ["another-page"] and tab.stored_keys(:session) == []
   expect tab.value("Tag number") == "" and not tab.is_visible("Next passenger")
 }
@@ -245,7 +242,7 @@ test "a stay can't be put back into a report that another tab has erased" {
 
 test "a saved report that can't be read gives a blank form that works" {
   tab = open_tab("/")
-  tab.store(:local, "missing-bag-report", `{"answers": {"color": "plaid"}}`)
+  tab.store(:local, form_key, `{"answers": {"color": "plaid"}}`)
   tab.reload()
   enter_direct_flight(tab, "KL 1406")
   expect bags_left(tab) == 12

@@ -1,16 +1,14 @@
 import json
 import test_tabs { BrowserTab, css, open_tab }
 import ./views/helpers {
-  add_chip, bags_left, file_report, find_report, finished_example, friday_at_two, next_passenger,
-  reference_on, two_reports,
+  add_chip, bags_left, file_report, find_report, finished_example, form_key, friday_at_two,
+  next_passenger, reference_on, register_key, two_reports,
 }
 
 with test_tabs, Clock = friday_at_two()
 
-const key = "missing-bag-register"
-
 fn kept(tab: BrowserTab) -> List<Text> {
-  stored = json.decode_saved<Register>(tab.stored(:local, key) else "\{}")
+  stored = json.decode_saved<Register>(tab.stored(:local, register_key) else "\{}")
   stored.cases.map((reference, case) => "{reference} {case.report.contact.name}")
 }
 
@@ -33,7 +31,7 @@ test "finished reports are kept out of sight, and an unfinished one is erased" {
   tab.click("Contents")
   add_chip(tab, "Things you packed", "violin")
   next_passenger(tab)
-  expect kept(tab) == ["{a} Inês Duarte", "{b} B"] and tab.stored_keys(:local) == [key]
+  expect kept(tab) == ["{a} Inês Duarte", "{b} B"] and tab.stored_keys(:local) == [register_key]
 }
 
 test "a report is kept while she's changing its contact details, too" {
@@ -50,7 +48,7 @@ test "half a contact that an earlier version left on the form doesn't replace th
   reference = reference_on(tab)
   next_passenger(tab)
   earlier = `{"contact": {"name": "Ana"}, "reference": ` + "\"{reference}\"}"
-  tab.store(:local, "missing-bag-report", earlier)
+  tab.store(:local, form_key, earlier)
   next_passenger(tab)
   expect kept(tab) == ["{reference} Inês Duarte"]
 }
@@ -58,7 +56,7 @@ test "half a contact that an earlier version left on the form doesn't replace th
 test "a finished report that was saved before there was a register is kept from its cover" {
   tab = open_tab("/")
   earlier = `{"contact": {"name": "Ana"}, "reference": "AMS-00042", "is_finished": true}`
-  tab.store(:local, "missing-bag-report", earlier)
+  tab.store(:local, form_key, earlier)
   next_passenger(tab)
   expect kept(tab) == ["AMS-00042 Ana"] and bags_left(tab) == 48
 }
@@ -83,7 +81,7 @@ test "a tab that has heard nothing of a report doesn't put the example over it" 
   tab = open_tab("/")
   earlier =
     `{"contact": {"name": "Ana"}, "reference": "AMS-00042", "last_used": "2027-01-08T13:00:00Z"}`
-  tab.store(:local, "missing-bag-report", earlier, is_heard: false)
+  tab.store(:local, form_key, earlier, is_heard: false)
   tab.click("Just looking? Fill in an example")
   next_passenger(tab)
   expect kept(tab) == ["AMS-00042 Ana"]
@@ -91,9 +89,10 @@ test "a tab that has heard nothing of a report doesn't put the example over it" 
 
 test "a register that can't be read is set aside, and no passenger erases it" {
   tab = open_tab("/")
-  tab.store(:local, key, "cut short")
+  tab.store(:local, register_key, "cut short")
   reference = file_report(tab, "B", "06 1234 5678")
-  expect kept(tab) == ["{reference} B"] and tab.stored(:local, "{key}.unread") == "cut short"
+  expect kept(tab) == ["{reference} B"]
+    and tab.stored(:local, "{register_key}.unread") == "cut short"
 }
 
 test "a save that failed doesn't stop an unchanged report from being put away later" {

@@ -1,9 +1,9 @@
 import test_tabs { BrowserTab, css, open_tab, wait }
 import ../views/helpers {
   bags_left, captions, file_report, find_report, finish_report, friday_at_two, next_passenger,
-  two_reports,
+  reference_on, register_key, step_labels, two_reports,
 }
-import ./agent { badges, listed, open_case, ranked, refusal }
+import ./agent_helpers { badges, listed, open_case, ranked, refusal }
 
 with test_tabs, Clock = friday_at_two()
 
@@ -36,7 +36,7 @@ test "the sign goes by the bags that haven't been set aside" {
   finish_report(tab)
   expect bags_left(tab) == 2 and not tab.has_text(css(".signpost"), "What did you pack?")
   desk = open_tab("/")
-  open_case(desk, tab.texts(css(".reference"))[0])
+  open_case(desk, reference_on(tab))
   desk.click("Not hers: LIS 29")
   expect bags_left(tab) == 1 and tab.has_text(css(".signpost"), "What did you pack?")
 }
@@ -71,8 +71,6 @@ test "a bag that's given to one report is set aside for all others, until it's r
   desk.click("It's hers: CDG 12")
   expect listed(desk) == ["{a} Inês Duarte Searching", "{b} B Found"]
 }
-
-const register_key = "missing-bag-register"
 
 test "a tab that hasn't heard of a decision can't give the bag again, or give her a second" {
   set_time_limit(120s)
@@ -123,7 +121,7 @@ test "giving away a bag with another report's tag asks first, and only the desk 
   (form, a, _) = two_reports()
   form.type("Tag number", "KL 482913")
   finish_report(form)
-  c = form.texts(css(".reference"))[0]
+  c = reference_on(form)
   if each(false, true) { next_passenger(form) }
   desk = open_tab("/")
   give_tagged_bag(desk, a)
@@ -140,7 +138,7 @@ test "giving away a bag with another report's tag asks first, and only the desk 
   expect refusal(desk) == "That bag has been given to another report."
   if not form.is_visible(c) { find_report(form, c) }
   expect form.count(css(".belt .candidate.hers")) == 1
-  for label in ["Flights", "Bag", "Contents", "Delivery", "Finish"] {
+  for label in step_labels {
     form.click(label)
     expect not form.screen().contains(a)
   }

@@ -1,10 +1,10 @@
 import test_tabs { BrowserTab, css, open_tab, wait }
 import ../airport_clock { DeviceClock, RealClock }
 import ../views/helpers {
-  add_chip, bags_left, come_back_to, enter_direct_flight, enter_holiday, finish_report,
-  finished_example, friday_at_two,
+  add_chip, bags_left, come_back_to, cover_title, enter_direct_flight, enter_holiday, finish_report,
+  finished_example, friday_at_two, next_passenger,
 }
-import ./agent { badges, unlock }
+import ./agent_helpers { badges, unlock }
 
 with test_tabs
 
@@ -71,7 +71,7 @@ test "the desk is locked when the device wakes two hours later"
   unlock(tab)
   expect tab.texts(css(".where")) == matches and matches.size == 8
   tab.click("Passenger's form")
-  expect tab.is_visible("This report is covered")
+  expect tab.is_visible(cover_title)
 }
 
 test "asleep or awake, the desk is open for just the ten minutes after it's unlocked"
@@ -93,8 +93,7 @@ test "a desk that was left open is locked for the next passenger's report" {
   (desk, form) = (open_tab("/"), open_tab("/"))
   hand_over(desk)
   expect is_open(desk)
-  form.click("Next passenger")
-  form.click("Empty the form")
+  next_passenger(form)
   finish_report(form)
   expect desk.is_visible("Staff code") and not is_open(desk)
 }

@@ -3,7 +3,7 @@ import ../views/helpers {
   add_chip, bags_left, enter_direct_flight, finish_report, finished_example, next_passenger,
   reference_on,
 }
-import ./agent { badges, open_case, ranked }
+import ./agent_helpers { badges, open_case, ranked }
 
 with test_tabs
 

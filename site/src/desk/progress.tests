@@ -1,8 +1,9 @@
 import test_tabs { BrowserTab, css, open_tab, role, wait }
 import ../views/helpers {
-  bags_left, captions, find_report, friday_at_two, next_passenger, two_reports,
+  bags_left, captions, facts, find_report, friday_at_two, next_passenger, register_key, step_labels,
+  two_reports,
 }
-import ./agent { badges, listed, open_case, ranked, refusal }
+import ./agent_helpers { badges, listed, open_case, ranked, refusal }
 
 with test_tabs, Clock = friday_at_two()
 
@@ -27,11 +28,6 @@ fn open_both(reference: Str, after: Duration = 0s) -> (BrowserTab, BrowserTab) {
   (form, desk)
 }
 
-// The landing day, and any address and evening.
-fn facts(tab: BrowserTab) -> List<Text> {
-  tab.texts(css(".facts dd:not(:has(.address)), .facts .address"))
-}
-
 test "once it's found, she's shown its outside and one delivery, and asked nothing more" {
   set_time_limit(120s)
   (form, desk) = open_both(give_to_a().0)
@@ -40,7 +36,7 @@ test "once it's found, she's shown its outside and one delivery, and asked nothi
   expect form.texts(css("#your-bag strong")) == ["Large navy hard case"]
   expect bags_left(form) == 1 and captions(form)[11] == "Large navy hard case: this one is yours"
   expect captions(form)[2] == "Large navy hard case: yours has been found"
-  for label in ["Flights", "Bag", "Contents", "Delivery", "Finish"] {
+  for label in step_labels {
     form.click(label)
     expect form.texts(css(".signpost")) == ["We've found your bag See your report"]
     expect form.count(css(".best, .beacon, .spans, .chart")) == 0
@@ -202,13 +198,13 @@ test "a delivered report can be read but not changed, and its bag stays gone whe
 test "a tab that hasn't heard of the delivery can't change her stays either" {
   set_time_limit(120s)
   (form, desk) = open_both(send_to_a(24h).0)
-  sent = desk.stored(:local, "missing-bag-register")
+  sent = desk.stored(:local, register_key)
   mark_delivered(desk)
-  delivered = desk.stored(:local, "missing-bag-register")
+  delivered = desk.stored(:local, register_key)
   desk.close()
-  form.store(:local, "missing-bag-register", sent)
+  form.store(:local, register_key, sent)
   form.click("Delivery")
-  form.store(:local, "missing-bag-register", delivered, is_heard: false)
+  form.store(:local, register_key, delivered, is_heard: false)
   form.click("Remove stay B")
   expect form.has_text(css(".toasts"), "can't be changed") and not form.is_visible("Undo")
   expect form.value("Address of stay B") == "Oudegracht 12, Utrecht"

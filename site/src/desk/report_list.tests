@@ -3,9 +3,10 @@ import test_tabs { BrowserTab, css, open_tab }
 import ../rules/record { Report }
 import ../rules/register { Register }
 import ../views/helpers {
-  bags_left, file_report, find_report, finish_report, friday_at_two, two_reports,
+  bags_left, file_report, find_report, finish_report, form_key, friday_at_two, register_key,
+  two_reports,
 }
-import ./agent { go_to_list, listed, open_case, ranked, unlock }
+import ./agent_helpers { go_to_list, listed, open_case, ranked, unlock }
 
 with test_tabs, Clock = friday_at_two()
 
@@ -68,13 +69,13 @@ test "the locked desk looks the same with reports as with none" {
 
 // Adds so many reports like B to the register, and returns all the references.
 fn add_copies(tab: BrowserTab, b: Str, count: Int) -> List<Text> {
-  var all = json.decode_saved<Register>(tab.stored(:local, "missing-bag-register") else "")
+  var all = json.decode_saved<Register>(tab.stored(:local, register_key) else "")
   model = copy all.cases[b].report
   for _ in 0..count {
     all.keep(Report { ..model, reference: all.new_reference(44_800) })
   }
 
-  tab.store(:local, "missing-bag-register", json.encode(all))
+  tab.store(:local, register_key, json.encode(all))
   all.cases.keys()
 }
 
@@ -97,10 +98,10 @@ test "with 202 reports, each is listed once, and her typing writes none of them"
   tab.click("Passenger's form")
   find_report(tab, a)
   tab.click("Flights")
-  before = tab.stored(:local, "missing-bag-register")
+  before = tab.stored(:local, register_key)
   tab.type("Tag number", "KL482913")
-  expect tab.stored(:local, "missing-bag-register") == before
-  expect (tab.stored(:local, "missing-bag-report") else "").size < 1500
+  expect tab.stored(:local, register_key) == before
+  expect (tab.stored(:local, form_key) else "").size < 1500
 }
 
 // Neither the page nor any table scrolls sideways, and no words or controls lie outside the window.

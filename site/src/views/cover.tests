@@ -1,13 +1,17 @@
-import test_tabs { BrowserTab, css, open_tab, role, wait }
+import test_tabs { BrowserTab, css, open_tab, wait }
 import ../airport_clock { DeviceClock, RealClock }
+import ../desk/agent_helpers { unlock }
 import ../steps { Step }
-import ./helpers { add_chip, bags_left, finished_example, friday_at_two, uncover }
+import ./helpers {
+  add_chip, bags_left, cover_title, finished_example, form_key, friday_at_two, next_passenger,
+  register_key, uncover,
+}
 
 with test_tabs, Clock = friday_at_two()
 
 // Also checks that a covered page has none of the words of these tests' reports.
 fn is_covered(tab: BrowserTab) -> Bool {
-  if not tab.is_visible("This report is covered") { return false }
+  if not tab.is_visible(cover_title) { return false }
   screen = tab.screen()
   for word in [
     "Inês", "ines@", "AMS-", "Tulp", "Utrecht", "Texel", "Lisbon", "sardines", "violin",
@@ -96,8 +100,8 @@ test "the next passenger can start over from the cover" {
   wait(11m)
   for label in ["Next passenger", "Cancel"] { tab.click(label) }
   expect is_covered(tab)
-  for label in ["Next passenger", "Empty the form"] { tab.click(label) }
-  expect bags_left(tab) == 48 and tab.stored_keys(:local) == ["missing-bag-register"]
+  next_passenger(tab)
+  expect bags_left(tab) == 48 and tab.stored_keys(:local) == [register_key]
 }
 
 test "a tooltip or a toast that the pointer rests on doesn't outlast her screen" {
@@ -116,7 +120,7 @@ test "a tooltip or a toast that the pointer rests on doesn't outlast her screen"
 
 test "a report that was saved before there was a cover is covered" {
   tab = open_tab("/?step=contents")
-  tab.store(:local, "missing-bag-report", `{"answers": {"contents": ["violin"]}}`)
+  tab.store(:local, form_key, `{"answers": {"contents": ["violin"]}}`)
   expect is_covered(tab)
   uncover(tab)
   expect tab.texts(css(".chip")) == ["violin ×"]
@@ -128,8 +132,7 @@ test "after a sleep the form is covered, and an agent's work at the desk leaves 
   tab = finished_example()
   tab.click("Hand over to an agent")
   Clock.jump_after(0s, 2h)
-  tab.type("Staff code", "2580")
-  tab.click("Unlock")
+  unlock(tab)
   expect tab.is_visible("Similar item: sardines")
   tab.click("Passenger's form")
   expect is_covered(tab)

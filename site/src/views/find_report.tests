@@ -1,7 +1,7 @@
 import test_tabs { css, open_tab, role, wait }
 import ./helpers {
-  bags_left, find_report, finished_example, friday_at_two, next_passenger, reference_on,
-  two_reports,
+  bags_left, cover_title, find_report, finished_example, form_key, friday_at_two, next_passenger,
+  reference_on, two_reports,
 }
 
 with test_tabs, Clock = friday_at_two()
@@ -38,8 +38,7 @@ test "her details bring all of her report back, and it's covered and kept as bef
 
   for label in ["Contents", "Toys"] { tab.click(label) }
   wait(11m)
-  expect tab.is_visible("This report is covered")
-    and not tab.is_visible(role(:button, "Find my report"))
+  expect tab.is_visible(cover_title) and not tab.is_visible(role(:button, "Find my report"))
   next_passenger(tab)
   find_report(tab, a)
   expect tab.texts(css(".answers dd")).last() == "Camera, sardines, green dress, Toys"
@@ -62,7 +61,7 @@ test "a report that's found doesn't take the place of one that another tab has j
   (tab, a, _) = two_reports()
   tab.click("Find my report")
   begun = `{"contact": {"name": "Ana"}, "last_used": "2027-01-08T13:00:00Z"}`
-  tab.store(:local, "missing-bag-report", begun, is_heard: false)
+  tab.store(:local, form_key, begun, is_heard: false)
   find_report(tab, a)
   expect tab.value("Your name") == "Ana" and not tab.is_visible("Find it")
 }

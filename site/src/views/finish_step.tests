@@ -1,5 +1,5 @@
 import test_tabs { BrowserTab, css, open_tab, wait }
-import ../desk/agent { open_case }
+import ../desk/agent_helpers { open_case }
 import ./helpers {
   come_back_to, enter_holiday, find_report, finish_report, finished_example, next_passenger,
   reference_on, uncover,
@@ -55,12 +55,12 @@ test "her copy doesn't promise her last night's hotel for a bag that lands after
 test "a report that's finished twice keeps its reference" {
   tab = open_tab("/")
   finish_report(tab)
-  reference = tab.texts(css(".reference"))[0]
+  reference = reference_on(tab)
   expect reference.starts_with("AMS-")
   tab.click("Change contact details")
   tab.click("Finish report")
   tab.reload()
-  expect tab.texts(css(".reference")) == [reference]
+  expect reference_on(tab) == reference
 }
 
 // The example, with other details typed over hers, and its reference.

@@ -1,5 +1,5 @@
 import test_tabs { css, open_tab, role }
-import ./helpers { add_chip, bags_left, enter_direct_flight, uncover }
+import ./helpers { add_chip, bags_left, enter_direct_flight, form_key, uncover }
 
 with test_tabs
 
@@ -49,7 +49,7 @@ test "flights only rule out bags after a Yes, and she's asked again when they ch
 
 test "a report that was saved before the form asked where she began hasn't answered" {
   tab = open_tab("/")
-  tab.store(:local, "missing-bag-report", `{"answers": {"flights": ["KL 1406"]}}`)
+  tab.store(:local, form_key, `{"answers": {"flights": ["KL 1406"]}}`)
   uncover(tab)
   expect bags_left(tab) == 48 and tab.is_visible("Did you check your bag in at Paris?")
   expect tab.texts(css(".origin [aria-pressed=true]")) == []

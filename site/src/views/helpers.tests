@@ -1,7 +1,15 @@
+// What a passenger does and sees, for any page test to use. There are no tests here.
 import clock { FakeClock }
 import json
 import test_tabs { BrowserTab, css, open_tab }
 import ../rules/record { Report }
+
+// These are typed out, and not imported, so that the tests fail if the page saves under other keys.
+pub const form_key = "missing-bag-report"
+pub const register_key = "missing-bag-register"
+
+pub const step_labels = ["Flights", "Bag", "Contents", "Delivery", "Finish"]
+pub const cover_title = "This report is covered"
 
 // A clock that starts on Fri 8 Jan 2027 at 14:00, Dutch time.
 pub fn friday_at_two() -> FakeClock { FakeClock { ms: 1_799_413_200_000 } }
@@ -116,8 +124,13 @@ pub fn find_report(tab: BrowserTab, reference: Str, entry: Str = "2580") {
   tab.click("Find it")
 }
 
+// A found bag's landing day, and any address and evening. The desk shows them as her form does.
+pub fn facts(tab: BrowserTab) -> List<Text> {
+  tab.texts(css(".facts dd:not(:has(.address)), .facts .address"))
+}
+
 // The report on the form, without the time of its last press.
 pub fn saved_form(tab: BrowserTab) -> Report {
-  saved = json.decode_saved<Report>(tab.stored(:local, "missing-bag-report") else "")
+  saved = json.decode_saved<Report>(tab.stored(:local, form_key) else "")
   Report { ..saved, last_used: none }
 }

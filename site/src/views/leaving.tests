@@ -2,16 +2,15 @@
 import json
 import test_tabs { BrowserTab, css, open_tab, wait }
 import ../airport_clock { DeviceClock, RealClock }
-import ../desk/agent { open_case }
+import ../desk/agent_helpers { open_case }
 import ../rules/record { Report }
 import ../rules/unentered { Words }
 import ./helpers {
-  come_back_to, finished_example, friday_at_two, next_passenger, reference_on, saved_form, uncover,
+  come_back_to, cover_title, facts, finished_example, form_key, friday_at_two, next_passenger,
+  reference_on, saved_form, uncover,
 }
 
 with test_tabs, Clock = friday_at_two()
-
-const covered = "This report is covered"
 
 fn example_at(step: Str, browser: Str = "tab") -> BrowserTab {
   tab = open_tab("/", browser)
@@ -32,14 +31,13 @@ test "a checkout that's left by Back or to the cover keeps her bag from going to
   way = each("back", "cover")
   if way == "back" { tab.back() }
   wait(11m)
-  expect tab.is_visible(covered) and not tab.screen().contains("Jan")
+  expect tab.is_visible(cover_title) and not tab.screen().contains("Jan")
   tab.close()
   wait(96h - 11m)
   desk = open_tab("/")
   open_case(desk, reference)
   for label in ["It's hers: AMS 03", "Send"] { desk.click(label) }
-  expect desk.texts(css(".facts dd:not(:has(.address)), .facts .address"))[1..]
-    == ["Rua Nova 9, Lisbon", "Fri 15 Jan"]
+  expect facts(desk)[1..] == ["Rua Nova 9, Lisbon", "Fri 15 Jan"]
 }
 
 test "the cover saves a thing and not a refused date, and comes on time and looks the same" {
@@ -47,7 +45,7 @@ test "the cover saves a thing and not a refused date, and comes on time and look
   tab = example_at("Contents")
   tab.type("Things you packed", "violin")
   wait(10m + 1s)
-  expect tab.is_visible(covered) and not tab.screen().contains("violin")
+  expect tab.is_visible(cover_title) and not tab.screen().contains("violin")
   cover = tab.screen()
   uncover(tab)
   expect tab.texts(css(".chip")) == ["Camera ×", "sardines ×", "green dress ×", "violin ×"]
@@ -119,7 +117,7 @@ fn expect_same_as_leaving(typing: Typing, way: Str) {
     }
   }
 
-  expect gone.is_visible(covered) == (way == "cover")
+  expect gone.is_visible(cover_title) == (way == "cover")
   expect saved_form(gone) == saved_form(left)
 }
 
@@ -141,7 +139,7 @@ test "Back says why a date is refused, and doesn't put off the cover" {
   tab.back()
   expect tab.has_text(css(".toasts"), "leave the next stay no night")
   wait(1m + 1s)
-  expect tab.is_visible(covered)
+  expect tab.is_visible(cover_title)
 }
 
 test "the key that wakes the device neither changes nor loses what she typed"
@@ -192,6 +190,6 @@ test "what's typed doesn't get into a report that has been delivered since" {
 
   delivered = saved_form(tab)
   typing = Report { ..delivered, unentered: :thing(Words { text: "violin" }) }
-  tab.store(:local, "missing-bag-report", json.encode(typing))
+  tab.store(:local, form_key, json.encode(typing))
   expect saved_form(tab) == delivered
 }

@@ -1,12 +1,12 @@
 // What one visitor leaves on a form that has no answers, and the next finds there.
 import test_tabs { BrowserTab, css, open_tab, wait }
 import ../airport_clock { DeviceClock, RealClock }
-import ../desk/agent { open_case }
-import ./helpers { finish_report, friday_at_two, next_passenger, reference_on, saved_form }
+import ../desk/agent_helpers { open_case }
+import ./helpers {
+  cover_title, finish_report, friday_at_two, next_passenger, reference_on, saved_form,
+}
 
 with test_tabs, Clock = friday_at_two()
-
-const covered = "This report is covered"
 
 test "words that were never entered are covered, and Next passenger erases them" {
   set_time_limit(120s)
@@ -17,7 +17,7 @@ test "words that were never entered are covered, and Next passenger erases them"
   expect tab.is_visible("Next passenger") and not tab.is_visible("Find my report")
   if each(true, false) {
     wait(11m)
-    expect tab.is_visible(covered) and not tab.screen().contains(words)
+    expect tab.is_visible(cover_title) and not tab.screen().contains(words)
   }
 
   next_passenger(tab)
@@ -70,8 +70,8 @@ test "whatever a visitor leaves, ten minutes later the form is covered or just l
   (used, unused) = (open_tab("/?step={leftover.step}"), open_tab("/?step={leftover.step}", "other"))
   leave(used, leftover)
   wait(10m + 1s)
-  expect used.is_visible(covered) == (leftover is :thing | :flight | :date)
-  if used.is_visible(covered) {
+  expect used.is_visible(cover_title) == (leftover is :thing | :flight | :date)
+  if used.is_visible(cover_title) {
     next_passenger(used)
     if used.address() != unused.address() { used.back() }
   }

@@ -2,7 +2,8 @@ import json
 import test_tabs { BrowserTab, css, open_blank_tab, open_tab, wait }
 import ../rules/trip { Trip }
 import ./helpers {
-  come_back_to, enter_holiday, finish_report, finished_example, friday_at_two, uncover,
+  come_back_to, enter_holiday, finish_report, finished_example, form_key, friday_at_two,
+  next_passenger, uncover,
 }
 
 with test_tabs
@@ -80,7 +81,8 @@ test "Undo doesn't bring back a stay whose offer has run out, or that was in an 
   if each("wait", "erase") == "wait" {
     wait(1m)
   } else {
-    for label in ["Next passenger", "Empty the form", "Delivery"] { tab.click(label) }
+    next_passenger(tab)
+    tab.click("Delivery")
   }
 
   planned = itinerary(tab)
@@ -241,7 +243,7 @@ test "a report that was saved with counts of nights keeps its dates, then and af
     + `{"id":1,"place":{"address":"Utrecht","area":"netherlands"},"nights":1},`
     + `{"id":2,"place":{"address":"Texel","area":"islands"},"nights":4}],`
     + `"home":{"address":"Lisbon","area":"europe"}}}`
-  tab.store(:local, "missing-bag-report", saved)
+  tab.store(:local, form_key, saved)
   uncover(tab)
   planned = itinerary(tab)
   expect planned == [
@@ -351,7 +353,7 @@ test "nor does she inherit those of an empty form that was saved with dates"
   set_time_limit(120s)
   tab = open_blank_tab()
   fridays = json.encode(Trip.blank(20826))
-  tab.store(:local, "missing-bag-report", "\{\"trip\": {fridays}}")
+  tab.store(:local, form_key, "\{\"trip\": {fridays}}")
   wait(20h)
   tab.visit("/?step=stays")
   expect_saturdays_dates(tab)

@@ -1,3 +1,4 @@
+// What an agent does and sees, for any page test to use. There are no tests here.
 import test_tabs { BrowserTab, css }
 
 pub fn unlock(tab: BrowserTab, code: Str = "2580") {
