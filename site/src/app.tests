@@ -1,25 +1,13 @@
 import json
 import test_tabs { BrowserTab, css, open_tab, wait }
 import unicode
-import ./desk/agent_helpers { unlock }
+import ./desk/agent_helpers { hand_over }
 import ./views/helpers {
   add_chip, bag_attributes, bags_left, captions, enter_direct_flight, finish_report,
-  finished_example, form_key, next_passenger, reference_on, step_labels, uncover,
+  finished_example, form_key, next_passenger, open_example, reference_on, step_labels, uncover,
 }
 
 with test_tabs
-
-fn open_example() -> BrowserTab {
-  tab = open_tab("/")
-  tab.click("Just looking? Fill in an example")
-  tab
-}
-
-fn open_desk(tab: BrowserTab) {
-  tab.click("Finish report")
-  tab.click("Hand over to an agent")
-  unlock(tab)
-}
 
 // These are from the agent's notes on the example's best match, and she has typed none of them.
 fn shows_notes(tab: BrowserTab) -> Bool {
@@ -34,7 +22,8 @@ test "no screen lists what's in a bag, and only the desk says which of her thing
     expect not shows_notes(tab) and not tab.is_visible("Similar item: sardines")
   }
 
-  open_desk(tab)
+  tab.click("Finish report")
+  hand_over(tab)
   expect tab.is_visible("Similar item: sardines") and not shows_notes(tab)
   expect tab.texts(css(".where"))[0] == "CDG 12 · in Paris"
 }
@@ -158,7 +147,8 @@ test "every screen that goes by the day a bag lands says when that day ends, on 
   tab = open_example()
   var with_days = List<Text>()
   for label in step_labels[..] + ["Desk"] {
-    if label == "Desk" { open_desk(tab) } else { tab.click(label) }
+    tab.click(if label == "Desk" { "Finish report" } else { label })
+    if label == "Desk" { hand_over(tab) }
     tab.set_printing(true)
     shown = tab.screen()
     tab.set_printing(false)
@@ -254,7 +244,8 @@ test "on every screen, whatever has a tooltip can be reached by Tab" {
   expect tab.count(css("[data-tip]")) >= 48
   out_of_reach = `:not(button, a[href], input, select, [tabindex="0"])`
   for label in step_labels[..] + ["Desk"] {
-    if label == "Desk" { open_desk(tab) } else { tab.click(label) }
+    tab.click(if label == "Desk" { "Finish report" } else { label })
+    if label == "Desk" { hand_over(tab) }
     expect tab.count(css("[data-tip]{out_of_reach}, [title]{out_of_reach}")) == 0
   }
 }
@@ -272,7 +263,8 @@ test "every screen fits a small phone" {
     expect not tab.overflows_horizontally(css("html"))
   }
 
-  open_desk(tab)
+  tab.click("Finish report")
+  hand_over(tab)
   expect not tab.overflows_horizontally(css("html"))
   wait(11m)
   tab.click("Passenger's form")

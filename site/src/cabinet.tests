@@ -1,7 +1,7 @@
 import json
 import test_tabs { BrowserTab, css, open_tab }
 import ./views/helpers {
-  add_chip, bags_left, file_report, find_report, finished_example, form_key, friday_at_two,
+  add_chip, bags_left, find_report, finish_report, finished_example, form_key, friday_at_two,
   next_passenger, reference_on, register_key, two_reports,
 }
 
@@ -90,7 +90,8 @@ test "a tab that has heard nothing of a report doesn't put the example over it" 
 test "a register that can't be read is set aside, and no passenger erases it" {
   tab = open_tab("/")
   tab.store(:local, register_key, "cut short")
-  reference = file_report(tab, "B", "06 1234 5678")
+  reference = finish_report(tab, "B", "06 1234 5678")
+  next_passenger(tab)
   expect kept(tab) == ["{reference} B"]
     and tab.stored(:local, "{register_key}.unread") == "cut short"
 }

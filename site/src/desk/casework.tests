@@ -1,9 +1,9 @@
-import test_tabs { BrowserTab, css, open_tab, wait }
+import test_tabs { css, open_tab, wait }
 import ../views/helpers {
-  bags_left, captions, file_report, find_report, finish_report, friday_at_two, next_passenger,
-  reference_on, register_key, step_labels, two_reports,
+  bags_left, captions, find_report, finish_report, friday_at_two, next_passenger, reference_on,
+  register_key, step_labels, two_reports,
 }
-import ./agent_helpers { badges, listed, open_case, ranked, refusal }
+import ./agent_helpers { badges, click_among_ruled_out, listed, open_case, ranked, refusal }
 
 with test_tabs, Clock = friday_at_two()
 
@@ -45,7 +45,9 @@ test "Not hers is refused for a bag with her exact tag" {
   set_time_limit(120s)
   tab = open_tab("/")
   tab.type("Tag number", "KL 482913")
-  open_case(tab, file_report(tab, "C", "06 8765 4321"))
+  c = finish_report(tab, "C", "06 8765 4321")
+  next_passenger(tab)
+  open_case(tab, c)
   tab.click("Not hers: CDG 17")
   expect refusal(tab) == "That bag has her exact tag, so it can't be marked “Not hers”."
   expect badges(tab, 1) == ["Exact tag"]
@@ -105,30 +107,20 @@ test "a decision that can't be saved is refused, so another tab can't contradict
   expect ranked(one) == ["CDG 14"] and ranked(other) == ["CDG 12"]
 }
 
-// Goes to the page of the ruled-out bags that has CDG 17, and gives it.
-fn give_tagged_bag(desk: BrowserTab, reference: Str) {
-  open_case(desk, reference)
-  desk.click("Include bags that were ruled out")
-  for page in 2..=5 {
-    if not ranked(desk).has("CDG 17") { desk.click(css("#matches nav button", text: "{page}")) }
-  }
-
-  desk.click("It's hers: CDG 17")
-}
-
 test "giving away a bag with another report's tag asks first, and only the desk says who has it" {
   set_time_limit(120s)
   (form, a, _) = two_reports()
   form.type("Tag number", "KL 482913")
-  finish_report(form)
-  c = reference_on(form)
+  c = finish_report(form)
   if each(false, true) { next_passenger(form) }
   desk = open_tab("/")
-  give_tagged_bag(desk, a)
+  open_case(desk, a)
+  click_among_ruled_out(desk, "It's hers: CDG 17")
   expect desk.has_text(css("dialog"), "Its exact tag is on report {c}.")
   desk.click("Cancel")
   expect listed(desk)[0] == "{a} Inês Duarte Searching"
-  give_tagged_bag(desk, a)
+  open_case(desk, a)
+  click_among_ruled_out(desk, "It's hers: CDG 17")
   desk.click("Give it anyway")
   expect desk.texts(css("#progress .where")) == ["CDG 17 · from Paris"]
 
@@ -150,8 +142,10 @@ test "a question that names a report goes when the desk locks" {
   set_time_limit(120s)
   (desk, a, _) = two_reports()
   desk.type("Tag number", "KL 482913")
-  c = file_report(desk, "C", "06 8765 4321")
-  give_tagged_bag(desk, a)
+  c = finish_report(desk, "C", "06 8765 4321")
+  next_passenger(desk)
+  open_case(desk, a)
+  click_among_ruled_out(desk, "It's hers: CDG 17")
   expect desk.screen().contains(c)
   wait(10m + 1s)
   expect desk.is_visible("Staff code") and not desk.screen().contains("AMS-")
@@ -162,9 +156,11 @@ test "what one tab was asking about is refused if another tab decides first" {
   set_time_limit(120s)
   (one, a, b) = two_reports()
   one.type("Tag number", "KL 482913")
-  c = file_report(one, "C", "06 8765 4321")
+  c = finish_report(one, "C", "06 8765 4321")
+  next_passenger(one)
   (two, three) = (open_tab("/"), open_tab("/"))
-  give_tagged_bag(one, a)
+  open_case(one, a)
+  click_among_ruled_out(one, "It's hers: CDG 17")
   open_case(two, c)
   two.click("Erase report")
   open_case(three, c)

@@ -4,15 +4,9 @@ import ../views/helpers {
   add_chip, bags_left, come_back_to, cover_title, enter_direct_flight, enter_holiday, finish_report,
   finished_example, friday_at_two, next_passenger,
 }
-import ./agent_helpers { badges, unlock }
+import ./agent_helpers { badges, hand_over, turn_to_page, unlock }
 
 with test_tabs
-
-fn hand_over(tab: BrowserTab) {
-  finish_report(tab)
-  tab.click("Hand over to an agent")
-  unlock(tab)
-}
 
 fn is_open(tab: BrowserTab) -> Bool { tab.count(css("#matches")) == 1 }
 
@@ -42,6 +36,7 @@ test "the lock doesn't tell the passenger its code" {
 test "the desk locks again when it's left, reloaded or forgotten" {
   set_time_limit(120s)
   tab = open_tab("/")
+  finish_report(tab)
   hand_over(tab)
   expect is_open(tab)
   match each("leave", "reload", "forget", "lock") {
@@ -62,8 +57,7 @@ test "the desk is locked when the device wakes two hours later"
     with Clock = friday_at_two(), DeviceClock = RealClock {} {
   set_time_limit(120s)
   tab = finished_example()
-  tab.click("Hand over to an agent")
-  unlock(tab)
+  hand_over(tab)
   matches = tab.texts(css(".where"))
   Clock.jump_after(0s, 2h)
   wait(1s)
@@ -78,9 +72,8 @@ test "asleep or awake, the desk is open for just the ten minutes after it's unlo
     with Clock = friday_at_two(), DeviceClock = RealClock {} {
   set_time_limit(120s)
   tab = finished_example()
-  tab.click("Hand over to an agent")
   (awake, asleep) = each((9, 0), (0, 9), (4, 5), (10, 0), (0, 10), (5, 5), (1, 1440), (0, -60))
-  unlock(tab)
+  hand_over(tab)
   wait(1m * awake)
   tab.press("shift")  // This buys no more time.
   Clock.jump_after(0s, 1m * asleep)
@@ -91,6 +84,7 @@ test "asleep or awake, the desk is open for just the ten minutes after it's unlo
 test "a desk that was left open is locked for the next passenger's report" {
   set_time_limit(120s)
   (desk, form) = (open_tab("/"), open_tab("/"))
+  finish_report(desk)
   hand_over(desk)
   expect is_open(desk)
   next_passenger(form)
@@ -107,6 +101,7 @@ test "what she packed decides between bags that look alike" {
   add_chip(tab, "Things you packed", "Cuban cigar")
   tab.click("Delivery")
   enter_holiday(tab)
+  finish_report(tab)
   hand_over(tab)
   expect tab.texts(css(".bag-cell strong"))
     == ["Large red golf bag", "Large green golf bag", "Large white golf bag"]
@@ -125,6 +120,7 @@ test "an exact tag is first even though she describes another bag" {
   tab.type("Tag number", "KL482913")
   tab.click("Bag")
   for label in ["Golf bag", "Green", "Two wheels", "Checks"] { tab.click(label) }
+  finish_report(tab)
   hand_over(tab)
   expect tab.texts(css(".bag-cell strong")) == ["Medium yellow hard case", "Large green golf bag"]
   expect tab.texts(css(".points")) == ["8", "22"]
@@ -133,7 +129,7 @@ test "an exact tag is first even though she describes another bag" {
   expect tab.count(css(".rank")) == 10 and badges(tab, 3)[0] == "Ruled out"
 
   // Hiding them again from a later page comes back to the candidates.
-  tab.click(css("#matches nav button", text: "3"))
+  turn_to_page(tab, 3)
   expect tab.texts(css(".rank"))[0] == "21"
   tab.click("Include bags that were ruled out")
   expect tab.texts(css(".rank")) == ["1", "2"]
@@ -144,6 +140,7 @@ test "her tag is exact with another first digit, and only close with another air
   (desk, form) = (open_tab("/?step=bag"), open_tab("/"))
   form.type("Tag number", "4074482913")
   desk.click("Black")
+  finish_report(desk)
   hand_over(desk)
   expect desk.texts(css(".where"))[0] == "CDG 17 · in Paris"
   expect badges(desk, 1) == ["Exact tag", "Other color"]
@@ -152,7 +149,7 @@ test "her tag is exact with another first digit, and only close with another air
   expect form.count(css(`[aria-label="Medium yellow hard case: different color"]`)) == 1
   expect bags_left(form) == 12
   desk.click("Include bags that were ruled out")
-  desk.click(css("#matches nav button", text: "2"))
+  turn_to_page(desk, 2)
   expect desk.texts(css(".where"))[2] == "CDG 17 · in Paris"
   expect badges(desk, 3) == ["Ruled out", "Close tag number", "Other color"]
 }
@@ -162,9 +159,10 @@ test "the desk lists every bag that's lit on her belts, over as many pages as it
   tab = open_tab("/")
   enter_direct_flight(tab, "KL 1406")
   expect bags_left(tab) == 12
+  finish_report(tab)
   hand_over(tab)
   var listed = tab.texts(css(".where"))
-  tab.click(css("#matches nav button", text: "2"))
+  turn_to_page(tab, 2)
   listed += tab.texts(css(".where"))
   expect listed.map(place => "{place[..6]}") == [
     "AMS 01", "AMS 02", "AMS 03", "AMS 04", "AMS 05", "CDG 12", "CDG 13", "CDG 14", "CDG 15",
@@ -176,6 +174,7 @@ test "a wrong guess is shown to the agent as a guess, and hides no bag" {
   set_time_limit(120s)
   tab = open_tab("/?step=bag")
   for label in ["Golf bag", "Red", "Not sure of the color"] { tab.click(label) }
+  finish_report(tab)
   hand_over(tab)
   expect tab.texts(css(".points")) == ["10", "6", "6"]
   expect badges(tab, 1) == ["Same shape", "Same color (a guess)"]
@@ -189,6 +188,7 @@ test "an exact tag stays on top with points below zero, whichever heading is pre
   tab.click("Not sure of the tag number")
   tab.click("Bag")
   for label in ["Golf bag", "Green", "Two wheels", "Checks"] { tab.click(label) }
+  finish_report(tab)
   hand_over(tab)
   if each(false, true) { tab.click("Include bags that were ruled out") }
   for heading in ["Rank", "Rank", "Bag", "Points", "Points"] {
@@ -204,6 +204,7 @@ test "an exact tag stays on top with points below zero, whichever heading is pre
 test "there's an address for each day of arrival" {
   tab = open_tab("/?step=stays")
   enter_holiday(tab)
+  finish_report(tab)
   hand_over(tab)
   (lands, evenings) = (tab.texts(css(".lands")), tab.texts(css(".evening")))
   expect lands.size == 22 and lands[0] == "Mon 1 Mar" and lands[21] == "Mon 22 Mar"
@@ -222,6 +223,7 @@ test "on her last evening at the hotel, a bag in Amsterdam has missed the van to
   tab.close()
   wait(34h)
   later = come_back_to("/")
+  finish_report(later)
   hand_over(later)
   expect later.texts(css(".where"))[0] == "AMS 02 · in Amsterdam"
   expect later.texts(css(".soonest .address"))[0] == "Duinweg 4"
@@ -233,6 +235,7 @@ test "an open desk stops offering a hotel when she cuts her stay short in anothe
   (desk, form) = (open_tab("/"), open_tab("/?step=stays"))
   desk.type("Tag number", "KL482913")  // It's in Paris, so it would land tomorrow.
   enter_holiday(form)
+  finish_report(desk)
   hand_over(desk)
   expect desk.texts(css(".soonest .address"))[0] == "Hotel Tulp"
   form.click("One night fewer at stay A")

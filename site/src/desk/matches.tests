@@ -3,7 +3,7 @@ import ../views/helpers {
   add_chip, bags_left, enter_direct_flight, finish_report, finished_example, next_passenger,
   reference_on,
 }
-import ./agent_helpers { badges, open_case, ranked }
+import ./agent_helpers { badges, click_among_ruled_out, has_page, open_case, ranked, turn_to_page }
 
 with test_tabs
 
@@ -37,13 +37,12 @@ fn standings(desk: BrowserTab) -> List<Text> {
       rows.push("{bag}: {points[at]}{mark}")
     }
 
-    next = css("#matches nav button", text: "{page + 1}")
-    if desk.count(next) == 0 { break }
-    desk.click(next)
+    if not has_page(desk, page + 1) { break }
     page += 1
+    turn_to_page(desk, page)
   }
 
-  if page > 1 { desk.click(css("#matches nav button", text: "1")) }
+  if page > 1 { turn_to_page(desk, 1) }
   rows
 }
 
@@ -166,10 +165,13 @@ test "a bag that's set aside has no badge, and nor has any once hers is found" {
   expect standings(desk) == with_badge[1..]
   expect with_badge.size == 12 and ranked(desk)[0] == "AMS 03"
   click_among_ruled_out(desk, "Take back: CDG 16")
+  desk.click("Include bags that were ruled out")
+  turn_to_page(desk, 1)
   expect standings(desk)[0] == "CDG 16: -4, fits"
 
   open_case(desk, a)
   click_among_ruled_out(desk, "It's hers: CDG 16")
+  desk.click("Include bags that were ruled out")
   open_case(desk, b)
   expect standings(desk) == with_badge[1..]
 
@@ -179,17 +181,6 @@ test "a bag that's set aside has no badge, and nor has any once hers is found" {
   expect standings(desk) == with_badge
   desk.click("It's hers: AMS 03")
   expect standings(desk) == ["AMS 03: 14"]
-}
-
-fn click_among_ruled_out(desk: BrowserTab, label: Str) {
-  desk.click("Include bags that were ruled out")
-  for page in 2..=5 {
-    if not desk.is_visible(label) { desk.click(css("#matches nav button", text: "{page}")) }
-  }
-
-  desk.click(label)
-  desk.click("Include bags that were ruled out")
-  if desk.count(css("#matches nav")) > 0 { desk.click(css("#matches nav button", text: "1")) }
 }
 
 test "a ruled-out bag with the badge can be given to her, and then loses it" {

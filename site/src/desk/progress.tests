@@ -3,7 +3,7 @@ import ../views/helpers {
   bags_left, captions, facts, find_report, friday_at_two, next_passenger, register_key, step_labels,
   two_reports,
 }
-import ./agent_helpers { badges, listed, open_case, ranked, refusal }
+import ./agent_helpers { badges, listed, open_case, ranked, refusal, turn_to_page }
 
 with test_tabs, Clock = friday_at_two()
 
@@ -189,7 +189,7 @@ test "a delivered report can be read but not changed, and its bag stays gone whe
   expect form.is_visible("No report has that reference with those details.")
   open_case(desk, b)
   desk.click("Include bags that were ruled out")
-  desk.click(css("#matches nav button", text: "2"))
+  turn_to_page(desk, 2)
   expect badges(desk, 1)[..2] == ["Ruled out", "Delivered to its owner"]
   desk.click("It's hers: CDG 12")
   expect refusal(desk) == "That bag has been given to another report."

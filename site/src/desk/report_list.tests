@@ -3,10 +3,10 @@ import test_tabs { BrowserTab, css, open_tab }
 import ../rules/record { Report }
 import ../rules/register { Register }
 import ../views/helpers {
-  bags_left, file_report, find_report, finish_report, form_key, friday_at_two, register_key,
+  bags_left, find_report, finish_report, form_key, friday_at_two, next_passenger, register_key,
   two_reports,
 }
-import ./agent_helpers { go_to_list, listed, open_case, ranked, unlock }
+import ./agent_helpers { go_to_list, hand_over, listed, open_case, ranked, turn_to_page }
 
 with test_tabs, Clock = friday_at_two()
 
@@ -51,8 +51,7 @@ test "handing over leads to her own report, among the others" {
   set_time_limit(120s)
   (tab, _, _) = two_reports()
   finish_report(tab)
-  tab.click("Hand over to an agent")
-  unlock(tab)
+  hand_over(tab)
   expect tab.is_visible("Inês · ines@example.com") and listed(tab).size == 3
 }
 
@@ -87,7 +86,7 @@ test "with 202 reports, each is listed once, and her typing writes none of them"
   go_to_list(tab)
   var seen = tab.texts(css("#reports .row-link"))
   for page in 2..=9 {
-    tab.click(css("#reports nav button", text: "{page}"))
+    turn_to_page(tab, page)
     seen += tab.texts(css("#reports .row-link"))
   }
 
@@ -125,7 +124,8 @@ test "the list and every action on a report fit a phone, even with long words" {
   tab.click("Just looking? Fill in an example")
   tab.type("Address of stay A", "Burgemeesterdevlugtlaanappartementencomplex 1234, Amsterdam")
   reference =
-    file_report(tab, "Wolfeschlegelsteinhausenbergerdorff-Featherstonehaugh", "06 1234 5678")
+    finish_report(tab, "Wolfeschlegelsteinhausenbergerdorff-Featherstonehaugh", "06 1234 5678")
+  next_passenger(tab)
   go_to_list(tab)
   expect_fits(tab, width)
   for label in [

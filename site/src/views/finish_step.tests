@@ -54,8 +54,7 @@ test "her copy doesn't promise her last night's hotel for a bag that lands after
 
 test "a report that's finished twice keeps its reference" {
   tab = open_tab("/")
-  finish_report(tab)
-  reference = reference_on(tab)
+  reference = finish_report(tab)
   expect reference.starts_with("AMS-")
   tab.click("Change contact details")
   tab.click("Finish report")

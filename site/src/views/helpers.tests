@@ -14,9 +14,17 @@ pub const cover_title = "This report is covered"
 // A clock that starts on Fri 8 Jan 2027 at 14:00, Dutch time.
 pub fn friday_at_two() -> FakeClock { FakeClock { ms: 1_799_413_200_000 } }
 
+// Begun on 8 Jan, the example has Hotel Tulp to the 10th, Utrecht to the 12th and Texel to the
+// 15th.
+pub fn open_example(address: Str = "/", browser: Str = "tab") -> BrowserTab {
+  tab = open_tab(address, browser)
+  tab.click("Just looking? Fill in an example")
+  tab
+}
+
 pub fn finished_example() -> BrowserTab {
-  tab = open_tab("/")
-  for label in ["Just looking? Fill in an example", "Finish", "Finish report"] { tab.click(label) }
+  tab = open_example()
+  for label in ["Finish", "Finish report"] { tab.click(label) }
   tab
 }
 
@@ -83,11 +91,17 @@ pub fn come_back_to(address: Str) -> BrowserTab {
   tab
 }
 
-pub fn finish_report(tab: BrowserTab) {
+// Returns the report's reference.
+pub fn finish_report(
+  tab: BrowserTab,
+  name: Str = "Inês",
+  phone_or_email: Str = "ines@example.com",
+) -> ignorable Text {
   tab.click("Finish")
-  tab.type("Your name", "Inês")
-  tab.type("Phone or email", "ines@example.com")
+  tab.type("Your name", name)
+  tab.type("Phone or email", phone_or_email)
   tab.click("Finish report")
+  reference_on(tab)
 }
 
 pub fn next_passenger(tab: BrowserTab) {
@@ -96,17 +110,6 @@ pub fn next_passenger(tab: BrowserTab) {
 
 pub fn reference_on(tab: BrowserTab) -> Text { tab.texts(css(".reference"))[0] }
 
-// Finishes the form and puts it away. Returns its reference.
-pub fn file_report(tab: BrowserTab, name: Str, phone: Str) -> Text {
-  tab.click("Finish")
-  tab.type("Your name", name)
-  tab.type("Phone or email", phone)
-  tab.click("Finish report")
-  reference = reference_on(tab)
-  next_passenger(tab)
-  reference
-}
-
 // A page on which two reports were put away, with their references. A is the example, and B is a
 // navy hard case.
 pub fn two_reports() -> (BrowserTab, Text, Text) {
@@ -114,7 +117,9 @@ pub fn two_reports() -> (BrowserTab, Text, Text) {
   a = reference_on(tab)
   next_passenger(tab)
   for label in ["Bag", "Hard case", "Navy"] { tab.click(label) }
-  (tab, a, file_report(tab, "B", "06 1234 5678"))
+  b = finish_report(tab, "B", "06 1234 5678")
+  next_passenger(tab)
+  (tab, a, b)
 }
 
 pub fn find_report(tab: BrowserTab, reference: Str, entry: Str = "2580") {

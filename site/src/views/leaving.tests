@@ -7,21 +7,15 @@ import ../rules/record { Report }
 import ../rules/unentered { Words }
 import ./helpers {
   come_back_to, cover_title, facts, finished_example, form_key, friday_at_two, next_passenger,
-  reference_on, saved_form, uncover,
+  open_example, reference_on, saved_form, uncover,
 }
 
 with test_tabs, Clock = friday_at_two()
 
-fn example_at(step: Str, browser: Str = "tab") -> BrowserTab {
-  tab = open_tab("/", browser)
-  for label in ["Just looking? Fill in an example", step] { tab.click(label) }
-  tab
-}
-
 test "a checkout that's left by Back or to the cover keeps her bag from going to Texel" {
   set_time_limit(120s)
-  tab = example_at("Next: Bag")
-  for label in ["Next: Contents", "Next: Delivery", "Next: Finish", "Finish report"] {
+  tab = open_example()
+  for label in ["Next: Bag", "Next: Contents", "Next: Delivery", "Next: Finish", "Finish report"] {
     tab.click(label)
   }
 
@@ -42,7 +36,7 @@ test "a checkout that's left by Back or to the cover keeps her bag from going to
 
 test "the cover saves a thing and not a refused date, and comes on time and looks the same" {
   set_time_limit(120s)
-  tab = example_at("Contents")
+  tab = open_example("/?step=contents")
   tab.type("Things you packed", "violin")
   wait(10m + 1s)
   expect tab.is_visible(cover_title) and not tab.screen().contains("violin")
@@ -99,8 +93,9 @@ fn start_typing(tab: BrowserTab, typing: Typing) {
 }
 
 fn expect_same_as_leaving(typing: Typing, way: Str) {
-  (left, gone) = (example_at(typing.step, "one"), example_at("Bag", "other"))
-  gone.click(typing.step)
+  (left, gone) = (open_example(browser: "one"), open_example(browser: "other"))
+  gone.click("Bag")
+  for tab in [left, gone] { tab.click(typing.step) }
   if way == "forward" {
     gone.click("Agent's desk")
     gone.back()
@@ -133,7 +128,8 @@ test "so does Forward" {
 }
 
 test "Back says why a date is refused, and doesn't put off the cover" {
-  tab = example_at("Delivery")
+  tab = open_example()
+  tab.click("Delivery")
   tab.type("Checkout of stay A", "2027-01-12")
   wait(9m)
   tab.back()
@@ -145,7 +141,7 @@ test "Back says why a date is refused, and doesn't put off the cover" {
 test "the key that wakes the device neither changes nor loses what she typed"
     with DeviceClock = RealClock {} {
   set_time_limit(120s)
-  tab = example_at("Contents")
+  tab = open_example("/?step=contents")
   tab.type("Things you packed", "violin")
   Clock.jump_after(0s, 2h)
   tab.press(each("x", "enter", "backspace", "tab"))
@@ -164,7 +160,7 @@ test "a thing is saved though Back leads away from the page, and she comes back 
 test "tabs that each have something typed lose none of it, and put none in the next report" {
   set_time_limit(120s)
   (tab, second, third) =
-    (example_at("Contents"), open_tab("/?step=stays"), open_tab("/?step=contents"))
+    (open_example("/?step=contents"), open_tab("/?step=stays"), open_tab("/?step=contents"))
   tab.type("Things you packed", "violin")
   second.type("Checkout of stay C", "2027-01-13")
   third.type("Things you packed", "kite")

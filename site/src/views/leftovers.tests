@@ -2,9 +2,7 @@
 import test_tabs { BrowserTab, css, open_tab, wait }
 import ../airport_clock { DeviceClock, RealClock }
 import ../desk/agent_helpers { open_case }
-import ./helpers {
-  cover_title, finish_report, friday_at_two, next_passenger, reference_on, saved_form,
-}
+import ./helpers { cover_title, finish_report, friday_at_two, next_passenger, saved_form }
 
 with test_tabs, Clock = friday_at_two()
 
@@ -22,8 +20,7 @@ test "words that were never entered are covered, and Next passenger erases them"
 
   next_passenger(tab)
   for label in ["Bag", "Hard case"] { tab.click(label) }
-  finish_report(tab)
-  open_case(tab, reference_on(tab))
+  open_case(tab, finish_report(tab))
   expect tab.texts(css(".answers dd")).filter(answer => answer != "Not answered") == ["Hard case"]
 }
 

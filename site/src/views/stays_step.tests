@@ -3,7 +3,7 @@ import test_tabs { BrowserTab, css, open_blank_tab, open_tab, wait }
 import ../rules/trip { Trip }
 import ./helpers {
   come_back_to, enter_holiday, finish_report, finished_example, form_key, friday_at_two,
-  next_passenger, uncover,
+  next_passenger, open_example, uncover,
 }
 
 with test_tabs
@@ -23,13 +23,6 @@ fn itinerary(tab: BrowserTab) -> List<Text> {
   stays
 }
 
-// It has Hotel Tulp from 8 to 10 Jan, Utrecht to the 12th and Texel to the 15th.
-fn open_example() -> BrowserTab {
-  tab = open_tab("/?step=stays")
-  tab.click("Just looking? Fill in an example")
-  tab
-}
-
 fn delivery_if_it_lands(tab: BrowserTab, day: Str) -> Text {
   tab.click("Lands on {day}")
   tab.texts(css(".forecast"))[0].replace("If it lands on {day}, you'll have it on ", "")
@@ -37,7 +30,7 @@ fn delivery_if_it_lands(tab: BrowserTab, day: Str) -> Text {
 
 test "one more night at Hotel Tulp doesn't send her bag to Texel after she has left"
     with Clock = friday_at_two() {
-  tab = open_example()
+  tab = open_example("/?step=stays")
   tab.click("One night more at stay A")
   expect delivery_if_it_lands(tab, "Wed 13 Jan") == "Sat 16 Jan at Rua Nova 9, Lisbon."
 }
@@ -64,8 +57,7 @@ test "removing a second stay doesn't lose the first for good" {
 
 test "whichever stays she removes, in any order, Undo brings back the trip that she had" {
   set_time_limit(120s)
-  tab = open_tab("/?step=stays")
-  tab.click("Just looking? Fill in an example")
+  tab = open_example("/?step=stays")
   planned = itinerary(tab)
   for removed in 0..each(1..=3) { tab.click("Remove stay {letters[each(0..3 - removed)]}") }
   expect itinerary(tab) != planned
@@ -75,8 +67,7 @@ test "whichever stays she removes, in any order, Undo brings back the trip that 
 
 test "Undo doesn't bring back a stay whose offer has run out, or that was in an erased report" {
   set_time_limit(120s)
-  tab = open_tab("/?step=stays")
-  tab.click("Just looking? Fill in an example")
+  tab = open_example("/?step=stays")
   tab.click("Remove stay A")
   if each("wait", "erase") == "wait" {
     wait(1m)
@@ -97,7 +88,7 @@ fn enter_date(tab: BrowserTab, field: Str, date: Str) {
 
 test "a later checkout takes nights from the next stay, but not its last"
     with Clock = friday_at_two() {
-  tab = open_example()
+  tab = open_example("/?step=stays")
   enter_date(tab, "Checkout of stay A", "2027-01-11")
   planned = dates(tab)
   expect planned == [
@@ -119,7 +110,7 @@ test "a later checkout takes nights from the next stay, but not its last"
 test "dates that overlap, leave no night or have passed are refused with the reason"
     with Clock = friday_at_two() {
   set_time_limit(120s)
-  tab = open_example()
+  tab = open_example("/?step=stays")
   planned = dates(tab)
   for (field, date, reason) in [
     ("Arrival of stay B", "2027-01-09", "overlap another stay"),
@@ -138,7 +129,7 @@ test "dates that overlap, leave no night or have passed are refused with the rea
 
 test "a new stay can be given nights that are free, and is then listed by date"
     with Clock = friday_at_two() {
-  tab = open_example()
+  tab = open_example("/?step=stays")
   for label in ["Remove stay B", "Add a stay"] { tab.click(label) }
   tab.type("Address of stay C", "Hotel V")
   enter_date(tab, "Arrival of stay C", "2027-01-11")
@@ -153,7 +144,7 @@ test "a new stay can be given nights that are free, and is then listed by date"
 
 test "a later first arrival leaves a night with no address, and the search ends as it did"
     with Clock = friday_at_two() {
-  tab = open_example()
+  tab = open_example("/?step=stays")
   enter_date(tab, "Arrival of stay A", "2027-01-09")
   expect gaps(tab) == ["Fri 8 Jan to Sat 9 Jan:"]
   expect delivery_if_it_lands(tab, "Fri 8 Jan") == "Sat 9 Jan at Hotel Tulp, Amsterdam."
@@ -162,7 +153,7 @@ test "a later first arrival leaves a night with no address, and the search ends 
 
 test "a date that's half typed takes no nights, and one that's left blank comes back"
     with Clock = friday_at_two() {
-  tab = open_example()
+  tab = open_example("/?step=stays")
   tab.resize(1280, 800)
   enter_date(tab, "Checkout of stay C", "2027-02-20")
   tab.focus("Checkout of stay B")
@@ -177,7 +168,7 @@ test "a date that's half typed takes no nights, and one that's left blank comes 
 }
 
 test "a date from the picker is saved at once" with Clock = friday_at_two() {
-  tab = open_example()
+  tab = open_example("/?step=stays")
 
   // A test can't open the picker, so this sends the events that it would.
   tab.type("Checkout of stay C", "2027-01-14")
@@ -186,7 +177,7 @@ test "a date from the picker is saved at once" with Clock = friday_at_two() {
 }
 
 test "a stay can be at the very end of the calendar, but no later" with Clock = friday_at_two() {
-  tab = open_example()
+  tab = open_example("/?step=stays")
   enter_date(tab, "Arrival of stay C", "9999-12-30")
   enter_date(tab, "Checkout of stay C", "9999-12-31")
   tab.click(each("One night more at stay C", "Add a stay"))
@@ -196,7 +187,7 @@ test "a stay can be at the very end of the calendar, but no later" with Clock = 
 
 test "the nights of a stay that's removed have no address, and get no delivery"
     with Clock = friday_at_two() {
-  tab = open_example()
+  tab = open_example("/?step=stays")
   planned = itinerary(tab)
   tab.click("Remove stay B")
   expect itinerary(tab) == [planned[0], planned[2], planned[3]]
@@ -211,7 +202,7 @@ test "the nights of a stay that's removed have no address, and get no delivery"
 
 test "Undo says why a stay whose nights are taken can't go back, and restores the rest"
     with Clock = friday_at_two() {
-  tab = open_example()
+  tab = open_example("/?step=stays")
   for label in ["Remove stay C", "Remove stay B", "One night more at stay A", "Undo"] {
     tab.click(label)
   }
