@@ -50,6 +50,29 @@ test "a report that's left is covered everywhere, until her email address brings
   expect is_covered(tab) and is_covered(other)
 }
 
+test "the next day's passenger can't read what she packed" {
+  finished_example().close()
+  wait(24h)
+  expect not open_tab("/?step=finish").screen().contains("sardines")
+}
+
+test "ten minutes on, the page is the same at every address, whatever report was left on it" {
+  set_time_limit(120s)
+  (full, bare) = (finished_example(), open_tab("/", "other"))
+  bare.click("Finish")
+  bare.type("Your name", "Bo")
+  bare.type("Phone or email", "0612345678")
+  if each(true, false) { bare.click("Finish report") }
+  expect full.screen() != bare.screen()
+  wait(10m + 1s)
+  expect full.screen() == bare.screen()
+  for step in Step.all.map(it => "{it.name}") + ["desk", "nonsense"] {
+    for tab in [full, bare] { tab.visit("/?step={step}") }
+    expect full.screen() == bare.screen() and full.title() == bare.title()
+    expect full.count(css("body *")) == bare.count(css("body *"))
+  }
+}
+
 test "a report with no phone or email is uncovered by the staff code, and not by a blank" {
   set_time_limit(120s)
   tab = open_tab("/?step=contents")
@@ -95,7 +118,7 @@ test "an empty form is never covered, and nor is the first answer after a long w
   expect tab.value("Address of home") == "Rua Nova 9"
 }
 
-test "the next passenger can start over from the cover" {
+test "Next passenger empties the form from the cover, too" {
   tab = finished_example()
   wait(11m)
   for label in ["Next passenger", "Cancel"] { tab.click(label) }
