@@ -1,7 +1,7 @@
 import test_tabs { BrowserTab, css, open_tab, role, wait }
 import ../views/helpers {
-  bags_left, captions, facts, find_report, friday_at_two, next_passenger, register_key, step_labels,
-  two_reports,
+  bags_left, captions, facts, find_report, finished_example, friday_at_two, next_passenger,
+  reference_on, register_key, step_labels, two_reports,
 }
 import ./agent_helpers { badges, listed, open_case, ranked, refusal, turn_to_page }
 
@@ -81,6 +81,64 @@ test "Send is refused before the landing day, even when that day's van is the ne
   expect desk.is_visible("Release") != is_sent
 }
 
+// Puts the example away, and opens it at the desk so long after Friday at 14:00.
+fn example_at_desk(after: Duration) -> BrowserTab {
+  form = finished_example()
+  reference = reference_on(form)
+  next_passenger(form)
+  form.close()
+  wait(after)
+  desk = open_tab("/")
+  open_case(desk, reference)
+  desk
+}
+
+test "a bag in Amsterdam lands on the next van's day, which for Send begins at midnight" {
+  set_time_limit(120s)
+  (after, rows, day, is_sent) = each(
+    (3h + 59m, 22, "Fri 8 Jan", true),
+    (4h, 21, "Sat 9 Jan", false),
+    (12h, 21, "Sat 9 Jan", true),
+  )
+
+  desk = example_at_desk(after)
+  expect desk.count(css("#deliveries tbody tr")) == rows
+  desk.click("It's hers: AMS 03")
+  expect facts(desk) == [day, "Hotel Tulp, Amsterdam", day]
+  desk.click("Send")
+  if not is_sent {
+    expect refusal(desk).starts_with("The bag can't be sent before")
+  }
+
+  expect desk.texts(css(".state")) == [if is_sent { "Sent" } else { "Found" }]
+}
+
+test "a bag that's released and given again gets a new landing day" {
+  set_time_limit(120s)
+  (_, desk) = open_both(give_to_a().0, 96h)
+  expect facts(desk)[0] == "Sat 9 Jan"
+  for label in ["Release", "It's hers: CDG 12"] { desk.click(label) }
+  expect facts(desk) == ["Wed 13 Jan", "Rua Nova 9, Lisbon", "Sat 16 Jan"]
+}
+
+test "the last day of the search has the one delivery that's left" {
+  set_time_limit(120s)
+  desk = example_at_desk(24h * 21)
+  expect desk.texts(css("#deliveries :is(.lands, .address, .evening)"))
+    == ["Fri 29 Jan", "Rua Nova 9, Lisbon", "Mon 1 Feb"]
+}
+
+test "the day after, the desk says that the search is over, but can still give and send a bag" {
+  set_time_limit(120s)
+  desk = example_at_desk(24h * 22)
+  expect desk.is_visible("The 21 days of searching are over, so the bag now counts as lost.")
+  expect desk.count(css("#deliveries table")) == 0
+  expect listed(desk).map(row => row.ends_with("Searching")) == [true]
+  for label in [css(".row-link"), "It's hers: AMS 03", "Send"] { desk.click(label) }
+  expect desk.texts(css(".state")) == ["Sent"]
+  expect facts(desk) == ["Sat 30 Jan", "Rua Nova 9, Lisbon", "Tue 2 Feb"]
+}
+
 test "with no address that can be reached, the bag is kept at the airport and can't be sent" {
   set_time_limit(120s)
   (form, desk) = open_both(give_to_a().0, 24h * 5)
@@ -154,6 +212,20 @@ test "removing the stay that her bag is going to calls the courier, until Undo o
   expect desk.texts(css(".state")) == ["Sent"]
   expect facts(form) == ["Sat 9 Jan", "Duinweg 4, Texel", "Tue 12 Jan"]
     and facts(desk) == facts(form)
+}
+
+test "a new address for that night calls the courier, and Send again goes there" {
+  set_time_limit(120s)
+  (form, desk) = (finished_example(), open_tab("/"))
+  open_case(desk, reference_on(form))
+  for label in ["It's hers: AMS 03", "Send"] { desk.click(label) }
+  form.click("Delivery")
+  form.type("Address of stay A", "Hotel V")
+  expect form.texts(css("#your-bag h2")) == ["An agent will be in touch"]
+  expect desk.texts(css(".state")) == ["Call courier"]
+  expect desk.is_visible("Her stays now put her at Hotel V (Amsterdam area) that night.")
+  desk.click("Send again")
+  expect desk.texts(css(".state")) == ["Sent"] and facts(desk)[1..] == ["Hotel V", "Fri 8 Jan"]
 }
 
 fn mark_delivered(desk: BrowserTab) {

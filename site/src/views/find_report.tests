@@ -1,7 +1,8 @@
 import test_tabs { css, open_tab, role, wait }
+import ../desk/agent_helpers { unlock }
 import ./helpers {
-  bags_left, cover_title, find_report, finished_example, form_key, friday_at_two, next_passenger,
-  reference_on, two_reports,
+  bags_left, cover_title, find_report, finish_report, finished_example, form_key, friday_at_two,
+  next_passenger, reference_on, two_reports, uncover,
 }
 
 with test_tabs, Clock = friday_at_two()
@@ -42,6 +43,39 @@ test "her details bring all of her report back, and it's covered and kept as bef
   next_passenger(tab)
   find_report(tab, a)
   expect tab.texts(css(".answers dd")).last() == "Camera, sardines, green dress, Toys"
+}
+
+test "the staff code may have spaces around it anywhere, but inside it only in Find my report" {
+  set_time_limit(120s)
+  tab = finished_example()
+  reference = reference_on(tab)
+  wait(11m)
+  uncover(tab, "25 80")
+  expect tab.is_visible("That doesn't match.")
+  uncover(tab, " 2580 ")
+  tab.click("Hand over to an agent")
+  unlock(tab, "25 80")
+  expect tab.is_visible("That isn't the code.")
+  unlock(tab, " 2580 ")
+  expect tab.is_visible("Ranked matches")
+  tab.click("Passenger's form")
+  next_passenger(tab)
+  find_report(tab, reference, "25 80")
+  expect reference_on(tab) == reference
+}
+
+test "a hyphen counts, in her phone number and in the reference" {
+  set_time_limit(120s)
+  tab = open_tab("/")
+  reference = finish_report(tab, "Bo", "06-12345678")
+  next_passenger(tab)
+  for (typed, entry) in [(reference, "0612345678"), (reference.replace("-", " "), "06-12345678")] {
+    find_report(tab, typed, entry)
+    expect tab.is_visible("No report has that reference with those details.")
+  }
+
+  find_report(tab, reference, "06-12345678")
+  expect reference_on(tab) == reference
 }
 
 test "details that were typed and left don't wait for the next passenger" {

@@ -108,6 +108,17 @@ test "her old details uncover a report in the middle of a change, which she can 
   expect tab.texts(css(".answers dd")).last() == "Camera, sardines, green dress, Toys"
 }
 
+test "half a change of contact outlasts a reload and a visit to the desk, which doesn't show it" {
+  set_time_limit(120s)
+  (tab, reference) = changing_contact("Inês Duarte", "06 12")
+  tab.reload()
+  expect tab.value("Your name") == "Inês Duarte" and tab.value("Phone or email") == "06 12"
+  open_case(tab, reference)
+  expect tab.is_visible("Inês Duarte · ines@example.com")
+  tab.click("Passenger's form")
+  expect tab.value("Phone or email") == "06 12"
+}
+
 test "details that Finish report accepts take the place of the old ones" {
   set_time_limit(120s)
   (tab, reference) = changing_contact("Inês Duarte", "06 1234 5678")

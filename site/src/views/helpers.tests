@@ -58,6 +58,11 @@ pub fn add_chip(tab: BrowserTab, field: Str, text: Str) {
   tab.press("enter")
 }
 
+pub fn enter_date(tab: BrowserTab, field: Str, date: Str) {
+  tab.type(field, date)
+  tab.press("enter")
+}
+
 // Her only flight, which she confirms.
 pub fn enter_direct_flight(tab: BrowserTab, number: Str) {
   add_chip(tab, "Your flights", number)

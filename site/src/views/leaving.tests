@@ -6,8 +6,8 @@ import ../desk/agent_helpers { open_case }
 import ../rules/record { Report }
 import ../rules/unentered { Words }
 import ./helpers {
-  come_back_to, cover_title, facts, finished_example, form_key, friday_at_two, next_passenger,
-  open_example, reference_on, saved_form, uncover,
+  bags_left, come_back_to, cover_title, enter_date, facts, finished_example, form_key,
+  friday_at_two, next_passenger, open_example, reference_on, saved_form, uncover,
 }
 
 with test_tabs, Clock = friday_at_two()
@@ -147,6 +147,40 @@ test "the key that wakes the device neither changes nor loses what she typed"
   tab.press(each("x", "enter", "backspace", "tab"))
   uncover(tab)
   expect saved_form(tab).answers.contents[3..] == ["violin"]
+}
+
+test "a date is judged by the night on which she typed it, however long the device then sleeps"
+    with DeviceClock = RealClock {} {
+  set_time_limit(120s)
+  tab = open_example("/?step=stays")
+  types_on_friday = each(true, false)
+  if types_on_friday { tab.type("Arrival of stay A", "2027-01-09") }
+  Clock.jump_after(0s, 48h)
+  wait(1s)
+  uncover(tab)
+  if types_on_friday {
+    expect tab.texts(css(".stay h3"))[0] == "Sat 9 Jan to Sun 10 Jan"
+    expect tab.has_text(css(".gap"), "Fri 8 Jan to Sat 9 Jan: no address for 1 night")
+  } else {
+    enter_date(tab, "Arrival of stay A", "2027-01-09")
+    expect tab.has_text(css(".toasts"), "That would move nights that have passed")
+    expect tab.texts(css(".stay h3"))[0] == "Fri 8 Jan to Sun 10 Jan"
+  }
+}
+
+test "a flight counts once the cover has saved it, and she's then asked again where she began" {
+  set_time_limit(120s)
+  tab = open_example()
+  tab.type("Your flights", "xy 12")
+  expect bags_left(tab) == 8
+  wait(11m)
+  uncover(tab)
+  expect saved_form(tab).answers.flights == ["AF 1025", "KL 1406", "xy 12"] and bags_left(tab) == 11
+  tab.click("Remove: xy 12")
+  expect bags_left(tab) == 11 and tab.is_visible("Did you check your bag in at Lisbon?")
+  expect tab.texts(css(".origin [aria-pressed=true]")) == []
+  tab.click("Yes")
+  expect bags_left(tab) == 8
 }
 
 test "a thing is saved though Back leads away from the page, and she comes back the next day" {

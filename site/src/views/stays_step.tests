@@ -2,7 +2,7 @@ import json
 import test_tabs { BrowserTab, css, open_blank_tab, open_tab, wait }
 import ../rules/trip { Trip }
 import ./helpers {
-  come_back_to, enter_holiday, finish_report, finished_example, form_key, friday_at_two,
+  come_back_to, enter_date, enter_holiday, finish_report, finished_example, form_key, friday_at_two,
   next_passenger, open_example, uncover,
 }
 
@@ -79,11 +79,6 @@ test "Undo doesn't bring back a stay whose offer has run out, or that was in an 
   planned = itinerary(tab)
   for label in ["Remove stay A", "Undo"] { tab.click(label) }
   expect itinerary(tab) == planned
-}
-
-fn enter_date(tab: BrowserTab, field: Str, date: Str) {
-  tab.type(field, date)
-  tab.press("enter")
 }
 
 test "a later checkout takes nights from the next stay, but not its last"
