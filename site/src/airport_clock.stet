@@ -22,7 +22,7 @@ live wall_clock = @now
 
 pub live dates = days.dates_at(@wall_clock)
 pub live tonight = days.night_at(@wall_clock)
-pub live soonest_arrival = days.arrival_day_at(@wall_clock)
+pub live next_van = days.next_van_at(@wall_clock)
 
 // `now` can be a minute old, or older just after a sleep. This brings it up to date.
 pub fn refresh() -> ignorable Moment {

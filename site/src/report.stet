@@ -60,7 +60,7 @@ pub live tagged_bag = @candidates.first_where(bag => matching.has_exact_tag(@ans
 
 pub live trip = @saved.value.trip_or_blank(airport_clock.tonight)
 
-pub live outcomes = delivery.schedule(@trip, airport_clock.soonest_arrival)
+pub live outcomes = delivery.schedule(@trip, airport_clock.next_van)
 
 pub live contact = @saved.value.contact
 pub live typed_contact = @saved.value.typed_contact()

@@ -1,4 +1,4 @@
-// The delivery address for each day on which the bag could still arrive.
+// The delivery address for each day on which the bag could still land.
 import fields
 import extra/data_table
 import ../airport_clock
@@ -8,7 +8,7 @@ import ../rules/trip { Trip }
 import ../views/chase_chart { SearchIsOver }
 import ../views/stop_badge { Destination }
 
-data Row { arrival: Day, stop: Size?, evening: Day? }
+data Row { lands: Day, stop: Size?, evening: Day? }
 pub Row is fields.Fields
 
 const columns = [
@@ -18,10 +18,10 @@ const columns = [
 ]
 
 pub view Deliveries(trip: Trip) {
-  live rows = delivery.schedule(trip, airport_clock.soonest_arrival)
-    .map(it => Row { arrival: it.arrival, stop: it.delivery?.stop, evening: it.delivery?.day })
+  live rows = delivery.schedule(trip, airport_clock.next_van)
+    .map(it => Row { lands: it.lands, stop: it.delivery?.stop, evening: it.delivery?.day })
 
-  live table = data_table.table(@rows, row => "{row.arrival}", columns)
+  live table = data_table.table(@rows, row => "{row.lands}", columns)
 
   <section id="deliveries" class="sheet">
     <header>
@@ -34,7 +34,7 @@ pub view Deliveries(trip: Trip) {
       <data_table.Table table={@table} label="Deliveries" cards={false}>
         view cell(row, field) {
           match field {
-            "lands" => <b class="lands">{day_name(row.arrival)}</b>
+            "lands" => <b class="lands">{day_name(row.lands)}</b>
             "address" => <Destination trip={trip} stop={row.stop}/>
             else => <span class="evening" class.planned={row.evening is not none}>
               {row.evening.map(day => day_name(day)) else "To arrange"}

@@ -201,7 +201,7 @@ test "an exact tag stays on top with points below zero, whichever heading is pre
     == ["Exact tag", "Other shape", "Other color", "Other wheels", "Other pattern"]
 }
 
-test "there's an address for each day of arrival" {
+test "there's an address for each day on which the bag could land" {
   tab = open_tab("/?step=stays")
   enter_holiday(tab)
   finish_report(tab)

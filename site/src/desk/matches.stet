@@ -116,14 +116,14 @@ fn set_aside_as(case: Case, rulings: Rulings, bag: Int) -> Text? {
 }
 
 view SoonestDelivery(trip: Trip, bag: Outside) {
-  arrival = bag.landing_day(airport_clock.soonest_arrival)
-  delivery = earliest_delivery(trip, arrival)
+  lands = bag.lands(airport_clock.next_van)
+  delivery = earliest_delivery(trip, lands)
 
   <div class="soonest">
     <span class="narrow">"If it's sent on now"</span>
     <Destination trip={trip} stop={delivery?.stop}/>
     <small>
-      "Lands {day_name(arrival)}"
+      "Lands {day_name(lands)}"
       if delivery is some(planned) { ", delivered {day_name(planned.day)}" }
     </small>
   </div>

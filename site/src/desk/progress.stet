@@ -30,7 +30,7 @@ pub view Progress(holding: Holding, trip: Trip, on.decide: Decision) {
         <Whereabouts
           label="If it's sent again now"
           trip={trip}
-          delivery={holding.plan(trip, airport_clock.soonest_arrival)}
+          delivery={holding.plan(trip, airport_clock.next_van)}
         />
       } else if @state != :delivered {
         <Whereabouts trip={trip} delivery={holding.promise(trip, airport_clock.dates)}/>

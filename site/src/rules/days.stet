@@ -24,8 +24,9 @@ pub fn night_at(wall_clock: Moment) -> time.DayNumber {
   time.date(wall_clock - 1h * morning_hour).day_number()
 }
 
-// A bag that lands after the last van has gone counts as the next day's.
-pub fn arrival_day_at(wall_clock: Moment) -> Day {
+// The day of the next van. It's also the soonest that a bag can land, since one that lands after
+// the last van has gone counts as the next day's.
+pub fn next_van_at(wall_clock: Moment) -> Day {
   // It's the first day whose van hasn't left.
   claim if is_on_calendar(wall_clock) {
     ms_at(result - 1, 18) <= wall_clock.ms() < ms_at(result, 18)
@@ -38,7 +39,7 @@ pub fn arrival_day_at(wall_clock: Moment) -> Day {
 pub data Dates { tonight: time.DayNumber, today: Day, next_van: Day }
 
 pub fn dates_at(wall_clock: Moment) -> Dates {
-  claim result.tonight == night_at(wall_clock) and result.next_van == arrival_day_at(wall_clock)
+  claim result.tonight == night_at(wall_clock) and result.next_van == next_van_at(wall_clock)
   claim if is_on_calendar(wall_clock) {
     ms_at(result.today, 0) <= wall_clock.ms() < ms_at(result.today + 1, 0)
       and result.tonight <= result.today <= result.next_van
@@ -47,7 +48,7 @@ pub fn dates_at(wall_clock: Moment) -> Dates {
   Dates {
     tonight: night_at(wall_clock),
     today: time.date(wall_clock).day_number(),
-    next_van: arrival_day_at(wall_clock),
+    next_van: next_van_at(wall_clock),
   }
 }
 
@@ -63,10 +64,10 @@ pub fn day_name(day: Day) -> Text {
 
 pub fn date_of(day: Day) -> time.Date { time.Date.from_day_number(day) }
 
-test "the night turns at five, and the day of arrival at six in the evening" {
+test "the night turns at five, and the next van's day at six in the evening" {
   midnight = time.Date { year: 2027, month: 3, day: 1 }.start_of_day()
   expect day_name(night_at(midnight + 5h - 1s)) == "Sun 28 Feb"
   expect day_name(night_at(midnight + 5h)) == "Mon 1 Mar"
-  expect day_name(arrival_day_at(midnight + 18h - 1s)) == "Mon 1 Mar"
-  expect day_name(arrival_day_at(midnight + 18h)) == "Tue 2 Mar"
+  expect day_name(next_van_at(midnight + 18h - 1s)) == "Mon 1 Mar"
+  expect day_name(next_van_at(midnight + 18h)) == "Tue 2 Mar"
 }

@@ -10,8 +10,8 @@ fn trip_of(stays: [(Day, Day, Area?)], home: Area? = none, address: Str = "Somew
   trip
 }
 
-fn day_and_stop(trip: Trip, arrival: Day) -> (Day, Int)? {
-  earliest_delivery(trip, arrival).map(delivery => (delivery.day, Int(delivery.stop)))
+fn day_and_stop(trip: Trip, lands: Day) -> (Day, Int)? {
+  earliest_delivery(trip, lands).map(delivery => (delivery.day, Int(delivery.stop)))
 }
 
 // She sleeps in Amsterdam on nights 0 and 1, on Texel on 2 to 4, and then at home.
@@ -46,7 +46,7 @@ test "with nowhere left to send it, the bag waits" {
 
 test "the schedule runs to the 21st day after her first night, and leaves out days gone by" {
   expect schedule(holiday(), 0).size == 22
-  expect schedule(holiday(), 20).map(outcome => outcome.arrival) == [20, 21]
+  expect schedule(holiday(), 20).map(outcome => outcome.lands) == [20, 21]
   expect schedule(holiday(), 22).is_empty()
 }
 

@@ -12,8 +12,8 @@ pub data Outside { key id: Int, held_at: Airport, tag: Tag?, look: Look }
 
 pub fn Outside.reference(self) -> Text { "{@held_at.code} {@id.zero_pad(2)}" }
 
-// The day on which it would be in Amsterdam if it were sent on now.
-pub fn Outside.landing_day(self, next_van: Day) -> Day { next_van + @held_at.days_away }
+// The day on which it would land in Amsterdam if it were sent on now.
+pub fn Outside.lands(self, next_van: Day) -> Day { next_van + @held_at.days_away }
 
 pub fn compare(answers: Answers, question: Question, bag: Outside) -> Likeness {
   claim if answers.is_blank(question) { result == :unknown }

@@ -252,7 +252,7 @@ pub fn Register.give(edit self, reference: Str, bag: Outside, next_van: Day, ask
   if (@cases.get(reference) else fail Refusal.gone).holding is not none { fail Refusal.has_bag }
   if @is_taken(bag.id) { fail Refusal.taken }
   if not @rivals(reference, bag).all(rival => asked_about.has(rival)) { fail Refusal.unasked }
-  @cases[reference].holding = Holding { bag: bag.id, lands: DayNumber(bag.landing_day(next_van)) }
+  @cases[reference].holding = Holding { bag: bag.id, lands: DayNumber(bag.lands(next_van)) }
 }
 
 pub fn Register.release(edit self, reference: Str) {

@@ -8,7 +8,7 @@ import ./stop_badge { hue_count, stop_letter }
 pub view ChaseChart() {
   var picked: Day? = none
   live shown =
-    report.outcomes.first_where(outcome => outcome.arrival == @picked) else report.outcomes.first()
+    report.outcomes.first_where(outcome => outcome.lands == @picked) else report.outcomes.first()
 
   <section class="sheet">
     <header>
@@ -18,7 +18,7 @@ pub view ChaseChart() {
       </p>
     </header>
     if @shown is some(outcome) {
-      <Chart picked={outcome.arrival} on.pick={@picked = value}/>
+      <Chart picked={outcome.lands} on.pick={@picked = value}/>
       <p class="forecast" role="status">{forecast(outcome)}</p>
     } else {
       <SearchIsOver/>
@@ -31,7 +31,7 @@ pub view SearchIsOver() {
 }
 
 fn forecast(outcome: Outcome) -> Text {
-  opening = "If it lands on {day_name(outcome.arrival)}"
+  opening = "If it lands on {day_name(outcome.lands)}"
   delivery = outcome.delivery
     else return "{opening}, we have no address that it can reach in time. We'll keep it here and contact you."
 
@@ -39,7 +39,7 @@ fn forecast(outcome: Outcome) -> Text {
 }
 
 view Chart(picked: Day, on.pick: Day) {
-  first = report.outcomes.first()?.arrival else return
+  first = report.outcomes.first()?.lands else return
   columns = report.outcomes.size + longest_courier_days
 
   <div class="chart">
@@ -47,7 +47,7 @@ view Chart(picked: Day, on.pick: Day) {
     <div class="track">
       <div class="days">
         for outcome in report.outcomes {
-          day = outcome.arrival
+          day = outcome.lands
           <button
             class="plain day"
             aria-label="Lands on {day_name(day)}"
@@ -62,10 +62,10 @@ view Chart(picked: Day, on.pick: Day) {
       <svg viewBox="-0.5 0 {columns} 2" preserveAspectRatio="none" aria-hidden="true">
         for outcome in report.outcomes {
           delivery = outcome.delivery else continue
-          (from, to) = (outcome.arrival - first, delivery.day - first)
+          (from, to) = (outcome.lands - first, delivery.day - first)
           <path
             class="stop-{delivery.stop % hue_count}"
-            class.picked={outcome.arrival == picked}
+            class.picked={outcome.lands == picked}
             d="M{from} 0C{from} 1 {to} 1 {to} 2"
           />
         }
