@@ -65,7 +65,7 @@ pub live outcomes = delivery.schedule(@trip, airport_clock.next_van)
 pub live contact = @saved.value.contact
 pub live typed_contact = @saved.value.typed_contact()
 pub live reference = @saved.value.reference
-pub live is_finished = @saved.value.is_finished
+pub live is_contact_settled = @saved.value.is_finished
 pub live is_empty = @saved.value.is_empty()
 pub live is_covered = @saved.value.is_covered(airport_clock.now)
 
@@ -303,7 +303,7 @@ pub fn finish() {
   change_report(report => report.finish(unused, tonight))
 }
 
-pub fn reopen() { change_report(report => report.is_finished = false) }
+pub fn reopen_contact() { change_report(report => report.is_finished = false) }
 
 pub fn fill_in_example() {
   filled = Report {

@@ -16,7 +16,10 @@ pub data Report {
   contact: Contact = Contact {},
   // What she's typing in its place, once the report has a reference. Only her own form shows it.
   new_contact: Contact? = none,
+  // She's given one when she first finishes, so a finished report is one that has a reference.
   reference: Text = "",
+  // Saved reports fix this name, but it only says that her contact details are settled. It's false
+  // again while she changes them, though the report is still finished, kept and listed.
   is_finished: Bool = false,
   // A field that's taken off the page can't save itself, so what it holds is kept here.
   unentered: Unentered? = none,

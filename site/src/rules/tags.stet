@@ -1,4 +1,5 @@
-// Tag numbers. A receipt prints the same number in two ways, as KL 482913 and as 0074 482913.
+// Tag numbers. Her receipt, the sticker from check-in, prints the same number in two ways, as
+// KL 482913 and as 0074 482913.
 import ./looks { Likeness }
 import ./typing
 

@@ -2,11 +2,11 @@
 import ../report
 import ./answer_list { AnswerList }
 import ./found_bag { YourBag }
-import ./receipt { Receipt, WhereItGoes }
+import ./her_copy { HerCopy, WhereItGoes }
 
 pub view FinishStep() {
-  if report.is_finished or report.is_closed {
-    <Receipt/>
+  if report.is_contact_settled or report.is_closed {
+    <HerCopy/>
   } else {
     <ContactForm key={report.fields_key}/>
   }

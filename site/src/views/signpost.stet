@@ -16,7 +16,7 @@ pub view Signpost() {
     <Sign lead="Most useful now" on.click={steps.ask(question)}>{question.prompt}</Sign>
   } else if report.holding?.state(report.trip, airport_clock.tonight) is some(state) {
     <Sign lead={headline(state)} on.click={steps.go_to(:finish)}>"See your report"</Sign>
-  } else if report.is_finished {
+  } else if report.is_contact_settled {
     <Sign lead="All done" on.click={steps.go_to(:finish)}>"See your report"</Sign>
   } else if report.outcomes.all(outcome => outcome.delivery is none) {
     <Sign lead={@news} on.click={steps.go_to(:stays)}>"Where can we bring it?"</Sign>

@@ -1,4 +1,4 @@
-/* The receipt is cut like a luggage label, with a hole for its string. */
+/* Her copy is cut like a luggage label, with a hole for its string. */
 .ticket {
   padding: 1.5rem 1.25rem 1.5rem 4.2rem;
   border-radius: 0.9rem;

@@ -6,7 +6,7 @@ import ../rules/delivery
 import ./chase_chart { SearchIsOver }
 import ./stop_badge { Destination }
 
-pub view Receipt() {
+pub view HerCopy() {
   <section class="ticket" tabindex="-1" autofocus>
     <div>
       <h2>"That's it, {report.contact.name.trim()}. Go and get some rest."</h2>
@@ -23,7 +23,7 @@ pub view Receipt() {
   <div class="row screen-only">
     <button on.click={Window.print()}><Icon name={icons.printer}/>"Print"</button>
     if not report.is_closed {
-      <button on.click={report.reopen()}>"Change contact details"</button>
+      <button on.click={report.reopen_contact()}>"Change contact details"</button>
     }
     <a class="button primary end" href="?step=desk&show=hers">
       "Hand over to an agent"<Icon name={icons.arrow_right}/>
