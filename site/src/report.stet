@@ -10,14 +10,13 @@ import ./rules/contact { Contact }
 import ./rules/days { Day }
 import ./rules/delivery
 import ./rules/example
-import ./rules/flights
 import ./rules/matching
 import ./rules/privacy
 import ./rules/record { Report }
 import ./rules/register
 import ./rules/trip { Place, Refusal, Stay, Trip }
 import ./rules/unclaimed
-import ./rules/unentered { Unentered }
+import ./rules/unentered { NewDates, Unentered }
 import ./steps
 
 const storage_key = "missing-bag-report"
@@ -204,7 +203,7 @@ pub fn set_unsure(question: Question, is_unsure: Bool) {
   change_answers(it => it.set_unsure(question, is_unsure))
 }
 
-pub fn set_flights(typed: [Text]) { change_answers(it => it.set_flights(flights.tidied(typed))) }
+pub fn set_flights(typed: [Text]) { change_report(report => report.set_flights(typed)) }
 
 pub fn answer_origin(is_right: Bool) {
   // Another tab may have just changed the flights that she was asked about.
@@ -224,18 +223,22 @@ pub fn toggle_packed(item: Str) {
   }
 }
 
+fn change_or_say_why(change: pure fn(edit Report) fails Refusal) -> ignorable Bool {
+  change_report(change) catch refusal {
+    toasts.show(refusal.reason)
+    false
+  }
+}
+
 // `change` is given the trip and tonight's date. If it's refused, she's told why.
 fn change_trip(change: pure fn(edit Trip, Day) fails Refusal) -> ignorable Bool {
   airport_clock.refresh()
   (shown, tonight) = (copy @trip, airport_clock.tonight)
-  change_report(report => {
+  change_or_say_why(report => {
     var plans = report.trip else shown
     change(edit plans, tonight)
     report.trip = plans
-  }) catch refusal {
-    toasts.show(refusal.reason)
-    false
-  }
+  })
 }
 
 pub fn set_home(place: Place) { change_trip((it, _) => it.home = copy place) }
@@ -247,10 +250,9 @@ pub fn set_place(id: Int, place: Place) {
 }
 
 pub fn set_dates(id: Int, arrival: Day, checkout: Day) {
-  change_trip((it, tonight) => {
-    stop = it.position_of(id) else return
-    it.set_dates(stop, arrival, checkout, tonight)
-  })
+  airport_clock.refresh()
+  dates = NewDates { stay: id, arrival, checkout, tonight: airport_clock.tonight }
+  change_or_say_why(report => report.set_dates(dates))
 }
 
 pub fn add_nights(id: Int, more: Int) {

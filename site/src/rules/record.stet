@@ -86,6 +86,15 @@ pub fn Report.update(edit self, take changed: Report, now: Moment) {
   self = Report { ..changed, last_used: now }.or_new()
 }
 
+pub fn Report.set_flights(edit self, typed: [Text]) { @answers.set_flights(flights.tidied(typed)) }
+
+pub fn Report.set_dates(edit self, dates: NewDates) {
+  var plans = @trip_or_blank(dates.tonight)
+  stop = plans.position_of(dates.stay) else return
+  plans.set_dates(stop, dates.arrival, dates.checkout, dates.tonight)
+  @trip = plans
+}
+
 // Saves what's unentered as leaving its field would. This isn't a press, and a cover doesn't stop
 // it.
 pub fn Report.enter(edit self) -> Refusal? {
@@ -111,7 +120,7 @@ pub fn Report.enter(edit self) -> Refusal? {
 
   var refusal: Refusal? = none
   match @unentered.take() {
-    some(:flight(words)) => @answers.set_flights(flights.tidied(words.entered_in(@answers.flights)))
+    some(:flight(words)) => @set_flights(words.entered_in(@answers.flights))
     some(:thing(words)) => @answers.contents = words.entered_in(@answers.contents)
     some(:dates(dates)) => @set_dates(dates) catch reason { refusal = reason }
     none => {}
@@ -119,13 +128,6 @@ pub fn Report.enter(edit self) -> Refusal? {
 
   self = @or_new()
   refusal
-}
-
-fn Report.set_dates(edit self, dates: NewDates) {
-  var plans = @trip_or_blank(dates.tonight)
-  stop = plans.position_of(dates.stay) else return
-  plans.set_dates(stop, dates.arrival, dates.checkout, dates.tonight)
-  @trip = plans
 }
 
 // What the contact fields show.
