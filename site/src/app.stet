@@ -6,7 +6,7 @@ import widgets/toasts
 import widgets/tooltips
 import ./airport_clock { DeviceClock, RealClock }
 import ./desk/desk { Desk }
-import ./report
+import ./form/report
 import ./rules/ranking
 import ./steps
 import ./views/cover { Cover }

@@ -2,7 +2,7 @@
 import widgets/dialog
 import ../airport_clock
 import ../cabinet
-import ../report
+import ../form/report
 import ../rules/days { Dates }
 import ../rules/matching { Outside }
 import ../rules/register { Refusal, Register }

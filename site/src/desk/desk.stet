@@ -3,7 +3,7 @@
 import icons { Icon }
 import router
 import ../airport_clock
-import ../report
+import ../form/report
 import ../rules/privacy
 import ../rules/register { Case }
 import ../views/answer_list { AnswerList }

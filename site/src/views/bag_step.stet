@@ -1,6 +1,7 @@
 // The questions about how the bag looks. Each choice is a drawing of her own bag with that one
 // thing changed, and pressing it a second time takes the answer back.
-import ../report
+import ../form/answering
+import ../form/report
 import ../rules/looks { Bulk, Color, Look, Marker, Pattern, Shape, Wheels }
 import ./drawing { BagDrawing }
 import ./question_card { QuestionCard }
@@ -15,7 +16,7 @@ pub view BagStep() {
           label={shape.label}
           look={Look { ..@sketch, shape }}
           is_picked={report.answers.shape == shape}
-          on.pick={report.change_answers(it => toggle(edit it.shape, shape))}
+          on.pick={answering.change_answers(it => toggle(edit it.shape, shape))}
         />
       }
     </div>
@@ -28,7 +29,7 @@ pub view BagStep() {
           look={Look { ..@sketch, color }}
           is_picked={report.answers.color == color}
           shows_color={true}
-          on.pick={report.change_answers(it => toggle(edit it.color, color))}
+          on.pick={answering.change_answers(it => toggle(edit it.color, color))}
         />
       }
     </div>
@@ -40,7 +41,7 @@ pub view BagStep() {
           label={bulk.label}
           look={Look { ..@sketch, bulk }}
           is_picked={report.answers.bulk == bulk}
-          on.pick={report.change_answers(it => toggle(edit it.bulk, bulk))}
+          on.pick={answering.change_answers(it => toggle(edit it.bulk, bulk))}
         />
       }
     </div>
@@ -52,7 +53,7 @@ pub view BagStep() {
           label={wheels.label}
           look={Look { ..@sketch, wheels }}
           is_picked={report.answers.wheels == wheels}
-          on.pick={report.change_answers(it => toggle(edit it.wheels, wheels))}
+          on.pick={answering.change_answers(it => toggle(edit it.wheels, wheels))}
         />
       }
     </div>
@@ -64,7 +65,7 @@ pub view BagStep() {
           label={pattern.label}
           look={Look { ..@sketch, pattern }}
           is_picked={report.answers.pattern == pattern}
-          on.pick={report.change_answers(it => toggle(edit it.pattern, pattern))}
+          on.pick={answering.change_answers(it => toggle(edit it.pattern, pattern))}
         />
       }
     </div>
@@ -76,7 +77,7 @@ pub view BagStep() {
           label={marker.label}
           look={Look { ..@sketch, marker }}
           is_picked={report.answers.marker == marker}
-          on.pick={report.change_answers(it => toggle(edit it.marker, marker))}
+          on.pick={answering.change_answers(it => toggle(edit it.marker, marker))}
         />
       }
     </div>

@@ -1,6 +1,6 @@
 // Shows how the bag would catch up with her: a line runs from each day on which it could land to
 // the evening on which she'd get it.
-import ../report
+import ../form/report
 import ../rules/days { Day, day_name, day_of_month, last_van_hour, weekday }
 import ../rules/delivery { Outcome, days_of_search, longest_courier_days }
 import ./stop_badge { hue_count, stop_letter }

@@ -1,7 +1,8 @@
 // What she packed.
 import icons { Icon }
 import widgets/combobox { Option }
-import ../report
+import ../form/answering
+import ../form/report
 import ../rules/contents { Suggestion }
 import ../rules/unentered { Unentered }
 import ./chip_field { ChipField }
@@ -34,14 +35,14 @@ pub view ContentsStep() {
       options={[]}
       chosen={report.answers.contents.map(item => Option { value: item, label: item })}
       on.type={report.set_unentered(value.map(words => Unentered.thing(words)))}
-      on.change={report.set_contents(value)}
+      on.change={answering.set_contents(value)}
     />
     <div class="suggestions">
       for suggestion in Suggestion.all {
         <button
           class="plain tile"
-          aria-pressed={report.has_packed(suggestion.label)}
-          on.click={report.toggle_packed(suggestion.label)}
+          aria-pressed={answering.has_packed(suggestion.label)}
+          on.click={answering.toggle_packed(suggestion.label)}
         >
           <Icon name={icon_for(suggestion)}/>
           <span>{suggestion.label}</span>

@@ -1,6 +1,6 @@
 // What shows in place of a report that's been left. It's the same whatever the report holds.
 import icons { Icon }
-import ../report
+import ../form/report
 import ../rules/privacy { minutes_open }
 
 pub view Cover(on.next_passenger) {

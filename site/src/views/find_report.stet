@@ -1,7 +1,7 @@
 // Brings back a report that's been put away.
 import widgets/dialog
 import ../airport_clock
-import ../report
+import ../form/report
 import ../rules/privacy
 import ../steps
 

@@ -1,5 +1,6 @@
 // The last step, where she says who she is and gets her copy of the report.
-import ../report
+import ../form/answering
+import ../form/report
 import ./answer_list { AnswerList }
 import ./found_bag { YourBag }
 import ./her_copy { HerCopy, WhereItGoes }
@@ -36,7 +37,7 @@ view ContactForm() {
         autocomplete="name"
         aria-invalid={@lacks_name}
         value={report.typed_contact.name}
-        on.input={report.change_contact(it => it.name = copy value)}
+        on.input={answering.change_contact(it => it.name = copy value)}
       />
     </label>
     if @lacks_name { <p class="problem" role="alert">"Please give your name."</p> }
@@ -45,7 +46,7 @@ view ContactForm() {
       <input
         aria-invalid={@is_unreachable}
         value={report.typed_contact.phone_or_email}
-        on.input={report.change_contact(it => it.phone_or_email = copy value)}
+        on.input={answering.change_contact(it => it.phone_or_email = copy value)}
       />
     </label>
     if @is_unreachable {

@@ -2,7 +2,8 @@
 import icons { Icon }
 import text_search
 import widgets/combobox { Option }
-import ../report
+import ../form/answering
+import ../form/report
 import ../rules/flights { Route }
 import ../rules/tags { Tag }
 import ../rules/unentered { Unentered }
@@ -44,7 +45,7 @@ view FlightPicker() {
     options={options_matching(@search)}
     on.search={@search = value}
     on.type={report.set_unentered(value.map(words => Unentered.flight(words)))}
-    on.change={report.set_flights(value)}
+    on.change={answering.set_flights(value)}
   />
 }
 
@@ -98,7 +99,7 @@ view OriginQuestion(city: Str) {
       <button
         class="plain tile"
         aria-pressed={answer == is_right}
-        on.click={report.answer_origin(is_right)}
+        on.click={answering.answer_origin(is_right)}
       >
         {label}
       </button>
@@ -125,7 +126,7 @@ view TagField() {
         autocapitalize="characters"
         spellcheck="false"
         value={report.answers.tag}
-        on.input={report.change_answers(it => it.tag = copy value)}
+        on.input={answering.change_answers(it => it.tag = copy value)}
       />
       <p id="tag-note" class="hint">
         if report.tagged_bag is some(bag) {

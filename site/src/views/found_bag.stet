@@ -1,7 +1,7 @@
 // A bag that's been found, and the one address and evening that take the place of the possible
 // days.
 import ../airport_clock
-import ../report
+import ../form/report
 import ../rules/days { day_name, last_van_hour }
 import ../rules/delivery { Delivery }
 import ../rules/holding { Holding, State }

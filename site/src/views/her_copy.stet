@@ -1,6 +1,7 @@
 // The passenger's copy of the finished report.
 import icons { Icon }
-import ../report
+import ../form/answering
+import ../form/report
 import ../rules/days { day_name, last_van_hour }
 import ../rules/delivery
 import ./chase_chart { SearchIsOver }
@@ -23,7 +24,7 @@ pub view HerCopy() {
   <div class="row screen-only">
     <button on.click={Window.print()}><Icon name={icons.printer}/>"Print"</button>
     if not report.is_closed {
-      <button on.click={report.reopen_contact()}>"Change contact details"</button>
+      <button on.click={answering.reopen_contact()}>"Change contact details"</button>
     }
     <a class="button primary end" href="?step=desk&show=hers">
       "Hand over to an agent"<Icon name={icons.arrow_right}/>

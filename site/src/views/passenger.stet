@@ -2,7 +2,8 @@
 import icons { Icon }
 import router
 import widgets/tabs
-import ../report
+import ../form/answering
+import ../form/report
 import ../rules/register { Refusal }
 import ../steps { Step }
 import ./bag_step { BagStep }
@@ -57,7 +58,7 @@ pub view Passenger() {
 view Onward(next: Step) {
   <div class="row">
     if report.is_empty {
-      <button class="link" on.click={report.fill_in_example()}>
+      <button class="link" on.click={answering.fill_in_example()}>
         "Just looking? Fill in an example"
       </button>
     }

@@ -1,6 +1,7 @@
 // The frame round each question, with its "Not sure" switch. The most useful one is highlighted.
 import icons { Icon }
-import ../report
+import ../form/answering
+import ../form/report
 import ../rules/answers { Question }
 
 pub view QuestionCard(question: Question, hint: Str, children: view()) {
@@ -24,7 +25,7 @@ pub view QuestionCard(question: Question, hint: Str, children: view()) {
         class="not-sure"
         aria-label="Not sure of the {question.topic}"
         aria-pressed={@is_unsure}
-        on.click={report.set_unsure(question, not @is_unsure)}
+        on.click={answering.set_unsure(question, not @is_unsure)}
       >
         <Icon name={if @is_unsure { icons.check } else { icons.circle_question_mark }}/>
         "Not sure"

@@ -1,5 +1,5 @@
 // The search as it stands, beside the form.
-import ../report
+import ../form/report
 import ../rules/unclaimed
 import ./belts { Belts }
 import ./drawing { BagDrawing }

@@ -1,7 +1,7 @@
 // The yellow sign that points at what's most worth doing next.
 import icons { Icon }
 import ../airport_clock
-import ../report
+import ../form/report
 import ../steps
 import ./found_bag { headline }
 

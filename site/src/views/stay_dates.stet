@@ -2,7 +2,8 @@
 // since moving a stay to other nights takes a change to both.
 import time { Date }
 import ../airport_clock
-import ../report
+import ../form/report
+import ../form/stays
 import ../rules/days { Day, date_of }
 import ../rules/trip { Stay }
 import ../rules/unentered { NewDates }
@@ -35,7 +36,7 @@ pub view StayDates(name: Str, stay: Stay) {
     @arrival = @from
     @checkout = @to
     report.set_unentered(none)
-    report.set_dates(stay.id, @from.day_number(), @to.day_number())
+    stays.set_dates(stay.id, @from.day_number(), @to.day_number())
   }
 
   <div class="dates">

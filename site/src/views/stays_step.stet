@@ -1,6 +1,7 @@
 // Where she'll sleep each night.
 import icons { Icon }
-import ../report
+import ../form/report
+import ../form/stays
 import ../rules/days { Day, day_name }
 import ../rules/trip { Area, Place, Stay, max_nights }
 import ./chase_chart { ChaseChart }
@@ -25,7 +26,7 @@ pub view StaysStep() {
         </li>
       }
     </ol>
-    <button class="add" on.click={report.add_stay()}>
+    <button class="add" on.click={stays.add_stay()}>
       <Icon name={icons.plus}/>
       "Add a stay"
     </button>
@@ -53,7 +54,7 @@ view StayRow(stop: Size, stay: Stay) {
           class="icon"
           aria-label="One night fewer at {name}"
           disabled={stay.nights() == 1}
-          on.click={report.add_nights(stay.id, -1)}
+          on.click={stays.add_nights(stay.id, -1)}
         >
           <Icon name={icons.minus}/>
         </button>
@@ -62,21 +63,17 @@ view StayRow(stop: Size, stay: Stay) {
           class="icon"
           aria-label="One night more at {name}"
           disabled={stay.nights() == max_nights}
-          on.click={report.add_nights(stay.id, 1)}
+          on.click={stays.add_nights(stay.id, 1)}
         >
           <Icon name={icons.plus}/>
         </button>
-        <button
-          class="icon ghost"
-          aria-label="Remove {name}"
-          on.click={report.remove_stay(stay.id)}
-        >
+        <button class="icon ghost" aria-label="Remove {name}" on.click={stays.remove_stay(stay.id)}>
           <Icon name={icons.x}/>
         </button>
       </div>
     </header>
     <StayDates name={name} stay={stay}/>
-    <PlaceFields name={name} place={stay.place} on.change={report.set_place(stay.id, value)}/>
+    <PlaceFields name={name} place={stay.place} on.change={stays.set_place(stay.id, value)}/>
   </div>
 }
 
@@ -88,7 +85,7 @@ view HomeRow() {
       <StopBadge stop={stop}/>
       <h3>"Home, from {day_name(report.trip.home_from())}"</h3>
     </header>
-    <PlaceFields name="home" place={report.trip.home} on.change={report.set_home(value)}/>
+    <PlaceFields name="home" place={report.trip.home} on.change={stays.set_home(value)}/>
   </div>
 }
 

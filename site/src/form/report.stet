@@ -1,23 +1,18 @@
 // The report that the passenger is filling in. It's saved in the browser at every change.
 import storage
-import text_search { equals_no_case }
 import widgets/toasts
-import ./airport_clock
-import ./cabinet
-import ./rules/answers { Answers, Question }
-import ./rules/asking
-import ./rules/contact { Contact }
-import ./rules/days { Day }
-import ./rules/delivery
-import ./rules/example
-import ./rules/matching
-import ./rules/privacy
-import ./rules/record { Report }
-import ./rules/register
-import ./rules/trip { Place, Refusal, Stay, Trip }
-import ./rules/unclaimed
-import ./rules/unentered { NewDates, Unentered }
-import ./steps
+import ../airport_clock
+import ../cabinet
+import ../rules/asking
+import ../rules/delivery
+import ../rules/matching
+import ../rules/privacy
+import ../rules/record { Report }
+import ../rules/register
+import ../rules/unclaimed
+import ../rules/unentered { Unentered }
+import ../steps
+import ./undo
 
 const storage_key = "missing-bag-report"
 
@@ -27,10 +22,6 @@ live saved = storage.slot(
   from_text: record.read_form,
   on.outside_change: hear_other_tab(),
 )
-
-// The stays that Undo would put back, oldest first.
-var removed_stays = List<Stay>()
-var after_removal = Report {}
 
 // What one of this tab's fields holds. The report has it too, until it's entered or erased.
 var unentered_here: Unentered? = none
@@ -69,9 +60,8 @@ pub live is_empty = @saved.value.is_empty()
 pub live is_covered = @saved.value.is_covered(airport_clock.now)
 
 fn hear_other_tab() {
-  // It may have erased the report, so anything but a press ends the offer to undo a removal.
   latest = @saved.value
-  if latest != (Report { ..@after_removal, last_used: latest.last_used }) { offer_undo.stop() }
+  undo.hear_other_tab(latest)
   if latest.unentered != @unentered_here { forget_unentered() }
 
   // Otherwise its latest press could seem to lie in the future.
@@ -79,19 +69,20 @@ fn hear_other_tab() {
 }
 
 // Returns false, and tells her why, if the report is closed.
-fn change_report<E>(change: pure fn(edit Report) fails E) -> ignorable Bool fails E {
+internal fn change_unless_closed<E>(change: pure fn(edit Report) fails E) -> ignorable Bool
+    fails E {
   if not latest().reference.is_empty() { cabinet.refresh() }
   if @is_closed {
     toasts.show(register.Refusal.closed.reason)
     return false
   }
 
-  use_report(change)
+  change_as_press(change)
   true
 }
 
 // This counts as a press. A covered report isn't changed.
-fn use_report<E>(change: pure fn(edit Report) fails E) fails E {
+fn change_as_press<E>(change: pure fn(edit Report) fails E) fails E {
   now = note_press()
 
   // To press anything here, she has left the field in another tab.
@@ -105,7 +96,7 @@ fn use_report<E>(change: pure fn(edit Report) fails E) fails E {
 
 pub fn set_unentered(unentered: Unentered?) {
   if unentered == @unentered_here { return }
-  use_report(report => report.unentered = copy unentered)
+  change_as_press(report => report.unentered = copy unentered)
   @unentered_here = @saved.value.unentered
 }
 
@@ -143,7 +134,7 @@ task note_presses {
     if @saved.value.last_used is none {
       note_press()
     } else {
-      use_report(_ => {})
+      change_as_press(_ => {})
     }
   }
 }
@@ -166,7 +157,7 @@ task clear_when_left {
 // Drops all that isn't in the report, such as a refused date, an address that Undo would put back,
 // and the browser's own record of what was typed.
 fn clear_screen() {
-  offer_undo.stop()
+  undo.withdraw()
   @fields_key += 1
 }
 
@@ -195,127 +186,11 @@ pub fn uncover(entry: Str) -> Bool {
   @saved.change(report => report.uncover(entry, now))
 }
 
-pub fn change_answers(change: pure fn(edit Answers)) {
-  change_report(report => change(edit report.answers))
-}
-
-pub fn set_unsure(question: Question, is_unsure: Bool) {
-  change_answers(it => it.set_unsure(question, is_unsure))
-}
-
-pub fn set_flights(typed: [Text]) { change_report(report => report.set_flights(typed)) }
-
-pub fn answer_origin(is_right: Bool) {
-  // Another tab may have just changed the flights that she was asked about.
-  shown = copy @answers.flights
-  change_answers(it => if it.flights == shown { it.is_origin_right = is_right })
-}
-
-pub fn set_contents(items: List<Text>) { change_answers(it => it.contents = copy items) }
-
-pub fn has_packed(item: Str) -> Bool { @answers.contents.any(other => equals_no_case(other, item)) }
-
-pub fn toggle_packed(item: Str) {
-  if has_packed(item) {
-    change_answers(it => it.contents.retain(other => not equals_no_case(other, item)))
-  } else {
-    change_answers(it => it.contents.push(item))
-  }
-}
-
-fn change_or_say_why(change: pure fn(edit Report) fails Refusal) -> ignorable Bool {
-  change_report(change) catch refusal {
-    toasts.show(refusal.reason)
-    false
-  }
-}
-
-// `change` is given the trip and tonight's date. If it's refused, she's told why.
-fn change_trip(change: pure fn(edit Trip, Day) fails Refusal) -> ignorable Bool {
-  airport_clock.refresh()
-  (shown, tonight) = (copy @trip, airport_clock.tonight)
-  change_or_say_why(report => {
-    var plans = report.trip else shown
-    change(edit plans, tonight)
-    report.trip = plans
-  })
-}
-
-pub fn set_home(place: Place) { change_trip((it, _) => it.home = copy place) }
-
-pub fn add_stay() { change_trip((it, tonight) => it.add_stay(tonight)) }
-
-pub fn set_place(id: Int, place: Place) {
-  change_trip((it, _) => if it.position_of(id) is some(stop) { it.set_place(stop, place) })
-}
-
-pub fn set_dates(id: Int, arrival: Day, checkout: Day) {
-  airport_clock.refresh()
-  dates = NewDates { stay: id, arrival, checkout, tonight: airport_clock.tonight }
-  change_or_say_why(report => report.set_dates(dates))
-}
-
-pub fn add_nights(id: Int, more: Int) {
-  change_trip((it, tonight) => {
-    stop = it.position_of(id) else return
-    it.set_dates(stop, it.stays[stop].arrival, it.stays[stop].checkout + more, tonight)
-  })
-}
-
-pub fn remove_stay(id: Int) {
-  position = @trip.position_of(id) else return
-  stay = copy @trip.stays[position]
-  was_removed = change_trip((it, tonight) => {
-    stop = it.position_of(id) else return
-    it.remove_stay(stop, tonight)
-  })
-
-  if not was_removed { return }
-  if not offer_undo.running { @removed_stays.clear() }
-  @removed_stays.push(stay)
-  @after_removal = @saved.value
-  offer_undo()
-}
-
-action offer_undo() {
-  restart if running
-
-  removed = copy @removed_stays
-  if await toasts.show_with_button("{removed.size.with_noun("stay", "stays")} removed.", "Undo") {
-    for stay in reverse removed {
-      change_trip((it, tonight) => {
-        it.insert_stay(stay.place, stay.arrival, stay.checkout, tonight)
-      })
-    }
-  }
-}
-
-pub fn change_contact(change: pure fn(edit Contact)) {
-  change_report(report => {
-    var typed = report.typed_contact()
-    change(edit typed)
-    report.type_contact(typed)
-  })
-}
-
 pub fn finish() {
   // All tabs share the one form, so no other report can take this before hers is in the register.
   cabinet.refresh()
   (unused, tonight) = (cabinet.register.new_reference(Random.below(100_000)), airport_clock.tonight)
-  change_report(report => report.finish(unused, tonight))
-}
-
-pub fn reopen_contact() { change_report(report => report.is_finished = false) }
-
-pub fn fill_in_example() {
-  filled = Report {
-    answers: example.description,
-    trip: example.trip_from(airport_clock.tonight),
-    contact: example.passenger,
-  }
-
-  // Another tab may have just put a report on the form.
-  change_report(report => if report.is_empty() { report = filled })
+  change_unless_closed(report => report.finish(unused, tonight))
 }
 
 // The report on the form, even if another tab has only just changed it.
@@ -337,10 +212,10 @@ pub fn put_away() -> Bool {
 pub fn bring_back(reference_typed: Str, entry: Str) -> Bool {
   cabinet.refresh()
   found = cabinet.register.find(reference_typed, entry) else return false
-  offer_undo.stop()
+  undo.withdraw()
 
   // Another tab may have just put a report on the form.
-  change_report(report => if report.is_empty() { report = found })
+  change_unless_closed(report => if report.is_empty() { report = found })
   true
 }
 
