@@ -11,8 +11,8 @@ limits site
   only site/src/desk/desk may use site/src/desk/matches.stet
   only site/src/app, site/src/desk/ may use site/src/desk/
 
-  // Her screens get her own report from report.stet, and have no way to the others.
-  only site/src/form/report, site/src/desk/ may use site/src/cabinet.stet
+  // Her screens get her own report from form/, and have no way to the others.
+  only site/src/form/report, site/src/form/entering, site/src/form/filing, site/src/desk/ may use site/src/cabinet.stet
 
   // Only an agent decides about a bag, or erases a report without keeping it.
   only site/src/desk/casework may use site/src/rules/register.Register.set_not_hers
@@ -21,6 +21,7 @@ limits site
   only site/src/desk/casework may use site/src/rules/register.Register.send
   only site/src/desk/casework may use site/src/rules/register.Register.deliver
   only site/src/desk/casework may use site/src/rules/register.Register.erase
-  only site/src/desk/casework may use site/src/form/report.erase
+  only site/src/desk/casework may use site/src/form/filing.erase
+  only site/src/form/filing may use site/src/form/report.erase_from_storage
 
 ui site/

@@ -6,6 +6,7 @@ import widgets/toasts
 import widgets/tooltips
 import ./airport_clock { DeviceClock, RealClock }
 import ./desk/desk { Desk }
+import ./form/filing
 import ./form/report
 import ./rules/ranking
 import ./steps
@@ -89,7 +90,7 @@ action next_passenger() {
     return
   }
 
-  if report.put_away() {
+  if filing.put_away() {
     steps.go_to(:flights)
   } else {
     @refusal = "This device couldn't save the report, so it stays on the form. Please ask an agent."

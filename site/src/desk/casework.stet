@@ -2,6 +2,7 @@
 import widgets/dialog
 import ../airport_clock
 import ../cabinet
+import ../form/filing
 import ../form/report
 import ../rules/days { Dates }
 import ../rules/matching { Outside }
@@ -75,7 +76,7 @@ fn erase(reference: Str) -> Text? {
 
   if change(it => it.erase(reference)) is some(reason) { return reason }
   if report.reference == reference {
-    report.erase()
+    filing.erase()
     @erased_from_form = reference
   }
 

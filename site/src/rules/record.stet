@@ -23,7 +23,8 @@ pub data Report {
   is_finished: Bool = false,
   // A field that's taken off the page can't save itself, so what it holds is kept here.
   unentered: Unentered? = none,
-  // The last press or key. It's none while the form is empty, and once the report has been covered.
+  // The last press or key in any tab. It's none while the form is empty, and once the report has
+  // been covered.
   last_used: Moment? = none,
 }
 

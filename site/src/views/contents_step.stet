@@ -2,6 +2,7 @@
 import icons { Icon }
 import widgets/combobox { Option }
 import ../form/answering
+import ../form/entering
 import ../form/report
 import ../rules/contents { Suggestion }
 import ../rules/unentered { Unentered }
@@ -34,7 +35,7 @@ pub view ContentsStep() {
       no_options=""
       options={[]}
       chosen={report.answers.contents.map(item => Option { value: item, label: item })}
-      on.type={report.set_unentered(value.map(words => Unentered.thing(words)))}
+      on.type={entering.set_unentered(value.map(words => Unentered.thing(words)))}
       on.change={answering.set_contents(value)}
     />
     <div class="suggestions">

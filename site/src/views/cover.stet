@@ -1,6 +1,6 @@
 // What shows in place of a report that's been left. It's the same whatever the report holds.
 import icons { Icon }
-import ../form/report
+import ../form/watch
 import ../rules/privacy { minutes_open }
 
 pub view Cover(on.next_passenger) {
@@ -8,7 +8,7 @@ pub view Cover(on.next_passenger) {
   var was_wrong = false
 
   fn uncover() {
-    @was_wrong = not report.uncover(@entry)
+    @was_wrong = not watch.uncover(@entry)
     @entry = ""
     Window.focus(if @was_wrong { "cover-entry" } else { "step" })
   }

@@ -1,7 +1,7 @@
 // Brings back a report that's been put away.
 import widgets/dialog
 import ../airport_clock
-import ../form/report
+import ../form/filing
 import ../rules/privacy
 import ../steps
 
@@ -20,7 +20,7 @@ pub view FindReport(on.close) {
   }
 
   fn find() {
-    @was_wrong = not report.bring_back(@reference, @entry)
+    @was_wrong = not filing.bring_back(@reference, @entry)
     @entry = ""
     if @was_wrong {
       Window.focus("find-entry")

@@ -1,6 +1,8 @@
 // The last step, where she says who she is and gets her copy of the report.
 import ../form/answering
+import ../form/filing
 import ../form/report
+import ../form/screen
 import ./answer_list { AnswerList }
 import ./found_bag { YourBag }
 import ./her_copy { HerCopy, WhereItGoes }
@@ -9,7 +11,7 @@ pub view FinishStep() {
   if report.is_contact_settled or report.is_closed {
     <HerCopy/>
   } else {
-    <ContactForm key={report.fields_key}/>
+    <ContactForm key={screen.fields_key}/>
   }
   if report.holding is some(holding) { <YourBag holding={holding}/> }
   <section class="sheet"><h2>"Your bag"</h2><AnswerList answers={report.answers}/></section>
@@ -23,7 +25,7 @@ view ContactForm() {
 
   fn finish() {
     @has_tried = true
-    report.finish()
+    filing.finish()
   }
 
   <form class="sheet" on.submit={finish()}>

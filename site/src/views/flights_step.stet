@@ -3,6 +3,7 @@ import icons { Icon }
 import text_search
 import widgets/combobox { Option }
 import ../form/answering
+import ../form/entering
 import ../form/report
 import ../rules/flights { Route }
 import ../rules/tags { Tag }
@@ -44,7 +45,7 @@ view FlightPicker() {
     chosen={report.answers.flights.map(number => option_for(number))}
     options={options_matching(@search)}
     on.search={@search = value}
-    on.type={report.set_unentered(value.map(words => Unentered.flight(words)))}
+    on.type={entering.set_unentered(value.map(words => Unentered.flight(words)))}
     on.change={answering.set_flights(value)}
   />
 }

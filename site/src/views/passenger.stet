@@ -4,6 +4,7 @@ import router
 import widgets/tabs
 import ../form/answering
 import ../form/report
+import ../form/screen
 import ../rules/register { Refusal }
 import ../steps { Step }
 import ./bag_step { BagStep }
@@ -38,7 +39,7 @@ pub view Passenger() {
             <FinishStep/>
           } else {
             if report.is_closed { <p class="alert">{Refusal.closed.reason}</p> }
-            <fieldset key={report.fields_key} class="questions" disabled={report.is_closed}>
+            <fieldset key={screen.fields_key} class="questions" disabled={report.is_closed}>
               match steps.current {
                 :flights => <FlightsStep/>
                 :bag => <BagStep/>

@@ -2,7 +2,7 @@
 // since moving a stay to other nights takes a change to both.
 import time { Date }
 import ../airport_clock
-import ../form/report
+import ../form/entering
 import ../form/stays
 import ../rules/days { Day, date_of }
 import ../rules/trip { Stay }
@@ -24,7 +24,7 @@ pub view StayDates(name: Str, stay: Stay) {
   }
 
   fn note() {
-    report.set_unentered(:dates(NewDates {
+    entering.set_unentered(:dates(NewDates {
       stay: stay.id,
       arrival: @from.day_number(),
       checkout: @to.day_number(),
@@ -35,7 +35,7 @@ pub view StayDates(name: Str, stay: Stay) {
   fn save() {
     @arrival = @from
     @checkout = @to
-    report.set_unentered(none)
+    entering.set_unentered(none)
     stays.set_dates(stay.id, @from.day_number(), @to.day_number())
   }
 
