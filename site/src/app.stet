@@ -11,10 +11,10 @@ import ./form/report
 import ./rules/ranking
 import ./steps
 import ./views/cover { Cover }
-import ./views/drawing { Fabrics }
 import ./views/find_report { FindReport }
 import ./views/passenger { Passenger }
-import ./views/refused { Refused }
+import ./views/shared/drawing { Fabrics }
+import ./views/shared/refused { Refused }
 
 with DeviceClock = RealClock {}
 

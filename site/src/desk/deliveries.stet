@@ -5,8 +5,8 @@ import ../airport_clock
 import ../rules/days { Day, day_name, last_van_hour }
 import ../rules/delivery
 import ../rules/trip { Trip }
-import ../views/chase_chart { SearchIsOver }
-import ../views/stop_badge { Destination }
+import ../views/shared/destination { Destination }
+import ../views/shared/search_is_over { SearchIsOver }
 
 data Row { lands: Day, stop: Size?, evening: Day? }
 pub Row is fields.Fields

@@ -6,8 +6,8 @@ import ../airport_clock
 import ../form/report
 import ../rules/privacy
 import ../rules/register { Case }
-import ../views/answer_list { AnswerList }
-import ../views/refused { Refused }
+import ../views/shared/answer_list { AnswerList }
+import ../views/shared/refused { Refused }
 import ./casework { Decision }
 import ./deliveries { Deliveries }
 import ./matches { Matches }

@@ -12,8 +12,8 @@ import ../rules/register { Case }
 import ../rules/rulings { Rulings }
 import ../rules/trip { Trip }
 import ../rules/unclaimed
-import ../views/bag_cell { BagCell }
-import ../views/stop_badge { Destination }
+import ../views/shared/bag_cell { BagCell }
+import ../views/shared/destination { Destination }
 import ./casework { Decision }
 
 const rows_per_page = 10

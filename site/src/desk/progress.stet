@@ -3,7 +3,7 @@ import ../airport_clock
 import ../rules/days { day_name, last_van_hour }
 import ../rules/holding { Holding, Shipment, State }
 import ../rules/trip { Place, Trip }
-import ../views/found_bag { FoundBag, Whereabouts }
+import ../views/shared/found_bag { FoundBag, Whereabouts }
 import ./casework { Decision }
 
 pub view StateBadge(state: State) {

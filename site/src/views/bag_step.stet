@@ -3,8 +3,8 @@
 import ../form/answering
 import ../form/report
 import ../rules/looks { Bulk, Color, Look, Marker, Pattern, Shape, Wheels }
-import ./drawing { BagDrawing }
 import ./question_card { QuestionCard }
+import ./shared/drawing { BagDrawing }
 
 pub view BagStep() {
   live sketch = report.answers.sketch()

@@ -4,7 +4,7 @@ import ../rules/flights { Airport }
 import ../rules/matching { Outside }
 import ../rules/rulings { Rulings }
 import ../rules/unclaimed
-import ./drawing { BagDrawing }
+import ./shared/drawing { BagDrawing }
 
 pub view Belts(answers: Answers, rulings: Rulings) {
   <div class="belts">

@@ -2,8 +2,9 @@
 // the evening on which she'd get it.
 import ../form/report
 import ../rules/days { Day, day_name, day_of_month, last_van_hour, weekday }
-import ../rules/delivery { Outcome, days_of_search, longest_courier_days }
-import ./stop_badge { hue_count, stop_letter }
+import ../rules/delivery { Outcome, longest_courier_days }
+import ./shared/search_is_over { SearchIsOver }
+import ./shared/stop_badge { hue_count, stop_letter }
 
 pub view ChaseChart() {
   var picked: Day? = none
@@ -24,10 +25,6 @@ pub view ChaseChart() {
       <SearchIsOver/>
     }
   </section>
-}
-
-pub view SearchIsOver() {
-  <p>"The {days_of_search} days of searching are over, so the bag now counts as lost."</p>
 }
 
 fn forecast(outcome: Outcome) -> Text {

@@ -3,9 +3,9 @@ import ../form/answering
 import ../form/filing
 import ../form/report
 import ../form/screen
-import ./answer_list { AnswerList }
-import ./found_bag { YourBag }
 import ./her_copy { HerCopy, WhereItGoes }
+import ./shared/answer_list { AnswerList }
+import ./your_bag { YourBag }
 
 pub view FinishStep() {
   if report.is_contact_settled or report.is_closed {

@@ -4,8 +4,8 @@ import ../form/answering
 import ../form/report
 import ../rules/days { day_name, last_van_hour }
 import ../rules/delivery
-import ./chase_chart { SearchIsOver }
-import ./stop_badge { Destination }
+import ./shared/destination { Destination }
+import ./shared/search_is_over { SearchIsOver }
 
 pub view HerCopy() {
   <section class="ticket" tabindex="-1" autofocus>

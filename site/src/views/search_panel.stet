@@ -2,7 +2,7 @@
 import ../form/report
 import ../rules/unclaimed
 import ./belts { Belts }
-import ./drawing { BagDrawing }
+import ./shared/drawing { BagDrawing }
 import ./signpost { Signpost }
 
 pub view SearchPanel() {

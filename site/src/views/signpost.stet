@@ -3,7 +3,7 @@ import icons { Icon }
 import ../airport_clock
 import ../form/report
 import ../steps
-import ./found_bag { headline }
+import ./your_bag { headline }
 
 pub view Signpost() {
   live news = if report.tagged_bag is some(bag) and not report.answers.unsure.has(:tag) {

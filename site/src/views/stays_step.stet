@@ -5,9 +5,9 @@ import ../form/stays
 import ../rules/days { Day, day_name }
 import ../rules/trip { Area, Place, Stay, max_nights }
 import ./chase_chart { ChaseChart }
-import ./found_bag { YourBag }
+import ./shared/stop_badge { StopBadge, stop_letter }
 import ./stay_dates { StayDates }
-import ./stop_badge { StopBadge, stop_letter }
+import ./your_bag { YourBag }
 
 pub view StaysStep() {
   <section class="sheet">

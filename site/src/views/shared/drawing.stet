@@ -1,5 +1,5 @@
 // Draws any bag from its look. All coordinates are in a square of 100, and a bag's body ends at 88.
-import ../rules/looks { Look, Shape }
+import ../../rules/looks { Look, Shape }
 
 // `knot` is where a ribbon is tied, `belt` is the line that a strap follows, and `wheel_base` is
 // how far each wheel is from the middle.

@@ -1,5 +1,5 @@
 // The outside of an unclaimed bag.
-import ../rules/matching { Outside }
+import ../../rules/matching { Outside }
 import ./drawing { BagDrawing }
 
 pub view BagCell(bag: Outside, is_given: Bool = false) {

@@ -1,5 +1,5 @@
 // What she has said about her bag, in words.
-import ../rules/answers { Answers, Question }
+import ../../rules/answers { Answers, Question }
 import ./drawing { BagDrawing }
 
 pub view AnswerList(answers: Answers) {

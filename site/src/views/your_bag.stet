@@ -1,14 +1,9 @@
-// A bag that's been found, and the one address and evening that take the place of the possible
-// days.
+// What her form tells her once her bag has been found.
 import ../airport_clock
 import ../form/report
-import ../rules/days { day_name, last_van_hour }
-import ../rules/delivery { Delivery }
+import ../rules/days { last_van_hour }
 import ../rules/holding { Holding, State }
-import ../rules/trip { Trip }
-import ../rules/unclaimed
-import ./bag_cell { BagCell }
-import ./stop_badge { Destination }
+import ./shared/found_bag { FoundBag, Whereabouts }
 
 pub view YourBag(holding: Holding) {
   live state = holding.state(report.trip, airport_clock.tonight)
@@ -39,28 +34,4 @@ pub table headline(state: State) -> Str {
   :sent         => "Your bag is on its way"
   :delivered    => "Your bag has been delivered"
   else          => "We've found your bag"
-}
-
-// `children` adds to the facts about it.
-pub view FoundBag(holding: Holding, children: view()) {
-  <div class="found">
-    for bag in unclaimed.outsides if bag.id == holding.bag { <BagCell bag={bag} is_given={true}/> }
-    <dl class="facts">
-      <Fact label="{if holding.stage == :waiting { "Lands" } else { "Landed" }} in Amsterdam">
-        {day_name(holding.lands)}
-      </Fact>
-      children()
-    </dl>
-  </div>
-}
-
-pub view Whereabouts(trip: Trip, delivery: Delivery?, label: Str = "Deliver to") {
-  <Fact label={label}><Destination trip={trip} stop={delivery?.stop}/></Fact>
-  <Fact label="Evening of">
-    if delivery is some(planned) { {day_name(planned.day)} } else { "To arrange" }
-  </Fact>
-}
-
-view Fact(label: Str, children: view()) {
-  <div><dt>{label}</dt><dd>children()</dd></div>
 }
