@@ -37,6 +37,29 @@ test "an answer that's unsure, or taken back, rules out nothing" {
   expect bags_left(tab) == 48
 }
 
+test "just the drawings that she picked are pressed, even those that a blank form is drawn with" {
+  set_time_limit(120s)
+  tab = open_tab("/?step=bag")
+  pressed = css(".tile[aria-pressed=true]")
+  expect tab.count(css(".tile")) == 34 and tab.texts(pressed) == []
+  expect tab.count(css(".tile .unpainted")) == 34 - 12  // Only the colors are painted.
+  labels: List<Text> = each(
+    ["Hard case", "Silver", "Large", "No wheels", "Plain", "Nothing added"],
+    ["Box", "Pink", "Small", "Two wheels", "Dots", "Strap"],
+  )
+
+  for done, label in labels {
+    tab.click(label)
+    expect tab.texts(pressed) == labels[..done + 1]
+  }
+
+  expect tab.count(css(".tile .unpainted")) == 0
+  for done, label in labels {
+    tab.click(label)
+    expect tab.texts(pressed) == labels[done + 1..]
+  }
+}
+
 test "answers outlast a reload, and two tabs don't undo each other's" {
   (first, second) = (open_tab("/?step=bag"), open_tab("/?step=bag"))
   first.click("Golf bag")
