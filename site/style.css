@@ -45,10 +45,6 @@
   .signboard { gap: 0.5rem; }
   .signboard h1 { font-size: 1.2rem; }
   .signboard :is(a, button) { flex-direction: column; padding: 0.2rem; font-size: 0.7rem; }
-
-  /* A form that she has emptied by hand has a third button. */
-  .signboard:has(button + button) .pictogram { display: none; }
-  .signboard:has(button + button) :is(a, button) { text-align: center; white-space: normal; }
   .signboard :is(a, button) svg { width: 1.25rem; height: 1.25rem; }
 }
 

@@ -131,7 +131,8 @@ pub fn Register.new_reference(self, serial: Int) -> Text {
   }
 }
 
-// `entry` is her phone or email, or the staff code. None doesn't say which of the two was wrong.
+// `entry` is her phone or email, or the staff code, which is read more loosely here than at the
+// cover or the desk's lock. None doesn't say which of the two was wrong.
 pub fn Register.find(self, typed: Str, entry: Str) -> Report? {
   // A report only comes out for its own details.
   claim if result is some(report) {
@@ -147,7 +148,7 @@ pub fn Register.find(self, typed: Str, entry: Str) -> Report? {
     }
   }
 
-  (wanted, is_staff) = (comparable(typed), privacy.is_staff_code(comparable(entry)))
+  (wanted, is_staff) = (comparable(typed), privacy.is_loosely_staff_code(entry))
   for reference, case in @cases {
     if comparable(reference) == wanted and (is_staff or case.report.contact.matches(entry)) {
       return case.report

@@ -47,7 +47,7 @@ type Few = Int where 0 <= it <= 2
 type Deed = finish | give | release | send | deliver | erase
 data Step { deed: Deed, person: Few, bag: Few }
 
-// A report as the ticket's words have it.
+// All that the plain model keeps of a report.
 data Row { person: Int, state: State = :searching, bag: Int? = none }
 
 fn take_step(edit register: Register, step: Step) -> Bool {
